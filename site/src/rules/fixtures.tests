@@ -1,0 +1,20 @@
+// Small values that several files of tests share.
+import ./geometry { Outline, Spot }
+import ./sketch { Ground, Sketch }
+
+pub fn at(x: Int, y: Int) -> Spot { Spot { x, y } }
+
+pub fn box(left: Int, top: Int, right: Int, bottom: Int) -> Outline {
+  Outline { corners: [at(left, top), at(right, top), at(right, bottom), at(left, bottom)] }
+}
+
+// A hundred units are a mile. Reef is ground 1, and Sand is ground 2.
+pub fn two_grounds() -> Sketch {
+  Sketch {
+    harbor: at(0, 100),
+    grounds: [
+      Ground { id: 1, name: "Reef", outline: box(50, 20, 350, 220) },
+      Ground { id: 2, name: "Sand", outline: box(450, 20, 750, 220) },
+    ],
+  }
+}

@@ -1,0 +1,37 @@
+import ./fixtures { at, box }
+
+test "a shape holds what's inside it, and not what's in its bay" {
+  bay = Outline {
+    corners: [
+      at(0, 0), at(90, 0), at(90, 90), at(60, 90), at(60, 30), at(30, 30), at(30, 90), at(0, 90),
+    ],
+  }
+
+  expect bay.holds(at(15, 60)) and bay.holds(at(45, 15)) and bay.holds(at(15, 30))
+  expect not bay.holds(at(45, 60)) and not bay.holds(at(95, 30))
+  expect bay.area() == 6300
+}
+
+test "a box holds the same spots whichever way it's drawn" (spot: Spot) {
+  clockwise = box(100, 100, 700, 500)
+  is_inside = 100 <= spot.x < 700 and 100 <= spot.y < 500
+  expect clockwise.holds(spot) == is_inside
+  expect Outline { corners: clockwise.corners.reversed() }.holds(spot) == is_inside
+}
+
+test "a loop that goes round twice still holds its middle" {
+  expect Outline { corners: box(0, 0, 50, 50).corners.repeat(2) }.holds(at(25, 25))
+}
+
+test "a stroke keeps its corners and loses its wobble" {
+  stroke = [at(0, 0), at(50, 1), at(100, 0), at(100, 50), at(100, 100), at(0, 100)]
+  expect Outline.from_stroke(stroke) == box(0, 0, 100, 100)
+}
+
+test "a dot or a straight stroke is no shape" {
+  expect Outline.from_stroke([]) is none
+  expect Outline.from_stroke([at(5, 5)]) is none
+  expect Outline.from_stroke([at(0, 0), at(50, 3), at(100, 0)]) is none
+}
+
+expect Spot.nearest(-4.0, 9000.0) == at(0, sheet_height)

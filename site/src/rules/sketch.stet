@@ -1,0 +1,60 @@
+// The family's sketch of their waters: the harbor, the land and the named grounds.
+import json { Json }
+import ./geometry { Outline, Spot }
+
+pub type Room = Int where 1 <= it <= 99, "A ground has room for 1 to 99 strings."
+pub type Miles = Int where 1 <= it <= 200, "The sketch can be 1 to 200 miles across."
+
+// `room` is how many strings the family would put on it at once.
+pub data Ground is Json { key id: Int, name: Text, outline: Outline, room: Room = 3 }
+
+pub data Sketch is Json {
+  harbor: Spot = Spot { x: 120, y: 380 },
+  miles_across: Miles = 10,
+  land: List<Outline> = [],
+  grounds: List<Ground> = [],
+}
+
+// The id of the ground that a spot is on, or none for open water. Where grounds overlap, the
+// smallest has it, so that a patch can be marked out inside a larger ground.
+pub fn Sketch.ground_at(self, spot: Spot) -> Int? {
+  claim (result is none) == @grounds.all(ground => not ground.outline.holds(spot))
+  claim if result is some(id) {
+    any ground in @grounds { ground.id == id and ground.outline.holds(spot) }
+  }
+
+  around = @grounds.filter(ground => ground.outline.holds(spot))
+  around.min_by(ground => ground.outline.area())?.id
+}
+
+pub fn Sketch.ground(self, id: Int) -> read Ground? {
+  @grounds.first_where(ground => ground.id == id)
+}
+
+pub fn Sketch.name_of(self, ground: Int?) -> Text {
+  @grounds.first_where(other => other.id == ground)?.name else "Open water"
+}
+
+pub fn Sketch.name_at(self, spot: Spot) -> Text { @name_of(@ground_at(spot)) }
+
+pub fn Sketch.is_land(self, spot: Spot) -> Bool { @land.any(shore => shore.holds(spot)) }
+
+pub fn Sketch.miles(self, length: F64) -> F64 {
+  length * F64(@miles_across) / F64(geometry.sheet_width)
+}
+
+// A spot in the water of a ground, well inside its edge and away from the spots that are `taken`.
+pub fn Sketch.free_spot(self, ground: Ground, taken: [Spot]) -> Spot? {
+  claim if result is some(spot) { @ground_at(spot) == ground.id and not @is_land(spot) }
+
+  spots = ground.outline.spots_inside()
+    .filter(spot => @ground_at(spot) == ground.id and not @is_land(spot))
+  spots.max_by(spot => elbow_room(spot, ground.outline, taken))
+}
+
+// The edge counts for less than another string does, which spreads the strings over the ground.
+fn elbow_room(spot: Spot, outline: Outline, taken: [Spot]) -> Int {
+  var room = 3.0 * outline.distance_to_edge(spot)
+  for other in taken { room = min(room, spot.distance_to(other)) }
+  room.to_int_clamped()
+}
