@@ -1,5 +1,7 @@
 // Small values that several files of tests share.
+import ./book { Boat, Book, PotString }
 import ./geometry { Outline, Spot }
+import ./history { Haul, History, Setting }
 import ./sketch { Ground, Sketch }
 
 pub fn at(x: Int, y: Int) -> Spot { Spot { x, y } }
@@ -17,4 +19,13 @@ pub fn two_grounds() -> Sketch {
       Ground { id: 2, name: "Sand", outline: box(450, 20, 750, 220) },
     ],
   }
+}
+
+pub fn string(id: Int, name: Str, first: Setting, hauls: [Haul] = []) -> PotString {
+  history = History.replay(first, hauls) catch _ { panic("{name}'s hauls can't have happened") }
+  PotString { id, name, history }
+}
+
+pub fn book_of(strings: List<PotString>) -> Book {
+  Book { boat: Boat {}, sketch: two_grounds(), strings, next_id: 100 }
 }

@@ -1,0 +1,154 @@
+// Everything that the family writes down: their boat, their sketch, and their strings' hauls.
+import json { Json }
+import unicode
+import ./geometry { Outline, Spot }
+import ./history { Day, Haul, History, Impossible, Setting, Soak }
+import ./sketch { Ground, Room, Sketch }
+
+pub type Knots = Int where 1 <= it <= 40, "Give a speed from 1 to 40 knots."
+pub type PotsAnHour = Int where 1 <= it <= 600, "Give from 1 to 600 pots an hour."
+pub type SoakLimit = Int where 1 <= it <= 60, "Give from 1 to 60 days."
+pub type TripMinutes = Int where 0 <= it <= 1440
+
+pub data Boat is Json {
+  knots: Knots = 7,
+  pots_an_hour: PotsAnHour = 40,
+  longest_soak: SoakLimit = 7,
+  trip_minutes: TripMinutes = 360,
+}
+
+pub data PotString is Json { key id: Int, name: Text, history: History }
+
+pub data Book is Json {
+  is_example: Bool = false,
+  boat: Boat,
+  sketch: Sketch,
+  strings: List<PotString>,
+  next_id: Int,
+}
+
+pub fn Book.blank() -> Book {
+  Book { boat: Boat {}, sketch: Sketch {}, strings: [], next_id: 1 }
+}
+
+pub type Refusal =
+  | no_name
+  | name_taken(Text)
+  | gone
+  | on_land
+  | in_future
+  | impossible(string: Text, why: Impossible)
+
+pub fn Book.string(self, id: Int) -> read PotString? { @strings.first_where(it => it.id == id) }
+
+// A string that's on the seabed.
+pub data Lying { key id: Int, name: Text, setting: Setting }
+
+pub fn Book.in_water(self) -> List<Lying> {
+  claim every string in @strings {
+    if string.history.now() is some(setting) {
+      result.has(Lying { id: string.id, name: string.name, setting })
+    }
+  }
+
+  @strings.filter_map(it => Lying { id: it.id, name: it.name, setting: try it.history.now() })
+}
+
+// A haul, with the ground that its crabs count for. That's none for open water.
+pub data Catch { string_id: Int, string: Text, soak: Soak, ground: Int? }
+
+pub fn Book.catches(self) -> List<Catch> {
+  claim every entry in result { entry.ground == @sketch.ground_at(entry.soak.setting.spot) }
+  claim result.map(entry => entry.soak) == @strings.flat_map(string => string.history.soaks)
+
+  @strings.flat_map(string => string.history.soaks.map(soak => {
+    Catch {
+      string_id: string.id,
+      string: string.name,
+      soak,
+      ground: @sketch.ground_at(soak.setting.spot),
+    }
+  }))
+}
+
+fn checked_name(typed: Str, others: [Text]) -> Text {
+  name = unicode.trim(typed)
+  if name.is_empty() { fail Refusal.no_name }
+  if others.first_where(other => unicode.name_key(other) == unicode.name_key(name)) is some(other) {
+    fail Refusal.name_taken(other)
+  }
+
+  name
+}
+
+// A string that has come ashore gives up its name, so that it can be set again under it.
+fn Book.string_name(self, typed: Str, id: Int) -> Text {
+  checked_name(typed, @in_water().filter(other => other.id != id).map(other => other.name))
+}
+
+fn Book.ground_name(self, typed: Str, id: Int) -> Text {
+  others = @sketch.grounds.filter(other => other.id != id).map(other => other.name)
+  checked_name(typed, others + [@sketch.name_of(none)])
+}
+
+pub fn Book.add_ground(edit self, name: Str, room: Room, outline: Outline) {
+  @sketch.grounds.push(Ground { id: @next_id, name: @ground_name(name, @next_id), outline, room })
+  @next_id += 1
+}
+
+pub fn Book.change_ground(edit self, id: Int, name: Str, room: Room) {
+  new_name = @ground_name(name, id)
+  edit ground = @sketch.grounds.first_where(it => it.id == id) else fail Refusal.gone
+  (ground.name, ground.room) = (new_name, room)
+}
+
+fn Book.check_setting(self, setting: Setting, today: Day) {
+  if setting.day > today { fail Refusal.in_future }
+  if @sketch.is_land(setting.spot) { fail Refusal.on_land }
+}
+
+pub fn Book.add_string(edit self, name: Str, first: Setting, today: Day) {
+  @check_setting(first, today)
+  @strings.push(PotString {
+    id: @next_id,
+    name: @string_name(name, @next_id),
+    history: History(first),
+  })
+
+  @next_id += 1
+}
+
+// Corrects a string's name, or how it was first set.
+pub fn Book.change_string(edit self, id: Int, name: Str, first: Setting, today: Day) {
+  at = @strings.find_where(it => it.id == id) else fail Refusal.gone
+  if first != @strings[at].history.first { @check_setting(first, today) }
+  new_name = if name == @strings[at].name { @strings[at].name } else { @string_name(name, id) }
+  history = History.replay(first, @strings[at].history.hauls()) catch why {
+    fail Refusal.impossible(new_name, why)
+  }
+
+  @strings[at] = PotString { id, name: new_name, history }
+}
+
+// What a trip says about one string. It takes out any haul on the day `dropped`, and adds `haul`.
+pub data Revision { string_id: Int, dropped: Day?, haul: Haul? }
+
+// Writes a trip into the book, or corrects one.
+pub fn Book.revise(edit self, revisions: [Revision]) {
+  // A trip goes in whole or not at all.
+  claim if fails { identical(self, old self) }
+
+  var strings = copy @strings
+  for revision in revisions {
+    edit string = strings.first_where(it => it.id == revision.string_id) else fail Refusal.gone
+    string.history = string.history.revised(revision.dropped, revision.haul) catch why {
+      fail Refusal.impossible(string.name, why)
+    }
+  }
+
+  @strings = strings
+}
+
+pub fn Book.remove_trip(edit self, day: Day) {
+  @revise(@strings.map(string => Revision { string_id: string.id, dropped: day, haul: none }))
+}

@@ -1,0 +1,70 @@
+import ./fixtures { at, book_of, box, string }
+
+const on_reef = Setting { day: 10, spot: Spot { x: 100, y: 100 }, pots: 20 }
+
+fn credits(book: Book) -> List<Text> {
+  book.catches().map(it => "{it.soak.haul.crabs} {book.sketch.name_of(it.ground)}")
+}
+
+fn with_a_move() -> Book {
+  book_of([
+    string(10, "Red", on_reef, [
+      Haul { day: 13, crabs: 60, afterward: :moved(at(500, 100)) },
+      Haul { day: 15, crabs: 30, afterward: :moved(at(400, 100)) },
+      Haul { day: 17, crabs: 10, afterward: :ashore },
+    ]),
+    string(11, "Blue", on_reef),
+  ])
+}
+
+test "each catch is credited to the ground that it came from" {
+  expect credits(with_a_move()) == ["60 Reef", "30 Sand", "10 Open water"]
+}
+
+test "a ground that's drawn later gets the catches that were made there" {
+  var book = with_a_move()
+  book.add_ground(" Gully ", 2, box(380, 50, 420, 150))
+  expect credits(book) == ["60 Reef", "30 Sand", "10 Gully"]
+}
+
+test "removing a trip takes its move with it" {
+  var book = with_a_move()
+  book.remove_trip(13)
+  expect credits(book) == ["30 Reef", "10 Open water"]
+}
+
+test "a name has to be there, and free" {
+  var book = with_a_move()
+  expect book.add_string(" ", on_reef, 20) fails :no_name
+  expect book.add_string("blue", on_reef, 20) fails :name_taken("Blue")
+  expect book.change_ground(1, "SAND", 3) fails :name_taken("Sand")
+  expect book.add_ground("open water", 3, box(0, 0, 50, 50)) fails :name_taken("Open water")
+  book.change_ground(1, "REEF", 3)
+  book.add_string("Red", on_reef, 20)
+  expect book.in_water().map(it => it.name) == ["Blue", "Red"]
+}
+
+test "a string isn't set on land, or in the future" {
+  var book = with_a_move()
+  expect book.add_string("Green", on_reef, 9) fails :in_future
+  book.sketch.land.push(box(0, 0, 200, 200))
+  expect book.add_string("Green", on_reef, 20) fails :on_land
+}
+
+test "a string's first setting can be corrected, but not to after a haul" {
+  var book = with_a_move()
+  book.change_string(10, "Red", Setting { day: 11, spot: at(600, 100), pots: 15 }, 20)
+  expect credits(book)[0] == "60 Sand"
+  expect book.change_string(10, "Red", Setting { ..on_reef, day: 14 }, 20) fails :impossible(
+    "Red",
+    _,
+  )
+}
+
+test "a trip with one impossible haul isn't written at all" {
+  var book = with_a_move()
+  trip =
+    [11, 10].map(id => Revision { string_id: id, dropped: none, haul: Haul { day: 20, crabs: 5 } })
+  expect book.revise(trip) fails :impossible("Red", Impossible { day: 20, fault: :not_in_water })
+  expect book == with_a_move()
+}
