@@ -1,7 +1,7 @@
 // Small values that several files of tests share.
-import ./book { Boat, Book, PotString }
+import ./book { Boat, Book, Catch, PotString }
 import ./geometry { Outline, Spot }
-import ./history { Haul, History, Setting }
+import ./history { Haul, History, Setting, Soak }
 import ./sketch { Ground, Sketch }
 
 pub fn at(x: Int, y: Int) -> Spot { Spot { x, y } }
@@ -28,4 +28,9 @@ pub fn string(id: Int, name: Str, first: Setting, hauls: [Haul] = []) -> PotStri
 
 pub fn book_of(strings: List<PotString>) -> Book {
   Book { boat: Boat {}, sketch: two_grounds(), strings, next_id: 100 }
+}
+
+pub fn caught(ground: Int?, day: Int, soak: Int, pots: Int, crabs: Int) -> Catch {
+  setting = Setting { day: day - soak, spot: at(0, 0), pots }
+  Catch { string_id: 1, string: "Red", ground, soak: Soak { setting, haul: Haul { day, crabs } } }
 }
