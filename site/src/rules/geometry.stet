@@ -18,6 +18,10 @@ pub fn Spot.distance_to(self, other: Spot) -> F64 {
   F64(dx * dx + dy * dy).sqrt()
 }
 
+pub fn Spot.is_on_border(self) -> Bool {
+  @x == 0 or @y == 0 or @x == sheet_width or @y == sheet_height
+}
+
 // Twice the area of a triangle. Its sign says which side of the line from `a` to `b` has `spot`.
 pub fn turn(a: Spot, b: Spot, spot: Spot) -> Int {
   (b.x - a.x) * (spot.y - a.y) - (b.y - a.y) * (spot.x - a.x)
@@ -45,6 +49,17 @@ pub fn Outline.holds(self, spot: Spot) -> Bool {
   }
 
   winding != 0
+}
+
+// Whether the straight line between two spots crosses the shape's edge.
+pub fn Outline.is_crossed(self, from: Spot, to: Spot) -> Bool {
+  for i, a in @corners {
+    b = @corner_after(i)
+    straddles = (turn(from, to, a) > 0) != (turn(from, to, b) > 0)
+    if straddles and turn(a, b, from) * turn(a, b, to) < 0 { return true }
+  }
+
+  false
 }
 
 // Positive if the corners run clockwise on the sheet.

@@ -1,0 +1,121 @@
+// Courses that keep off the land. A boat can turn at a mark just off each headland, and steers
+// straight from one to the next.
+import ./geometry { Outline, Spot, turn }
+
+const offing = 12.0
+
+// `gaps` has the distance between each two marks, which is infinite if there's land in the way.
+pub type Waters { land: List<Outline>, marks: List<Spot>, gaps: List<List<F64>> }
+
+pub fn Waters.new(land: [Outline]) -> Waters {
+  var waters = Waters { land: land.list(), marks: [], gaps: [] }
+  waters.marks = land.flat_map(headland_marks).filter(mark => not waters.is_land(mark))
+  waters.gaps = waters.marks.map(a => waters.marks.map(b => waters.gap(a, b)))
+  waters
+}
+
+fn headland_marks(shore: Outline) -> List<Spot> {
+  winding = shore.signed_area()
+  var marks = List<Spot>()
+  for i, before in shore.corners {
+    (corner, after) = (shore.corner_after(i), shore.corner_after(i + 1))
+    if turn(before, corner, after) * winding <= 0 { continue }
+    (x1, y1) = heading(before, corner)
+    (x2, y2) = heading(after, corner)
+    scale = offing / (x1 + x2).hypot(y1 + y2)
+    mark = Spot.nearest(F64(corner.x) + (x1 + x2) * scale, F64(corner.y) + (y1 + y2) * scale)
+    if not mark.is_on_border() { marks.push(mark) }
+  }
+
+  marks
+}
+
+fn heading(from: Spot, to: Spot) -> (F64, F64) {
+  (F64(to.x - from.x) / from.distance_to(to), F64(to.y - from.y) / from.distance_to(to))
+}
+
+fn Waters.is_land(self, spot: Spot) -> Bool { @land.any(shore => shore.holds(spot)) }
+
+fn Waters.gap(self, from: Spot, to: Spot) -> F64 {
+  if @land.any(shore => shore.is_crossed(from, to)) { F64.infinity() } else { from.distance_to(to) }
+}
+
+// A harbor is often drawn a little way inland. Its boats start from the nearest water.
+fn Waters.afloat(self, spot: Spot) -> Spot {
+  if not @is_land(spot) { return spot }
+  for radius in 6..geometry.sheet_width by 6 {
+    for degrees in 0..360 by 15 {
+      angle = F64(degrees).to_radians()
+      near = Spot.nearest(
+        F64(spot.x) + F64(radius) * angle.cos(),
+        F64(spot.y) + F64(radius) * angle.sin(),
+      )
+      if not near.is_on_border() and not @is_land(near) { return near }
+    }
+  }
+
+  spot
+}
+
+// The shortest ways from one place to every mark. `previous` is the mark before, if there is one.
+type Reach {
+  spot: Spot,
+  start: Spot,
+  in_sight: List<F64>,
+  distances: List<F64>,
+  previous: List<Int?>,
+}
+
+// This is Dijkstra's method.
+fn Waters.reach(self, spot: Spot) -> Reach {
+  start = @afloat(spot)
+  in_sight = @marks.map(mark => @gap(start, mark))
+  var distances = copy in_sight, previous = List<Int?>.filled(@marks.size, none)
+  var waiting = List.filled_by(@marks.size, i => i)
+  while waiting.find_min_by(mark => distances[mark]) is some(position) {
+    nearest = waiting.swap_remove(position)
+    for mark in waiting {
+      distance = distances[nearest] + @gaps[nearest][mark]
+      if distance < distances[mark] { (distances[mark], previous[mark]) = (distance, nearest) }
+    }
+  }
+
+  Reach { spot, start, in_sight, distances, previous }
+}
+
+// The marks to pass on the way. If the land leaves no way through, the sketch must be missing a
+// channel, and the course goes straight.
+fn Waters.turns(self, from: Reach, to: Reach) -> List<Spot> {
+  if @gap(from.start, to.start).is_finite() { return [] }
+  totals = List.filled_by(@marks.size, mark => from.distances[mark] + to.in_sight[mark])
+  var mark = totals.find_min_by(total => total) else return []
+  if not totals[mark].is_finite() { return [] }
+  var passed: List<Spot> = [@marks[mark]]
+  while from.previous[mark] is some(before) {
+    passed.push(@marks[before])
+    mark = before
+  }
+
+  passed.reversed()
+}
+
+pub data Course { spots: List<Spot>, length: F64 }
+
+fn Waters.course(self, from: Reach, to: Reach) -> Course {
+  var spots: List<Spot> = [from.spot], length = 0.0
+  if from.spot == to.spot { return Course { spots, length } }
+  for spot in [from.start] + @turns(from, to) + [to.start, to.spot] {
+    last = spots[spots.size - 1]
+    if spot == last { continue }
+    length += last.distance_to(spot)
+    spots.push(spot)
+  }
+
+  Course { spots, length }
+}
+
+// The course from each of the places to each.
+pub fn Waters.courses(self, places: [Spot]) -> List<List<Course>> {
+  reaches = places.map(spot => @reach(spot))
+  reaches.map(from => reaches.map(to => @course(from, to)))
+}
