@@ -1,0 +1,64 @@
+// The quickest order for a set of stops. Nothing here is trusted: the planner checks what it gets.
+import ./route { Outlook, Stop, harbor }
+
+// The work doubles with each stop, so a longer route keeps the order that it has.
+const most_stops = 10
+
+// The quickest way found to make some set of the stops and end at a given one.
+type Way { minutes: Int, previous: Size? }
+
+// Strings that are due stay ahead of the rest. This is Held and Karp's method, in which a set of
+// stops is a number with a bit for each.
+pub fn quickest(outlook: Outlook, stops: [Stop]) -> List<Stop> {
+  count = stops.size
+  if count < 2 or count > most_stops { return stops.list() }
+  ways = best_ways(outlook, stops)
+  var set = (1 << count) - 1
+  var last = List.filled_by(count, i => i).min_by(i => {
+    way = ways[set * count + i] else return Int.max_value()
+    way.minutes + outlook.leg(stops[i].ends_at(), harbor)
+  })
+
+  var order = List<Stop>()
+  while last is some(i) {
+    order.push(stops[i])
+    last = ways[set * count + i]?.previous
+    set -= 1 << i
+  }
+
+  order.reversed()
+}
+
+fn best_ways(outlook: Outlook, stops: [Stop]) -> List<Way?> {
+  count = stops.size
+  var due = 0
+  for i, stop in stops {
+    if outlook.is_due(stop.job) { due += 1 << i }
+  }
+
+  var ways = List<Way?>.filled(count << count, none)
+  for set in 0..(1 << count) {
+    for next, stop in stops {
+      bit = 1 << next
+      if (set & bit) != 0 or ((due & bit) == 0 and (set & due) != due) { continue }
+      ways[(set + bit) * count + next] = if set == 0 {
+        Way { minutes: outlook.leg(harbor, stop.job.place), previous: none }
+      } else {
+        best_way_to(outlook, stops, ways[set * count..(set + 1) * count], stop)
+      }
+    }
+  }
+
+  ways
+}
+
+fn best_way_to(outlook: Outlook, stops: [Stop], ways: [Way?], next: Stop) -> Way? {
+  var best: Way? = none
+  for last, found in ways {
+    way = found else continue
+    minutes = way.minutes + outlook.leg(stops[last].ends_at(), next.job.place)
+    if minutes < (best?.minutes else Int.max_value()) { best = Way { minutes, previous: last } }
+  }
+
+  best
+}
