@@ -1,0 +1,48 @@
+// Decides a day's route. The search proposes routes, and only one that keeps the rules is taken.
+import ./due { first_round, has_no_repeats }
+import ./route { Job, Outlook, Stop, hauls }
+import ./search { Offer }
+
+// `missed` has the strings that are due and won't fit.
+pub data Plan { stops: List<Stop>, missed: List<Job> }
+
+pub fn plan(outlook: Outlook, offers: [Offer]) -> Plan {
+  spec stops = result.stops
+  spec due_jobs = outlook.jobs.filter(job => job.soak >= outlook.longest_soak)
+
+  // The boat is home in time, and hauls only strings that are there, once each.
+  claim outlook.minutes_for(stops) <= outlook.minutes
+  claim has_no_repeats(stops) and every stop in stops { outlook.jobs.has(stop.job) }
+
+  // Strings at the limit are hauled before any other.
+  claim every i in 1..stops.size {
+    if stops[i].job.soak >= outlook.longest_soak { stops[i - 1].job.soak >= outlook.longest_soak }
+  }
+
+  // No catch or move, however good, takes the place of one. The first round knows of neither.
+  claim every job in due_jobs {
+    hauls(stops, job) == hauls(first_round(outlook, due_jobs), job)
+  }
+
+  // None of them is left in the water without being named, and no other string is named.
+  claim result.missed == due_jobs.filter(job => not hauls(stops, job))
+
+  due = outlook.jobs.filter(job => outlook.is_due(job))
+  round = first_round(outlook, due)
+  proposals = search.proposals(outlook, round, offers)
+  chosen = proposals.first_where(proposal => keeps_the_rules(outlook, round, proposal)) else round
+  Plan { stops: chosen, missed: due.filter(job => not hauls(chosen, job)) }
+}
+
+fn keeps_the_rules(outlook: Outlook, round: [Stop], proposal: [Stop]) -> Bool {
+  for i in 1..proposal.size {
+    if outlook.is_due(proposal[i].job) and not outlook.is_due(proposal[i - 1].job) { return false }
+  }
+
+  outlook.fits(proposal)
+    and has_no_repeats(proposal)
+    and proposal.all(stop => outlook.jobs.has(stop.job))
+    and outlook.jobs.all(
+      job => not outlook.is_due(job) or hauls(proposal, job) == hauls(round, job)
+    )
+}

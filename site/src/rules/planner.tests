@@ -1,0 +1,81 @@
+import random
+import ./ordering
+import ./fixtures { Site, ids, outlook_of }
+
+fn offered(outlook: Outlook, worths: [Int]) -> List<Offer> {
+  outlook.jobs.map(job => Offer { stop: Stop { job }, worth: worths[job.id - 1] })
+}
+
+fn site(east: i8, soak: u8) -> Site { Site { east, south: 0, soak, minutes: 30 } }
+
+test "an empty string at the limit comes before a full one that's nearer" {
+  outlook = outlook_of([site(5, 4), site(40, 7)], each(110, 140))
+  found = plan(outlook, offered(outlook, [900, 0]))
+  expect ids(found.stops) == if outlook.minutes == 110 { [2] } else { [2, 1] }
+  expect found.missed == []
+}
+
+test "a due string that won't fit is named, and the time goes to others" {
+  outlook = outlook_of([site(5, 4), site(40, 7)], 109)
+  found = plan(outlook, offered(outlook, [900, 900]))
+  expect ids(found.stops) == [1] and found.missed.map(job => job.id) == [2]
+}
+
+test "with no time, nothing is hauled" {
+  outlook = outlook_of([site(5, 4), site(40, 7)], 0)
+  found = plan(outlook, offered(outlook, [900, 900]))
+  expect found.stops == [] and found.missed.size == 1
+}
+
+test "a long run to good ground beats a short one to poor" {
+  outlook = outlook_of([site(-5, 4), site(60, 4), site(60, 4)], 180)
+  expect ids(plan(outlook, offered(outlook, [40, 100, 100])).stops).sorted() == [2, 3]
+}
+
+test "a string is moved if there's time, and only one goes to each berth" {
+  outlook = outlook_of([site(10, 4), site(10, 4)], each(80, 500), berths: [(30, 0)])
+  moves = outlook.jobs.map(job => Offer { stop: Stop { job, move_to: 3 }, worth: 15 })
+  stops = plan(outlook, offered(outlook, [10, 10]) + moves).stops
+  expect stops.size == 2
+  expect stops.count(stop => stop.move_to == 3) == if outlook.minutes == 80 { 0 } else { 1 }
+}
+
+test "the search's best route always keeps the rules" (sites: List<Site>, minutes: u8) {
+  outlook = outlook_of(sites.first_items(7), 4 * Int(minutes), berths: [(30, 0)])
+  moves =
+    outlook.jobs.map(job => Offer { stop: Stop { job, move_to: outlook.jobs.size + 1 }, worth: 50 })
+  offers = offered(outlook, outlook.jobs.map(job => 10 + 7 * job.id)) + moves
+  round = first_round(outlook, outlook.jobs.filter(job => outlook.is_due(job)))
+  expect plan(outlook, offers).stops == search.proposals(outlook, round, offers)[0]
+}
+
+// The most that any choice of strings could bring in.
+fn best_possible(outlook: Outlook, offers: [Offer], taken: [Offer]) -> Int {
+  if not outlook.fits(ordering.quickest(outlook, taken.map(offer => offer.stop))) { return 0 }
+  first = offers.first() else return taken.sum(offer => offer.worth)
+  max(
+    best_possible(outlook, offers[1..], taken),
+    best_possible(outlook, offers[1..], taken + [first]),
+  )
+}
+
+test "on made-up days, the plan brings in nearly as much as the best possible" {
+  var rng = random.new(1), planned = 0, possible = 0
+  for _ in 0..40 {
+    sites = List.filled_by(8, _ => {
+      Site {
+        east: i8(rng.below(70)),
+        south: i8(rng.below(80) - 40),
+        soak: 4,
+        minutes: u8(20 + rng.below(25)),
+      }
+    })
+
+    outlook = outlook_of(sites, 150 + rng.below(200))
+    offers = offered(outlook, List.filled_by(8, _ => 20 + rng.below(150)))
+    planned += plan(outlook, offers).stops.sum(stop => search.worth_of(stop, offers))
+    possible += best_possible(outlook, offers, [])
+  }
+
+  expect 100 * planned >= 98 * possible
+}

@@ -1,0 +1,99 @@
+// Looks for the best use of the time that the due strings leave. It finds good routes, though not
+// always the best one. Nothing here is trusted: the planner checks what it gets.
+import ./ordering
+import ./route { Outlook, Stop, harbor, inserted }
+
+// A stop that may be made, and what it would bring in.
+pub data Offer { stop: Stop, worth: Int }
+
+// Greed alone stays close to home, so the search also starts from this many of the best offers.
+const openings = 10
+
+// Routes that begin with the due strings in `round`, from the most worthwhile to the least.
+pub fn proposals(outlook: Outlook, round: [Stop], offers: [Offer]) -> List<List<Stop>> {
+  var starts: List<List<Stop>> = [round.list(), round.reversed()]
+  for offer in best_offers(offers).first_items(openings) {
+    if best_change(outlook, round, offers, [offer]) is some(start) { starts.push(start) }
+  }
+
+  var routes = List<List<Stop>>()
+  for start in starts {
+    route = filled(outlook, start, offers)
+    if not routes.has(route) { routes.push(route) }
+  }
+
+  // A quicker order may leave time for another stop.
+  tidied = routes.map(route => filled(outlook, ordering.quickest(outlook, route), offers))
+  tidied.sorted_by(
+    route => (-route.sum(stop => worth_of(stop, offers)), outlook.minutes_for(route))
+  )
+}
+
+// The best plain haul and the best move for each string, with the most worthwhile first.
+fn best_offers(offers: [Offer]) -> List<Offer> {
+  best_first = offers.sorted_by(offer => -offer.worth)
+  groups = best_first.group_by(offer => (offer.stop.job.id, offer.stop.move_to is none))
+  groups.values().map(group => group[0])
+}
+
+pub fn worth_of(stop: Stop, offers: [Offer]) -> Int {
+  offers.first_where(offer => offer.stop == stop)?.worth else 0
+}
+
+fn filled(outlook: Outlook, start: [Stop], offers: [Offer]) -> List<Stop> {
+  var route = start.list()
+  while best_change(outlook, route, offers, offers) is some(better) { route = better }
+  route
+}
+
+// A stop that goes in at a position, either ahead of the stop that's there or in place of it.
+type Change { stop: Stop, at: Size, replaces: Bool, minutes: Int, gain: Int }
+
+// The route with whichever of the `choices` adds the most for each minute that it takes.
+fn best_change(outlook: Outlook, route: [Stop], offers: [Offer], choices: [Offer]) -> List<Stop>? {
+  spare = outlook.minutes - outlook.minutes_for(route)
+  worths = route.map(stop => worth_of(stop, offers))
+  changes = choices.filter_map(offer => change_for(outlook, route, worths, offer))
+  useful = changes.filter(change => change.gain > 0 and change.minutes <= spare)
+  change = try useful.max_by(it => 1000 * it.gain / max(1, it.minutes))
+  var changed = route.list()
+  if change.replaces {
+    changed[change.at] = change.stop
+  } else {
+    changed = inserted(route, change.at, change.stop)
+  }
+
+  changed
+}
+
+fn change_for(outlook: Outlook, route: [Stop], worths: [Int], offer: Offer) -> Change? {
+  stop = offer.stop
+  if stop.move_to is not none and route.any(other => other.move_to == stop.move_to) { return none }
+  if route.find_where(other => other.job.id == stop.job.id) is some(at) {
+    (from, to) = (place_before(route, at), place_at(route, at + 1))
+    minutes = by_way_of(outlook, from, stop, to) - by_way_of(outlook, from, route[at], to)
+    return Change { stop, at, replaces: true, minutes, gain: offer.worth - worths[at] }
+  }
+
+  if outlook.is_due(stop.job) { return none }
+  var best: Change? = none
+  for at in route.count(other => outlook.is_due(other.job))..=route.size {
+    (from, to) = (place_before(route, at), place_at(route, at))
+    minutes = by_way_of(outlook, from, stop, to) - outlook.leg(from, to)
+    if minutes < (best?.minutes else Int.max_value()) {
+      best = Change { stop, at, replaces: false, minutes, gain: offer.worth }
+    }
+  }
+
+  best
+}
+
+fn place_before(route: [Stop], at: Size) -> Size {
+  if at == 0 { harbor } else { route[at - 1].ends_at() }
+}
+
+fn place_at(route: [Stop], at: Size) -> Size { route.get(at)?.job.place else harbor }
+
+fn by_way_of(outlook: Outlook, from: Size, stop: Stop, to: Size) -> Int {
+  outlook.leg(from, stop.job.place) + outlook.minutes_at(stop) + outlook.leg(stop.ends_at(), to)
+}
