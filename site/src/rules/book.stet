@@ -8,13 +8,11 @@ import ./sketch { Ground, Room, Sketch }
 pub type Knots = Int where 1 <= it <= 40, "Give a speed from 1 to 40 knots."
 pub type PotsAnHour = Int where 1 <= it <= 600, "Give from 1 to 600 pots an hour."
 pub type SoakLimit = Int where 1 <= it <= 60, "Give from 1 to 60 days."
-pub type TripMinutes = Int where 0 <= it <= 1440
 
 pub data Boat is Json {
   knots: Knots = 7,
   pots_an_hour: PotsAnHour = 40,
   longest_soak: SoakLimit = 7,
-  trip_minutes: TripMinutes = 360,
 }
 
 pub data PotString is Json { key id: Int, name: Text, history: History }

@@ -62,3 +62,28 @@ pub fn orders(stops: [Stop]) -> List<List<Stop>> {
   if stops.is_empty() { return [[]] }
   stops.flat_map(first => orders(stops.filter(it => it != first)).map(rest => [first] + rest))
 }
+
+// A book that's small enough to work out by hand, as of the day `today`. Every soak so far was two
+// days, so the curve is the usual one, and a full pot holds 10 on Reef and 4 on Sand. The boat
+// takes ten minutes a mile, and half an hour for twenty pots. The harbor and the strings are in a
+// line.
+//
+//     string   miles out   pots   soak by tomorrow   crabs by then
+//     Red      1, on Reef  20     4 days             150
+//     Blue     2, on Reef  20     1 day              59
+//     Green    5, on Sand  20     6 days             70
+//     White    7, on Sand  10     8 days             38
+pub fn small_book(today: Int) -> Book {
+  var book = book_of([
+    hauled_once(10, "Red", 100, today - 3, 20, 100),
+    hauled_once(11, "Blue", 200, today, 20, 100),
+    hauled_once(12, "Green", 500, today - 5, 20, 40),
+    hauled_once(13, "White", 700, today - 7, 10, 20),
+  ])
+  book.boat.knots = 6
+  book
+}
+
+fn hauled_once(id: Int, name: Str, x: Int, day: Int, pots: Int, crabs: Int) -> PotString {
+  string(id, name, Setting { day: day - 2, spot: at(x, 100), pots }, [Haul { day, crabs }])
+}

@@ -22,6 +22,12 @@ pub fn Spot.is_on_border(self) -> Bool {
   @x == 0 or @y == 0 or @x == sheet_width or @y == sheet_height
 }
 
+pub fn length_of(line: [Spot]) -> F64 {
+  var length = 0.0
+  for i in 1..line.size { length += line[i - 1].distance_to(line[i]) }
+  length
+}
+
 // Twice the area of a triangle. Its sign says which side of the line from `a` to `b` has `spot`.
 pub fn turn(a: Spot, b: Spot, spot: Spot) -> Int {
   (b.x - a.x) * (spot.y - a.y) - (b.y - a.y) * (spot.x - a.x)

@@ -16,14 +16,18 @@ pub fn proposals(outlook: Outlook, round: [Stop], offers: [Offer]) -> List<List<
     if best_change(outlook, round, offers, [offer]) is some(start) { starts.push(start) }
   }
 
+  // A quick move can crowd out a better haul, so each start is also tried with the hauls first.
+  plain_hauls = offers.filter(offer => offer.stop.move_to is none)
   var routes = List<List<Stop>>()
   for start in starts {
-    route = filled(outlook, start, offers)
-    if not routes.has(route) { routes.push(route) }
+    for begun in [copy start, filled(outlook, start, offers, plain_hauls)] {
+      route = filled(outlook, begun, offers, offers)
+      if not routes.has(route) { routes.push(route) }
+    }
   }
 
   // A quicker order may leave time for another stop.
-  tidied = routes.map(route => filled(outlook, ordering.quickest(outlook, route), offers))
+  tidied = routes.map(route => filled(outlook, ordering.quickest(outlook, route), offers, offers))
   tidied.sorted_by(
     route => (-route.sum(stop => worth_of(stop, offers)), outlook.minutes_for(route))
   )
@@ -40,9 +44,9 @@ pub fn worth_of(stop: Stop, offers: [Offer]) -> Int {
   offers.first_where(offer => offer.stop == stop)?.worth else 0
 }
 
-fn filled(outlook: Outlook, start: [Stop], offers: [Offer]) -> List<Stop> {
+fn filled(outlook: Outlook, start: [Stop], offers: [Offer], choices: [Offer]) -> List<Stop> {
   var route = start.list()
-  while best_change(outlook, route, offers, offers) is some(better) { route = better }
+  while best_change(outlook, route, offers, choices) is some(better) { route = better }
   route
 }
 

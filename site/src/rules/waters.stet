@@ -102,16 +102,13 @@ fn Waters.turns(self, from: Reach, to: Reach) -> List<Spot> {
 pub data Course { spots: List<Spot>, length: F64 }
 
 fn Waters.course(self, from: Reach, to: Reach) -> Course {
-  var spots: List<Spot> = [from.spot], length = 0.0
-  if from.spot == to.spot { return Course { spots, length } }
+  var spots: List<Spot> = [from.spot]
+  if from.spot == to.spot { return Course { spots, length: 0.0 } }
   for spot in [from.start] + @turns(from, to) + [to.start, to.spot] {
-    last = spots[spots.size - 1]
-    if spot == last { continue }
-    length += last.distance_to(spot)
-    spots.push(spot)
+    if spots.last() != spot { spots.push(spot) }
   }
 
-  Course { spots, length }
+  Course { spots, length: geometry.length_of(spots) }
 }
 
 // The course from each of the places to each.

@@ -1,0 +1,100 @@
+import ./fixtures { at, book_of, box, small_book, string }
+import ./history { Haul, Setting }
+import ./learning
+import ./waters { Waters }
+
+fn advice_for(book: Book, minutes: Size, day: Int = 101) -> Advice {
+  lessons = learning.learn(book.catches())
+  advise(book, survey.survey(book, lessons, Waters(book.sketch.land), day), minutes)
+}
+
+fn names(advice: Advice) -> List<Text> { advice.visits.map(visit => visit.string.name) }
+
+fn moved(advice: Advice) -> List<Text> {
+  advice.visits.filter(visit => visit.shift is not none).map(visit => visit.string.name)
+}
+
+test "the due string is hauled first, and then those on the way home" {
+  advice = advice_for(small_book(100), 215)
+  expect advice.visits.map(it => (it.string.name[..], it.arrives, it.string.crabs else 0))
+    == [("White", 70, 38), ("Green", 105, 70), ("Red", 175, 150)]
+  expect advice.minutes == 215 and advice.crabs() == 258 and advice.miles == 14.0
+  expect advice.left.map(it => (it.string.name[..], it.reason)) == [("Blue", Reason.still_filling)]
+}
+
+test "a minute short, the poorer string is left" {
+  advice = advice_for(small_book(100), 214)
+  expect names(advice) == ["White", "Red"]
+  expect advice.left.map(it => it.reason) == [Reason.still_filling, :no_time]
+}
+
+test "a due string that won't fit is named, with the time that it needs" {
+  advice = advice_for(small_book(100), 154)
+  expect advice.missed.map(it => it.name) == ["White"] and advice.minutes_for_due == 155
+}
+
+test "a string is due on the day that it reaches the limit, and not the day before" {
+  expect advice_for(small_book(100), 0, day: 99).missed == []
+  expect advice_for(small_book(100), 0, day: 100).missed.map(it => it.name) == ["White"]
+}
+
+test "strings move to richer ground, as far as it has room" {
+  var book = small_book(100)
+  expect advice_for(book, 600).visits
+      .filter_map(it => it.shift)
+      .map(it => (it.berth.ground, it.gain))
+    == [(1, 78)]
+  expect moved(advice_for(book, 600)) == ["Green"]
+  book.sketch.grounds[0].room = 4
+  expect moved(advice_for(book, 600)) == ["White", "Green"]
+  book.sketch.grounds[0].room = 1
+  expect moved(advice_for(book, 600)) == []
+}
+
+test "no move rests on one haul, or on old ones" {
+  expect moved(advice_for(small_book(100), 600, day: 121)) != []
+  expect moved(advice_for(small_book(100), 600, day: 122)) == []
+  var book = small_book(100)
+  book.remove_trip(97)
+  expect moved(advice_for(book, 600)) == []
+}
+
+test "land in the way costs time" {
+  var book = small_book(100)
+  book.sketch.land.push(box(380, 0, 420, 500))
+  expect advice_for(book, 215).missed.map(it => it.name) == ["White"]
+}
+
+test "before the first haul, strings are planned for but no catch is promised" {
+  advice =
+    advice_for(book_of([string(10, "Red", Setting { day: 97, spot: at(100, 100), pots: 20 })]), 300)
+  expect names(advice) == ["Red"] and advice.crabs() is none
+}
+
+test "a string on empty ground is left until it's due" {
+  first = Setting { day: 90, spot: at(100, 100), pots: 20 }
+  book = book_of([string(10, "Red", first, [Haul { day: 97, crabs: 0 }])])
+  expect advice_for(book, 300).left.map(it => it.reason) == [Reason.nothing_expected]
+  expect names(advice_for(book, 300, day: 104)) == ["Red"]
+}
+
+test "every string is hauled, named or left, and none at the limit is just left" (
+  strings: List<(Spot, u8)>,
+  minutes: u8,
+) {
+  var book = small_book(100)
+  for i, (spot, age) in strings.first_items(6) {
+    book.strings.push(string(20 + i, "No. {i}", Setting {
+      day: 105 - Int(age % 16),
+      spot,
+      pots: 12,
+    }))
+  }
+
+  advice = advice_for(book, 3 * Int(minutes))
+  listed = advice.visits.map(it => it.string) + advice.missed + advice.left.map(it => it.string)
+  expect listed.map(it => it.id).sorted() == book.strings.map(it => it.id)
+  expect advice.left.all(it => it.string.soak < 7) and advice.missed.all(it => it.soak >= 7)
+  expect 10.0 * advice.miles + 1.5 * F64(advice.visits.sum(it => it.string.pots))
+    <= 3.0 * F64(minutes)
+}
