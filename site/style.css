@@ -25,21 +25,41 @@
 .tone-due { --tone: var(--due); }
 .tone-missed { --tone: var(--destructive); }
 .tone-haul { --tone: var(--haul); }
+.tone-move { --tone: var(--move); }
 .tone-idle { --tone: var(--idle); }
 
 body, .shell { background: var(--paper); }
 main.flow { max-width: 84rem; }
 h1 { font-size: 2rem; letter-spacing: -0.01em; }
-h2 { font-size: 1.3rem; }
+h2 { font: 600 1.3rem var(--font-heading); }
 
 .brand { font: 600 1.2rem var(--font-heading); }
 .brand img { width: 2rem; height: 2rem; }
 
 .chart-frame {
+  container-type: inline-size;
   overflow: hidden;
   border: 1px solid var(--ink);
   outline: 1px solid color-mix(in srgb, var(--ink) 35%, transparent);
   outline-offset: 3px;
   border-radius: 2px;
   margin: 4px;
+}
+
+/* The chart stays in sight while the lists beside it scroll. */
+.beside-chart { display: grid; grid-template-columns: minmax(0, 1fr); gap: 1.25rem; align-items: start; }
+.chart-side { display: grid; grid-template-columns: minmax(0, 1fr); gap: 0.6rem; }
+
+@media screen and (width >= 60rem) {
+  .beside-chart { grid-template-columns: minmax(0, calc((100dvh - 9rem) * 1.3)) minmax(26rem, 1fr); gap: 2rem; }
+  .chart-side { position: sticky; top: 4.5rem; }
+}
+
+.tag {
+  padding: 0.05rem 0.45rem;
+  border-radius: 0.6rem;
+  background: color-mix(in srgb, var(--tone) 11%, transparent);
+  color: var(--tone);
+  font-size: 0.8rem;
+  font-weight: 600;
 }

@@ -1,8 +1,7 @@
 // The frame round every screen.
 import calls { CallError }
 import icons { Icon }
-import ./chart/chart { Buoy, Chart }
-import ./store
+import ./screens/plan
 
 pub view Layout(children: view()) {
   <div class="shell">
@@ -10,16 +9,6 @@ pub view Layout(children: view()) {
       <a class="brand" href="/"><img src="/crab.svg" alt=""/>"Crab Pot Haul Book"</a>
     </header>
     <main class="flow">children()</main>
-  </div>
-}
-
-view Home() at "/" in Layout {
-  <div class="chart-frame">
-    <Chart label="The strings in the water">
-      for string in store.book.in_water() {
-        <Buoy spot={string.setting.spot} name={string.name} tone={:idle}/>
-      }
-    </Chart>
   </div>
 }
 

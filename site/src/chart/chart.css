@@ -1,15 +1,10 @@
-.chart {
-  container-type: inline-size;
-  width: 100%;
-  user-select: none;
-}
-
 svg {
   /* The sheet shrinks with the screen, so its symbols and words grow to stay readable. */
   --enlarge: 1;
   display: block;
   width: 100%;
   height: auto;
+  user-select: none;
 }
 
 @container (width < 620px) { svg { --enlarge: 1.3; } }
@@ -58,7 +53,7 @@ text {
 .compass text { font: 20px var(--font-heading); stroke: none; }
 
 .scale-bar path { fill: none; stroke: var(--ink); stroke-width: 2; }
-.scale-bar text { font: italic calc(16px * var(--enlarge)) var(--font-heading); text-anchor: end; }
+.scale-bar text { font: italic calc(16px * var(--enlarge)) var(--font-heading); text-anchor: start; }
 
 .rim { fill: var(--card); stroke: var(--tone); stroke-opacity: 0.4; }
 .gauge { fill: none; stroke: var(--tone); stroke-width: 4; rotate: -90deg; }
@@ -68,4 +63,4 @@ text {
 .name { font-size: 16px; font-weight: 600; stroke: var(--sea); stroke-width: 4; stroke-opacity: 0.8; }
 .lit .rim { stroke: var(--tone); stroke-width: 16; paint-order: stroke; }
 
-.shift { stroke: var(--move); stroke-width: 3; stroke-dasharray: 1 8; stroke-linecap: round; }
+.shift { fill: none; stroke: var(--move); stroke-width: 3.5; stroke-linejoin: round; }

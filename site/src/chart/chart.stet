@@ -7,25 +7,23 @@ import ../store
 pub fn points(spots: [Spot]) -> Text { spots.map(spot => "{spot.x},{spot.y}").join(" ") }
 
 pub view Chart(label: Str, children: view()) {
-  <div class="chart">
-    <svg viewBox="0 0 {sheet_width} {sheet_height}" role="img" aria-label={label}>
-      <Sea/>
-      for ground in store.sketch.grounds {
-        <polygon
-          class="ground shade-{shade(ground, store.lessons)}"
-          points={points(ground.outline.corners)}
-        />
-      }
-      for i, shore in store.sketch.land key i {
-        <polygon class="land" points={points(shore.corners)}/>
-      }
-      <Compass/>
-      <ScaleBar sketch={store.sketch}/>
-      for ground in store.sketch.grounds { <GroundLabel ground={ground}/> }
-      <Harbor spot={store.sketch.harbor}/>
-      children()
-    </svg>
-  </div>
+  <svg viewBox="0 0 {sheet_width} {sheet_height}" width="2000" role="img" aria-label={label}>
+    <Sea/>
+    for ground in store.sketch.grounds {
+      <polygon
+        class="ground shade-{shade(ground, store.lessons)}"
+        points={points(ground.outline.corners)}
+      />
+    }
+    for i, shore in store.sketch.land key i {
+      <polygon class="land" points={points(shore.corners)}/>
+    }
+    <Compass/>
+    <ScaleBar sketch={store.sketch}/>
+    for ground in store.sketch.grounds { <GroundLabel ground={ground}/> }
+    <Harbor spot={store.sketch.harbor}/>
+    children()
+  </svg>
 }
 
 // From 1 for poor ground to 5 for the richest, or 0 if it hasn't been fished.
@@ -54,9 +52,7 @@ view GroundLabel(ground: Ground) {
   (low, high) = ground.outline.bounds()
   x = ((low.x + high.x) / 2).clamp(70, sheet_width - 70)
 
-  <text class="ground-label" x={x} y={max(28, low.y + min(38, (high.y - low.y) / 4))}>
-    {ground.name}
-  </text>
+  <text class="ground-label" x={x} y={max(28, low.y - 7)}>{ground.name}</text>
 }
 
 view Harbor(spot: Spot) {
@@ -86,13 +82,13 @@ view ScaleBar(sketch: Sketch) {
     miles.with_noun("nautical mile", "nautical miles")
   }
 
-  <g class="scale-bar" transform="translate({sheet_width - 28 - length} {sheet_height - 22})">
+  <g class="scale-bar" transform="translate(24 {sheet_height - 22})">
     <path d="M0 -7V0H{length}V-7"/>
-    <text x={length - 8} y="-8">{label}</text>
+    <text x="7" y="-9">{label}</text>
   </g>
 }
 
-pub type Tone = due | missed | haul | idle
+pub type Tone = due | missed | haul | move | idle
 
 // A string's marker. Its ring shows how full the pots should be.
 pub view Buoy(
@@ -126,7 +122,5 @@ pub view Buoy(
   </g>
 }
 
-// Where a string is to be moved, or has been.
-pub view Shift(from: Spot, to: Spot) {
-  <line class="shift" x1={from.x} y1={from.y} x2={to.x} y2={to.y}/>
-}
+// The way that a string is carried to a new place.
+pub view Shift(way: [Spot]) { <polyline class="shift" points={points(way)}/> }

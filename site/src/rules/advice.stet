@@ -13,7 +13,7 @@ const ready_fill = 0.5
 // Until there are hauls to go by, strings are ranked as if a full pot held this many crabs.
 const guessed_full_pot = 10.0
 
-pub data Shift { berth: Berth, gain: Int }
+pub data Shift { berth: Berth, gain: Int, way: List<Spot> }
 
 // `arrives` is in minutes from leaving the harbor.
 pub data Visit { string: Forecast, is_due: Bool, shift: Shift?, arrives: Int }
@@ -99,7 +99,11 @@ fn visits(outlook: Outlook, survey: Survey, stops: [Stop]) -> List<Visit> {
     found.push(Visit {
       string: survey.strings[stop.job.id],
       is_due: outlook.is_due(stop.job),
-      shift: move.map(it => Shift { berth: survey.berths[it.berth], gain: it.gain }),
+      shift: move.map(it => Shift {
+        berth: survey.berths[it.berth],
+        gain: it.gain,
+        way: survey.courses[stop.job.place][stop.ends_at()].spots,
+      }),
       arrives: clock,
     })
 

@@ -1,0 +1,77 @@
+.track {
+  fill: none;
+  stroke: var(--haul);
+  stroke-width: 2.5;
+  stroke-dasharray: 10 6;
+  stroke-linejoin: round;
+  opacity: 0.8;
+}
+
+ul, ol { margin: 0; padding: 0; list-style: none; }
+
+.legend {
+  display: flex;
+  flex-wrap: wrap;
+  gap: 0.25rem 1rem;
+  color: var(--muted-foreground);
+  font-size: 0.85rem;
+}
+
+.legend li { margin: 0; }
+.legend li:not(.note)::before { content: "● "; color: var(--tone); }
+.legend .note { margin-inline-start: auto; }
+
+.hours { --gap: 0.6rem; }
+.hours label { font-weight: 600; }
+.hours output { font: 600 1.3rem var(--font-heading); }
+.hours input { width: 100%; }
+
+.totals { display: flex; justify-content: space-between; gap: 0.75rem; margin: 0; }
+.totals dt { color: var(--muted-foreground); font-size: 0.85rem; font-weight: 400; }
+.totals dd { margin: 0; font: 600 1.45rem var(--font-heading); white-space: nowrap; }
+
+.missed {
+  display: grid;
+  justify-items: start;
+  gap: 0.5rem;
+  padding: 0.9rem 1rem;
+  border: 1px solid var(--destructive);
+  border-radius: var(--radius);
+  background: var(--destructive-soft);
+}
+
+.missed h2 { display: flex; align-items: center; gap: 0.5rem; color: var(--destructive); font-size: 1.1rem; }
+
+.strings h2 { margin-block: 0.4rem; }
+
+.string {
+  display: grid;
+  grid-template-columns: auto 1fr auto;
+  align-items: center;
+  gap: 0.75rem;
+  margin: 0;
+  padding: 0.5rem 0.25rem;
+  border-top: 1px solid var(--border);
+  overflow-wrap: anywhere;
+}
+
+.string:hover { background: var(--card); }
+.string small { color: var(--muted-foreground); }
+.title { display: flex; flex-wrap: wrap; align-items: baseline; gap: 0.15rem 0.5rem; }
+.figures { display: grid; justify-items: end; }
+.arrives { color: var(--muted-foreground); font-size: 0.8rem; }
+.crabs { font: 600 1.15rem var(--font-heading); }
+.to-leave .crabs { color: var(--muted-foreground); font-weight: 400; }
+
+.order {
+  display: grid;
+  place-items: center;
+  width: 1.7rem;
+  height: 1.7rem;
+  border-radius: 50%;
+  background: var(--tone);
+  color: var(--card);
+  font-weight: 700;
+}
+
+.order:empty { scale: 0.4; }

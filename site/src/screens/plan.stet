@@ -1,0 +1,236 @@
+// The first screen: which strings to haul, move and leave.
+import icons { Icon }
+import json { Json }
+import storage
+import extra/zoomable { Zoomable }
+import ../app { Layout }
+import ../chart/chart { Buoy, Chart, Shift, Tone }
+import ../rules/advice { Advice, Left, Visit }
+import ../rules/survey { Forecast }
+import ../store
+import ../words
+
+const step_minutes = 30
+const longest_trip = 16 * 60
+
+type TripMinutes = Int where step_minutes <= it <= longest_trip
+data Wishes is Json { minutes: TripMinutes = 360 }
+
+live wishes = storage.slot("trip", Wishes {})
+
+// The string under the pointer in the lists is lit on the chart.
+var lit: Int? = none
+
+fn set_minutes(minutes: Int) {
+  @wishes.set(Wishes { minutes: TripMinutes.of(minutes) else return })
+}
+
+view PlanScreen(edit today: Bool = false) at "/" in Layout {
+  live day = store.today + if @today { 0 } else { 1 }
+  live outlook = survey.survey(store.book, store.lessons, store.waters, @day)
+  live plan = advice.advise(store.book, @outlook, @wishes.value.minutes)
+
+  <title>"Plan · Crab Pot Haul Book"</title>
+  <header>
+    <hgroup>
+      <h1>
+        if @today { "Today's haul" } else { "Tomorrow's haul" }
+      </h1>
+      <p>{words.long_date(@day)}</p>
+    </hgroup>
+    <div class="segmented" role="group" aria-label="Day to plan">
+      <button aria-pressed={@today} on.click={@today = true}>"Today"</button>
+      <button aria-pressed={not @today} on.click={@today = false}>"Tomorrow"</button>
+    </div>
+  </header>
+  <div class="beside-chart">
+    <div class="chart-side">
+      <div class="chart-frame">
+        <Zoomable label="Chart of the trip" most={4.0}><PlanChart plan={@plan}/></Zoomable>
+      </div>
+      <Legend/>
+    </div>
+    <div class="stack">
+      <Hours plan={@plan}/>
+      if not @plan.missed.is_empty() { <Missed plan={@plan}/> }
+      <ToHaul plan={@plan}/>
+      if not @plan.left.is_empty() { <ToLeave left={@plan.left}/> }
+    </div>
+  </div>
+}
+
+fn tone_of(visit: Visit) -> Tone {
+  if visit.is_due { :due } else { :haul }
+}
+
+view PlanChart(plan: Advice) {
+  <Chart label="The trip's course, and each string">
+    <polyline class="track" points={chart.points(plan.track)}/>
+    for visit in plan.visits key visit.string.id {
+      if visit.shift is some(shift) { <Shift way={shift.way}/> }
+    }
+    for left in plan.left key left.string.id { <StringBuoy string={left.string} tone={:idle}/> }
+    for string in plan.missed { <StringBuoy string={string} tone={:missed} badge="!"/> }
+    for i, visit in plan.visits key visit.string.id {
+      <StringBuoy string={visit.string} tone={tone_of(visit)} badge="{i + 1}"/>
+      if visit.shift is some(shift) {
+        <Buoy spot={shift.berth.spot} name="" tone={:move} badge="{i + 1}"/>
+      }
+    }
+  </Chart>
+}
+
+view StringBuoy(string: Forecast, tone: Tone, badge: Str = "") {
+  <Buoy
+    spot={string.spot}
+    name={string.name}
+    tone={tone}
+    badge={badge}
+    fill={string.fill}
+    is_lit={@lit == string.id}
+  />
+}
+
+view Legend() {
+  <ul class="legend">
+    <li class="tone-due">"At the soak limit"</li>
+    <li class="tone-haul">"Haul"</li>
+    <li class="tone-move">"Move to"</li>
+    <li class="tone-idle">"Leave"</li>
+    <li class="note">"Rings show how full. Greener ground is richer."</li>
+  </ul>
+}
+
+view Hours(plan: Advice) {
+  minutes = @wishes.value.minutes
+
+  <div class="card stack hours">
+    <div class="row">
+      <label for="hours">"Hours on the water"</label>
+      <output class="end" for="hours">{words.duration(minutes)}</output>
+    </div>
+    <input
+      id="hours"
+      type="range"
+      min={step_minutes}
+      max={longest_trip}
+      step={step_minutes}
+      aria-valuetext={words.duration(minutes)}
+      value={Int(minutes)}
+      on.input={set_minutes(value)}
+    />
+    <dl class="totals">
+      <div>
+        <dt>"Crabs expected"</dt>
+        <dd>
+          if plan.crabs() is some(crabs) { {crabs.with_commas()} } else { "Not known" }
+        </dd>
+      </div>
+      <div><dt>"Home after"</dt><dd>{words.duration(plan.minutes)}</dd></div>
+      <div><dt>"Miles run"</dt><dd>{plan.miles.to_fixed(1)}</dd></div>
+    </dl>
+  </div>
+}
+
+view Missed(plan: Advice) {
+  needed = plan.minutes_for_due.ceil_div(step_minutes) * step_minutes
+
+  <div class="missed" role="status">
+    <h2><Icon name={icons.triangle_alert}/>"At the soak limit, and won't fit"</h2>
+    <ul>
+      for string in plan.missed {
+        <li>
+          <strong>{string.name}</strong>
+          ", {words.days(string.soak)} on {store.sketch.name_of(string.ground)}"
+        </li>
+      }
+    </ul>
+    if needed <= longest_trip {
+      <button class="small" on.click={set_minutes(needed)}>
+        "Allow {words.duration(needed)} to haul every due string"
+      </button>
+    } else {
+      <p>"Hauling every due string would take {words.duration(plan.minutes_for_due)}."</p>
+    }
+  </div>
+}
+
+view ToHaul(plan: Advice) {
+  <div class="strings">
+    <h2>"Haul, in this order"</h2>
+    if plan.visits.is_empty() {
+      is_short = not plan.missed.is_empty() or plan.left.any(left => left.reason == :no_time)
+      <p class="muted">
+        if is_short {
+          "There isn't time to haul a string and get home."
+        } else {
+          "Nothing is worth the run yet. Stay in, and let the pots fish."
+        }
+      </p>
+    }
+    <ol class="to-haul">
+      for i, visit in plan.visits key visit.string.id {
+        <Row string={visit.string} tone={tone_of(visit)} badge="{i + 1}" arrives={visit.arrives}>
+          if visit.is_due {
+            <span class="tag tone-due">{limit_words(visit.string.soak)}</span>
+          }
+          if visit.shift is some(shift) {
+            <span class="tag tone-move">
+              "Move to {store.sketch.name_of(shift.berth.ground)}: about {shift.gain} more a haul"
+            </span>
+          }
+        </Row>
+      }
+    </ol>
+  </div>
+}
+
+fn limit_words(soak: Int) -> Text {
+  over = soak - store.book.boat.longest_soak
+  if over > 0 { return "{words.days(over)} past the limit" }
+  if over == 0 { "At the limit" } else { "Due in {words.days(-over)}" }
+}
+
+view ToLeave(left: [Left]) {
+  <div class="strings">
+    <h2>"Leave"</h2>
+    <ul class="to-leave">
+      for entry in left key entry.string.id {
+        <Row string={entry.string} tone={:idle}>
+          <span class="tag tone-idle">
+            match entry.reason {
+              :still_filling => "Still filling"
+              :nothing_expected => "Nothing expected"
+              :no_time => "No time"
+            }
+          </span>
+          if entry.string.soak + 2 >= store.book.boat.longest_soak {
+            <span class="tag tone-due">{limit_words(entry.string.soak)}</span>
+          }
+        </Row>
+      }
+    </ul>
+  </div>
+}
+
+view Row(string: Forecast, tone: Tone, badge: Str = "", arrives: Int? = none, children: view()) {
+  <li
+    class="string tone-{tone.name}"
+    on.pointerenter={@lit = string.id}
+    on.pointerleave={@lit = none}
+  >
+    <span class="order" aria-hidden="true">{badge}</span>
+    <div>
+      <div class="title"><strong>{string.name}</strong>children()</div>
+      <small>
+        "{store.sketch.name_of(string.ground)} · {words.pots(string.pots)} · {words.days(string.soak)} · {words.percent(string.fill)} full"
+      </small>
+    </div>
+    <div class="figures">
+      if string.crabs is some(crabs) {
+        <span class="crabs">"~{crabs}"<span class="sr-only">" crabs"</span></span>
+      }
+      if arrives is some(minutes) { <span class="arrives">"{words.duration(minutes)} out"</span> }
+    </div>
+  </li>
+}

@@ -1,0 +1,68 @@
+import test_tabs { css, open_tab, wait }
+import ../helpers { open_small, open_with, today }
+import ../rules/fixtures { small_book }
+
+with test_tabs
+
+test "the plan lists what to haul and leave, with the totals" {
+  tab = open_small("/")
+  tab.type("Hours on the water", "210")
+  expect tab.texts(css(".to-haul strong")) == ["White", "Red"]
+  expect tab.texts(css(".to-haul small"))
+    == ["Sand · 10 pots · 8 days · 94% full", "Reef · 20 pots · 4 days · 75% full"]
+  expect tab.texts(css(".to-haul .crabs")) == ["~38 crabs", "~150 crabs"]
+  expect tab.texts(css(".to-leave strong")) == ["Blue", "Green"]
+  expect tab.texts(css(".to-leave .tag")) == ["Still filling", "No time", "Due in 1 day"]
+  expect tab.texts(css(".to-haul .tone-due.tag")) == ["1 day past the limit"]
+}
+
+test "the totals and the course are those of the strings that are hauled" {
+  var book = small_book(today())
+  book.sketch.grounds[0].room = 2
+  tab = open_with(book, "/")
+  expect tab.texts(css(".totals dd")) == ["258", "3 h 35 min", "14.0"]
+  expect tab.texts(css(".arrives")) == ["1 h 10 min out", "1 h 45 min out", "2 h 55 min out"]
+  expect tab.attribute(css(".track"), "points") == "0,100 700,100 500,100 100,100 0,100"
+  expect ["White", "Green", "Red", "Blue"].map(
+    name => tab.texts(css(".buoy[data-name={name}] .number")).join("")
+  ) == ["1", "2", "3", ""]
+  expect tab.attribute(css(".buoy[data-name=Red] .gauge"), "stroke-dasharray") == "75 100"
+}
+
+test "a move is shown with its ground and what it should add" {
+  tab = open_small("/")
+  expect tab.texts(css(".tag.tone-move")) == ["Move to Reef: about 78 more a haul"]
+  expect (tab.attribute(css(".shift"), "points") else "").starts_with("500,100 ")
+    and tab.texts(css(".buoy.tone-move .number")) == ["2"]
+}
+
+test "a due string that won't fit is named, and a button makes the time for it" {
+  tab = open_small("/")
+  tab.type("Hours on the water", "150")
+  expect tab.texts(css(".missed li")) == ["White, 8 days on Sand"]
+  tab.click("Allow 3 h to haul every due string")
+  expect tab.count(css(".missed")) == 0 and tab.texts(css(".to-haul strong"))[0] == "White"
+  tab.reload()
+  expect tab.value("Hours on the water") == "180"
+}
+
+test "with too little time, the page says so" {
+  tab = open_small("/")
+  tab.type("Hours on the water", "30")
+  expect tab.is_visible("There isn't time to haul a string and get home.")
+  expect tab.texts(css(".totals dd")) == ["0", "0 min", "0.0"]
+}
+
+test "the plan can be for today, and moves on overnight" {
+  tab = open_small("/")
+  tab.click("Today")
+  expect tab.is_visible("Today's haul")
+    and tab.texts(css(".to-haul .tone-due.tag")) == ["At the limit"]
+  wait(24h)
+  expect tab.texts(css(".to-haul .tone-due.tag")) == ["1 day past the limit"]
+}
+
+test "the first visit shows a plan with due strings and a move" {
+  tab = open_tab("/")
+  expect tab.count(css(".to-haul .tag.tone-due")) == 2 and tab.count(css(".tag.tone-move")) > 0
+}
