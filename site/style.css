@@ -33,6 +33,9 @@ main.flow { max-width: 84rem; }
 h1 { font-size: 2rem; letter-spacing: -0.01em; }
 h2 { font: 600 1.3rem var(--font-heading); }
 
+.shell > header { padding-inline: max(1rem, (100% - 84rem) / 2 + 2.5rem); }
+.card { --background: var(--card); }
+
 .brand { font: 600 1.2rem var(--font-heading); }
 .brand img { width: 2rem; height: 2rem; }
 

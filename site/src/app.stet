@@ -1,15 +1,27 @@
 // The frame round every screen.
 import calls { CallError }
 import icons { Icon }
+import router
+import ./screens/grounds
 import ./screens/plan
 
 pub view Layout(children: view()) {
   <div class="shell">
     <header>
       <a class="brand" href="/"><img src="/crab.svg" alt=""/>"Crab Pot Haul Book"</a>
+      <nav>
+        <a href="/" aria-current={current("")}><Icon name={icons.ship}/>"Plan"</a>
+        <a href="/grounds" aria-current={current("grounds")}>
+          <Icon name={icons.chart_spline}/>"Grounds"
+        </a>
+      </nav>
     </header>
     <main class="flow">children()</main>
   </div>
+}
+
+fn current(screen: Str) -> Literal? {
+  if (router.segments().first() else "") == screen { "page" } else { none }
 }
 
 view NotFound(_error: CallError) at else in Layout {
