@@ -35,6 +35,8 @@ pub type Refusal =
   | gone
   | on_land
   | in_future
+  | no_hauls
+  | unfinished(string: Text)
   | impossible(string: Text, why: Impossible)
 
 pub fn Book.string(self, id: Int) -> read PotString? { @strings.first_where(it => it.id == id) }

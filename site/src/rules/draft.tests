@@ -1,0 +1,54 @@
+import ./fixtures { at, small_book }
+
+fn draft(day: Int, id: Int, entry: Entry) -> Draft {
+  Draft { day, entries: Map.of([id], it => (it, copy entry)) }
+}
+
+fn reading(entry: Entry, day: Int = 101, id: Int = 10) -> Reading? {
+  draft(day, id, entry).lines(small_book(100)).first_where(line => line.id == id)?.reading
+}
+
+test "a count that's short is pots lost" {
+  expect reading(Entry { crabs: " 80 ", pots: "18", added: "1" })
+    == :hauled(Haul { day: 101, crabs: 80, lost: 2, added: 1 })
+}
+
+test "no catch typed isn't a catch of none" {
+  expect reading(Entry {}) == :not_hauled and reading(Entry { pots: "20" }) == :not_hauled
+  expect reading(Entry { crabs: "0" }) == :hauled(Haul { day: 101, crabs: 0 })
+  expect reading(Entry { pots: "19" }) == :wrong(:no_catch)
+  expect reading(Entry { afterward: :moved(at(5, 5)) }) == :wrong(:no_catch)
+}
+
+test "slips are told apart" {
+  expect reading(Entry { crabs: each("-1", "1.5", "lots", "100000") }) == :wrong(:bad_catch)
+  expect reading(Entry { crabs: "5", pots: "x" }) == :wrong(:bad_pots)
+  expect reading(Entry { crabs: "5", pots: "21" }) == :wrong(:more_pots_than(20))
+  expect reading(Entry { crabs: "5", pots: "0" }) == :wrong(:catch_without_pots)
+  expect reading(Entry { crabs: "5", added: "-2" }) == :wrong(:bad_added)
+  expect reading(Entry { crabs: "5" }, day: 97) == :wrong(:already_hauled)
+  expect reading(Entry { crabs: "5" }, day: 95) == :wrong(:not_in_water)
+}
+
+test "a trip isn't written if it's empty, unfinished or in the future" {
+  var book = small_book(100)
+  expect Draft { day: 100 }.write_into(edit book, 100) fails :no_hauls
+  expect draft(100, 10, Entry { pots: "3" }).write_into(edit book, 100) fails :unfinished("Red")
+  expect draft(101, 10, Entry { crabs: "3" }).write_into(edit book, 100) fails :in_future
+}
+
+test "a trip that's opened and saved again is unchanged" {
+  var book = small_book(100)
+  entry = Entry { crabs: "80", pots: "18", added: "4", afterward: :moved(at(500, 50)) }
+  draft(99, 10, entry).write_into(edit book, 100)
+  expect Draft.of_trip(book, 99).entry(10) == entry
+  before = copy book
+  Draft.of_trip(before, 99).write_into(edit book, 100)
+  expect book == before
+}
+
+test "a correction can move a trip to another day" {
+  var book = small_book(100)
+  Draft { ..Draft.of_trip(book, 97), day: 99 }.write_into(edit book, 100)
+  expect book.strings[0].history.hauls() == [Haul { day: 99, crabs: 100 }]
+}
