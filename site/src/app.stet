@@ -2,7 +2,9 @@
 import calls { CallError }
 import icons { Icon }
 import router
+import widgets/toasts
 import ./screens/grounds
+import ./screens/log
 import ./screens/plan
 
 pub view Layout(children: view()) {
@@ -11,12 +13,16 @@ pub view Layout(children: view()) {
       <a class="brand" href="/"><img src="/crab.svg" alt=""/>"Crab Pot Haul Book"</a>
       <nav>
         <a href="/" aria-current={current("")}><Icon name={icons.ship}/>"Plan"</a>
+        <a href="/log" aria-current={current("log")}>
+          <Icon name={icons.pencil_line}/>"Log a trip"
+        </a>
         <a href="/grounds" aria-current={current("grounds")}>
           <Icon name={icons.chart_spline}/>"Grounds"
         </a>
       </nav>
     </header>
     <main class="flow">children()</main>
+    <toasts.ToastList/>
   </div>
 }
 

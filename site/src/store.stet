@@ -1,8 +1,12 @@
 // The book that's saved in this browser, and what's been learned from it.
+import json { Json }
 import locale
 import storage
 import time
+import ./rules/book { Book, Refusal }
+import ./rules/draft { Draft }
 import ./rules/example
+import ./words
 import ./rules/history { Day }
 import ./rules/learning
 import ./rules/waters { Waters }
@@ -33,3 +37,18 @@ pub live lessons = learning.learn(@catches)
 
 live land = @sketch.land
 pub live waters = Waters(@land)
+
+// Changes the book and saves it. If the change is refused, this returns why, in the page's words.
+pub fn change(make_change: pure fn(edit Book) fails Refusal) -> Text? {
+  @slot.change(book => make_change(edit book)) catch refusal { return words.refusal(refusal) }
+  none
+}
+
+// A trip that's half typed is kept too, so that it outlasts a look at another screen, or a reload.
+data Unfinished is Json { draft: Draft? = none }
+
+live unfinished = storage.slot("unfinished-trip", Unfinished {})
+
+pub live draft = @unfinished.value.draft
+
+pub fn keep_draft(draft: Draft?) { @unfinished.set(Unfinished { draft }) }

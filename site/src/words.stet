@@ -1,7 +1,8 @@
-// How days, times and counts are written on the page.
+// How days, times, counts and refusals are written on the page.
 import locale
 import time
-import ./rules/history { Day }
+import ./rules/book { Refusal }
+import ./rules/history { Day, Impossible }
 
 pub fn date_of(day: Day) -> time.Date { time.Date.from_day_number(day) }
 
@@ -13,7 +14,9 @@ pub fn days(count: Int) -> Text { count.with_noun("day", "days") }
 
 pub fn pots(count: Int) -> Text { count.with_noun("pot", "pots") }
 
-pub fn crabs(count: Int) -> Text { count.with_noun("crab", "crabs") }
+pub fn crabs(count: Int) -> Text {
+  "{count.with_commas()} {if count == 1 { "crab" } else { "crabs" }}"
+}
 
 pub fn strings(count: Int) -> Text { count.with_noun("string", "strings") }
 
@@ -22,6 +25,30 @@ pub fn percent(share: F64) -> Text { "{(100.0 * share).to_fixed(0)}%" }
 pub fn duration(minutes: Int) -> Text {
   if minutes < 60 { return "{minutes} min" }
   if minutes % 60 == 0 { "{minutes / 60} h" } else { "{minutes / 60} h {minutes % 60} min" }
+}
+
+pub fn refusal(reason: Refusal) -> Text {
+  match reason {
+    :no_name => "Give it a name."
+    :name_taken(name) => "The name {name} is already in use."
+    :gone => "That's no longer in the book."
+    :on_land => "That spot is on land."
+    :in_future => "That day hasn't come yet."
+    :no_hauls => "Give the catch of at least one string."
+    :unfinished(string) => "Look at {string}'s line before you save."
+    :impossible(string, why) => impossible(string, why)
+  }
+}
+
+fn impossible(string: Str, why: Impossible) -> Text {
+  haul = "{string}'s haul on {short_date(why.day)}"
+  match why.fault {
+    :not_in_water => "That would leave {haul} with no string in the water."
+    :no_soak => "That would leave {haul} with no time to soak."
+    :lost_too_many => "That would have {haul} lose more pots than it had."
+    :catch_without_pots => "That would leave {haul} with a catch and no pots."
+    :too_many_pots => "That would leave {haul} with over 999 pots."
+  }
 }
 
 expect [0, 59, 60, 215].map(duration) == ["0 min", "59 min", "1 h", "3 h 35 min"]

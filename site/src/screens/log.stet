@@ -1,0 +1,105 @@
+// Writing a trip into the book, or correcting one.
+import router
+import time
+import widgets/toasts
+import ../app { Layout }
+import ../rules/draft { Draft, Entry }
+import ../store
+import ../words
+import ./log_line { StringLine }
+
+view LogScreen() at "/log" in Layout {
+  live draft = store.draft else Draft { day: store.today }
+
+  <title>"Log a trip · Crab Pot Haul Book"</title>
+  <header>
+    <hgroup>
+      <h1>"Log a trip"</h1>
+      <p>"Give the catch of each string that you hauled, and leave the others blank."</p>
+    </hgroup>
+  </header>
+  <TripForm
+    draft={@draft}
+    on.change={store.keep_draft(value)}
+    on.saved={
+      store.keep_draft(none)
+      router.push("/")
+    }
+  >
+    <button type="button" disabled={store.draft is none} on.click={store.keep_draft(none)}>
+      "Clear the form"
+    </button>
+  </TripForm>
+}
+
+view TripForm(draft: Draft, children: view(), on.change: Draft, on.saved) {
+  var problem: Text? = none
+  var has_tried = false
+
+  // The field has a var of its own, since a date that's half typed is no day at all.
+  var date: time.Date? = words.date_of(draft.day)
+
+  task show_the_day {
+    restart on draft.day
+
+    @date = words.date_of(draft.day)
+  }
+
+  live lines = draft.lines(store.book)
+  live spots =
+    store.book.in_water().map(it => it.setting.spot) + @lines.filter_map(line => line.spot())
+  live hauls = draft.hauls(store.book)
+  live total =
+    "{words.crabs(@hauls.sum(haul => Int(haul.crabs)))} from {words.strings(@hauls.size)}"
+
+  fn change_entry(id: Int, entry: Entry) {
+    var changed = copy draft
+    changed.entries[id] = entry
+    @problem = none
+    on.change(changed)
+  }
+
+  fn change_day() {
+    @problem = none
+    if @date is some(chosen) { on.change(Draft { ..draft, day: chosen.day_number() }) }
+  }
+
+  fn save() {
+    (trip, today, summary) = (copy draft, store.today, copy @total)
+    @has_tried = true
+    @problem = store.change(book => trip.write_into(edit book, today))
+    if @problem is none {
+      toasts.show("Logged {summary}.", kind: :success)
+      on.saved()
+    }
+  }
+
+  <div class="beside-chart wide-list">
+    <form class="stack" on.submit={save()}>
+      <label class="date">
+        "Day of the trip"
+        <input type="date" required value={edit @date} on.input={change_day()}/>
+      </label>
+      <div class="lines">
+        for line in @lines {
+          <StringLine
+            line={line}
+            day={draft.day}
+            taken={@spots}
+            has_tried={@has_tried}
+            on.change={change_entry(line.id, value)}
+          />
+        }
+      </div>
+      if @lines.is_empty() {
+        <p class="muted">"No string was waiting to be hauled on {words.long_date(draft.day)}."</p>
+      }
+      <div class="save-bar">
+        if @problem is some(message) { <p class="danger" role="alert">{message}</p> }
+        <output>{@total}</output>
+        children()
+        <button class="primary">"Save the trip"</button>
+      </div>
+    </form>
+  </div>
+}

@@ -1,0 +1,71 @@
+import test_tabs { css, wait }
+import ../helpers { open_small }
+
+with test_tabs
+
+test "the form lists the strings that could have been hauled that day" {
+  tab = open_small("/log")
+  expect tab.texts(css(".line strong")) == ["Red", "Green", "White"]
+  expect tab.texts(css(".line small")) == ["Reef · 3 days", "Sand · 5 days", "Sand · 7 days"]
+  expect tab.value("Pots up on White") == "10"
+}
+
+test "a logged trip changes the plan: its soak starts over, with fewer pots, at the new ground" {
+  tab = open_small("/log")
+  tab.type("Crabs in White", "30")
+  tab.type("Pots up on White", "8")
+  tab.type("Then, for White", "To Reef")
+  tab.type("Crabs in Green", "0")
+  tab.type("Then, for Green", "Brought ashore")
+  expect tab.texts(css(".remark"))
+    == ["2 pots lost. It goes back with 8. This catch counts for Sand."]
+  expect tab.texts(css("output")) == ["30 crabs from 2 strings"]
+  tab.click("Save the trip")
+  expect tab.address() == "/" and tab.is_visible("Logged 30 crabs from 2 strings.")
+  tab.reload()
+  expect tab.texts(css(".string strong")) == ["Red", "Blue", "White"]
+  expect tab.texts(css(".string small"))[2].starts_with("Reef · 8 pots · 1 day")
+  tab.click("Log a trip")
+  expect tab.texts(css(".line strong")) == ["Red"] and tab.is_disabled("Clear the form")
+}
+
+test "a slip is pointed out, and nothing is saved until it's mended" {
+  tab = open_small("/log")
+  tab.click("Save the trip")
+  expect tab.is_visible("Give the catch of at least one string.")
+  tab.type("Crabs in Red", "90")
+  tab.type("Pots up on Green", "25")
+  tab.click("Save the trip")
+  expect tab.is_visible("Look at Green's line before you save.")
+  expect tab.is_visible("Give its catch too, even if that's 0.")
+  tab.type("Crabs in Green", "40")
+  expect tab.has_text(css(".remark"), "It only had 20 pots.")
+  tab.type("Pots up on Green", "20")
+  tab.type("New pots on Green", "5")
+  tab.click("Save the trip")
+  expect tab.is_visible("Logged 130 crabs from 2 strings.")
+    and tab.count(css(".string small"), showing: "Sand · 25 pots") == 1
+}
+
+test "a half typed trip outlasts a reload and the night, and keeps its day" {
+  tab = open_small("/log")
+  day = tab.value("Day of the trip")
+  tab.type("Crabs in Red", "90")
+  wait(24h)
+  tab.reload()
+  expect tab.value("Crabs in Red") == "90" and tab.value("Day of the trip") == day
+  tab.click("Clear the form")
+  expect tab.value("Crabs in Red") == "" and tab.value("Day of the trip") != day
+}
+
+test "changing the day keeps what's typed, and checks it against that day" {
+  tab = open_small("/log")
+  tab.type("Crabs in Red", "90")
+  tab.type("Day of the trip", "2027-02-26")
+  tab.focus("Crabs in Red")
+  expect tab.value("Crabs in Red") == "90"
+    and tab.has_text(css(".remark"), "It already has a haul on this day.")
+  tab.type("Day of the trip", "2027-03-02")
+  tab.click("Save the trip")
+  expect tab.is_visible("That day hasn't come yet.")
+}

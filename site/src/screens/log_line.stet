@@ -1,0 +1,135 @@
+// One string's part of the trip form.
+import widgets/toasts
+import ../rules/draft { Entry, Line, Slip }
+import ../rules/geometry { Spot }
+import ../rules/history { Afterward, Day, Haul }
+import ../store
+import ../words
+
+// `taken` has the other strings' places, which a move to a ground keeps clear of.
+pub view StringLine(line: Line, day: Day, taken: [Spot], has_tried: Bool, on.change: Entry) {
+  fn put_back(choice: Str) {
+    if afterward_for(choice, taken) is some(afterward) {
+      on.change(Entry { ..line.entry, afterward })
+    }
+  }
+
+  entry = line.entry
+
+  <div class="line" class.hauled={line.reading is :hauled(_)} role="group" aria-label={line.name}>
+    <div class="name">
+      <strong>{line.name}</strong>
+      if line.before is some(before) {
+        <small>"{store.sketch.name_at(before.spot)} · {words.days(day - before.day)}"</small>
+      }
+    </div>
+    <label>
+      <span>"Crabs"</span>
+      <input
+        inputmode="numeric"
+        autocomplete="off"
+        aria-label="Crabs in {line.name}"
+        value={entry.crabs}
+        on.input={on.change(Entry { ..entry, crabs: value })}
+      />
+    </label>
+    <label>
+      <span>"Pots up"</span>
+      <input
+        inputmode="numeric"
+        autocomplete="off"
+        aria-label="Pots up on {line.name}"
+        value={pots_shown(line)}
+        on.input={on.change(Entry { ..entry, pots: value })}
+      />
+    </label>
+    <label>
+      <span>"New pots"</span>
+      <input
+        inputmode="numeric"
+        autocomplete="off"
+        aria-label="New pots on {line.name}"
+        value={entry.added}
+        on.input={on.change(Entry { ..entry, added: value })}
+      />
+    </label>
+    <label class="afterward">
+      <span>"Then"</span>
+      <select
+        aria-label="Then, for {line.name}"
+        value={choice_for(entry.afterward)}
+        on.change={put_back(value)}
+      >
+        <option value="reset">"Same spot"</option>
+        for ground in store.sketch.grounds {
+          <option value="{ground.id}">"To {ground.name}"</option>
+        }
+        if choice_for(entry.afterward) == "open" { <option value="open">"To open water"</option> }
+        <option value="ashore">"Brought ashore"</option>
+      </select>
+    </label>
+    match line.reading {
+      :not_hauled => {}
+      :hauled(haul) => if remarks(line, haul) is some(text) { <p class="remark">{text}</p> }
+      :wrong(slip) => <p class="remark" class.danger={has_tried or slip != :no_catch}>
+        {explain(slip)}
+      </p>
+    }
+  </div>
+}
+
+fn pots_shown(line: Line) -> Text {
+  line.entry.pots else (line.before.map(it => "{it.pots}") else "")
+}
+
+fn choice_for(afterward: Afterward) -> Text {
+  match afterward {
+    :reset => "reset"
+    :ashore => "ashore"
+    :moved(spot) => store.sketch.ground_at(spot).map(id => "{id}") else "open"
+  }
+}
+
+fn afterward_for(choice: Str, taken: [Spot]) -> Afterward? {
+  if choice == "reset" { return :reset }
+  if choice == "ashore" { return :ashore }
+  ground = try store.sketch.ground(try choice.to_int())
+  spot = store.sketch.free_spot(ground, taken) else {
+    toasts.show("{ground.name} is covered by land or by other grounds.", kind: :warning)
+    return none
+  }
+
+  :moved(spot)
+}
+
+// What the haul will do to the book, where that isn't plain.
+fn remarks(line: Line, haul: Haul) -> Text? {
+  before = try line.before
+  pots_after = before.pots - haul.lost + haul.added
+  var said = List<Text>()
+  if haul.lost > 0 { said.push("{words.pots(haul.lost)} lost.") }
+  if pots_after == 0 { said.push("The whole string is gone.") }
+  if pots_after > 0 and haul.afterward != :ashore and haul.lost + haul.added > 0 {
+    said.push("It goes back with {pots_after}.")
+  }
+
+  if haul.afterward is :moved(_) {
+    said.push("This catch counts for {store.sketch.name_at(before.spot)}.")
+  }
+
+  if said.is_empty() { none } else { said.join(" ") }
+}
+
+fn explain(slip: Slip) -> Text {
+  match slip {
+    :no_catch => "Give its catch too, even if that's 0."
+    :bad_catch => "Give the catch as a whole number, up to 99,999."
+    :bad_pots => "Give the pots that came up as a whole number."
+    :more_pots_than(count) =>
+      "It only had {words.pots(count)}. Put any that you tied on under New pots."
+    :bad_added => "Give the new pots as a whole number, up to 999."
+    :catch_without_pots => "There can't be a catch if no pots came up."
+    :not_in_water => "It wasn't in the water before this day."
+    :already_hauled => "It already has a haul on this day. You can correct that in the book."
+  }
+}
