@@ -55,6 +55,7 @@ h2 { font: 600 1.3rem var(--font-heading); }
 
 @media screen and (width >= 60rem) {
   .beside-chart { grid-template-columns: minmax(0, calc((100dvh - 9rem) * 1.3)) minmax(26rem, 1fr); gap: 2rem; }
+  .beside-chart.after-form { grid-template-columns: minmax(33rem, 1fr) minmax(0, 1.15fr); }
   .chart-side { position: sticky; top: 4.5rem; }
 }
 

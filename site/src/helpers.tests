@@ -1,6 +1,6 @@
 // Opens the page on a book that's small enough to check by hand.
 import json
-import test_tabs { BrowserTab, open_blank_tab }
+import test_tabs { BrowserTab, css, open_blank_tab }
 import time
 import ./rules/book { Book }
 import ./rules/fixtures
@@ -15,3 +15,19 @@ pub fn open_with(book: Book, address: Str) -> BrowserTab {
 }
 
 pub fn open_small(address: Str) -> BrowserTab { open_with(fixtures.small_book(today()), address) }
+
+// Points at a spot on the sketch.
+pub fn point(tab: BrowserTab, x: Int, y: Int) {
+  scale = tab.bounding_box(css(".pad")).width / 1000.0
+  tab.point_at(css(".pad"), F64(x) * scale, F64(y) * scale)
+}
+
+// Presses at the first spot and lets go at the last. With one spot, that's a tap.
+pub fn draw(tab: BrowserTab, spots: [(Int, Int)]) {
+  for i, (x, y) in spots {
+    point(tab, x, y)
+    if i == 0 { tab.pointer_down() }
+  }
+
+  tab.pointer_up()
+}

@@ -6,6 +6,7 @@ import ../app { Layout }
 import ../rules/draft { Draft, Entry }
 import ../store
 import ../words
+import ./log_chart { LogChart }
 import ./log_line { StringLine }
 
 view LogScreen() at "/log" in Layout {
@@ -74,7 +75,7 @@ view TripForm(draft: Draft, children: view(), on.change: Draft, on.saved) {
     }
   }
 
-  <div class="beside-chart wide-list">
+  <div class="beside-chart after-form">
     <form class="stack" on.submit={save()}>
       <label class="date">
         "Day of the trip"
@@ -101,5 +102,9 @@ view TripForm(draft: Draft, children: view(), on.change: Draft, on.saved) {
         <button class="primary">"Save the trip"</button>
       </div>
     </form>
+    <LogChart
+      lines={@lines}
+      on.place={change_entry(value.0, Entry { ..draft.entry(value.0), afterward: :moved(value.1) })}
+    />
   </div>
 }

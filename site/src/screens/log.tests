@@ -1,5 +1,6 @@
 import test_tabs { css, wait }
-import ../helpers { open_small }
+import ../helpers { draw, open_small, open_with, point, today }
+import ../rules/fixtures { box, small_book }
 
 with test_tabs
 
@@ -68,4 +69,41 @@ test "changing the day keeps what's typed, and checks it against that day" {
   tab.type("Day of the trip", "2027-03-02")
   tab.click("Save the trip")
   expect tab.is_visible("That day hasn't come yet.")
+}
+
+test "a buoy is dragged to its new position, or tapped there" {
+  tab = open_small("/log")
+  draw(tab, [(505, 105), (400, 150), (300, 180)])
+  expect tab.value("Then, for Green") == "1" and tab.value("Then, for White") == "reset"
+  draw(tab, [(700, 100)])
+  expect tab.is_visible("Now tap where White was set.")
+  draw(tab, [(800, 400)])
+  expect tab.value("Then, for White") == "open" and tab.count(css(".shift")) == 2
+  tab.type("Crabs in Green", "40")
+  tab.type("Crabs in White", "20")
+  tab.click("Save the trip")
+  expect tab.count(css(".string small"), showing: "Open water · 10 pots") == 1
+  expect tab.count(css(".string small"), showing: "Reef · 20 pots") == 3
+}
+
+test "a drag that's given up, or ends on land, moves nothing" {
+  var book = small_book(today())
+  book.sketch.land.push(box(400, 300, 600, 450))
+  tab = open_with(book, "/log")
+  point(tab, 500, 100)
+  tab.pointer_down()
+  point(tab, 300, 180)
+  expect tab.count(css(".shift")) == 1
+  tab.press("escape")
+  tab.pointer_up()
+  draw(tab, [(500, 100), (500, 400)])
+  expect tab.is_visible("That spot is on land.")
+  expect tab.count(css(".shift")) == 0 and tab.value("Then, for Green") == "reset"
+}
+
+test "a buoy can be moved with the keys" {
+  tab = open_small("/log")
+  tab.focus(css(".pad"))
+  for key in ["up"].repeat(14) + ["enter"] + ["left"].repeat(10) + ["enter"] { tab.press(key) }
+  expect tab.attribute(css(".buoy[data-name=Green]"), "transform") == "translate(300 100)"
 }
