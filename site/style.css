@@ -36,6 +36,7 @@ h2 { font: 600 1.3rem var(--font-heading); }
 .shell > header { padding-inline: max(1rem, (100% - 84rem) / 2 + 2.5rem); }
 .card { --background: var(--card); }
 
+.tools { --gap: 0.1rem; flex-wrap: nowrap; }
 .brand { font: 600 1.2rem var(--font-heading); }
 .brand img { width: 2rem; height: 2rem; }
 

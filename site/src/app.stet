@@ -3,7 +3,10 @@ import calls { CallError }
 import icons { Icon }
 import router
 import widgets/toasts
+import widgets/tooltips
 import ./screens/grounds
+import ./screens/hauls
+import ./store
 import ./screens/log
 import ./screens/plan
 
@@ -19,10 +22,32 @@ pub view Layout(children: view()) {
         <a href="/grounds" aria-current={current("grounds")}>
           <Icon name={icons.chart_spline}/>"Grounds"
         </a>
+        <a href="/book" aria-current={current("book")}><Icon name={icons.book_open}/>"Book"</a>
       </nav>
+      <div class="row tools">
+        <button
+          class="ghost icon"
+          aria-label="Undo"
+          data-tip="Undo"
+          disabled={not store.can_undo}
+          on.click={store.step_back()}
+        >
+          <Icon name={icons.undo_2}/>
+        </button>
+        <button
+          class="ghost icon"
+          aria-label="Redo"
+          data-tip="Redo"
+          disabled={not store.can_redo}
+          on.click={store.step_forward()}
+        >
+          <Icon name={icons.redo_2}/>
+        </button>
+      </div>
     </header>
     <main class="flow">children()</main>
     <toasts.ToastList/>
+    <tooltips.Tooltips/>
   </div>
 }
 

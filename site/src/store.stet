@@ -3,6 +3,7 @@ import json { Json }
 import locale
 import storage
 import time
+import extra/undo
 import ./rules/book { Book, Refusal }
 import ./rules/draft { Draft }
 import ./rules/example
@@ -28,7 +29,13 @@ task follow_the_date {
 
 var first_book = example.example_book(local_day())
 
-live slot = storage.slot("haul-book", @first_book)
+live slot = storage.slot("haul-book", @first_book, on.outside_change: @steps.clear())
+
+// Undo forgets its steps when another tab saves, since going back would erase that tab's work.
+var steps = undo.History<Book>.new(max_steps: 50)
+
+pub live can_undo = @steps.can_undo()
+pub live can_redo = @steps.can_redo()
 
 pub live book = @slot.value
 pub live sketch = @book.sketch
@@ -40,8 +47,26 @@ pub live waters = Waters(@land)
 
 // Changes the book and saves it. If the change is refused, this returns why, in the page's words.
 pub fn change(make_change: pure fn(edit Book) fails Refusal) -> Text? {
-  @slot.change(book => make_change(edit book)) catch refusal { return words.refusal(refusal) }
+  before = @slot.change(book => {
+    unchanged = copy book
+    make_change(edit book)
+    unchanged
+  }) catch refusal {
+    return words.refusal(refusal)
+  }
+
+  if before != @slot.value { @steps.record(before) }
   none
+}
+
+pub fn step_back() {
+  var restored = copy @book
+  if @steps.undo(edit restored) { @slot.set(restored) }
+}
+
+pub fn step_forward() {
+  var restored = copy @book
+  if @steps.redo(edit restored) { @slot.set(restored) }
 }
 
 // A trip that's half typed is kept too, so that it outlasts a look at another screen, or a reload.

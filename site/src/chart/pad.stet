@@ -59,7 +59,10 @@ pub view Pad(label: Str, edit stroke: List<Spot>, children: view(), on.finish: L
 }
 
 fn spot_under(pointer: PointerEvent) -> Spot {
-  Spot.nearest(pointer.x * F64(sheet_width) / pointer.width, pointer.y * F64(sheet_height) / pointer.height)
+  Spot.nearest(
+    pointer.x * F64(sheet_width) / pointer.width,
+    pointer.y * F64(sheet_height) / pointer.height,
+  )
 }
 
 // A hand is never quite still, so a stroke that stays this close to where it began is a tap.

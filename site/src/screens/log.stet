@@ -1,4 +1,5 @@
 // Writing a trip into the book, or correcting one.
+import locale
 import router
 import time
 import widgets/toasts
@@ -33,6 +34,47 @@ view LogScreen() at "/log" in Layout {
   </TripForm>
 }
 
+view CorrectionScreen(date: time.Date) at "/book/{date}" in Layout {
+  var changed: Draft? = none
+  var problem: Text? = none
+
+  live logged = Draft.of_trip(store.book, date.day_number())
+
+  fn remove_trip() {
+    day = date.day_number()
+    @problem = store.change(book => book.remove_trip(day))
+    if @problem is none {
+      toasts.show("Removed the trip of {words.short_date(day)}.")
+      router.push("/book")
+    }
+  }
+
+  <title>"Correct a trip · Crab Pot Haul Book"</title>
+  <header>
+    <hgroup>
+      <h1>"The trip of {words.long_date(date.day_number())}"</h1>
+      <p>"A change to a string's pots or position carries through to its later hauls."</p>
+    </hgroup>
+    if not @logged.entries.is_empty() {
+      <button class="danger" on.click={remove_trip()}>"Remove this trip"</button>
+    }
+  </header>
+  if @problem is some(message) { <p class="alert danger" role="alert">{message}</p> }
+  if @logged.entries.is_empty() {
+    <div class="empty">
+      <p>"The book has no trip on this day."</p><a href="/book">"Back to the book"</a>
+    </div>
+  } else {
+    <TripForm
+      draft={@changed else @logged}
+      on.change={@changed = value}
+      on.saved={router.push("/book")}
+    >
+      <a class="button" href="/book">"Cancel"</a>
+    </TripForm>
+  }
+}
+
 view TripForm(draft: Draft, children: view(), on.change: Draft, on.saved) {
   var problem: Text? = none
   var has_tried = false
@@ -49,6 +91,9 @@ view TripForm(draft: Draft, children: view(), on.change: Draft, on.saved) {
   live lines = draft.lines(store.book)
   live spots =
     store.book.in_water().map(it => it.setting.spot) + @lines.filter_map(line => line.spot())
+  live already_logged = store.catches
+    .filter(it => it.soak.haul.day == draft.day and draft.corrects != draft.day)
+    .map(it => it.string)
   live hauls = draft.hauls(store.book)
   live total =
     "{words.crabs(@hauls.sum(haul => Int(haul.crabs)))} from {words.strings(@hauls.size)}"
@@ -92,7 +137,12 @@ view TripForm(draft: Draft, children: view(), on.change: Draft, on.saved) {
           />
         }
       </div>
-      if @lines.is_empty() {
+      if not @already_logged.is_empty() {
+        <p class="muted already">
+          "Already logged that day: {locale.list(@already_logged)}. "
+          <a href="/book/{words.date_of(draft.day)}">"Correct that trip"</a>
+        </p>
+      } else if @lines.is_empty() {
         <p class="muted">"No string was waiting to be hauled on {words.long_date(draft.day)}."</p>
       }
       <div class="save-bar">

@@ -39,12 +39,24 @@ pub view LogChart(lines: [Line], on.place: (Int, Spot)) {
     <Pad label="New positions" stroke={edit @stroke} on.finish={finish(value)}>
       for line in lines {
         before = line.before else continue
-        spot = if @dragged == line.id { @stroke.last() else before.spot } else { line.spot() else before.spot }
+        spot = if @dragged == line.id {
+          @stroke.last() else before.spot
+        } else {
+          line.spot() else before.spot
+        }
         if spot != before.spot { <Shift way={[before.spot, spot]}/> }
         <Buoy
           spot={spot}
           name={line.name}
-          tone={if spot != before.spot { :move } else if line.reading is :hauled(_) { :haul } else { :idle }}
+          tone={
+            if spot != before.spot {
+              :move
+            } else if line.reading is :hauled(_) {
+              :haul
+            } else {
+              :idle
+            }
+          }
           badge={if line.reading is :hauled(_) { "✓" } else { "" }}
           is_lit={@picked == line.id}
         />

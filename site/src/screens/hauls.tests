@@ -1,0 +1,91 @@
+import test_tabs { BrowserTab, css, open_tab }
+import ../helpers { open_small, open_with, today }
+import ../rules/book { Book }
+import ../rules/fixtures { at, book_of, string }
+import ../rules/history { Haul, Setting }
+
+with test_tabs
+
+// The tests' today is March 1, 2027.
+fn with_a_move() -> Book {
+  day = today()
+  book_of([
+    string(10, "Red", Setting { day: day - 9, spot: at(100, 100), pots: 20 }, [
+      Haul { day: day - 6, crabs: 90, lost: 2, afterward: :moved(at(500, 100)) },
+      Haul { day: day - 4, crabs: 36, added: 3 },
+      Haul { day, crabs: 62, lost: 1, afterward: :ashore },
+    ]),
+  ])
+}
+
+fn column(tab: BrowserTab, number: Int) -> List<Text> {
+  tab.texts(css("tbody td:nth-child({number})"))
+}
+
+test "the book credits each catch to where it soaked, with the pots that came up" {
+  tab = open_with(with_a_move(), "/book")
+  expect tab.has_text(css(".summary"), "188 crabs from 3 trips.")
+  expect column(tab, 1) == ["Mar 1, 2027", "Feb 25, 2027", "Feb 23, 2027"]
+  expect column(tab, 3) == ["Sand", "Sand", "Reef"]
+  expect column(tab, 4) == ["4", "2", "3"]
+  expect column(tab, 5) == ["20", "18", "18"]
+  expect column(tab, 6) == ["62", "36", "90"]
+  expect column(tab, 7) == ["3.1", "2.0", "5.0"]
+  expect column(tab, 8)
+    == ["1 pot lost · Brought ashore", "3 pots added", "2 pots lost · Moved to Sand"]
+}
+
+test "a correction carries through to later hauls, and can be undone and redone" {
+  tab = open_with(with_a_move(), "/book")
+  tab.click("Correct Red's haul on Feb 23, 2027")
+  expect tab.value("Crabs in Red") == "90" and tab.value("Pots up on Red") == "18"
+  tab.type("Pots up on Red", "15")
+  tab.type("Then, for Red", "Same spot")
+  tab.click("Save the trip")
+  expect column(tab, 3) == ["Reef", "Reef", "Reef"] and column(tab, 5) == ["17", "15", "15"]
+  tab.click("Undo")
+  expect column(tab, 5) == ["20", "18", "18"] and tab.is_disabled("Undo")
+  tab.click("Redo")
+  expect column(tab, 5) == ["17", "15", "15"]
+}
+
+test "a correction that a later haul rules out is refused, and names that haul" {
+  tab = open_with(with_a_move(), "/book/2027-02-23")
+  tab.type("Then, for Red", "Brought ashore")
+  tab.click("Save the trip")
+  expect tab.is_visible("That would leave Red's haul on Feb 25 with no string in the water.")
+  tab.click("Cancel")
+  expect column(tab, 3) == ["Sand", "Sand", "Reef"] and tab.is_disabled("Undo")
+}
+
+test "removing a trip lengthens the next soak" {
+  tab = open_with(with_a_move(), "/book/2027-02-25")
+  tab.click("Remove this trip")
+  expect column(tab, 4) == ["6", "3"] and column(tab, 5) == ["17", "18"]
+  tab.back()
+  expect tab.is_visible("The book has no trip on this day.")
+}
+
+test "the form points to what's already logged that day" {
+  tab = open_small("/log")
+  expect tab.has_text(css(".already"), "Already logged that day: Blue.")
+  tab.click("Correct that trip")
+  expect tab.value("Crabs in Blue") == "100" and tab.count(css(".already")) == 0
+}
+
+test "two tabs both keep their hauls, and neither can undo the other's" {
+  first = open_small("/book/2027-03-01")
+  second = open_tab("/log")
+  first.type("Crabs in Blue", "110")
+  second.type("Crabs in Red", "7")
+  second.click("Save the trip")
+  expect second.is_enabled("Undo")
+  first.click("Save the trip")
+  expect first.has_text(css(".summary"), "277 crabs") and second.is_disabled("Undo")
+}
+
+test "an empty book leads to the form" {
+  tab = open_with(book_of([]), "/book")
+  tab.click("Log your first trip")
+  expect tab.is_visible("No string was waiting to be hauled on Monday, Mar 1.")
+}
