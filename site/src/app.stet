@@ -2,10 +2,12 @@
 import calls { CallError }
 import icons { Icon }
 import router
+import widgets/dialog
 import widgets/toasts
 import widgets/tooltips
 import ./screens/grounds
 import ./screens/hauls
+import ./screens/sketching
 import ./store
 import ./screens/log
 import ./screens/plan
@@ -23,6 +25,7 @@ pub view Layout(children: view()) {
           <Icon name={icons.chart_spline}/>"Grounds"
         </a>
         <a href="/book" aria-current={current("book")}><Icon name={icons.book_open}/>"Book"</a>
+        <a href="/sketch" aria-current={current("sketch")}><Icon name={icons.map}/>"Sketch"</a>
       </nav>
       <div class="row tools">
         <button
@@ -46,6 +49,7 @@ pub view Layout(children: view()) {
       </div>
     </header>
     <main class="flow">children()</main>
+    <dialog.ConfirmDialog/>
     <toasts.ToastList/>
     <tooltips.Tooltips/>
   </div>

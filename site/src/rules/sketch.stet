@@ -39,6 +39,16 @@ pub fn Sketch.name_at(self, spot: Spot) -> Text { @name_of(@ground_at(spot)) }
 
 pub fn Sketch.is_land(self, spot: Spot) -> Bool { @land.any(shore => shore.holds(spot)) }
 
+// Rubs out whatever is on top at a spot. Land is drawn over the grounds.
+pub fn Sketch.erase_at(edit self, spot: Spot) {
+  if @land.find_last_where(shore => shore.holds(spot)) is some(at) {
+    _ = @land.remove(at)
+  } else {
+    id = @ground_at(spot)
+    @grounds.retain(ground => ground.id != id)
+  }
+}
+
 pub fn Sketch.miles(self, length: F64) -> F64 {
   length * F64(@miles_across) / F64(geometry.sheet_width)
 }

@@ -1,0 +1,104 @@
+import test_tabs { css, role }
+import ../helpers { draw, open_small }
+
+with test_tabs
+
+test "a ground that's drawn round a string takes that string and its hauls" {
+  tab = open_small("/sketch")
+  draw(tab, [(650, 50), (740, 50), (740, 150), (650, 150)])
+  tab.type("Name", "reef")
+  tab.click("Add the ground")
+  expect tab.is_visible("The name Reef is already in use.")
+  tab.type("Name", "Wreck")
+  tab.click("Add the ground")
+  expect tab.texts(css(".grounds small"))
+    == ["2 strings, with room for 3", "1 string, with room for 3", "1 string, with room for 3"]
+  tab.click("Grounds")
+  expect tab.texts(css(".comparison strong")).has("Wreck")
+}
+
+test "a line isn't a ground, and a canceled ground leaves nothing behind" {
+  tab = open_small("/sketch")
+  draw(tab, [(100, 500), (300, 500)])
+  expect tab.is_visible("Draw a loop, with some room inside it.")
+  draw(tab, [(500, 500)])
+  tab.click("Cancel")
+  expect tab.count(css(".ground")) == 2 and tab.is_disabled("Undo")
+}
+
+test "land is drawn and erased, and takes no string" {
+  tab = open_small("/sketch?tool=land")
+  draw(tab, [(60, 150), (200, 150), (200, 300), (60, 300)])
+  tab.click("String")
+  draw(tab, [(100, 200)])
+  expect tab.is_visible("That spot is on land.") and tab.count(role(:dialog)) == 0
+  tab.click("Erase")
+  draw(tab, [(100, 200)])
+  expect tab.count(css(".land")) == 0 and tab.count(css(".ground")) == 2
+  draw(tab, [(100, 200)])
+  expect tab.texts(css(".ground-label")) == ["Sand"]
+}
+
+test "a new string is planned for, from the day it was set" {
+  tab = open_small("/sketch?tool=string")
+  draw(tab, [(300, 150)])
+  expect tab.is_visible("A new string on Reef")
+  tab.type("Name", "Gold")
+  tab.type("Pots", "12")
+  tab.type("Day it was set", "2027-03-02")
+  tab.click("Add the string")
+  expect tab.is_visible("That day hasn't come yet.")
+  tab.type("Day it was set", "2027-02-26")
+  tab.click("Add the string")
+  tab.click("Plan")
+  expect tab.texts(css(".to-haul small")).has("Reef · 12 pots · 4 days · 75% full")
+}
+
+test "the boat's numbers and the harbor set the plan's times" {
+  tab = open_small("/sketch?tool=harbor")
+  draw(tab, [(700, 400)])
+  for (field, number) in [
+    ("Speed, in knots", "12"),
+    ("Pots hauled in an hour", "20"),
+    ("Miles across the sketch", "20"),
+    ("Longest soak, in days", "8"),
+  ] {
+    tab.type(field, number)
+    tab.press("enter")
+  }
+
+  tab.click("Plan")
+  tab.type("Hours on the water", "120")
+  expect tab.texts(css(".to-haul .tone-due.tag")) == ["At the limit"]
+  expect tab.texts(css(".totals dd")) == ["38", "1 h 30 min", "12.0"]
+}
+
+test "a speed of nothing isn't taken" {
+  tab = open_small("/sketch")
+  tab.type("Speed, in knots", "0")
+  tab.click("Land")
+  expect tab.value("Speed, in knots") == "6" and tab.is_disabled("Undo")
+}
+
+test "a ground is renamed, and a string's first setting mended" {
+  tab = open_small("/sketch")
+  tab.click("Change the ground Sand")
+  tab.type("Name", "Shingle")
+  tab.click("Save")
+  tab.click("Change the string Red")
+  tab.type("Pots", "25")
+  tab.type("Where", "Shingle")
+  tab.click("Save")
+  expect tab.texts(css(".strings small"))[0] == "25 pots on Shingle since Feb 26"
+}
+
+test "a string with hauls is only removed after a question" {
+  tab = open_small("/sketch")
+  tab.click("Change the string Red")
+  tab.click("Remove it")
+  tab.press("escape")
+  expect tab.count(css(".strings li")) == 4
+  tab.click("Remove it")
+  tab.click("Remove")
+  expect tab.count(css(".strings li")) == 3 and tab.count(role(:dialog)) == 0
+}
