@@ -5,6 +5,7 @@ import router
 import widgets/dialog
 import widgets/toasts
 import widgets/tooltips
+import ./keeping { Keeping, Notices }
 import ./screens/grounds
 import ./screens/hauls
 import ./screens/sketching
@@ -48,7 +49,11 @@ pub view Layout(children: view()) {
         </button>
       </div>
     </header>
-    <main class="flow">children()</main>
+    <main class="flow">
+      <Notices/>
+      children()
+      <Keeping/>
+    </main>
     <dialog.ConfirmDialog/>
     <toasts.ToastList/>
     <tooltips.Tooltips/>

@@ -18,3 +18,14 @@ test "an unknown address leads back to the plan" {
   tab.click("Back to the plan")
   expect tab.address() == "/"
 }
+
+test "every screen fits a phone" {
+  tab = open_tab(each("/", "/log", "/grounds", "/book", "/sketch"))
+  tab.resize(360, 740)
+  expect not tab.overflows_horizontally(css("html"))
+}
+
+test "no string of clicks and keys breaks the page" {
+  set_time_limit(120s)
+  open_small(each("/", "/log", "/sketch", "/book")).run_random_steps(40)
+}

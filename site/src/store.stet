@@ -27,9 +27,11 @@ task follow_the_date {
   }
 }
 
+const book_key = "haul-book"
+
 var first_book = example.example_book(local_day())
 
-live slot = storage.slot("haul-book", @first_book, on.outside_change: @steps.clear())
+live slot = storage.slot(book_key, @first_book, on.outside_change: @steps.clear())
 
 // Undo forgets its steps when another tab saves, since going back would erase that tab's work.
 var steps = undo.History<Book>.new(max_steps: 50)
@@ -38,12 +40,15 @@ pub live can_undo = @steps.can_undo()
 pub live can_redo = @steps.can_redo()
 
 pub live book = @slot.value
+pub live is_unreadable = @slot.is_unreadable
 pub live sketch = @book.sketch
 pub live catches = @book.catches()
 pub live lessons = learning.learn(@catches)
 
 live land = @sketch.land
 pub live waters = Waters(@land)
+
+pub fn saved_text() -> Text { Storage.get(:local, book_key) else "" }
 
 // Changes the book and saves it. If the change is refused, this returns why, in the page's words.
 pub fn change(make_change: pure fn(edit Book) fails Refusal) -> Text? {
@@ -57,6 +62,12 @@ pub fn change(make_change: pure fn(edit Book) fails Refusal) -> Text? {
 
   if before != @slot.value { @steps.record(before) }
   none
+}
+
+// What was typed for the old book's strings would mean nothing in the new one.
+pub fn replace_book(other: Book) {
+  _ = change(book => book = copy other)
+  keep_draft(none)
 }
 
 pub fn step_back() {

@@ -9,6 +9,7 @@ import ../rules/advice { Advice, Left, Visit }
 import ../rules/survey { Forecast }
 import ../store
 import ../words
+import ./first_steps { FirstSteps }
 
 const step_minutes = 30
 const longest_trip = 16 * 60
@@ -51,10 +52,14 @@ view PlanScreen(edit today: Bool = false) at "/" in Layout {
       <Legend/>
     </div>
     <div class="stack">
-      <Hours plan={@plan}/>
-      if not @plan.missed.is_empty() { <Missed plan={@plan}/> }
-      <ToHaul plan={@plan}/>
-      if not @plan.left.is_empty() { <ToLeave left={@plan.left}/> }
+      if @outlook.strings.is_empty() {
+        <FirstSteps/>
+      } else {
+        <Hours plan={@plan}/>
+        if not @plan.missed.is_empty() { <Missed plan={@plan}/> }
+        <ToHaul plan={@plan}/>
+        if not @plan.left.is_empty() { <ToLeave left={@plan.left}/> }
+      }
     </div>
   </div>
 }

@@ -1,0 +1,77 @@
+// The book as a whole: starting a fresh one, and saving or opening a copy.
+import browser
+import icons { Icon }
+import json
+import router
+import uploads
+import widgets/dialog
+import widgets/toasts
+import ./rules/book { Book }
+import ./store
+import ./words
+
+// The family's own book is only replaced once they've said so.
+fn may_replace(question: Str, accept: Str) -> Bool {
+  if store.book.is_example { return true }
+  detail = "Your sketch and every haul in this browser would be replaced. Save a copy first if you want to keep them."
+  await dialog.confirm(question, detail: detail, accept: accept, is_destructive: true)
+}
+
+action start_afresh() {
+  skip if running
+
+  if not await may_replace("Start a blank book?", "Start afresh") { return }
+  store.replace_book(Book.blank())
+  router.push("/sketch")
+}
+
+action open_copy(file: File) {
+  skip if running
+
+  opened = json.try_decode<Book>(await Files.read_text(file) else "")
+    else return toasts.show("That file isn't a haul book, so nothing was changed.", kind: :error)
+
+  if not await may_replace("Open this copy?", "Open the copy") { return }
+  store.replace_book(opened)
+  toasts.show("Opened a book with {words.strings(opened.strings.size)}.", kind: :success)
+}
+
+fn download(text: Str) {
+  Files.download(File([text], "haul-book-{words.date_of(store.today)}.json"))
+}
+
+pub view Notices() {
+  if store.is_unreadable {
+    <div class="notice" role="alert">
+      <p>"The book that's saved in this browser can't be read, so this is the example."</p>
+      <button class="small" on.click={download(store.saved_text())}>
+        "Download what was saved"
+      </button>
+    </div>
+  } else if store.book.is_example {
+    <div class="notice">
+      <p>"This is a made-up family's book. Try anything in it."</p>
+      <button class="small primary" on.click={start_afresh()}>"Start your own"</button>
+    </div>
+  }
+}
+
+pub view Keeping() {
+  <footer class="keeping">
+    <p>"The book is kept in this browser only. The sketch is not for navigation."</p>
+    <button class="ghost small" on.click={download(json.encode(store.book))}>
+      <Icon name={icons.download}/>"Save a copy"
+    </button>
+    <uploads.FileButton
+      class="ghost small"
+      accept=".json"
+      multiple={false}
+      on.files={for file in value { open_copy(file) }}
+    >
+      <Icon name={icons.folder_open}/>"Open a copy"
+    </uploads.FileButton>
+    <button class="ghost small" on.click={start_afresh()}>
+      <Icon name={icons.file_plus}/>"Blank book"
+    </button>
+  </footer>
+}

@@ -1,0 +1,68 @@
+import test_tabs { css, open_blank_tab, open_tab }
+import ./helpers { draw, open_small }
+
+with test_tabs
+
+test "a family starts their own book, and gets a plan from their first haul" {
+  tab = open_tab("/")
+  tab.click("Start your own")
+  expect tab.count(css(".ground")) == 0 and not tab.is_visible("Start your own")
+  draw(tab, [(400, 380)])
+  tab.type("Name", "Home Bank")
+  tab.press("enter")
+  tab.click("Plan")
+  tab.click("Mark your strings")
+  draw(tab, [(400, 380)])
+  tab.type("Name", "One")
+  tab.type("Day it was set", "2027-02-27")
+  tab.click("Add the string")
+  tab.click("Plan")
+  expect tab.texts(css(".totals dd")) == ["Not known", "1 h 18 min", "5.6"]
+  tab.click("Log a trip")
+  tab.type("Crabs in One", "100")
+  tab.click("Save the trip")
+  expect tab.is_visible("Nothing is worth the run yet. Stay in, and let the pots fish.")
+  expect tab.texts(css(".to-leave .crabs")) == ["~59 crabs"]
+}
+
+test "a family's own book isn't blanked without a yes, and can be brought back" {
+  tab = open_small("/log")
+  tab.type("Crabs in Red", "5")
+  tab.click("Blank book")
+  tab.press("escape")
+  expect tab.value("Crabs in Red") == "5"
+  tab.click("Blank book")
+  tab.click("Start afresh")
+  expect tab.count(css(".buoy")) == 0
+  tab.click("Undo")
+  tab.click("Log a trip")
+  expect tab.value("Crabs in Red") == ""
+}
+
+test "a saved copy opens in another browser" {
+  tab = open_small("/")
+  tab.click("Save a copy")
+  saved = tab.downloads()[0]
+  expect saved.name == "haul-book-2027-03-01.json"
+  phone = open_tab("/", browser: "phone")
+  phone.add_file(saved.name, "application/json", saved.body)
+  phone.type(css("input[type=file]"), saved.name)
+  expect phone.is_visible("Opened a book with 4 strings.")
+  expect phone.texts(css(".string small")) == tab.texts(css(".string small"))
+}
+
+test "a file that isn't a book changes nothing" {
+  tab = open_small("/")
+  tab.add_file("other.json", "application/json", each("\{}", "[1, 2", "").bytes)
+  tab.type(css("input[type=file]"), "other.json")
+  expect tab.is_visible("That file isn't a haul book, so nothing was changed.")
+  expect tab.count(css(".string")) == 4
+}
+
+test "a damaged book is owned up to, and can be taken away" {
+  tab = open_blank_tab()
+  tab.store(:local, "haul-book", "half a bo")
+  tab.visit("/")
+  tab.click("Download what was saved")
+  expect tab.downloads()[0].text() == "half a bo"
+}
