@@ -6,6 +6,8 @@
   --font-heading: "Iowan Old Style", "Palatino Linotype", Palatino, Georgia, "Liberation Serif", serif;
   --radius: 8px;
   --paper: light-dark(#faf6ec, #12181d);
+  --card: light-dark(#fff, #182129);
+  --sidebar: light-dark(#fdfbf6, #0e1317);
 
   /* The colors of a paper sea chart, by day and by night. */
   --ink: light-dark(#1c3444, #d6e4ea);
@@ -52,11 +54,13 @@ h2 { font: 600 1.3rem var(--font-heading); }
 
 /* The chart stays in sight while the lists beside it scroll. */
 .beside-chart { display: grid; grid-template-columns: minmax(0, 1fr); gap: 1.25rem; align-items: start; }
+.after-form .chart-side { order: -1; }
 .chart-side { display: grid; grid-template-columns: minmax(0, 1fr); gap: 0.6rem; }
 
 @media screen and (width >= 60rem) {
   .beside-chart { grid-template-columns: minmax(0, calc((100dvh - 9rem) * 1.3)) minmax(26rem, 1fr); gap: 2rem; }
   .beside-chart.after-form { grid-template-columns: minmax(33rem, 1fr) minmax(0, 1.15fr); }
+  .after-form .chart-side { order: 0; }
   .chart-side { position: sticky; top: 4.5rem; }
 }
 
@@ -67,4 +71,9 @@ h2 { font: 600 1.3rem var(--font-heading); }
   color: var(--tone);
   font-size: 0.8rem;
   font-weight: 600;
+}
+
+/* On a small chart the zoom buttons would hide strings, so they go over the compass instead. */
+@container (width < 620px) {
+  .chart-frame :has(> button[aria-label="Zoom in"]) { inset: 0.3rem auto auto 0.3rem; }
 }

@@ -1,5 +1,6 @@
 import test_tabs { css, open_tab }
-import ./helpers { open_small }
+import ./helpers { open_small, open_with, today }
+import ./rules/fixtures { large_book }
 
 with test_tabs
 
@@ -28,4 +29,18 @@ test "every screen fits a phone" {
 test "no string of clicks and keys breaks the page" {
   set_time_limit(120s)
   open_small(each("/", "/log", "/sketch", "/book")).run_random_steps(40)
+}
+
+test "three years of a large fleet can still be planned for and logged" {
+  set_time_limit(120s)
+  tab = open_with(large_book(today()), "/")
+  for minutes in ["240", "960"] {
+    tab.type("Hours on the water", minutes)
+    expect tab.count(css(".string")) + tab.count(css(".missed li")) == 40
+  }
+
+  tab.click("Log a trip")
+  tab.type("Crabs in No. 2", "50")
+  tab.click("Save the trip")
+  expect tab.is_visible("Logged 50 crabs from 1 string.")
 }

@@ -1,5 +1,5 @@
 .notice, .keeping { display: flex; align-items: center; gap: 0.25rem 0.75rem; }
-.notice p, .keeping p { margin-inline-end: auto; }
+.notice p, .keeping p { max-width: none; margin: 0; margin-inline-end: auto; }
 .notice button { flex: none; }
 
 .notice {

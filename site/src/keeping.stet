@@ -10,9 +10,9 @@ import ./rules/book { Book }
 import ./store
 import ./words
 
-// The family's own book is only replaced once they've said so.
+// Once anything has been written in the book, it's only replaced after a yes.
 fn may_replace(question: Str, accept: Str) -> Bool {
-  if store.book.is_example { return true }
+  if store.is_untouched { return true }
   detail = "Your sketch and every haul in this browser would be replaced. Save a copy first if you want to keep them."
   await dialog.confirm(question, detail: detail, accept: accept, is_destructive: true)
 }
@@ -50,7 +50,13 @@ pub view Notices() {
     </div>
   } else if store.book.is_example {
     <div class="notice">
-      <p>"This is a made-up family's book. Try anything in it."</p>
+      <p>
+        "This is a made-up family's book. "
+        <span class="wide-only">
+          "It learns from their hauls which strings are worth the trip. "
+        </span>
+        "Try anything in it."
+      </p>
       <button class="small primary" on.click={start_afresh()}>"Start your own"</button>
     </div>
   }

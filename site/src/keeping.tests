@@ -66,3 +66,11 @@ test "a damaged book is owned up to, and can be taken away" {
   tab.click("Download what was saved")
   expect tab.downloads()[0].text() == "half a bo"
 }
+
+test "an example that's been written in isn't blanked without a yes either" {
+  tab = open_tab("/log")
+  tab.type("Crabs in Nan", "5")
+  tab.click("Save the trip")
+  tab.click("Start your own")
+  expect tab.is_visible("Start a blank book?")
+}

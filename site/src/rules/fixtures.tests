@@ -87,3 +87,27 @@ pub fn small_book(today: Int) -> Book {
 fn hauled_once(id: Int, name: Str, x: Int, day: Int, pots: Int, crabs: Int) -> PotString {
   string(id, name, Setting { day: day - 2, spot: at(x, 100), pots }, [Haul { day, crabs }])
 }
+
+// Three years of forty strings, on a sketch with a dozen islands. About half are due by tomorrow.
+pub fn large_book(today: Int) -> Book {
+  var book = book_of([])
+  book.sketch.grounds.clear()
+  for i in 0..12 {
+    (x, y) = (140 + 240 * (i % 4), 110 + 240 * (i / 4))
+    outline = Outline.around(at(x, y), 90.0, 60.0)
+    book.sketch.grounds.push(Ground { id: i + 50, name: "Ground {i}", outline, room: 6 })
+    book.sketch.land.push(Outline.around(at(x + 60, y + 120), 60.0, 35.0))
+  }
+
+  for i in 0..40 {
+    (patch, last) = (i % 12, today - i % 11)
+    spot = at(100 + 240 * (patch % 4) + 2 * i, 110 + 240 * (patch / 4))
+    hauls =
+      List.filled_by(200, n => Haul { day: last - 5 * (199 - n), crabs: 20 + 6 * patch + n % 9 })
+    book.strings.push(
+      string(i + 1, "No. {i + 1}", Setting { day: last - 1000, spot, pots: 10 }, hauls)
+    )
+  }
+
+  book
+}

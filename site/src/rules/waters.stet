@@ -4,11 +4,22 @@ import ./geometry { Outline, Spot, turn }
 
 const offing = 12.0
 
+// Most lines pass nowhere near a given shore, which the box round it shows at once.
+type Shore { outline: Outline, box: (Spot, Spot) }
+
+fn Shore.blocks(self, from: Spot, to: Spot) -> Bool {
+  (low, high) = @box
+  if max(from.x, to.x) < low.x or min(from.x, to.x) > high.x { return false }
+  if max(from.y, to.y) < low.y or min(from.y, to.y) > high.y { return false }
+  @outline.is_crossed(from, to)
+}
+
 // `gaps` has the distance between each two marks, which is infinite if there's land in the way.
-pub type Waters { land: List<Outline>, marks: List<Spot>, gaps: List<List<F64>> }
+pub type Waters { land: List<Shore>, marks: List<Spot>, gaps: List<List<F64>> }
 
 pub fn Waters.new(land: [Outline]) -> Waters {
-  var waters = Waters { land: land.list(), marks: [], gaps: [] }
+  shores = land.map(outline => Shore { outline, box: outline.bounds() })
+  var waters = Waters { land: shores, marks: [], gaps: [] }
   waters.marks = land.flat_map(headland_marks).filter(mark => not waters.is_land(mark))
   waters.gaps = waters.marks.map(a => waters.marks.map(b => waters.gap(a, b)))
   waters
@@ -34,10 +45,10 @@ fn heading(from: Spot, to: Spot) -> (F64, F64) {
   (F64(to.x - from.x) / from.distance_to(to), F64(to.y - from.y) / from.distance_to(to))
 }
 
-fn Waters.is_land(self, spot: Spot) -> Bool { @land.any(shore => shore.holds(spot)) }
+fn Waters.is_land(self, spot: Spot) -> Bool { @land.any(shore => shore.outline.holds(spot)) }
 
 fn Waters.gap(self, from: Spot, to: Spot) -> F64 {
-  if @land.any(shore => shore.is_crossed(from, to)) { F64.infinity() } else { from.distance_to(to) }
+  if @land.any(shore => shore.blocks(from, to)) { F64.infinity() } else { from.distance_to(to) }
 }
 
 // A harbor is often drawn a little way inland. Its boats start from the nearest water.

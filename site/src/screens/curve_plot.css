@@ -1,4 +1,4 @@
-svg { display: block; width: 100%; height: auto; }
+svg { display: block; width: 100%; height: auto; overflow: visible; }
 text { fill: var(--muted-foreground); font-size: 13px; text-anchor: middle; }
 .fill { text-anchor: end; }
 .limit { fill: var(--due); text-anchor: start; }

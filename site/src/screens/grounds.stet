@@ -10,6 +10,7 @@ import ../words
 import ./curve_plot { CurvePlot }
 
 const trend_days = 35
+const most_dots = 300
 
 data Standing {
   key id: Int,
@@ -101,7 +102,8 @@ view Comparison() {
 }
 
 view Filling() {
-  live dots = curve.dots(store.lessons.fit.curve, store.catches)
+  live latest = store.catches.sorted_by(entry => entry.soak.haul.day).last_items(most_dots).list()
+  live dots = curve.dots(store.lessons.fit.curve, @latest)
 
   fit = store.lessons.fit
 

@@ -18,3 +18,9 @@ form { max-width: none; }
 
 .save-bar p { flex-basis: 100%; }
 .save-bar output { margin-inline-end: auto; font: 600 1.1rem var(--font-heading); }
+
+/* A phone has its own bar along the bottom, and little room above the keyboard. */
+@media (width < 60rem) {
+  .save-bar { position: static; }
+  .save-bar output { flex-basis: 100%; }
+}

@@ -56,7 +56,7 @@ view CorrectionScreen(date: time.Date) at "/book/{date}" in Layout {
       <p>"A change to a string's pots or position carries through to its later hauls."</p>
     </hgroup>
     if not @logged.entries.is_empty() {
-      <button class="danger" on.click={remove_trip()}>"Remove this trip"</button>
+      <button class="ghost danger" on.click={remove_trip()}>"Remove this trip"</button>
     }
   </header>
   if @problem is some(message) { <p class="alert danger" role="alert">{message}</p> }

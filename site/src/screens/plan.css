@@ -19,7 +19,7 @@ ul, ol { margin: 0; padding: 0; list-style: none; }
 
 .legend li { margin: 0; }
 .legend li:not(.note)::before { content: "● "; color: var(--tone); }
-.legend .note { margin-inline-start: auto; }
+.legend li:nth-last-child(2) { margin-inline-end: auto; }
 
 .hours { --gap: 0.6rem; }
 .hours label { font-weight: 600; }
@@ -56,7 +56,7 @@ ul, ol { margin: 0; padding: 0; list-style: none; }
 }
 
 .string:hover { background: var(--card); }
-.string small { color: var(--muted-foreground); }
+.string small { display: block; text-wrap: balance; color: var(--muted-foreground); }
 .title { display: flex; flex-wrap: wrap; align-items: baseline; gap: 0.15rem 0.5rem; }
 .figures { display: grid; justify-items: end; }
 .arrives { color: var(--muted-foreground); font-size: 0.8rem; }

@@ -49,7 +49,7 @@ view PlanScreen(edit today: Bool = false) at "/" in Layout {
       <div class="chart-frame">
         <Zoomable label="Chart of the trip" most={4.0}><PlanChart plan={@plan}/></Zoomable>
       </div>
-      <Legend/>
+      <Legend has_missed={not @plan.missed.is_empty()}/>
     </div>
     <div class="stack">
       if @outlook.strings.is_empty() {
@@ -96,9 +96,10 @@ view StringBuoy(string: Forecast, tone: Tone, badge: Str = "") {
   />
 }
 
-view Legend() {
+view Legend(has_missed: Bool) {
   <ul class="legend">
     <li class="tone-due">"At the soak limit"</li>
+    if has_missed { <li class="tone-missed">"Won't fit"</li> }
     <li class="tone-haul">"Haul"</li>
     <li class="tone-move">"Move to"</li>
     <li class="tone-idle">"Leave"</li>
