@@ -11,7 +11,10 @@ pub view Pad(label: Str, edit stroke: List<Spot>, children: view(), on.finish: L
   var cursor = Spot { x: sheet_width / 2, y: sheet_height / 2 }
 
   fn begin(press: PointerEvent) {
-    if press.button != 0 or @pointer is not none { return }
+    if press.button != 0 { return }
+
+    // A second finger means a pinch or a palm, and not a drawing.
+    if @pointer is some(other) and other != press.id { return abandon() }
     @pointer = press.id
     @stroke = [spot_under(press)]
   }

@@ -118,6 +118,12 @@ pub fn History.revised(self, dropped: Day?, added: Haul?) -> History {
     every haul in @hauls() { haul.day == dropped or result.hauls().has(haul) }
   }
 
+  claim if succeeds {
+    every haul in result.hauls() {
+      haul == added or (haul.day != dropped and @hauls().has(haul))
+    }
+  }
+
   var hauls = @hauls().filter(haul => haul.day != dropped)
   if added is some(haul) { hauls.push(haul) }
   History.replay(@first, hauls.sorted_by(haul => haul.day))

@@ -13,7 +13,7 @@ import ./string_dialog
 
 table Tool | label: Str | hint: Str {
   ground   | "Ground"   | "Draw a loop round a fishing ground, or tap for a round one."
-  land     | "Land"     | "Draw a loop round an island or a stretch of coast. Trips are steered round it."
+  land     | "Land"     | "Draw round an island, or off the edge and back for a coast. Trips steer round it."
   harbor   | "Harbor"   | "Tap where the boat ties up."
   string   | "String"   | "Tap where a new string was set."
   erase    | "Erase"    | "Tap land or a ground to rub it out. Its hauls stay in the book."
@@ -28,6 +28,10 @@ view SketchScreen(edit tool: Tool = :ground) at "/sketch" in Layout {
 
   fn finish(finished: [Spot]) {
     end = finished[finished.size - 1]
+
+    // A swipe that was meant to scroll the page mustn't move or erase anything.
+    drags_harbor = @tool == :harbor and finished[0].distance_to(store.sketch.harbor) < 36.0
+    if @tool is :harbor | :string | :erase and not is_tap(finished) and not drags_harbor { return }
     match @tool {
       :ground => if outline_of(finished, 90.0) is some(outline) { @subject = :new_ground(outline) }
       :land => if outline_of(finished, 40.0) is some(outline) { add_land(outline) }

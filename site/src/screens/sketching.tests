@@ -1,4 +1,4 @@
-import test_tabs { css, role }
+import test_tabs { css, open_blank_tab, role }
 import ../helpers { draw, open_small }
 
 with test_tabs
@@ -101,4 +101,35 @@ test "a string with hauls is only removed after a question" {
   tab.click("Remove it")
   tab.click("Remove")
   expect tab.count(css(".strings li")) == 3 and tab.count(role(:dialog)) == 0
+}
+
+test "a swipe erases nothing, and moves the harbor only if it starts there" {
+  tab = open_small("/sketch?tool=erase")
+  draw(tab, [(100, 400), (100, 100)])
+  tab.click("Harbor")
+  draw(tab, [(500, 600), (500, 400)])
+  expect tab.is_disabled("Undo")
+  draw(tab, [(10, 100), (500, 400)])
+  tab.click("Plan")
+  expect (tab.attribute(css(".track"), "points") else "").starts_with("500,400 ")
+}
+
+test "a loop that's cut short by the browser or a second finger draws nothing" {
+  tab = open_blank_tab()
+  tab.add_touch_screen()
+  tab.visit("/sketch?tool=land")
+  for ending in ["canceled", "pinched", "lifted"] {
+    expect tab.count(css(".land")) == 3
+    tab.finger_down(css(".pad"), 300.0, 200.0)
+    tab.finger_move(css(".pad"), 360.0, 200.0)
+    tab.finger_move(css(".pad"), 360.0, 260.0)
+    if ending == "pinched" {
+      tab.finger_down(css(".pad"), 200.0, 200.0, finger: 2)
+      tab.finger_up(finger: 2)
+    }
+
+    if ending == "canceled" { tab.cancel_touch() } else { tab.finger_up() }
+  }
+
+  expect tab.count(css(".land")) == 4
 }
