@@ -102,6 +102,17 @@ fn Draft.line(self, string: PotString) -> Line {
   Line { id: string.id, name: string.name, before, entry, reading }
 }
 
+// How many pots a haul would add to each of its string's later hauls, or take away if it's
+// negative.
+pub fn Draft.later_pots(self, book: Book, line: Line) -> Int {
+  :hauled(haul) = line.reading else return 0
+  string = book.string(line.id) else return 0
+  hauls = string.history.hauls()
+  if not hauls.any(other => other.day > @day and other.day != @corrects) { return 0 }
+  replaced = hauls.filter(other => other.day == @corrects)
+  haul.added - haul.lost - replaced.sum(other => other.added - other.lost)
+}
+
 pub fn Draft.hauls(self, book: Book) -> List<Haul> {
   @lines(book).filter_map(line => if line.reading is :hauled(haul) { haul } else { none })
 }

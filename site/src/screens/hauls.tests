@@ -41,6 +41,9 @@ test "a correction carries through to later hauls, and can be undone and redone"
   expect tab.value("Crabs in Red") == "90" and tab.value("Pots up on Red") == "18"
   tab.type("Pots up on Red", "15")
   tab.type("Then, for Red", "Same spot")
+  expect tab.texts(css(".remark")) == [
+    "5 pots lost. It goes back with 15. Its later hauls will have 3 fewer than the book says now.",
+  ]
   tab.click("Save the trip")
   expect column(tab, 3) == ["Reef", "Reef", "Reef"] and column(tab, 5) == ["17", "15", "15"]
   tab.click("Undo")

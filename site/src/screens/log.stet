@@ -132,6 +132,7 @@ view TripForm(draft: Draft, children: view(), on.change: Draft, on.saved) {
             line={line}
             day={draft.day}
             taken={@spots}
+            later_pots={draft.later_pots(store.book, line)}
             has_tried={@has_tried}
             on.change={change_entry(line.id, value)}
           />

@@ -7,7 +7,14 @@ import ../store
 import ../words
 
 // `taken` has the other strings' places, which a move to a ground keeps clear of.
-pub view StringLine(line: Line, day: Day, taken: [Spot], has_tried: Bool, on.change: Entry) {
+pub view StringLine(
+  line: Line,
+  day: Day,
+  taken: [Spot],
+  later_pots: Int,
+  has_tried: Bool,
+  on.change: Entry,
+) {
   fn put_back(choice: Str) {
     if afterward_for(choice, taken) is some(afterward) {
       on.change(Entry { ..line.entry, afterward })
@@ -70,7 +77,9 @@ pub view StringLine(line: Line, day: Day, taken: [Spot], has_tried: Bool, on.cha
     </label>
     match line.reading {
       :not_hauled => {}
-      :hauled(haul) => if remarks(line, haul) is some(text) { <p class="remark">{text}</p> }
+      :hauled(haul) => if remarks(line, haul, later_pots) is some(text) {
+        <p class="remark">{text}</p>
+      }
       :wrong(slip) => <p class="remark" class.danger={has_tried or slip != :no_catch}>
         {explain(slip)}
       </p>
@@ -103,7 +112,7 @@ fn afterward_for(choice: Str, taken: [Spot]) -> Afterward? {
 }
 
 // What the haul will do to the book, where that isn't plain.
-fn remarks(line: Line, haul: Haul) -> Text? {
+fn remarks(line: Line, haul: Haul, later_pots: Int) -> Text? {
   before = try line.before
   pots_after = before.pots - haul.lost + haul.added
   var said = List<Text>()
@@ -111,6 +120,12 @@ fn remarks(line: Line, haul: Haul) -> Text? {
   if pots_after == 0 { said.push("The whole string is gone.") }
   if pots_after > 0 and haul.afterward != :ashore and haul.lost + haul.added > 0 {
     said.push("It goes back with {pots_after}.")
+  }
+
+  if later_pots != 0 {
+    said.push(
+      "Its later hauls will have {later_pots.abs()} {if later_pots < 0 { "fewer" } else { "more" }} than the book says now."
+    )
   }
 
   if haul.afterward is :moved(_) {
