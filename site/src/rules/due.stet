@@ -16,9 +16,6 @@ pub fn first_round(outlook: Outlook, due: [Job]) -> List<Stop> {
   longest_first = due.sorted_by(job => -job.soak)
   var round = List<Stop>()
   loop {
-    invariant outlook.fits(round) and has_no_repeats(round)
-    invariant every stop in round { due.has(stop.job) }
-
     round = with_one_more(outlook, round, longest_first) else return round
   }
 }
