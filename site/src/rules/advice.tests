@@ -98,3 +98,12 @@ test "every string is hauled, named or left, and none at the limit is just left"
   expect 10.0 * advice.miles + 1.5 * F64(advice.visits.sum(it => it.string.pots))
     <= 3.0 * F64(minutes)
 }
+
+test "a move has to promise over 30% more" {
+  reef_crabs = each(129, 131)
+  strings = [(100, reef_crabs), (200, reef_crabs), (500, 100), (600, 100)].map(((x, crabs)) => {
+    string(x, "At {x}", Setting { day: 95, spot: at(x, 100), pots: 20 }, [Haul { day: 97, crabs }])
+  })
+
+  expect moved(advice_for(book_of(strings), 600)).size == if reef_crabs > 130 { 1 } else { 0 }
+}

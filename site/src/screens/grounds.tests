@@ -56,3 +56,12 @@ test "with no hauls, the page says what it's waiting for" {
   tab = open_with(book_of([]), "/grounds")
   expect tab.is_visible("Log a haul from one of your grounds, and it will be rated here.")
 }
+
+test "the bars are as long as their figures" {
+  tab = open_with(long_soak_on_sand(), "/grounds")
+  widths = tab.bounding_boxes(css(".bars i")).map(box => box.width)
+  longest = widths.max() else 0.0
+  for i, figure in [5.0, 6.46, 6.0, 4.14] {
+    expect (6.46 * widths[i] / longest).is_near(figure, 0.05)
+  }
+}

@@ -1,6 +1,7 @@
-import test_tabs { css, open_tab, wait }
+import test_tabs { css, open_blank_tab, open_tab, wait }
+import time
 import ../helpers { open_small, open_with, today }
-import ../rules/fixtures { small_book }
+import ../rules/fixtures { at, small_book }
 
 with test_tabs
 
@@ -40,6 +41,7 @@ test "a due string that won't fit is named, and a button makes the time for it" 
   tab = open_small("/")
   tab.type("Hours on the water", "150")
   expect tab.texts(css(".missed li")) == ["White, 8 days on Sand"]
+  expect tab.attribute(css(".buoy.tone-missed"), "data-name") == "White"
   tab.click("Allow 3 h to haul every due string")
   expect tab.count(css(".missed")) == 0 and tab.texts(css(".to-haul strong"))[0] == "White"
   tab.reload()
@@ -65,4 +67,21 @@ test "the plan can be for today, and moves on overnight" {
 test "the first visit shows a plan with due strings and a move" {
   tab = open_tab("/")
   expect tab.count(css(".to-haul .tag.tone-due")) == 2 and tab.count(css(".tag.tone-move")) > 0
+}
+
+test "a move's buoy is at the end of its line, on the new ground" {
+  tab = open_small("/")
+  end = (tab.attribute(css(".shift"), "points") else "").cut_last(' ').1 else ""
+  (x, some(y)) = end.cut(',') else panic("the line has an end")
+  expect tab.attribute(css(".buoy.tone-move"), "transform") == "translate({x} {y})"
+  expect small_book(today()).sketch.name_at(at(x.to_int() else 0, y.to_int() else 0)) == "Reef"
+}
+
+test "tomorrow goes by the family's own clock" {
+  // At six in the morning in Greenwich, it's still the evening before in Alaska.
+  wait(time.date(Clock.now() + 24h).start_of_day() + 6h - Clock.now())
+  tab = open_blank_tab()
+  tab.set_time_zone("America/Anchorage")
+  tab.visit("/")
+  expect tab.is_visible("Tuesday, Mar 2")
 }
