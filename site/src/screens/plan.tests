@@ -1,5 +1,4 @@
 import test_tabs { css, open_blank_tab, open_tab, wait }
-import time
 import ../helpers { open_small, open_with, today }
 import ../rules/fixtures { at, small_book }
 
@@ -78,10 +77,11 @@ test "a move's buoy is at the end of its line, on the new ground" {
 }
 
 test "tomorrow goes by the family's own clock" {
-  // At six in the morning in Greenwich, it's still the evening before in Alaska.
-  wait(time.date(Clock.now() + 24h).start_of_day() + 6h - Clock.now())
   tab = open_blank_tab()
   tab.set_time_zone("America/Anchorage")
+
+  // This brings Greenwich to six on the morning of March 2, when it's still March 1 in Alaska.
+  wait(21h)
   tab.visit("/")
   expect tab.is_visible("Tuesday, Mar 2")
 }
