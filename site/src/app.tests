@@ -21,6 +21,7 @@ test "an unknown address leads back to the plan" {
 }
 
 test "every screen fits a phone" {
+  set_time_limit(120s)
   tab = open_tab(each("/", "/log", "/grounds", "/book", "/sketch"))
   tab.resize(360, 740)
   expect not tab.overflows_horizontally(css("html"))

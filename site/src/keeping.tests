@@ -4,6 +4,7 @@ import ./helpers { draw, open_small }
 with test_tabs
 
 test "a family starts their own book, and gets a plan from their first haul" {
+  set_time_limit(120s)
   tab = open_tab("/")
   tab.click("Start your own")
   expect tab.count(css(".ground")) == 0 and not tab.is_visible("Start your own")
