@@ -1,5 +1,7 @@
+import json
 import test_tabs { css, open_blank_tab, open_tab }
-import ./helpers { draw, open_small }
+import ./helpers { draw, open_small, today }
+import ./rules/fixtures { small_book }
 
 with test_tabs
 
@@ -74,4 +76,15 @@ test "an example that's been written in isn't blanked without a yes either" {
   tab.click("Save the trip")
   tab.click("Start your own")
   expect tab.is_visible("Start a blank book?")
+}
+
+test "a catch goes to one string, even in a copy where two had the same id" {
+  tab = open_tab("/log")
+  saved = json.encode(small_book(today())).replace(`"id":12,`, `"id":10,`)
+  tab.add_file("copy.json", "application/json", saved.bytes)
+  tab.type(css("input[type=file]"), "copy.json")
+  tab.type("Crabs in Red", "7")
+  expect tab.value("Crabs in Green") == ""
+  tab.click("Save the trip")
+  expect tab.is_visible("Logged 7 crabs from 1 string.")
 }

@@ -45,9 +45,9 @@ test "strings move to richer ground, as far as it has room" {
       .map(it => (it.berth.ground, it.gain))
     == [(1, 78)]
   expect moved(advice_for(book, 600)) == ["Green"]
-  book.sketch.grounds[0].room = 4
+  book.change_ground(1, "Reef", 4)
   expect moved(advice_for(book, 600)) == ["White", "Green"]
-  book.sketch.grounds[0].room = 1
+  book.change_ground(1, "Reef", 1)
   expect moved(advice_for(book, 600)) == []
 }
 
@@ -61,7 +61,7 @@ test "no move rests on one haul, or on old ones" {
 
 test "land in the way costs time" {
   var book = small_book(100)
-  book.sketch.land.push(box(380, 0, 420, 500))
+  book.add_land(box(380, 0, 420, 500))
   expect advice_for(book, 215).missed.map(it => it.name) == ["White"]
 }
 
@@ -84,11 +84,7 @@ test "every string is hauled, named or left, and none at the limit is just left"
 ) {
   var book = small_book(100)
   for i, (spot, age) in strings.first_items(6) {
-    book.strings.push(string(20 + i, "No. {i}", Setting {
-      day: 105 - Int(age % 16),
-      spot,
-      pots: 12,
-    }))
+    book.add_string("No. {i}", Setting { day: 105 - Int(age % 16), spot, pots: 12 }, 105)
   }
 
   advice = advice_for(book, 3 * Int(minutes))

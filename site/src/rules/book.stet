@@ -3,7 +3,7 @@ import json { Json }
 import unicode
 import ./geometry { Outline, Spot }
 import ./history { Day, Haul, History, Impossible, Setting, Soak }
-import ./sketch { Ground, Room, Sketch }
+import ./sketch { Ground, Miles, Room, Sketch }
 
 pub type Knots = Int where 1 <= it <= 40, "Give a speed from 1 to 40 knots."
 pub type PotsAnHour = Int where 1 <= it <= 600, "Give from 1 to 600 pots an hour."
@@ -17,13 +17,18 @@ pub data Boat is Json {
 
 pub data PotString is Json { key id: Int, name: Text, history: History }
 
-pub data Book is Json {
-  is_example: Bool = false,
-  boat: Boat,
-  sketch: Sketch,
-  strings: List<PotString>,
+pub type Book {
+  pub is_example: Bool = false,
+  pub boat: Boat,
+  pub readonly sketch: Sketch,
+  pub readonly strings: List<PotString>,
   next_id: Int,
 }
+  // An id names one string or one ground, and the next to be given out is free.
+  claim @strings.all_distinct(string => string.id)
+  claim @sketch.grounds.all_distinct(ground => ground.id)
+  claim every string in @strings { string.id < @next_id }
+  claim every ground in @sketch.grounds { ground.id < @next_id }
 
 pub fn Book.blank() -> Book {
   Book { boat: Boat {}, sketch: Sketch {}, strings: [], next_id: 1 }
@@ -102,6 +107,16 @@ pub fn Book.change_ground(edit self, id: Int, name: Str, room: Room) {
   (ground.name, ground.room) = (new_name, room)
 }
 
+pub fn Book.remove_ground(edit self, id: Int) { @sketch.grounds.retain(ground => ground.id != id) }
+
+pub fn Book.add_land(edit self, outline: Outline) { @sketch.land.push(outline) }
+
+pub fn Book.erase_at(edit self, spot: Spot) { @sketch.erase_at(spot) }
+
+pub fn Book.move_harbor(edit self, spot: Spot) { @sketch.harbor = spot }
+
+pub fn Book.set_scale(edit self, miles_across: Miles) { @sketch.miles_across = miles_across }
+
 fn Book.check_setting(self, setting: Setting, today: Day) {
   if setting.day > today { fail Refusal.in_future }
   if @sketch.is_land(setting.spot) { fail Refusal.on_land }
@@ -130,6 +145,8 @@ pub fn Book.change_string(edit self, id: Int, name: Str, first: Setting, today: 
   @strings[at] = PotString { id, name: new_name, history }
 }
 
+pub fn Book.remove_string(edit self, id: Int) { @strings.retain(string => string.id != id) }
+
 // What a trip says about one string. It takes out any haul on the day `dropped`, and adds `haul`.
 pub data Revision { string_id: Int, dropped: Day?, haul: Haul? }
 
@@ -151,4 +168,82 @@ pub fn Book.revise(edit self, revisions: [Revision]) {
 
 pub fn Book.remove_trip(edit self, day: Day) {
   @revise(@strings.map(string => Revision { string_id: string.id, dropped: day, haul: none }))
+}
+
+// A book as it's written down. It may have been changed by hand, so its ids can be anything.
+pub data SavedBook is Json {
+  is_example: Bool = false,
+  boat: Boat,
+  sketch: Sketch,
+  strings: List<PotString>,
+  next_id: Int,
+}
+
+// Past this, there might be no numbers left for new ids.
+const highest_id = 1 << 52
+
+// If its ids could clash, a book is numbered afresh. It isn't refused, since it may be the family's
+// only copy.
+pub fn Book.opened(saved: SavedBook) -> Book {
+  spec grounds = saved.sketch.grounds
+
+  // Nothing but the ids is ever changed.
+  claim result.boat == saved.boat and result.is_example == saved.is_example
+  claim result.sketch == Sketch { ..saved.sketch, grounds: result.sketch.grounds }
+  claim result.strings.size == saved.strings.size and result.sketch.grounds.size == grounds.size
+  claim every i, string in result.strings {
+    string == PotString { ..saved.strings[i], id: string.id }
+  }
+
+  claim every i, ground in result.sketch.grounds {
+    ground == Ground { ..grounds[i], id: ground.id }
+  }
+
+  SavedBook { is_example, boat, sketch, strings, next_id } = saved
+  if next_id <= highest_id
+      and are_sound(strings.map(it => it.id), next_id)
+      and are_sound(sketch.grounds.map(it => it.id), next_id) {
+    return Book { is_example, boat, sketch, strings, next_id }
+  }
+
+  numbered = List.filled_by(sketch.grounds.size, i => Ground { ..sketch.grounds[i], id: i + 1 })
+  Book {
+    is_example,
+    boat,
+    sketch: Sketch { ..sketch, grounds: numbered },
+    strings: List.filled_by(strings.size, i => PotString { ..strings[i], id: i + 1 }),
+    next_id: max(sketch.grounds.size, strings.size) + 1,
+  }
+}
+
+fn are_sound(ids: [Int], next_id: Int) -> Bool {
+  claim result == (ids.all_distinct(id => id) and every id in ids { id < next_id })
+
+  for i, id in ids {
+    if id >= next_id or ids[..i].has(id) { return false }
+  }
+
+  true
+}
+
+pub Book is Json
+
+pub Book is StandIn {
+  fn stand_in(self) -> SavedBook {
+    SavedBook {
+      is_example: @is_example,
+      boat: @boat,
+      sketch: @sketch,
+      strings: @strings,
+      next_id: @next_id,
+    }
+  }
+
+  fn from_stand_in(take saved: SavedBook) -> Book? { Book.opened(saved) }
+}
+
+// A book that's saved and opened again is the same book.
+pub proof fn reads_back(book: Book) {
+  require book.next_id <= highest_id
+  claim Book.opened(book.stand_in()) == book
 }

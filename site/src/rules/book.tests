@@ -1,4 +1,4 @@
-import ./fixtures { at, book_of, box, string }
+import ./fixtures { at, book_of, box, small_book, string }
 
 const on_reef = Setting { day: 10, spot: Spot { x: 100, y: 100 }, pots: 20 }
 
@@ -47,7 +47,7 @@ test "a name has to be there, and free" {
 test "a string isn't set on land, or in the future" {
   var book = with_a_move()
   expect book.add_string("Green", on_reef, 9) fails :in_future
-  book.sketch.land.push(box(0, 0, 200, 200))
+  book.add_land(box(0, 0, 200, 200))
   expect book.add_string("Green", on_reef, 20) fails :on_land
 }
 
@@ -67,4 +67,33 @@ test "a trip with one impossible haul isn't written at all" {
     [11, 10].map(id => Revision { string_id: id, dropped: none, haul: Haul { day: 20, crabs: 5 } })
   expect book.revise(trip) fails :impossible("Red", Impossible { day: 20, fault: :not_in_water })
   expect book == with_a_move()
+}
+
+// The small book's copy, with a piece of its text changed by hand.
+fn tampered(was: Str, now: Str) -> Book {
+  saved = json.encode(small_book(100))
+  if not saved.contains(was) { panic("the copy has no {was}") }
+  json.try_decode<Book>(saved.replace(was, now)) else panic("it's still a book")
+}
+
+test "a copy in which strings or grounds share an id opens with them told apart" {
+  (was, now) = each((`"id":12,`, `"id":10,`), (`"id":2,`, `"id":1,`))
+  book = tampered(was, now)
+  expect book.strings.map(it => "{it.id} {it.name}") == ["1 Red", "2 Blue", "3 Green", "4 White"]
+  expect credits(book) == ["100 Reef", "100 Reef", "40 Sand", "20 Sand"]
+}
+
+test "a new string gets an id of its own, whatever a copy says is next" {
+  next_id = each(13, -5, Int.max_value())
+  var book = tampered(`"next_id":100`, "\"next_id\":{next_id}")
+  book.add_string("Pink", on_reef, 100)
+  expect book.strings.map(it => it.id) == [1, 2, 3, 4, 5]
+}
+
+const first_release: Str = embed "first_release.json"
+
+test "a book that was saved by the first release still opens, and is saved the same" {
+  saved = first_release.trim()
+  book = json.try_decode<Book>(saved) else panic("it's a book")
+  expect credits(book) == ["60 Reef"] and json.encode(book) == saved
 }

@@ -1,7 +1,7 @@
 // A made-up family's last five weeks, for the first visit. The Deeps is far out and gets long
 // soaks, so it looks richer than it is, and Mussel Bar is fishing out.
 import random
-import ./book { Boat, Book, PotString }
+import ./book { Boat, Book, PotString, SavedBook }
 import ./curve { Curve }
 import ./geometry { Outline, Spot }
 import ./history { Day, Haul, History, Setting }
@@ -60,7 +60,13 @@ pub fn example_book(today: Day) -> Book {
     strings.push(PotString { id: 10 + i, name: it.name, history: fished(it, today, edit rng) })
   }
 
-  Book { is_example: true, boat: Boat {}, sketch: example_sketch(), strings, next_id: 100 }
+  Book.opened(SavedBook {
+    is_example: true,
+    boat: Boat {},
+    sketch: example_sketch(),
+    strings,
+    next_id: 100,
+  })
 }
 
 fn fished(string: Habit, today: Day, edit rng: random.Rng) -> History {

@@ -1,5 +1,5 @@
 // Small values that several files of tests share.
-import ./book { Boat, Book, Catch, PotString }
+import ./book { Boat, Book, Catch, PotString, SavedBook }
 import ./geometry { Outline, Spot }
 import ./history { Haul, History, Setting, Soak }
 import ./route { Job, Outlook, Stop }
@@ -27,8 +27,8 @@ pub fn string(id: Int, name: Str, first: Setting, hauls: [Haul] = []) -> PotStri
   PotString { id, name, history }
 }
 
-pub fn book_of(strings: List<PotString>) -> Book {
-  Book { boat: Boat {}, sketch: two_grounds(), strings, next_id: 100 }
+pub fn book_of(strings: List<PotString>, sketch: Sketch = two_grounds()) -> Book {
+  Book.opened(SavedBook { boat: Boat {}, sketch, strings, next_id: 100 })
 }
 
 pub fn caught(ground: Int?, day: Int, soak: Int, pots: Int, crabs: Int) -> Catch {
@@ -90,13 +90,12 @@ fn hauled_once(id: Int, name: Str, x: Int, day: Int, pots: Int, crabs: Int) -> P
 
 // Three years of forty strings, on a sketch with a dozen islands. About half are due by tomorrow.
 pub fn large_book(today: Int) -> Book {
-  var book = book_of([])
-  book.sketch.grounds.clear()
+  var sketch = Sketch { ..two_grounds(), grounds: [] }, strings = List<PotString>()
   for i in 0..12 {
     (x, y) = (140 + 240 * (i % 4), 110 + 240 * (i / 4))
     outline = Outline.around(at(x, y), 90.0, 60.0)
-    book.sketch.grounds.push(Ground { id: i + 50, name: "Ground {i}", outline, room: 6 })
-    book.sketch.land.push(Outline.around(at(x + 60, y + 120), 60.0, 35.0))
+    sketch.grounds.push(Ground { id: i + 50, name: "Ground {i}", outline, room: 6 })
+    sketch.land.push(Outline.around(at(x + 60, y + 120), 60.0, 35.0))
   }
 
   for i in 0..40 {
@@ -104,10 +103,8 @@ pub fn large_book(today: Int) -> Book {
     spot = at(100 + 240 * (patch % 4) + 2 * i, 110 + 240 * (patch / 4))
     hauls =
       List.filled_by(200, n => Haul { day: last - 5 * (199 - n), crabs: 20 + 6 * patch + n % 9 })
-    book.strings.push(
-      string(i + 1, "No. {i + 1}", Setting { day: last - 1000, spot, pots: 10 }, hauls)
-    )
+    strings.push(string(i + 1, "No. {i + 1}", Setting { day: last - 1000, spot, pots: 10 }, hauls))
   }
 
-  book
+  book_of(strings, sketch: sketch)
 }

@@ -36,7 +36,7 @@ pub view BoatForm() {
         <input
           inputmode="numeric"
           value={store.sketch.miles_across}
-          on.change={_ = store.change(book => book.sketch.miles_across = value)}
+          on.change={_ = store.change(book => book.set_scale(value))}
         />
       </label>
     </div>

@@ -40,7 +40,7 @@ pub view ChangeGround(id: Int, on.close) {
 
   fn erase() {
     erased = id
-    _ = store.change(book => book.sketch.grounds.retain(ground => ground.id != erased))
+    _ = store.change(book => book.remove_ground(erased))
     on.close()
   }
 

@@ -88,7 +88,7 @@ test "a buoy is dragged to its new position, or tapped there" {
 
 test "a drag that's given up, or ends on land, moves nothing" {
   var book = small_book(today())
-  book.sketch.land.push(box(400, 300, 600, 450))
+  book.add_land(box(400, 300, 600, 450))
   tab = open_with(book, "/log")
   point(tab, 500, 100)
   tab.pointer_down()

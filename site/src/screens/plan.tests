@@ -18,7 +18,7 @@ test "the plan lists what to haul and leave, with the totals" {
 
 test "the totals and the course are those of the strings that are hauled" {
   var book = small_book(today())
-  book.sketch.grounds[0].room = 2
+  book.change_ground(1, "Reef", 2)
   tab = open_with(book, "/")
   expect tab.texts(css(".totals dd")) == ["258", "3 h 35 min", "14.0"]
   expect tab.texts(css(".arrives")) == ["1 h 10 min out", "1 h 45 min out", "2 h 55 min out"]

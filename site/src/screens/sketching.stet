@@ -35,10 +35,10 @@ view SketchScreen(edit tool: Tool = :ground) at "/sketch" in Layout {
     match @tool {
       :ground => if outline_of(finished, 90.0) is some(outline) { @subject = :new_ground(outline) }
       :land => if outline_of(finished, 40.0) is some(outline) { add_land(outline) }
-      :harbor => _ = store.change(book => book.sketch.harbor = end)
+      :harbor => _ = store.change(book => book.move_harbor(end))
       :string if store.sketch.is_land(end) => toasts.show("That spot is on land.", kind: :warning)
       :string => @subject = :new_string(end)
-      :erase => _ = store.change(book => book.sketch.erase_at(end))
+      :erase => _ = store.change(book => book.erase_at(end))
     }
   }
 
@@ -97,7 +97,7 @@ fn outline_of(stroke: [Spot], radius: F64) -> Outline? {
   outline
 }
 
-fn add_land(outline: Outline) { _ = store.change(book => book.sketch.land.push(outline)) }
+fn add_land(outline: Outline) { _ = store.change(book => book.add_land(outline)) }
 
 view ToolIcon(tool: Tool) {
   match tool {

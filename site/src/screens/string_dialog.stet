@@ -78,7 +78,7 @@ view Correction(string: PotString, on.close) {
           accept: "Remove",
           is_destructive: true,
         ) {
-      _ = store.change(book => book.strings.retain(it => it.id != id))
+      _ = store.change(book => book.remove_string(id))
       await on.close()
     }
   }
