@@ -64,6 +64,43 @@ fn Soak.fault(self) -> Fault? {
   none
 }
 
+// A haul comes at least a day after the setting, loses only pots that were there, and has no crabs
+// without a pot.
+pub spec fn can_end(setting: Setting, haul: Haul) -> Bool {
+  pots_up = setting.pots - haul.lost
+  haul.day > setting.day
+    and pots_up >= 0
+    and (pots_up > 0 or haul.crabs == 0)
+    and pots_up + haul.added <= 999
+}
+
+// How a string lies after some hauls. It's none if it's out of the water, or they can't have
+// happened.
+pub spec fn left_by(first: Setting, hauls: [Haul]) -> Setting? {
+  claim if result is some(setting) {
+    setting.pots == first.pots + hauls.sum(haul => haul.added - haul.lost)
+      and setting.day == (hauls.last()?.day else first.day)
+  }
+
+  haul = hauls.last() else return first
+  setting = try left_by(first, hauls[..hauls.size - 1])
+  if can_end(setting, haul) { Soak { setting, haul }.next_setting() } else { none }
+}
+
+pub spec fn could_happen(first: Setting, hauls: [Haul]) -> Bool {
+  every i, haul in hauls {
+    left_by(first, hauls[..i]) is some(setting) and can_end(setting, haul)
+  }
+}
+
+// The hauls without any on the day `dropped`, and with `added` in its place by date.
+pub spec fn corrected(hauls: [Haul], dropped: Day?, added: Haul?) -> [Haul] {
+  haul = added else return hauls.filter(it => it.day != dropped)
+  hauls.filter(it => it.day < haul.day and it.day != dropped)
+    + [haul]
+    + hauls.filter(it => it.day >= haul.day and it.day != dropped)
+}
+
 pub type History { pub readonly first: Setting, pub readonly soaks: List<Soak> }
   // Each soak is at the place, and with the pots, that the haul before it left.
   claim if @soaks.size > 0 { @soaks[0].setting == @first }
@@ -87,7 +124,7 @@ pub fn History.hauls(self) -> List<Haul> { @soaks.map(soak => soak.haul) }
 
 // Adds a haul after all the others.
 fn History.add(edit self, haul: Haul) {
-  claim succeeds == (old @now() is some(setting) and Soak { setting, haul }.fault() is none)
+  claim succeeds == (old @now() is some(setting) and can_end(setting, haul))
   claim if fails { identical(self, old self) }
   claim @first == old @first
 
@@ -103,7 +140,9 @@ fn History.add(edit self, haul: Haul) {
 }
 
 pub fn History.replay(first: Setting, hauls: [Haul]) -> History {
+  claim succeeds == could_happen(first, hauls)
   claim if succeeds { result.first == first and result.hauls() == hauls }
+  claim left_by(first, hauls) == if succeeds { result.now() } else { none }
 
   var history = History(first)
   for haul in hauls { history.add(haul) }
@@ -112,7 +151,11 @@ pub fn History.replay(first: Setting, hauls: [Haul]) -> History {
 
 // The same history without any haul on the day `dropped`, and with `added` in its place by date.
 pub fn History.revised(self, dropped: Day?, added: Haul?) -> History {
-  claim if succeeds { result.first == @first }
+  claim succeeds == could_happen(@first, corrected(@hauls(), dropped, added))
+  claim if succeeds {
+    result.first == @first and result.hauls() == corrected(@hauls(), dropped, added)
+  }
+
   claim if succeeds and added is some(haul) { result.hauls().has(haul) }
   claim if succeeds {
     every haul in @hauls() { haul.day == dropped or result.hauls().has(haul) }
@@ -124,13 +167,23 @@ pub fn History.revised(self, dropped: Day?, added: Haul?) -> History {
     }
   }
 
-  var hauls = @hauls().filter(haul => haul.day != dropped)
-  if added is some(haul) { hauls.push(haul) }
-  History.replay(@first, hauls.sorted_by(haul => haul.day))
+  hauls = @hauls()
+  haul = added else return History.replay(@first, hauls.filter(it => it.day != dropped))
+  earlier = hauls.filter(it => it.day < haul.day and it.day != dropped)
+  later = hauls.filter(it => it.day >= haul.day and it.day != dropped)
+  History.replay(@first, earlier + [haul] + later)
 }
 
 // How the string lay on the morning of `day`, leaving out any haul on the day `ignored`.
 pub fn History.before(self, day: Day, ignored: Day? = none) -> Setting? {
+  spec counted = @hauls().filter(haul => haul.day < day and haul.day != ignored)
+  claim result == if @first.day < day { left_by(@first, counted) } else { none }
+
+  // No pot that was lost before that day is counted, and none that's lost later is left out.
+  claim if result is some(setting) {
+    setting.day < day and setting.pots == @first.pots + counted.sum(haul => haul.added - haul.lost)
+  }
+
   if @first.day >= day { return none }
   earlier = @hauls().filter(haul => haul.day < day and haul.day != ignored)
   history = History.replay(@first, earlier) catch _ { return none }
@@ -155,6 +208,25 @@ pub proof fn lost_pots_stay_lost(history: History, index: Size) {
   claim history.soaks[index].pots() == history.first.pots - lost + added
 
   if index > 0 { lost_pots_stay_lost(history, index - 1) }
+}
+
+// Each soak begins as the hauls before it left the string.
+pub proof fn soaks_follow_hauls(history: History, count: Size) {
+  require count <= history.soaks.size
+  claim left_by(history.first, history.hauls()[..count])
+    == if count < history.soaks.size { some(history.soaks[count].setting) } else { history.now() }
+
+  if count > 0 { soaks_follow_hauls(history, count - 1) }
+}
+
+// A haul that's written in finds the string just as `before` said that it lay that morning.
+pub proof fn haul_finds_string_as_it_lay(was: History, dropped: Day?, haul: Haul, now: History) {
+  require now.first == was.first and now.hauls() == corrected(was.hauls(), dropped, haul)
+  claim was.before(haul.day, ignored: dropped) is some(setting)
+    and now.soaks.has(Soak { setting, haul })
+
+  spec earlier = was.hauls().filter(it => it.day < haul.day and it.day != dropped)
+  soaks_follow_hauls(now, earlier.size)
 }
 
 pub data SavedHistory is Json { first: Setting, hauls: List<Haul> }
