@@ -2,7 +2,7 @@
 import json { Json }
 import unicode
 import ./geometry { Outline, Spot }
-import ./history { Day, Haul, History, Impossible, Setting, Soak }
+import ./history { Day, Haul, History, Impossible, Setting, Soak, corrected, could_happen }
 import ./sketch { Ground, Miles, Room, Sketch }
 
 pub type Knots = Int where 1 <= it <= 40, "Give a speed from 1 to 40 knots."
@@ -64,6 +64,14 @@ pub data Catch { string_id: Int, string: Text, soak: Soak, ground: Int? }
 
 pub fn Book.catches(self) -> List<Catch> {
   claim every entry in result { entry.ground == @sketch.ground_at(entry.soak.setting.spot) }
+  claim every entry in result {
+    any string in @strings {
+      string.id == entry.string_id
+        and string.name == entry.string
+        and string.history.soaks.has(entry.soak)
+    }
+  }
+
   claim result.map(entry => entry.soak) == @strings.flat_map(string => string.history.soaks)
 
   @strings.flat_map(string => string.history.soaks.map(soak => {
@@ -123,6 +131,13 @@ fn Book.check_setting(self, setting: Setting, today: Day) {
 }
 
 pub fn Book.add_string(edit self, name: Str, first: Setting, today: Day) {
+  claim if fails { identical(self, old self) }
+  claim if succeeds {
+    @strings.last() is some(added)
+      and @strings == old @strings + [added]
+      and added.history == History(first)
+  }
+
   @check_setting(first, today)
   @strings.push(PotString {
     id: @next_id,
@@ -135,6 +150,17 @@ pub fn Book.add_string(edit self, name: Str, first: Setting, today: Day) {
 
 // Corrects a string's name, or how it was first set.
 pub fn Book.change_string(edit self, id: Int, name: Str, first: Setting, today: Day) {
+  claim if fails { identical(self, old self) }
+  claim @strings.size == old @strings.size and every i, was in old @strings {
+    if succeeds and was.id == id {
+      @strings[i].id == id
+        and @strings[i].history.first == first
+        and @strings[i].history.hauls() == was.history.hauls()
+    } else {
+      @strings[i] == was
+    }
+  }
+
   at = @strings.find_where(it => it.id == id) else fail Refusal.gone
   if first != @strings[at].history.first { @check_setting(first, today) }
   new_name = if name == @strings[at].name { @strings[at].name } else { @string_name(name, id) }
@@ -145,18 +171,70 @@ pub fn Book.change_string(edit self, id: Int, name: Str, first: Setting, today: 
   @strings[at] = PotString { id, name: new_name, history }
 }
 
-pub fn Book.remove_string(edit self, id: Int) { @strings.retain(string => string.id != id) }
+pub fn Book.remove_string(edit self, id: Int) {
+  claim @strings == (old @strings).filter(string => string.id != id)
+
+  @strings.retain(string => string.id != id)
+}
 
 // What a trip says about one string. It takes out any haul on the day `dropped`, and adds `haul`.
 pub data Revision { string_id: Int, dropped: Day?, haul: Haul? }
 
+pub spec fn PotString.can_take(self, dropped: Day?, haul: Haul?) -> Bool {
+  opaque
+  could_happen(@history.first, corrected(@history.hauls(), dropped, haul))
+}
+
+// It's the same string as `was`, but for the haul that's dropped and the one that's added.
+pub spec fn PotString.is_revised(self, was: PotString, dropped: Day?, haul: Haul?) -> Bool {
+  @id == was.id
+    and @name == was.name
+    and @history.first == was.history.first
+    and @history.hauls() == corrected(was.history.hauls(), dropped, haul)
+}
+
 // Writes a trip into the book, or corrects one.
 pub fn Book.revise(edit self, revisions: [Revision]) {
-  // A trip goes in whole or not at all.
+  proved require revisions.all_distinct(revision => revision.string_id)
+
+  // A trip goes in whole or not at all, and is refused only if some string can't take its part.
   claim if fails { identical(self, old self) }
+  claim succeeds == every it in revisions {
+    any was in old @strings { was.id == it.string_id and was.can_take(it.dropped, it.haul) }
+  }
+
+  // Each haul goes on its own string, and the rest of the book is left alone.
+  claim identical(self, Book { ..old self, strings: @strings })
+    and @strings.size == old @strings.size
+  claim if succeeds {
+    every i, was in old @strings {
+      every it in revisions {
+        if it.string_id == was.id { @strings[i].is_revised(was, it.dropped, it.haul) }
+      }
+    }
+  }
+
+  claim every i, was in old @strings {
+    if revisions.all(it => it.string_id != was.id) { @strings[i] == was }
+  }
 
   var strings = copy @strings
-  for revision in revisions {
+  for done, revision in revisions {
+    invariant strings.size == @strings.size and every i, was in @strings { strings[i].id == was.id }
+    invariant every i, was in @strings {
+      if revisions[..done].all(it => it.string_id != was.id) { strings[i] == was }
+    }
+
+    invariant every i, was in @strings {
+      every it in revisions[..done] {
+        if it.string_id == was.id { strings[i].is_revised(was, it.dropped, it.haul) }
+      }
+    }
+
+    invariant every it in revisions[..done] {
+      any was in @strings { was.id == it.string_id and was.can_take(it.dropped, it.haul) }
+    }
+
     edit string = strings.first_where(it => it.id == revision.string_id) else fail Refusal.gone
     string.history = string.history.revised(revision.dropped, revision.haul) catch why {
       fail Refusal.impossible(string.name, why)
@@ -167,6 +245,14 @@ pub fn Book.revise(edit self, revisions: [Revision]) {
 }
 
 pub fn Book.remove_trip(edit self, day: Day) {
+  claim if fails { identical(self, old self) }
+  claim succeeds == every was in old @strings { was.can_take(day, none) }
+  claim identical(self, Book { ..old self, strings: @strings })
+    and @strings.size == old @strings.size
+  claim if succeeds {
+    every i, was in old @strings { @strings[i].is_revised(was, day, none) }
+  }
+
   @revise(@strings.map(string => Revision { string_id: string.id, dropped: day, haul: none }))
 }
 
