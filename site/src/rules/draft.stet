@@ -2,7 +2,7 @@
 import json { Json }
 import ./book { Book, PotString, Refusal, Revision }
 import ./geometry { Spot }
-import ./history { Afterward, Crabs, Day, Haul, Pots, Setting }
+import ./history { Afterward, Crabs, Day, Haul, Pots, Setting, Soak }
 
 // What's been typed for one string. `pots` is the count that came up, if that's been touched.
 pub data Entry is Json {
@@ -56,7 +56,41 @@ fn number_in(text: Str, if_blank: Int?) -> Int? {
   if text.is_blank() { if_blank } else { text.trim().to_int() }
 }
 
+// The soak has the catch, the pots and the move that were typed.
+spec fn Entry.is_logged_as(self, soak: Soak) -> Bool {
+  count = @pots else ""
+  @crabs.trim().to_int() == soak.haul.crabs
+    and @afterward == soak.haul.afterward
+    and (if count.is_blank() { soak.haul.lost == 0 } else { count.trim().to_int() == soak.pots() })
+    and (if @added.is_blank() {
+      soak.haul.added == 0
+    } else {
+      @added.trim().to_int() == soak.haul.added
+    })
+}
+
+// There's a catch, and the numbers make sense for a string that had `pots_before`.
+spec fn Entry.is_sound(self, pots_before: Int) -> Bool {
+  count = @pots else ""
+  crabs = @crabs.trim().to_int() else return false
+  pots = if count.is_blank() { pots_before } else { count.trim().to_int() else -1 }
+  added = if @added.is_blank() { 0 } else { @added.trim().to_int() else -1 }
+  not @crabs.is_blank()
+    and 0 <= crabs <= 99_999
+    and 0 <= pots <= pots_before
+    and (pots > 0 or crabs == 0)
+    and 0 <= added <= 999 - pots
+}
+
 fn Entry.haul(self, day: Day, before: Setting) -> Haul fails Slip {
+  claim if succeeds {
+    not @crabs.is_blank() and @is_logged_as(Soak { setting: before, haul: result })
+  }
+
+  claim if @is_sound(before.pots) and before.day < day {
+    succeeds and history.can_end(before, result)
+  }
+
   // The count that's typed is the count at this haul, and whatever is missing from it was lost.
   claim if succeeds and @pots is some(typed) and not typed.is_blank() {
     typed.trim().to_int() == before.pots - result.lost
@@ -87,7 +121,37 @@ pub fn Draft.lines(self, book: Book) -> List<Line> {
   lines.filter(line => line.before is not none or line.reading != :not_hauled)
 }
 
+// This is the haul that was typed for the string, or none if no catch was.
+spec fn Draft.calls_for(self, string: PotString, found: Haul?) -> Bool {
+  opaque
+  entry = @entry(string.id)
+  haul = found else return entry.crabs.is_blank()
+  haul.day == @day
+    and not entry.crabs.is_blank()
+    and string.history.before(@day, ignored: @corrects) is some(setting)
+    and entry.is_logged_as(Soak { setting, haul })
+}
+
+// A string's part of an everyday trip: it was in the water by the day before, and its entry is
+// sound.
+spec fn Draft.is_plain_haul(self, string: PotString) -> Bool {
+  opaque
+  @corrects is none
+    and string.history.now() is some(setting)
+    and setting.day < @day
+    and @entry(string.id).is_sound(setting.pots)
+}
+
 fn Draft.line(self, string: PotString) -> Line {
+  spec typed = @entry(string.id)
+  claim result.id == string.id and result.name == string.name and result.entry == typed
+  claim if result.reading == :not_hauled { @calls_for(string, none) }
+  claim if result.reading is :hauled(haul) { @calls_for(string, haul) }
+  claim if @is_plain_haul(string) {
+    result.reading is :hauled(haul) and string.can_take(none, haul)
+  }
+
+  proof history.lies_as_last_left(string.history, @day)
   entry = @entry(string.id)
   is_logged = @day != @corrects and string.history.hauls().any(haul => haul.day == @day)
   before = if is_logged { none } else { string.history.before(@day, ignored: @corrects) }
@@ -117,12 +181,76 @@ pub fn Draft.hauls(self, book: Book) -> List<Haul> {
   @lines(book).filter_map(line => if line.reading is :hauled(haul) { haul } else { none })
 }
 
+// What saving the trip does to a string. One that has no entry isn't touched.
+spec fn Draft.turns(self, was: PotString, now: PotString) -> Bool {
+  opaque
+  entry = @entries.get(was.id) else return now == was
+  if entry.crabs.is_blank() { return now.is_revised(was, @corrects, none) }
+  any soak in now.history.soaks {
+    soak.haul.day == @day and entry.is_logged_as(soak) and now.is_revised(was, @corrects, soak.haul)
+  }
+}
+
 pub fn Draft.write_into(self, edit book: Book, today: Day) {
   claim if fails { identical(book, old book) }
 
+  // Each string gets what was typed for it, and nothing else in the book changes.
+  claim book.sketch == old book.sketch and book.boat == old book.boat
+  claim book.strings.size == old book.strings.size
+  claim if succeeds {
+    @day <= today and every i, was in old book.strings { @turns(was, book.strings[i]) }
+  }
+
+  // An everyday trip is never refused.
+  spec entered = (old book.strings).filter(string => @entries.has(string.id))
+  claim if @day <= today
+      and entered.size > 0
+      and every string in entered { @is_plain_haul(string) } {
+    succeeds
+  }
+
   if @day > today { fail Refusal.in_future }
+  revisions = @revisions(book.strings)
+  if revisions.all(revision => revision.haul is none) { fail Refusal.no_hauls }
+  book.revise(revisions)
+  prove every i, was in old book.strings { @turns(was, book.strings[i]) } by {
+    if revisions.first_where(it => it.string_id == was.id) is some(it) {
+      revision_is_as_typed(self, was, it.haul, book.strings[i])
+    }
+  }
+}
+
+// One for each string that has an entry.
+fn Draft.revisions(self, strings: [PotString]) -> List<Revision> {
+  proved require strings.all_distinct(string => string.id)
+  claim if succeeds { result.all_distinct(it => it.string_id) }
+  claim if succeeds {
+    every string in strings {
+      @entries.has(string.id) == result.any(it => it.string_id == string.id)
+    }
+  }
+
+  claim if succeeds {
+    every it in result {
+      any string in strings { @revises(string, it) }
+    }
+  }
+
+  claim if fails {
+    any string in strings { @entries.has(string.id) and not @is_plain_haul(string) }
+  }
+
   var revisions = List<Revision>()
-  for string in book.strings {
+  for done, string in strings {
+    invariant revisions.all_distinct(it => it.string_id)
+    invariant every it in revisions {
+      any other in strings[..done] { @revises(other, it) }
+    }
+
+    invariant every other in strings[..done] {
+      @entries.has(other.id) == revisions.any(it => it.string_id == other.id)
+    }
+
     if not @entries.has(string.id) { continue }
     haul: Haul? = match @line(string).reading {
       :not_hauled => none
@@ -133,6 +261,25 @@ pub fn Draft.write_into(self, edit book: Book, today: Day) {
     revisions.push(Revision { string_id: string.id, dropped: @corrects, haul })
   }
 
-  if revisions.all(revision => revision.haul is none) { fail Refusal.no_hauls }
-  book.revise(revisions)
+  revisions
+}
+
+spec fn Draft.revises(self, string: PotString, revision: Revision) -> Bool {
+  revision.string_id == string.id
+    and @entries.has(string.id)
+    and revision.dropped == @corrects
+    and @calls_for(string, revision.haul)
+    and if @is_plain_haul(string) {
+      revision.haul is not none and string.can_take(@corrects, revision.haul)
+    }
+}
+
+proof fn revision_is_as_typed(draft: Draft, was: PotString, found: Haul?, now: PotString) {
+  require draft.entries.has(was.id) and draft.calls_for(was, found)
+  require now.is_revised(was, draft.corrects, found)
+  claim draft.turns(was, now)
+
+  if found is some(haul) {
+    history.haul_finds_string_as_it_lay(was.history, draft.corrects, haul, now.history)
+  }
 }
