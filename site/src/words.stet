@@ -27,6 +27,11 @@ pub fn duration(minutes: Int) -> Text {
   if minutes % 60 == 0 { "{minutes / 60} h" } else { "{minutes / 60} h {minutes % 60} min" }
 }
 
+// What a correction does to a count of pots.
+pub fn recounted(pots: Int) -> Text {
+  "will have {pots.abs()} {if pots < 0 { "fewer" } else { "more" }} than the book says now."
+}
+
 pub fn refusal(reason: Refusal) -> Text {
   match reason {
     :no_name => "Give it a name."

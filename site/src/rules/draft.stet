@@ -2,7 +2,7 @@
 import json { Json }
 import ./book { Book, PotString, Refusal, Revision }
 import ./geometry { Spot }
-import ./history { Afterward, Crabs, Day, Haul, Pots, Setting, Soak }
+import ./history { Afterward, Crabs, Day, Haul, Pots, Recount, Setting, Soak }
 
 // What's been typed for one string. `pots` is the count that came up, if that's been touched.
 pub data Entry is Json {
@@ -107,18 +107,29 @@ fn Entry.haul(self, day: Day, before: Setting) -> Haul fails Slip {
   Haul { day, crabs, lost: before.pots - pots, added, afterward: @afterward }
 }
 
-// One string's line in the form. `before` is how it lay that morning, if it could be hauled.
-pub data Line { key id: Int, name: Text, before: Setting?, entry: Entry, reading: Reading }
+// One string's line in the form. `before` is how it lay that morning, if it could be hauled, and
+// `recounts` has its other hauls whose pots would change if the trip were saved.
+pub data Line {
+  key id: Int,
+  name: Text,
+  before: Setting?,
+  entry: Entry,
+  reading: Reading,
+  recounts: List<Recount>,
+}
 
 // Where the string's buoy is shown: at its new place if it's been moved.
 pub fn Line.spot(self) -> Spot? {
   if @entry.afterward is :moved(spot) { spot } else { @before?.spot }
 }
 
-// The strings that could have been hauled that day, and any others that have something typed.
+// The strings that could have been hauled that day, and any others that have something typed or
+// would be recounted.
 pub fn Draft.lines(self, book: Book) -> List<Line> {
   lines = book.strings.map(string => @line(string))
-  lines.filter(line => line.before is not none or line.reading != :not_hauled)
+  lines.filter(
+    line => line.before is not none or line.reading != :not_hauled or not line.recounts.is_empty()
+  )
 }
 
 // This is the haul that was typed for the string, or none if no catch was.
@@ -151,6 +162,15 @@ fn Draft.line(self, string: PotString) -> Line {
     result.reading is :hauled(haul) and string.can_take(none, haul)
   }
 
+  // Blanking a haul is a correction too.
+  claim if @entries.has(string.id) and result.reading == :not_hauled {
+    result.recounts == string.history.recounts(@corrects, none)
+  }
+
+  claim if result.reading is :hauled(haul) {
+    result.recounts == string.history.recounts(@corrects, haul)
+  }
+
   proof history.lies_as_last_left(string.history, @day)
   entry = @entry(string.id)
   is_logged = @day != @corrects and string.history.hauls().any(haul => haul.day == @day)
@@ -163,18 +183,13 @@ fn Draft.line(self, string: PotString) -> Line {
     :wrong(if is_logged { :already_hauled } else { :not_in_water })
   }
 
-  Line { id: string.id, name: string.name, before, entry, reading }
-}
+  recounts: List<Recount> = match reading {
+    :hauled(haul) => string.history.recounts(@corrects, haul)
+    :not_hauled if @entries.has(string.id) => string.history.recounts(@corrects, none)
+    else => []
+  }
 
-// How many pots a haul would add to each of its string's later hauls, or take away if it's
-// negative.
-pub fn Draft.later_pots(self, book: Book, line: Line) -> Int {
-  :hauled(haul) = line.reading else return 0
-  string = book.string(line.id) else return 0
-  hauls = string.history.hauls()
-  if not hauls.any(other => other.day > @day and other.day != @corrects) { return 0 }
-  replaced = hauls.filter(other => other.day == @corrects)
-  haul.added - haul.lost - replaced.sum(other => other.added - other.lost)
+  Line { id: string.id, name: string.name, before, entry, reading, recounts }
 }
 
 pub fn Draft.hauls(self, book: Book) -> List<Haul> {

@@ -1,4 +1,4 @@
-import ./fixtures { at, small_book }
+import ./fixtures { at, book_of, small_book, string }
 
 fn draft(day: Int, id: Int, entry: Entry) -> Draft {
   Draft { day, entries: Map.of([id], it => (it, copy entry)) }
@@ -51,4 +51,67 @@ test "a correction can move a trip to another day" {
   var book = small_book(100)
   Draft { ..Draft.of_trip(book, 97), day: 99 }.write_into(edit book, 100)
   expect book.strings[0].history.hauls() == [Haul { day: 99, crabs: 100 }]
+}
+
+// With so few days and pots, trips often land on each other and strings run out.
+type Few = Int where 0 <= it <= 3
+type SomeDay = Int where 1 <= it <= 6
+data Typed { is_blank: Bool, crabs: Few, lost: Few, added: Few, is_moved: Bool }
+data Trip { day: SomeDay, corrects: SomeDay?, red: Typed?, blue: Typed? }
+
+// Each haul's pots, by its string and day.
+fn counts(book: Book) -> Map<(Int, Int), Int> {
+  Map.of(book.catches(), it => ((it.string_id, Int(it.soak.haul.day)), it.soak.pots()))
+}
+
+fn draft_of(trip: Trip, book: Book) -> Draft {
+  var typed = if trip.corrects is some(day) {
+    Draft.of_trip(book, day)
+  } else {
+    Draft { day: trip.day }
+  }
+
+  typed.day = trip.day
+  for (id, found) in [(1, trip.red), (2, trip.blue)] {
+    it = found else continue
+    typed.entries[id] = if it.is_blank {
+      Entry {}
+    } else {
+      Entry {
+        crabs: "{it.crabs}",
+        pots: "{6 - it.lost}",
+        added: "{it.added}",
+        afterward: if it.is_moved { :moved(at(500, 100)) } else { :reset },
+      }
+    }
+  }
+
+  typed
+}
+
+test "once a trip is saved, every count is what the form said that it would be" (
+  trips: List<Trip>,
+) {
+  first = Setting { day: 0, spot: at(100, 100), pots: 9 }
+  var book = book_of([
+    string(1, "Red", first, [Haul { day: 2, crabs: 1, lost: 2 }, Haul { day: 4, crabs: 1 }]),
+    string(2, "Blue", first, [Haul { day: 2, crabs: 1 }, Haul { day: 5, crabs: 1, added: 1 }]),
+  ])
+  for trip in trips {
+    typed = draft_of(trip, book)
+    var promised = counts(book)
+    promised.retain(((id, day), _) => day != trip.corrects or not typed.entries.has(id))
+    for line in typed.lines(book) {
+      for recount in line.recounts {
+        promised.get_or_insert((line.id, Int(recount.day)), 0) += recount.pots
+      }
+
+      if line.reading is :hauled(_) {
+        promised[(line.id, trip.day)] = line.entry.pots?.to_int() else (line.before?.pots else 0)
+      }
+    }
+
+    typed.write_into(edit book, 6) catch _ { continue }
+    expect counts(book) == promised
+  }
 }

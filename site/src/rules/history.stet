@@ -190,6 +190,101 @@ pub fn History.before(self, day: Day, ignored: Day? = none) -> Setting? {
   history.now()
 }
 
+// The haul on `day` would have this many more pots, or fewer if it's negative.
+pub data Recount { day: Day, pots: Int }
+
+// The other hauls whose pots would change if the history were revised.
+pub fn History.recounts(self, dropped: Day?, added: Haul?) -> List<Recount> {
+  claim every recount in result {
+    recount.pots != 0 and recount.pots == change_by(recount.day, @hauls(), dropped, added)
+  }
+
+  claim every haul in @hauls() {
+    result.any(recount => recount.day == haul.day)
+      == (haul.day != dropped and change_by(haul.day, @hauls(), dropped, added) != 0)
+  }
+
+  hauls = @hauls()
+  undone = hauls.sum(haul => if haul.day == dropped { haul.added - haul.lost } else { 0 })
+  recounts = hauls.map(haul => {
+    gained = if added is some(new) and new.day < haul.day { new.added - new.lost } else { 0 }
+    taken = if dropped is some(day) and day < haul.day { undone } else { 0 }
+    Recount { day: haul.day, pots: gained - taken }
+  })
+
+  prove every i, haul in hauls {
+    recounts[i].day == haul.day and recounts[i].pots == change_by(haul.day, hauls, dropped, added)
+  } by {
+    change_has_two_parts(haul.day, hauls, dropped, added)
+  }
+
+  recounts.filter(recount => recount.day != dropped and recount.pots != 0)
+}
+
+spec fn gained_by(day: Day, hauls: [Haul]) -> Int {
+  hauls.sum(haul => if haul.day < day { haul.added - haul.lost } else { 0 })
+}
+
+spec fn change_by(day: Day, hauls: [Haul], dropped: Day?, added: Haul?) -> Int {
+  opaque
+  gained_by(day, corrected(hauls, dropped, added)) - gained_by(day, hauls)
+}
+
+proof fn change_has_two_parts(day: Day, hauls: [Haul], dropped: Day?, added: Haul?) {
+  spec undone = hauls.sum(haul => if haul.day == dropped { haul.added - haul.lost } else { 0 })
+  spec gained = if added is some(new) and new.day < day { new.added - new.lost } else { 0 }
+  spec taken = if dropped is some(gone) and gone < day { undone } else { 0 }
+  claim change_by(day, hauls, dropped, added) == gained - taken
+
+  spec kept = hauls.filter(it => it.day != dropped)
+  prove gained_by(day, kept) == gained_by(day, hauls) - taken
+  if added is some(new) {
+    spec earlier = hauls.filter(it => it.day < new.day and it.day != dropped)
+    spec later = hauls.filter(it => it.day >= new.day and it.day != dropped)
+    prove gained_by(day, earlier) + gained_by(day, later) == gained_by(day, kept)
+    prove gained_by(day, earlier + [new] + later) == gained_by(day, kept) + gained
+  }
+}
+
+// A correction changes another haul's count just when `recounts` says so, and by as much.
+pub proof fn recounts_are_true(
+  was: History,
+  dropped: Day?,
+  added: Haul?,
+  now: History,
+  from: Size,
+  to: Size,
+) {
+  require now.first == was.first and now.hauls() == corrected(was.hauls(), dropped, added)
+  require from < was.soaks.size and to < now.soaks.size
+  require was.soaks[from].haul == now.soaks[to].haul and was.soaks[from].haul.day != dropped
+
+  spec day = was.soaks[from].haul.day
+  spec change = now.soaks[to].pots() - was.soaks[from].pots()
+  claim was.recounts(dropped, added).any(it => it.day == day) == (change != 0)
+  claim every it in was.recounts(dropped, added) {
+    if it.day == day { it.pots == change }
+  }
+
+  pots_go_by_date(was, from)
+  pots_go_by_date(now, to)
+}
+
+proof fn pots_go_by_date(history: History, index: Size) {
+  require index < history.soaks.size
+  claim history.soaks[index].setting.pots
+    == history.first.pots + gained_by(history.soaks[index].haul.day, history.hauls())
+
+  spec hauls = history.hauls()
+  spec day = hauls[index].day
+  soaks_follow_hauls(history, index)
+  prove every i in 0..index { hauls[i].day < day } by { days_rise(history, i, index - 1) }
+  prove every i in index..hauls.size { hauls[i].day >= day } by { days_rise(history, index, i) }
+  prove gained_by(day, hauls[..index]) == hauls[..index].sum(haul => haul.added - haul.lost)
+  prove gained_by(day, hauls[index..]) == 0
+  prove hauls == hauls[..index] + hauls[index..]
+}
+
 // Nothing that's done at a haul or after it can change the place that its catch is credited to.
 pub proof fn later_moves_change_no_credit(one: History, other: History, index: Size) {
   require one.first == other.first and index < one.soaks.size and index < other.soaks.size

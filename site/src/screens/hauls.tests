@@ -92,3 +92,71 @@ test "an empty book leads to the form" {
   tab.click("Log your first trip")
   expect tab.is_visible("No string was waiting to be hauled on Monday, Mar 1.")
 }
+
+// Red came up with 18 of its 20 pots on February 23, and with those 18 on three later days.
+fn with_a_loss() -> Book {
+  day = today()
+  later = [day - 4, day - 2, day].map(it => Haul { day: it, crabs: 30 })
+  book_of([
+    string(
+      10,
+      "Red",
+      Setting { day: day - 9, spot: at(100, 100), pots: 20 },
+      [Haul { day: day - 6, crabs: 90, lost: 2 }] + later,
+    ),
+    string(11, "Blue", Setting { day: day - 12, spot: at(200, 100), pots: 9 }, [
+      Haul { day: day - 6, crabs: 40 },
+    ]),
+  ])
+}
+
+test "blanking a haul says that its lost pots come back in later hauls" {
+  tab = open_with(with_a_loss(), "/book/2027-02-23")
+  tab.type("Crabs in Red", "")
+  tab.type("Pots up on Red", "")
+  expect tab.texts(css(".remark")) == [
+    "Blanking this haul undoes its change of pots. Its later hauls will have 2 more than the book says now.",
+  ]
+  tab.click("Save the trip")
+  expect column(tab, 5) == ["20", "20", "20", "9"]
+}
+
+test "before a trip is removed, the page says whose later hauls it would recount" {
+  tab = open_with(with_a_loss(), "/book/2027-02-25")
+  expect tab.count(css(".if-removed")) == 0
+  tab.visit("/book/2027-02-23")
+  expect tab.texts(css(".if-removed")) == [
+    "Removing this trip would undo its changes of pots. Red's later hauls will have 2 more than the book says now.",
+  ]
+  tab.click("Remove this trip")
+  expect column(tab, 5) == ["20", "20", "20"]
+}
+
+test "a trip that's moved past other hauls says how each of them is recounted" {
+  tab = open_with(with_a_loss(), "/book/2027-02-23")
+  tab.type("Day of the trip", "2027-02-28")
+  tab.type("Pots up on Red", "17")
+  expect tab.texts(css(".remark")) == [
+    "3 pots lost. It goes back with 17. Its hauls from Feb 25 to Feb 27 will have 2 more than the book says now. Its haul on Mar 1 will have 1 fewer than the book says now.",
+  ]
+  tab.click("Save the trip")
+  expect column(tab, 5) == ["17", "17", "9", "20", "20"]
+}
+
+test "a blanked haul keeps its remark when the trip moves to before its string was set" {
+  tab = open_with(with_a_loss(), "/book/2027-02-23")
+  tab.type("Day of the trip", "2027-02-19")
+  tab.type("Crabs in Red", "")
+  tab.type("Pots up on Red", "")
+  expect tab.texts(css(".remark")) == [
+    "Blanking this haul undoes its change of pots. Its hauls from Feb 25 to Mar 1 will have 2 more than the book says now.",
+  ]
+}
+
+test "changing how many pots a string began with says that its hauls are recounted" {
+  tab = open_with(with_a_loss(), "/sketch")
+  tab.click("Change the string Red")
+  expect tab.count(css(".remark")) == 0
+  tab.type("Pots", "17")
+  expect tab.texts(css(".remark")) == ["Its hauls will have 3 fewer than the book says now."]
+}

@@ -39,6 +39,10 @@ view CorrectionScreen(date: time.Date) at "/book/{date}" in Layout {
   var problem: Text? = none
 
   live logged = Draft.of_trip(store.book, date.day_number())
+  live recounted = store.book.strings.filter_map(string => {
+    recounts = string.history.recounts(date.day_number(), none)
+    "{string.name}'s later hauls {words.recounted((try recounts.first()).pots)}"
+  })
 
   fn remove_trip() {
     day = date.day_number()
@@ -59,6 +63,11 @@ view CorrectionScreen(date: time.Date) at "/book/{date}" in Layout {
       <button class="ghost danger" on.click={remove_trip()}>"Remove this trip"</button>
     }
   </header>
+  if not @recounted.is_empty() {
+    <p class="muted if-removed">
+      "Removing this trip would undo its changes of pots. {@recounted.join(" ")}"
+    </p>
+  }
   if @problem is some(message) { <p class="alert danger" role="alert">{message}</p> }
   if @logged.entries.is_empty() {
     <div class="empty">
@@ -132,7 +141,7 @@ view TripForm(draft: Draft, children: view(), on.change: Draft, on.saved) {
             line={line}
             day={draft.day}
             taken={@spots}
-            later_pots={draft.later_pots(store.book, line)}
+            is_redated={draft.corrects is some(day) and day != draft.day}
             has_tried={@has_tried}
             on.change={change_entry(line.id, value)}
           />

@@ -2,16 +2,17 @@
 import widgets/toasts
 import ../rules/draft { Entry, Line, Slip }
 import ../rules/geometry { Spot }
-import ../rules/history { Afterward, Day, Haul }
+import ../rules/history { Afterward, Day, Haul, Recount }
 import ../store
 import ../words
 
-// `taken` has the other strings' places, which a move to a ground keeps clear of.
+// `taken` has the other strings' places, which a move to a ground keeps clear of. `is_redated`
+// says that the trip is being moved to another day.
 pub view StringLine(
   line: Line,
   day: Day,
   taken: [Spot],
-  later_pots: Int,
+  is_redated: Bool,
   has_tried: Bool,
   on.change: Entry,
 ) {
@@ -76,8 +77,10 @@ pub view StringLine(
       </select>
     </label>
     match line.reading {
-      :not_hauled => {}
-      :hauled(haul) => if remarks(line, haul, later_pots) is some(text) {
+      :not_hauled => if not line.recounts.is_empty() {
+        <p class="remark">"Blanking this haul undoes its change of pots. {recount_remarks(line.recounts, is_redated).join(" ")}"</p>
+      }
+      :hauled(haul) => if remarks(line, haul, is_redated) is some(text) {
         <p class="remark">{text}</p>
       }
       :wrong(slip) => <p class="remark" class.danger={has_tried or slip != :no_catch}>
@@ -112,7 +115,7 @@ fn afterward_for(choice: Str, taken: [Spot]) -> Afterward? {
 }
 
 // What the haul will do to the book, where that isn't plain.
-fn remarks(line: Line, haul: Haul, later_pots: Int) -> Text? {
+fn remarks(line: Line, haul: Haul, is_redated: Bool) -> Text? {
   before = try line.before
   pots_after = before.pots - haul.lost + haul.added
   var said = List<Text>()
@@ -122,17 +125,29 @@ fn remarks(line: Line, haul: Haul, later_pots: Int) -> Text? {
     said.push("It goes back with {pots_after}.")
   }
 
-  if later_pots != 0 {
-    said.push(
-      "Its later hauls will have {later_pots.abs()} {if later_pots < 0 { "fewer" } else { "more" }} than the book says now."
-    )
-  }
-
+  said.extend(recount_remarks(line.recounts, is_redated))
   if haul.afterward is :moved(_) {
     said.push("This catch counts for {store.sketch.name_at(before.spot)}.")
   }
 
   if said.is_empty() { none } else { said.join(" ") }
+}
+
+// When a trip changes its day, the hauls that it passes change by one number, and those after by
+// another, so they're told by their dates.
+fn recount_remarks(recounts: [Recount], is_redated: Bool) -> List<Text> {
+  recounts.group_by(it => it.pots).map((pots, alike) => {
+    (from, to) = (words.short_date(alike[0].day), words.short_date(alike[alike.size - 1].day))
+    which = if not is_redated {
+      "later hauls"
+    } else if alike.size == 1 {
+      "haul on {from}"
+    } else {
+      "hauls from {from} to {to}"
+    }
+
+    "Its {which} {words.recounted(pots)}"
+  })
 }
 
 fn explain(slip: Slip) -> Text {

@@ -90,6 +90,9 @@ view Correction(string: PotString, on.close) {
         "This is for mending a mistake. Lost pots and moves go in when you log a trip."
       </p>
       <Fields name={edit @name} pots={edit @pots} date={edit @date}/>
+      if @pots != string.history.first.pots and not string.history.soaks.is_empty() {
+        <p class="muted remark">"Its hauls {words.recounted(@pots - string.history.first.pots)}"</p>
+      }
       <label>
         "Where"
         <select value={store.sketch.ground_at(@spot)} on.change={choose_ground(value)}>
