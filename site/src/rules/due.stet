@@ -5,18 +5,41 @@ import ./route { Job, Outlook, Stop, hauls, inserted }
 
 // As many of the `due` strings as there's time for. Those that have soaked longest choose first.
 pub fn first_round(outlook: Outlook, due: [Job]) -> List<Stop> {
-  claim outlook.fits(result) and has_no_repeats(result)
-  claim every stop in result { due.has(stop.job) }
+  claim outlook.trip_minutes(result) <= outlook.minutes and has_no_repeats(result)
+  claim every stop in result { due.has(stop.job) and stop.move_to is none }
 
   // A string is only left out if the day has no time for it at any point in the round.
   claim every job in due {
     hauls(result, job) or not can_squeeze_in(outlook, result, job)
   }
 
+  // Nor is it ever left out for the sake of one that has soaked less.
+  claim every job in due { hauls(result, job) or is_crowded_out(outlook, result, job) }
+
   longest_first = due.sorted_by(job => -job.soak)
   var round = List<Stop>()
   loop {
+    invariant every job in due {
+      round.all(stop => stop.job.soak >= job.soak)
+        or hauls(round, job)
+        or is_crowded_out(outlook, round, job)
+    }
+
+    spec was = round
+    prove every job in due {
+      if round.all(stop => stop.job.soak >= job.soak) and not can_squeeze_in(outlook, round, job) {
+        is_crowded_out(outlook, round, job)
+      }
+    } by {
+      crowds_out(outlook, round, job)
+    }
+
     round = with_one_more(outlook, round, longest_first) else return round
+    prove every job in due {
+      if is_crowded_out(outlook, was, job) { is_crowded_out(outlook, round, job) }
+    } by {
+      stays_crowded_out(outlook, was, round, job)
+    }
   }
 }
 
@@ -33,14 +56,68 @@ pub fn has_no_repeats(stops: [Stop]) -> Bool {
 }
 
 spec fn can_squeeze_in(outlook: Outlook, round: [Stop], job: Job) -> Bool {
-  any at in 0..=round.size { outlook.fits(inserted(round, at, Stop { job })) }
+  any at in 0..=round.size {
+    outlook.trip_minutes(round[..at] + [Stop { job }] + round[at..]) <= outlook.minutes
+  }
+}
+
+// Some of the strings that are hauled, none with a shorter soak, make a trip with no time for
+// `job`.
+pub spec fn is_crowded_out(outlook: Outlook, stops: [Stop], job: Job) -> Bool {
+  opaque
+  any longer: List<Stop> {
+    leaves_no_time(outlook, longer, job) and every stop in longer { hauls(stops, stop.job) }
+  }
+}
+
+pub spec fn leaves_no_time(outlook: Outlook, longer: [Stop], job: Job) -> Bool {
+  opaque
+  has_no_repeats(longer)
+    and longer.all(stop => stop.job.soak >= job.soak and stop.move_to is none)
+    and outlook.trip_minutes(longer) <= outlook.minutes
+    and not can_squeeze_in(outlook, longer, job)
+}
+
+proof fn crowds_out(outlook: Outlook, round: [Stop], job: Job) {
+  require has_no_repeats(round) and outlook.trip_minutes(round) <= outlook.minutes
+  require round.all(stop => stop.job.soak >= job.soak and stop.move_to is none)
+  require not can_squeeze_in(outlook, round, job)
+  claim is_crowded_out(outlook, round, job)
+
+  prove leaves_no_time(outlook, round, job)
+}
+
+pub proof fn stays_crowded_out(outlook: Outlook, stops: [Stop], more: [Stop], job: Job) {
+  require is_crowded_out(outlook, stops, job) and every stop in stops { hauls(more, stop.job) }
+  claim is_crowded_out(outlook, more, job)
 }
 
 fn with_one_more(outlook: Outlook, round: [Stop], jobs: [Job]) -> List<Stop>? {
   proved require has_no_repeats(round)
-  claim if result is some(longer) { outlook.fits(longer) and has_no_repeats(longer) }
+  proved require every later in 0..jobs.size {
+    every earlier in 0..later { jobs[earlier].soak >= jobs[later].soak }
+  }
+
   claim if result is some(longer) {
-    every stop in longer { round.has(stop) or jobs.has(stop.job) }
+    outlook.trip_minutes(longer) <= outlook.minutes and has_no_repeats(longer)
+  }
+
+  claim if result is some(longer) {
+    every stop in longer {
+      round.has(stop) or (jobs.has(stop.job) and stop.move_to is none)
+    }
+  }
+
+  claim if result is some(longer) {
+    every stop in round { longer.has(stop) }
+  }
+
+  claim if result is some(longer) {
+    every job in jobs {
+      hauls(round, job)
+        or not can_squeeze_in(outlook, round, job)
+        or every stop in longer { round.has(stop) or stop.job.soak >= job.soak }
+    }
   }
 
   claim if result is none {
@@ -59,8 +136,9 @@ fn with_one_more(outlook: Outlook, round: [Stop], jobs: [Job]) -> List<Stop>? {
 // The round with one more string, in the quickest order that can be found.
 fn with_job(outlook: Outlook, round: [Stop], job: Job) -> List<Stop> {
   claim if has_no_repeats(round) and not hauls(round, job) { has_no_repeats(result) }
-  claim every stop in result { round.has(stop) or stop.job == job }
-  claim if can_squeeze_in(outlook, round, job) { outlook.fits(result) }
+  claim every stop in result { round.has(stop) or stop == Stop { job } }
+  claim result.has(Stop { job }) and every stop in round { result.has(stop) }
+  claim if can_squeeze_in(outlook, round, job) { outlook.trip_minutes(result) <= outlook.minutes }
 
   var best = inserted(round, 0, Stop { job })
   for at in 1..=round.size {
@@ -76,6 +154,10 @@ fn with_job(outlook: Outlook, round: [Stop], job: Job) -> List<Stop> {
 
 // How long a trip would have to be to haul them all.
 pub fn minutes_for_all(outlook: Outlook, due: [Job]) -> Int {
+  claim any stops: List<Stop> {
+    result == outlook.trip_minutes(stops) and every job in due { hauls(stops, job) }
+  }
+
   var round = List<Stop>()
   for job in due.sorted_by(job => -job.soak) { round = with_job(outlook, round, job) }
   outlook.minutes_for(round)

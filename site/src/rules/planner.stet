@@ -1,5 +1,5 @@
 // Decides a day's route. The search proposes routes, and only one that keeps the rules is taken.
-import ./due { first_round, has_no_repeats }
+import ./due { first_round, has_no_repeats, is_crowded_out, stays_crowded_out }
 import ./route { Job, Outlook, Stop, hauls }
 import ./search { Offer }
 
@@ -11,7 +11,7 @@ pub fn plan(outlook: Outlook, offers: [Offer]) -> Plan {
   spec due_jobs = outlook.jobs.filter(job => job.soak >= outlook.longest_soak)
 
   // The boat is home in time, and hauls only strings that are there, once each.
-  claim outlook.minutes_for(stops) <= outlook.minutes
+  claim outlook.trip_minutes(stops) <= outlook.minutes
   claim has_no_repeats(stops) and every stop in stops { outlook.jobs.has(stop.job) }
 
   // Strings at the limit are hauled before any other.
@@ -24,6 +24,9 @@ pub fn plan(outlook: Outlook, offers: [Offer]) -> Plan {
     hauls(stops, job) == hauls(first_round(outlook, due_jobs), job)
   }
 
+  // Among them, the longest soak chooses first.
+  claim every job in result.missed { is_crowded_out(outlook, stops, job) }
+
   // None of them is left in the water without being named, and no other string is named.
   claim result.missed == due_jobs.filter(job => not hauls(stops, job))
 
@@ -31,6 +34,10 @@ pub fn plan(outlook: Outlook, offers: [Offer]) -> Plan {
   round = first_round(outlook, due)
   proposals = search.proposals(outlook, round, offers)
   chosen = proposals.first_where(proposal => keeps_the_rules(outlook, round, proposal)) else round
+  prove every job in due { hauls(chosen, job) or is_crowded_out(outlook, chosen, job) } by {
+    if not hauls(round, job) { stays_crowded_out(outlook, round, chosen, job) }
+  }
+
   Plan { stops: chosen, missed: due.filter(job => not hauls(chosen, job)) }
 }
 

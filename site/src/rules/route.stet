@@ -27,11 +27,41 @@ pub fn Outlook.minutes_at(self, stop: Stop) -> Int {
   stop.job.minutes + @leg(stop.job.place, to) + moving_minutes
 }
 
+// What a trip takes, said without the code's helpers so that the claims can judge them. The boat
+// steams to each string from wherever it last was, works it, and at the end steams home.
+pub spec fn Outlook.trip_minutes(self, stops: [Stop]) -> Int {
+  if stops.is_empty() { 0 } else { @minutes_out(stops) + @steaming(last_place(stops), harbor) }
+}
+
+// From leaving the harbor until the last of these strings is back in the water.
+pub spec fn Outlook.minutes_out(self, stops: [Stop]) -> Int {
+  stop = stops.last() else return 0
+  earlier = stops[..stops.size - 1]
+  carrying = if stop.move_to is some(berth) { @steaming(stop.job.place, berth) + 10 } else { 0 }
+  @minutes_out(earlier)
+    + @steaming(last_place(earlier), stop.job.place)
+    + stop.job.minutes
+    + carrying
+}
+
+pub spec fn last_place(stops: [Stop]) -> Size {
+  stop = stops.last() else return harbor
+  stop.move_to else stop.job.place
+}
+
+pub spec fn Outlook.steaming(self, from: Size, to: Size) -> Int {
+  if from < @legs.size and to < @legs[from].size { @legs[from][to] } else { 0 }
+}
+
 // The minutes from leaving the harbor until the boat is back.
 pub fn Outlook.minutes_for(self, stops: [Stop]) -> Int {
+  claim result == @trip_minutes(stops)
+
   if stops.is_empty() { return 0 }
   var minutes = 0, place: Size = harbor
-  for stop in stops {
+  for done, stop in stops {
+    invariant minutes == @minutes_out(stops[..done]) and place == last_place(stops[..done])
+
     minutes += @leg(place, stop.job.place) + @minutes_at(stop)
     place = stop.ends_at()
   }
@@ -41,7 +71,11 @@ pub fn Outlook.minutes_for(self, stops: [Stop]) -> Int {
 
 pub fn Outlook.fits(self, stops: [Stop]) -> Bool { @minutes_for(stops) <= @minutes }
 
-pub fn hauls(stops: [Stop], job: Job) -> Bool { stops.any(stop => stop.job == job) }
+pub fn hauls(stops: [Stop], job: Job) -> Bool {
+  claim result == any stop in stops { stop.job == job }
+
+  stops.any(stop => stop.job == job)
+}
 
 pub fn inserted(stops: [Stop], at: Size, stop: Stop) -> List<Stop> {
   require at <= stops.size
