@@ -14,6 +14,18 @@ pub fn plan(outlook: Outlook, offers: [Offer]) -> Plan {
   claim outlook.trip_minutes(stops) <= outlook.minutes
   claim has_no_repeats(stops) and every stop in stops { outlook.jobs.has(stop.job) }
 
+  // It makes only the stops that were offered, or that are due, and no two moves share a berth.
+  claim every stop in stops {
+    offers.any(offer => offer.stop == stop)
+      or (stop.job.soak >= outlook.longest_soak and stop.move_to is none)
+  }
+
+  claim every later in 0..stops.size {
+    every earlier in 0..later {
+      stops[later].move_to is none or stops[later].move_to != stops[earlier].move_to
+    }
+  }
+
   // Strings at the limit are hauled before any other.
   claim every i in 1..stops.size {
     if stops[i].job.soak >= outlook.longest_soak { stops[i - 1].job.soak >= outlook.longest_soak }
@@ -33,7 +45,8 @@ pub fn plan(outlook: Outlook, offers: [Offer]) -> Plan {
   due = outlook.jobs.filter(job => outlook.is_due(job))
   round = first_round(outlook, due)
   proposals = search.proposals(outlook, round, offers)
-  chosen = proposals.first_where(proposal => keeps_the_rules(outlook, round, proposal)) else round
+  chosen =
+    proposals.first_where(proposal => keeps_the_rules(outlook, round, offers, proposal)) else round
   prove every job in due { hauls(chosen, job) or is_crowded_out(outlook, chosen, job) } by {
     if not hauls(round, job) { stays_crowded_out(outlook, round, chosen, job) }
   }
@@ -41,15 +54,33 @@ pub fn plan(outlook: Outlook, offers: [Offer]) -> Plan {
   Plan { stops: chosen, missed: due.filter(job => not hauls(chosen, job)) }
 }
 
-fn keeps_the_rules(outlook: Outlook, round: [Stop], proposal: [Stop]) -> Bool {
+fn keeps_the_rules(outlook: Outlook, round: [Stop], offers: [Offer], proposal: [Stop]) -> Bool {
   for i in 1..proposal.size {
     if outlook.is_due(proposal[i].job) and not outlook.is_due(proposal[i - 1].job) { return false }
   }
 
   outlook.fits(proposal)
     and has_no_repeats(proposal)
+    and shares_no_berth(proposal)
     and proposal.all(stop => outlook.jobs.has(stop.job))
+    and proposal.all(stop => round.has(stop) or offers.any(offer => offer.stop == stop))
     and outlook.jobs.all(
       job => not outlook.is_due(job) or hauls(proposal, job) == hauls(round, job)
     )
+}
+
+fn shares_no_berth(stops: [Stop]) -> Bool {
+  claim result == every later in 0..stops.size {
+    every earlier in 0..later {
+      stops[later].move_to is none or stops[later].move_to != stops[earlier].move_to
+    }
+  }
+
+  for i, stop in stops {
+    if stop.move_to is not none and stops[..i].any(other => other.move_to == stop.move_to) {
+      return false
+    }
+  }
+
+  true
 }

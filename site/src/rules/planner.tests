@@ -40,6 +40,21 @@ test "a string is moved if there's time, and only one goes to each berth" {
   expect stops.count(stop => stop.move_to == 3) == if outlook.minutes == 80 { 0 } else { 1 }
 }
 
+test "a proposal is turned down if two moves share a berth, or a move wasn't offered" {
+  outlook = outlook_of([site(10, 4), site(10, 4)], 500, berths: [(30, 0), (35, 0), (40, 0)])
+  offers = outlook.jobs.flat_map(job => [3, 4].map(berth => Offer {
+    stop: Stop { job, move_to: berth },
+    worth: 15,
+  }))
+
+  berth = each(3, 4, 5)
+  proposal = [
+    Stop { job: outlook.jobs[0], move_to: 3 },
+    Stop { job: outlook.jobs[1], move_to: berth },
+  ]
+  expect keeps_the_rules(outlook, [], offers, proposal) == (berth == 4)
+}
+
 test "the search's best route always keeps the rules" (sites: List<Site>, minutes: u8) {
   outlook = outlook_of(sites.first_items(7), 4 * Int(minutes), berths: [(30, 0)])
   moves =
