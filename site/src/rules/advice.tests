@@ -103,3 +103,14 @@ test "a move has to promise over 30% more" {
 
   expect moved(advice_for(book_of(strings), 600)).size == if reef_crabs > 130 { 1 } else { 0 }
 }
+
+test "two strings aren't sent to the same spot, where land leaves a ground only one" {
+  var book = small_book(100)
+  book.change_ground(1, "Reef", 9)
+
+  // These cover all of Reef but its southwest corner.
+  book.add_land(box(60, 10, 360, 230))
+  book.add_land(box(40, 10, 60, 210))
+  spots = advice_for(book, 900).visits.filter_map(visit => visit.shift?.berth.spot)
+  expect spots == [at(50, 218)]
+}

@@ -56,6 +56,13 @@ pub fn Book.in_water(self) -> List<Lying> {
     }
   }
 
+  claim result.all_distinct(lying => lying.id)
+  claim every lying in result {
+    any string in @strings {
+      string.id == lying.id and string.name == lying.name and string.history.now() == lying.setting
+    }
+  }
+
   @strings.filter_map(it => Lying { id: it.id, name: it.name, setting: try it.history.now() })
 }
 

@@ -3,7 +3,7 @@ import ./book { Book, Lying }
 import ./geometry { Spot }
 import ./learning { Lessons, fair_soak }
 import ./sketch { Ground }
-import ./waters { Course, Waters }
+import ./waters { Course, Waters, are_courses_between }
 
 // One haul can be luck, and an old one says little, so a move isn't advised on less than this.
 const hauls_to_trust = 2
@@ -32,16 +32,72 @@ pub data Berth { ground: Int, spot: Spot }
 pub data Move { string: Size, berth: Size, gain: Int }
 
 // The courses run between the harbor, the strings and the berths, numbered in that order.
-pub data Survey {
-  strings: List<Forecast>,
-  berths: List<Berth>,
-  moves: List<Move>,
-  courses: List<List<Course>>,
+pub type Survey {
+  pub readonly strings: List<Forecast>,
+  pub readonly berths: List<Berth>,
+  pub readonly moves: List<Move>,
+  pub readonly courses: List<List<Course>>,
+}
+  claim @strings.all_distinct(string => string.id)
+  claim @berths.all_distinct(berth => berth.spot)
+  claim every move in @moves { move.string < @strings.size and move.berth < @berths.size }
+
+// It's this string, where it lies and with the pots that it has, and its soak is counted to `day`.
+pub spec fn Forecast.is_of(self, string: Lying, book: Book, day: Int) -> Bool {
+  @id == string.id
+    and @name == string.name
+    and @spot == string.setting.spot
+    and @pots == string.setting.pots
+    and @ground == book.sketch.ground_at(string.setting.spot)
+    and @soak == if day > string.setting.day { day - string.setting.day } else { 0 }
+}
+
+// Both grounds have had two hauls, and the new one is over 30% richer and was hauled in the last
+// three weeks.
+pub spec fn is_worth_a_move(lessons: Lessons, from: Int?, to: Int, day: Int) -> Bool {
+  id = from else return false
+  here = lessons.grounds.get(id) else return false
+  there = lessons.grounds.get(to) else return false
+  here.hauls >= 2
+    and there.hauls >= 2
+    and there.last_day >= day - 21
+    and there.full_pot > 1.3 * here.full_pot
+}
+
+// A berth is in the water of its ground, and no string lies there.
+pub spec fn Berth.is_free(self, book: Book, strings: [Forecast]) -> Bool {
+  book.sketch.ground_at(@spot) == @ground
+    and not book.sketch.is_land(@spot)
+    and strings.all(string => string.spot != @spot)
+}
+
+// The ground would be within its room if all these berths were taken, unless it's over it already.
+pub spec fn has_room(ground: Ground, strings: [Forecast], berths: [Berth]) -> Bool {
+  berths.count(berth => berth.ground == ground.id)
+    <= max(0, ground.room - strings.count(string => string.ground == ground.id))
 }
 
 pub fn survey(book: Book, lessons: Lessons, waters: Waters, day: Int) -> Survey {
+  claim result.strings.size == book.in_water().size
+  claim every i, string in book.in_water() { result.strings[i].is_of(string, book, day) }
+  claim every berth in result.berths { berth.is_free(book, result.strings) }
+  claim every ground in book.sketch.grounds { has_room(ground, result.strings, result.berths) }
+  claim every move in result.moves {
+    is_worth_a_move(
+      lessons,
+      result.strings[move.string].ground,
+      result.berths[move.berth].ground,
+      day,
+    )
+  }
+
+  claim are_courses_between(
+    result.courses,
+    [book.sketch.harbor] + result.strings.map(it => it.spot) + result.berths.map(it => it.spot),
+  )
+
   strings = forecasts(book, lessons, day)
-  berths = book.sketch.grounds.flat_map(ground => berths_on(ground, book, lessons, strings, day))
+  berths = all_berths(book, lessons, strings, day)
   var moves = List<Move>()
   for i, string in strings {
     for j, berth in berths {
@@ -55,10 +111,15 @@ pub fn survey(book: Book, lessons: Lessons, waters: Waters, day: Int) -> Survey 
 }
 
 pub fn forecasts(book: Book, lessons: Lessons, day: Int) -> List<Forecast> {
+  claim result.size == book.in_water().size
+  claim every i, string in book.in_water() { result[i].is_of(string, book, day) }
+
   book.in_water().map(string => forecast(string, book, lessons, day))
 }
 
 fn forecast(string: Lying, book: Book, lessons: Lessons, day: Int) -> Forecast {
+  claim result.is_of(string, book, day)
+
   (spot, pots) = (string.setting.spot, string.setting.pots)
   ground = book.sketch.ground_at(spot)
   soak = max(0, day - string.setting.day)
@@ -70,16 +131,38 @@ fn forecast(string: Lying, book: Book, lessons: Lessons, day: Int) -> Forecast {
 fn whole(number: F64) -> Int { number.round().to_int_clamped() }
 
 fn gain_from_moving(string: Forecast, to: Int, lessons: Lessons, day: Int) -> Int? {
+  claim (result is not none) == is_worth_a_move(lessons, string.ground, to, day)
+
   here = try lessons.grounds.get(try string.ground)
   there = try lessons.grounds.get(to)
   if min(here.hauls, there.hauls) < hauls_to_trust or day - there.last_day > days_to_trust {
     return none
   }
 
-  if there.full_pot <= worth_moving * here.full_pot { return none }
+  if not (there.full_pot > worth_moving * here.full_pot) { return none }
   whole(
     F64(string.pots) * (there.full_pot - here.full_pot) * lessons.fit.curve.fill(F64(fair_soak))
   )
+}
+
+fn all_berths(book: Book, lessons: Lessons, strings: [Forecast], day: Int) -> List<Berth> {
+  claim result.all_distinct(berth => berth.spot)
+  claim every berth in result { berth.is_free(book, strings) }
+  claim every ground in book.sketch.grounds { has_room(ground, strings, result) }
+
+  var berths = List<Berth>()
+  for done, ground in book.sketch.grounds {
+    invariant berths.all_distinct(berth => berth.spot)
+    invariant every berth in berths {
+      berth.is_free(book, strings) and book.sketch.grounds[..done].any(it => it.id == berth.ground)
+    }
+
+    invariant every other in book.sketch.grounds { has_room(other, strings, berths) }
+
+    berths.append(berths_on(ground, book, lessons, strings, day))
+  }
+
+  berths
 }
 
 // As many berths as the ground has room for, and as there are strings that would do better there.
@@ -90,11 +173,16 @@ fn berths_on(
   strings: [Forecast],
   day: Int,
 ) -> List<Berth> {
+  claim result.all_distinct(berth => berth.spot)
+  claim every berth in result { berth.ground == ground.id and berth.is_free(book, strings) }
+  claim has_room(ground, strings, result)
+
   room = ground.room - strings.count(string => string.ground == ground.id)
   wanted = strings.count(string => gain_from_moving(string, ground.id, lessons, day) is not none)
   var taken = strings.map(string => string.spot), berths = List<Berth>()
   while berths.size < min(room, wanted) {
     spot = book.sketch.free_spot(ground, taken) else break
+    if taken.has(spot) { break }
     taken.push(spot)
     berths.push(Berth { ground: ground.id, spot })
   }

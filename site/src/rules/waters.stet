@@ -79,6 +79,8 @@ type Reach {
 
 // This is Dijkstra's method.
 fn Waters.reach(self, spot: Spot) -> Reach {
+  claim result.spot == spot
+
   start = @afloat(spot)
   in_sight = @marks.map(mark => @gap(start, mark))
   var distances = copy in_sight, previous = List<Int?>.filled(@marks.size, none)
@@ -113,6 +115,8 @@ fn Waters.turns(self, from: Reach, to: Reach) -> List<Spot> {
 pub data Course { spots: List<Spot>, length: F64 }
 
 fn Waters.course(self, from: Reach, to: Reach) -> Course {
+  claim result.spots.first() == from.spot and result.spots.last() == to.spot
+
   var spots: List<Spot> = [from.spot]
   if from.spot == to.spot { return Course { spots, length: 0.0 } }
   for spot in [from.start] + @turns(from, to) + [to.start, to.spot] {
@@ -122,8 +126,18 @@ fn Waters.course(self, from: Reach, to: Reach) -> Course {
   Course { spots, length: geometry.length_of(spots) }
 }
 
+pub spec fn are_courses_between(courses: [List<Course>], places: [Spot]) -> Bool {
+  courses.size == places.size and every from, row in courses {
+    row.size == places.size and every to, course in row {
+      course.spots.first() == places[from] and course.spots.last() == places[to]
+    }
+  }
+}
+
 // The course from each of the places to each.
 pub fn Waters.courses(self, places: [Spot]) -> List<List<Course>> {
+  claim are_courses_between(result, places)
+
   reaches = places.map(spot => @reach(spot))
   reaches.map(from => reaches.map(to => @course(from, to)))
 }
