@@ -1,11 +1,13 @@
 // Puts a survey to the planner, and turns its answer into what the page shows.
 import ./book { Book }
+import ./learning { Lessons }
+import ./waters { Waters }
 import ./due
 import ./geometry { Spot }
 import ./planner
-import ./route { Job, Outlook, Stop, harbor, hauls }
+import ./route { Job, Outlook, Stop, harbor, hauls, last_place }
 import ./search { Offer }
-import ./survey { Berth, Forecast, Survey }
+import ./survey { Berth, Forecast, Survey, is_worth_a_move }
 
 // A string that's less full than this is still fishing well, and isn't worth fresh bait.
 const ready_fill = 0.5
@@ -36,7 +38,70 @@ pub fn Advice.crabs(self) -> Int? {
   @visits.sum(visit => visit.string.crabs else 0)
 }
 
+pub spec fn Advice.hauls(self, id: Int) -> Bool { @visits.any(visit => visit.string.id == id) }
+
+pub spec fn Advice.names(self, id: Int) -> Bool { @missed.any(string => string.id == id) }
+
+pub spec fn Advice.leaves(self, id: Int) -> Bool { @left.any(it => it.string.id == id) }
+
+spec fn shift_apart(visits: [Visit]) -> Bool {
+  every later in 0..visits.size {
+    every earlier in 0..later {
+      if visits[earlier].shift is some(one) and visits[later].shift is some(other) {
+        one.berth.spot != other.berth.spot
+      }
+    }
+  }
+}
+
 pub fn advise(book: Book, survey: Survey, minutes: Size) -> Advice {
+  spec limit = book.boat.longest_soak
+
+  // It tells the planner's route and no other, so all that's proved of that route holds here.
+  spec asked = outlook_for(book, survey, minutes)
+  spec stops = planner.plan(asked, offers(asked, survey)).stops
+  claim result.visits.size == stops.size
+    and every i, visit in result.visits { visit.tells(stops[i], survey, limit) }
+  claim result.minutes == asked.trip_minutes(stops) and result.minutes <= minutes
+
+  // No string is hauled twice, those at the limit come first, and no other is under half full.
+  claim result.visits.all_distinct(visit => visit.string.id)
+  claim every i in 1..result.visits.size {
+    if result.visits[i].string.soak >= limit { result.visits[i - 1].string.soak >= limit }
+  }
+
+  claim every visit in result.visits { visit.string.soak >= limit or not (visit.string.fill < 0.5) }
+
+  // Each string that isn't hauled is named if it's at the limit, and otherwise it's left.
+  claim every string in survey.strings {
+    result.names(string.id) == (string.soak >= limit and not result.hauls(string.id))
+      and result.leaves(string.id) == (string.soak < limit and not result.hauls(string.id))
+  }
+
+  claim every it in result.visits {
+    any string in survey.strings { identical(it.string, string) }
+  }
+
+  claim every named in result.missed {
+    any string in survey.strings { identical(named, string) }
+  }
+
+  claim every it in result.left {
+    any string in survey.strings { identical(it.string, string) }
+  }
+
+  // Every move is one that the survey found for that string, and no two end at the same spot.
+  claim every visit in result.visits {
+    if visit.shift is some(shift) {
+      any move in survey.moves {
+        survey.strings[move.string].id == visit.string.id
+          and survey.berths[move.berth] == shift.berth
+      }
+    }
+  }
+
+  claim shift_apart(result.visits)
+
   outlook = outlook_for(book, survey, minutes)
   plan = planner.plan(outlook, offers(outlook, survey))
   resting = outlook.jobs.filter(job => not outlook.is_due(job) and not hauls(plan.stops, job))
@@ -54,6 +119,26 @@ pub fn advise(book: Book, survey: Survey, minutes: Size) -> Advice {
 
 // A job's id is its string's position in the survey. Times are rounded up, so as never to flatter.
 fn outlook_for(book: Book, survey: Survey, minutes: Size) -> Outlook {
+  claim result.minutes == minutes and result.longest_soak == book.boat.longest_soak
+
+  // Each string is one job, at its own place, with its own soak and just enough time for its pots.
+  claim result.jobs.size == survey.strings.size
+  claim every i, job in result.jobs {
+    job.id == i and job.place == i + 1 and job.soak == survey.strings[i].soak
+  }
+
+  claim every i, job in result.jobs {
+    (job.minutes - 1) * book.boat.pots_an_hour
+      < 60 * survey.strings[i].pots
+      <= job.minutes * book.boat.pots_an_hour
+  }
+
+  claim result.legs.size == survey.courses.size and every from, row in survey.courses {
+    result.legs[from].size == row.size and every to, course in row {
+      result.legs[from][to] == minutes_to_steam(course.length, book)
+    }
+  }
+
   jobs = List.filled_by(survey.strings.size, i => {
     string = survey.strings[i]
     Job {
@@ -64,16 +149,43 @@ fn outlook_for(book: Book, survey: Survey, minutes: Size) -> Outlook {
     }
   })
 
-  legs = survey.courses.map(row => row.map(course => {
-    (60.0 * book.sketch.miles(course.length) / F64(book.boat.knots)).ceil().to_int_clamped()
-  }))
-
+  legs = survey.courses.map(row => row.map(course => minutes_to_steam(course.length, book)))
   Outlook { jobs, legs, longest_soak: book.boat.longest_soak, minutes }
+}
+
+fn minutes_to_steam(length: F64, book: Book) -> Int {
+  (60.0 * book.sketch.miles(length) / F64(book.boat.knots)).ceil().to_int_clamped()
+}
+
+// The stop moves its string, if at all, by one of the survey's moves for it.
+spec fn is_surveyed(stop: Stop, survey: Survey) -> Bool {
+  stop.move_to is none or any move in survey.moves {
+    move.string == stop.job.id and stop.move_to == 1 + survey.strings.size + move.berth
+  }
+}
+
+// The visit is to the stop's string, and shifts it to the stop's berth.
+spec fn Visit.tells(self, stop: Stop, survey: Survey, limit: Int) -> Bool {
+  0 <= stop.job.id < survey.strings.size
+    and identical(@string, survey.strings[stop.job.id])
+    and @is_due == (@string.soak >= limit)
+    and (@shift is none) == (stop.move_to is none)
+    and if @shift is some(shift) and stop.move_to is some(place) {
+      survey.berths.get(place - 1 - survey.strings.size) == shift.berth
+    }
 }
 
 fn berth_place(survey: Survey, berth: Size) -> Size { 1 + survey.strings.size + berth }
 
 fn offers(outlook: Outlook, survey: Survey) -> List<Offer> {
+  proved require outlook.jobs.size == survey.strings.size
+    and every i, job in outlook.jobs { job.id == i }
+  claim every offer in result { is_surveyed(offer.stop, survey) }
+  claim every offer in result {
+    survey.strings.get(offer.stop.job.id) is some(string)
+      and (offer.stop.job.soak >= outlook.longest_soak or not (string.fill < 0.5))
+  }
+
   var found = List<Offer>()
   for i, string in survey.strings {
     job = outlook.jobs[i]
@@ -90,8 +202,22 @@ fn offers(outlook: Outlook, survey: Survey) -> List<Offer> {
 }
 
 fn visits(outlook: Outlook, survey: Survey, stops: [Stop]) -> List<Visit> {
+  proved require every stop in stops {
+    is_surveyed(stop, survey) and survey.strings.get(stop.job.id)?.soak == stop.job.soak
+  }
+
+  claim result.size == stops.size
+    and every i, visit in result { visit.tells(stops[i], survey, outlook.longest_soak) }
+  claim every i, visit in result {
+    visit.arrives
+      == outlook.minutes_out(stops[..i])
+        + outlook.steaming(last_place(stops[..i]), stops[i].job.place)
+  }
+
   var found = List<Visit>(), clock = 0, place: Size = harbor
-  for stop in stops {
+  for done, stop in stops {
+    invariant clock == outlook.minutes_out(stops[..done]) and place == last_place(stops[..done])
+
     clock += outlook.leg(place, stop.job.place)
     move = survey.moves.first_where(
       it => it.string == stop.job.id and stop.move_to == berth_place(survey, it.berth)
@@ -115,6 +241,8 @@ fn visits(outlook: Outlook, survey: Survey, stops: [Stop]) -> List<Visit> {
 }
 
 fn left(string: Forecast) -> Left {
+  claim identical(result.string, string)
+
   if string.fill < ready_fill { return Left { string, reason: :still_filling } }
   Left { string, reason: if string.crabs == 0 { :nothing_expected } else { :no_time } }
 }
@@ -128,4 +256,106 @@ fn track_of(stops: [Stop], survey: Survey) -> List<Spot> {
   }
 
   track
+}
+
+// From the book to the advice: a string in the water is hauled, or named if its soak has reached
+// the limit, or else left. A string that's out of the water is none of those.
+pub proof fn every_string_is_accounted_for(
+  book: Book,
+  lessons: Lessons,
+  waters: Waters,
+  day: Int,
+  minutes: Size,
+) {
+  claim if survey.survey(book, lessons, waters, day) returns found
+      and advise(book, found, minutes) returns advice {
+    every string in book.strings {
+      if string.history.now() is some(setting) {
+        advice.names(string.id)
+            == (day - setting.day >= book.boat.longest_soak and not advice.hauls(string.id))
+          and advice.leaves(string.id)
+            == (day - setting.day < book.boat.longest_soak and not advice.hauls(string.id))
+      } else {
+        not (advice.hauls(string.id) or advice.names(string.id) or advice.leaves(string.id))
+      }
+    }
+  }
+
+  claim if survey.survey(book, lessons, waters, day) returns found
+      and advise(book, found, minutes) returns advice {
+    every visit in advice.visits {
+      any string in book.in_water() { visit.string.is_of(string, day) }
+    }
+  }
+
+  if survey.survey(book, lessons, waters, day) returns found {
+    prove every it in found.strings {
+      any string in book.in_water() { it.is_of(string, day) }
+    }
+
+    prove every string in book.strings {
+      if string.history.now() is some(setting) {
+        any it in found.strings { it.id == string.id and it.soak == max(0, day - setting.day) }
+      } else {
+        every it in found.strings { it.id != string.id }
+      }
+    }
+  }
+}
+
+// A string is moved only to a free spot on better ground, and never to a ground that would then be
+// over its room.
+pub proof fn moves_are_sound(
+  book: Book,
+  lessons: Lessons,
+  waters: Waters,
+  day: Int,
+  minutes: Size,
+) {
+  claim if survey.survey(book, lessons, waters, day) returns found
+      and advise(book, found, minutes) returns advice {
+    every visit in advice.visits {
+      if visit.shift is some(shift) {
+        shift.berth.is_free(book, found.strings)
+          and is_worth_a_move(lessons, visit.string.ground, shift.berth.ground, day)
+      }
+    }
+  }
+
+  claim if survey.survey(book, lessons, waters, day) returns found
+      and advise(book, found, minutes) returns advice {
+    every ground in book.sketch.grounds {
+      advice.visits.count(visit => visit.shift?.berth.ground == ground.id)
+        <= max(0, ground.room - found.strings.count(string => string.ground == ground.id))
+    }
+  }
+
+  if survey.survey(book, lessons, waters, day) returns found
+      and advise(book, found, minutes) returns advice {
+    prove every ground in book.sketch.grounds {
+      advice.visits.count(visit => visit.shift?.berth.ground == ground.id)
+        <= found.berths.count(berth => berth.ground == ground.id)
+    } by {
+      no_more_moves_than_berths(advice.visits, found.berths, ground.id)
+    }
+  }
+}
+
+proof fn no_more_moves_than_berths(visits: [Visit], berths: [Berth], ground: Int) {
+  require shift_apart(visits)
+  require every visit in visits {
+    if visit.shift is some(shift) { berths.has(shift.berth) }
+  }
+
+  claim visits.count(visit => visit.shift?.berth.ground == ground)
+    <= berths.count(berth => berth.ground == ground)
+
+  if visits.last() is some(last) {
+    spec earlier = visits[..visits.size - 1]
+    if last.shift is some(shift) and berths.find(shift.berth) is some(at) {
+      no_more_moves_than_berths(earlier, berths.without(at), ground)
+    } else {
+      no_more_moves_than_berths(earlier, berths, ground)
+    }
+  }
 }

@@ -1,7 +1,5 @@
 import ./fixtures { at, book_of, box, small_book, string }
 import ./history { Haul, Setting }
-import ./learning
-import ./waters { Waters }
 
 fn advice_for(book: Book, minutes: Size, day: Int = 101) -> Advice {
   lessons = learning.learn(book.catches())

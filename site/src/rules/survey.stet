@@ -43,12 +43,11 @@ pub type Survey {
   claim every move in @moves { move.string < @strings.size and move.berth < @berths.size }
 
 // It's this string, where it lies and with the pots that it has, and its soak is counted to `day`.
-pub spec fn Forecast.is_of(self, string: Lying, book: Book, day: Int) -> Bool {
+pub spec fn Forecast.is_of(self, string: Lying, day: Int) -> Bool {
   @id == string.id
     and @name == string.name
     and @spot == string.setting.spot
     and @pots == string.setting.pots
-    and @ground == book.sketch.ground_at(string.setting.spot)
     and @soak == if day > string.setting.day { day - string.setting.day } else { 0 }
 }
 
@@ -79,7 +78,8 @@ pub spec fn has_room(ground: Ground, strings: [Forecast], berths: [Berth]) -> Bo
 
 pub fn survey(book: Book, lessons: Lessons, waters: Waters, day: Int) -> Survey {
   claim result.strings.size == book.in_water().size
-  claim every i, string in book.in_water() { result.strings[i].is_of(string, book, day) }
+  claim every i, string in book.in_water() { result.strings[i].is_of(string, day) }
+  claim every string in result.strings { string.ground == book.sketch.ground_at(string.spot) }
   claim every berth in result.berths { berth.is_free(book, result.strings) }
   claim every ground in book.sketch.grounds { has_room(ground, result.strings, result.berths) }
   claim every move in result.moves {
@@ -112,13 +112,14 @@ pub fn survey(book: Book, lessons: Lessons, waters: Waters, day: Int) -> Survey 
 
 pub fn forecasts(book: Book, lessons: Lessons, day: Int) -> List<Forecast> {
   claim result.size == book.in_water().size
-  claim every i, string in book.in_water() { result[i].is_of(string, book, day) }
+  claim every i, string in book.in_water() { result[i].is_of(string, day) }
+  claim every string in result { string.ground == book.sketch.ground_at(string.spot) }
 
   book.in_water().map(string => forecast(string, book, lessons, day))
 }
 
 fn forecast(string: Lying, book: Book, lessons: Lessons, day: Int) -> Forecast {
-  claim result.is_of(string, book, day)
+  claim result.is_of(string, day) and result.ground == book.sketch.ground_at(result.spot)
 
   (spot, pots) = (string.setting.spot, string.setting.pots)
   ground = book.sketch.ground_at(spot)
