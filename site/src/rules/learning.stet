@@ -46,6 +46,11 @@ pub fn rate(curve: Curve, catches: [Catch]) -> Rating? {
 pub data Lessons { fit: Fit, grounds: Map<Int, Rating>, overall: Rating? }
 
 pub fn learn(catches: [Catch]) -> Lessons {
+  // A ground is rated by all the catches that are credited to it, and by no others.
+  claim every id, rating in result.grounds {
+    identical(rate(result.fit.curve, catches.filter(entry => entry.ground == id)), some(rating))
+  }
+
   fit = curve.fit(catches)
   var grounds = Map<Int, Rating>()
   for ground, group in catches.group_by(entry => entry.ground) {

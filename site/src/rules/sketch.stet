@@ -20,7 +20,11 @@ pub data Sketch is Json {
 pub fn Sketch.ground_at(self, spot: Spot) -> Int? {
   claim (result is none) == @grounds.all(ground => not ground.outline.holds(spot))
   claim if result is some(id) {
-    any ground in @grounds { ground.id == id and ground.outline.holds(spot) }
+    any ground in @grounds {
+      ground.id == id and ground.outline.holds(spot) and every other in @grounds {
+        if other.outline.holds(spot) { ground.outline.area() <= other.outline.area() }
+      }
+    }
   }
 
   around = @grounds.filter(ground => ground.outline.holds(spot))
