@@ -90,6 +90,9 @@ pub fn advise(book: Book, survey: Survey, minutes: Size) -> Advice {
     any string in survey.strings { identical(it.string, string) }
   }
 
+  // None is named if the day is as long as the due strings are said to need.
+  claim result.missed.is_empty() or result.minutes_for_due > minutes
+
   // Every move is one that the survey found for that string, and no two end at the same spot.
   claim every visit in result.visits {
     if visit.shift is some(shift) {

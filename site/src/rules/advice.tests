@@ -112,3 +112,32 @@ test "two strings aren't sent to the same spot, where land leaves a ground only 
   spots = advice_for(book, 900).visits.filter_map(visit => visit.shift?.berth.spot)
   expect spots == [at(50, 218)]
 }
+
+type Many = List<(Spot, u8)> where it.size <= 13
+
+test "the hours that are asked for do fit every due string, round any land" (
+  strings: Many,
+  islands: List<Spot>,
+) {
+  set_time_limit(120s)
+  var book = book_of([])
+  for i, (spot, age) in strings {
+    book.add_string("No. {i}", Setting { day: 94 - Int(age % 4), spot, pots: 12 }, 100)
+  }
+
+  for center in islands.first_items(3) {
+    book.add_land(geometry.Outline.around(center, 150.0, 300.0))
+  }
+
+  expect advice_for(book, advice_for(book, 0).minutes_for_due).missed == []
+}
+
+test "the hours that are asked for are enough where land closes off some strings" {
+  var book = book_of([])
+  for (x, y, day) in [(158, 535, 94), (125, 755, 94), (0, 146, 93), (0, 729, 94)] {
+    book.add_string("At {y}", Setting { day, spot: at(x, y), pots: 12 }, 100)
+  }
+
+  book.add_land(geometry.Outline.around(at(158, 449), 150.0, 300.0))
+  expect advice_for(book, advice_for(book, 0).minutes_for_due).missed == []
+}

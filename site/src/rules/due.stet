@@ -16,6 +16,11 @@ pub fn first_round(outlook: Outlook, due: [Job]) -> List<Stop> {
   // Nor is it ever left out for the sake of one that has soaked less.
   claim every job in due { hauls(result, job) or is_crowded_out(outlook, result, job) }
 
+  // And none is left out of a day that's as long as they're said to need.
+  claim if minutes_for_all(outlook, due) <= outlook.minutes {
+    every job in due { hauls(result, job) }
+  }
+
   longest_first = due.sorted_by(job => -job.soak)
   var round = List<Stop>()
   loop {
@@ -34,13 +39,19 @@ pub fn first_round(outlook: Outlook, due: [Job]) -> List<Stop> {
       crowds_out(outlook, round, job)
     }
 
-    round = with_one_more(outlook, round, longest_first) else return round
+    round = with_one_more(outlook, round, longest_first) else break
     prove every job in due {
       if is_crowded_out(outlook, was, job) { is_crowded_out(outlook, round, job) }
     } by {
       stays_crowded_out(outlook, was, round, job)
     }
   }
+
+  // Courses to water that the land closes off go straight, so a string there can be a short cut.
+  // Then the rest may fit all together, though none of them would fit alone.
+  if due.all(job => hauls(round, job)) { return round }
+  whole = whole_round(outlook, due)
+  if outlook.fits(whole) { whole } else { round }
 }
 
 pub fn has_no_repeats(stops: [Stop]) -> Bool {
@@ -158,7 +169,21 @@ pub fn minutes_for_all(outlook: Outlook, due: [Job]) -> Int {
     result == outlook.trip_minutes(stops) and every job in due { hauls(stops, job) }
   }
 
+  outlook.minutes_for(whole_round(outlook, due))
+}
+
+// Every one of them, however long that takes.
+fn whole_round(outlook: Outlook, due: [Job]) -> List<Stop> {
+  claim has_no_repeats(result) and every job in due { hauls(result, job) }
+  claim every stop in result { due.has(stop.job) and stop.move_to is none }
+
+  longest_first = due.sorted_by(job => -job.soak)
   var round = List<Stop>()
-  for job in due.sorted_by(job => -job.soak) { round = with_job(outlook, round, job) }
-  outlook.minutes_for(round)
+  for done, job in longest_first {
+    invariant every earlier in longest_first[..done] { hauls(round, earlier) }
+
+    if not hauls(round, job) { round = with_job(outlook, round, job) }
+  }
+
+  round
 }

@@ -1,5 +1,5 @@
 // Decides a day's route. The search proposes routes, and only one that keeps the rules is taken.
-import ./due { first_round, has_no_repeats, is_crowded_out, stays_crowded_out }
+import ./due { first_round, has_no_repeats, is_crowded_out, minutes_for_all, stays_crowded_out }
 import ./route { Job, Outlook, Stop, hauls }
 import ./search { Offer }
 
@@ -41,6 +41,7 @@ pub fn plan(outlook: Outlook, offers: [Offer]) -> Plan {
 
   // None of them is left in the water without being named, and no other string is named.
   claim result.missed == due_jobs.filter(job => not hauls(stops, job))
+  claim result.missed.is_empty() or minutes_for_all(outlook, due_jobs) > outlook.minutes
 
   due = outlook.jobs.filter(job => outlook.is_due(job))
   round = first_round(outlook, due)

@@ -78,7 +78,9 @@ pub view StringLine(
     </label>
     match line.reading {
       :not_hauled => if not line.recounts.is_empty() {
-        <p class="remark">"Blanking this haul undoes its change of pots. {recount_remarks(line.recounts, is_redated).join(" ")}"</p>
+        <p class="remark">
+          "Blanking this haul undoes its change of pots. {recount_remarks(line.recounts, is_redated).join(" ")}"
+        </p>
       }
       :hauled(haul) => if remarks(line, haul, is_redated) is some(text) {
         <p class="remark">{text}</p>
