@@ -141,3 +141,61 @@ test "the hours that are asked for are enough where land closes off some strings
   book.add_land(geometry.Outline.around(at(158, 449), 150.0, 300.0))
   expect advice_for(book, advice_for(book, 0).minutes_for_due).missed == []
 }
+
+test "the time that's asked for covers the due strings that fit, as well as those that don't" {
+  // Green is due too by now. It fits alone in 130 minutes, and White doesn't.
+  advice = advice_for(small_book(100), 130, day: 102)
+  expect names(advice) == ["Green"] and advice.missed.map(it => it.name) == ["White"]
+  expect advice.minutes_for_due == 70 + 15 + 20 + 30 + 50
+}
+
+test "a string is worth hauling once it's half full" {
+  expect names(advice_for(small_book(100), 900, day: 102)).has("Blue")
+}
+
+test "the course and the miles go by way of a moved string's new spot" {
+  advice = advice_for(small_book(100), 600)
+  shift = advice.visits[1].shift else panic("Green is moved")
+  (home, green, berth) = (at(0, 100), at(500, 100), shift.berth.spot)
+  expect shift.way == [green, berth]
+  expect advice.track == [home, at(700, 100), green, berth, at(100, 100), home]
+  expect advice.miles.is_near(
+    10.0 + (green.distance_to(berth) + berth.distance_to(at(100, 100))) / 100.0,
+    0.001,
+  )
+}
+
+test "the sketch's scale sets the miles and the time" {
+  var book = small_book(100)
+  book.set_scale(20)
+  advice = advice_for(book, 295)
+  expect names(advice) == ["White"] and advice.minutes == 295 and advice.miles == 28.0
+}
+
+test "a string's forecast goes by the curve that was learned" {
+  book = small_book(100)
+  var lessons = learning.learn(book.catches())
+  lessons.fit.curve.half_days = 4.0
+  red = survey.forecasts(book, lessons, 101)[0]
+  expect red.fill == 0.5 and red.crabs == 100
+}
+
+test "with one berth, the string that gains more is moved, though the other is quicker to move" {
+  strings = [(100, 20, 100), (200, 20, 100), (460, 5, 10), (600, 20, 40)].map(
+    ((x, pots, crabs)) => {
+      string(x, "At {x}", Setting { day: 95, spot: at(x, 100), pots }, [Haul { day: 97, crabs }])
+    }
+  )
+
+  expect moved(advice_for(book_of(strings), 900)) == ["At 600"]
+}
+
+test "before the first haul, a long string is chosen over a short one that's nearer" {
+  strings = [(100, 5), (200, 20)].map(((x, pots)) => string(x, "At {x}", Setting {
+    day: 97,
+    spot: at(x, 100),
+    pots,
+  }))
+
+  expect names(advice_for(book_of(strings), 70)) == ["At 200"]
+}

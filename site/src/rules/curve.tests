@@ -39,3 +39,22 @@ test "each dot is its haul's share of a full pot" {
   expect dots(Curve { half_days: 2.0 }, catches)
     == [Dot { days: 2, fill: 0.5 }, Dot { days: 4, fill: 0.75 }]
 }
+
+test "hauls are compared if they're in the same fortnight, counting back from the latest" {
+  gap = each(13, 14)
+  found = fit([caught(1, 100 - gap, 1, 20, 10), caught(1, 100, 8, 20, 900)])
+  expect (found == fit([])) == (gap == 14)
+}
+
+test "hauls in open water aren't compared" {
+  expect fit([caught(none, 100, 1, 20, 10), caught(none, 101, 8, 20, 900)]) == fit([])
+}
+
+test "lost pots don't pass for a slow soak" {
+  var short = caught(1, 104, 4, 30, 120)
+  short.soak.haul.lost = 10
+  (catches, same) =
+    ([caught(1, 100, 2, 10, 40), short], [caught(1, 100, 2, 10, 40), caught(1, 104, 4, 20, 120)])
+  expect fit(catches) == fit(same)
+  expect dots(Curve { half_days: 2.0 }, catches) == dots(Curve { half_days: 2.0 }, same)
+}

@@ -19,18 +19,37 @@ pub fn Draft.entry(self, id: Int) -> Entry { @entries.get(id) else Entry {} }
 
 // A draft of a trip that's already in the book.
 pub fn Draft.of_trip(book: Book, day: Day) -> Draft {
+  claim result.day == day and result.corrects == day
+  claim every string in book.strings { shows_trip(result.entries, string, day) }
+
   var entries = Map<Int, Entry>()
-  for string in book.strings {
+  for done, string in book.strings {
+    invariant every other in book.strings[..done] { shows_trip(entries, other, day) }
+    invariant every other in book.strings[done..] { not entries.has(other.id) }
+
     soak = string.history.soaks.first_where(it => it.haul.day == day) else continue
-    entries[string.id] = Entry {
-      crabs: "{soak.haul.crabs}",
-      pots: if soak.haul.lost > 0 { "{soak.pots()}" } else { none },
-      added: if soak.haul.added > 0 { "{soak.haul.added}" } else { "" },
-      afterward: soak.haul.afterward,
-    }
+    entries[string.id] = entry_for(soak)
   }
 
   Draft { day, corrects: day, entries }
+}
+
+// The string has an entry if it was hauled that day, and it reads just as that haul was logged.
+spec fn shows_trip(entries: Map<Int, Entry>, string: PotString, day: Day) -> Bool {
+  soak = string.history.soaks.first_where(it => it.haul.day == day)
+    else return not entries.has(string.id)
+  entries.get(string.id) is some(entry) and entry.is_logged_as(soak)
+}
+
+fn entry_for(soak: Soak) -> Entry {
+  claim result.is_logged_as(soak)
+
+  Entry {
+    crabs: "{soak.haul.crabs}",
+    pots: if soak.haul.lost > 0 { "{soak.pots()}" } else { none },
+    added: if soak.haul.added > 0 { "{soak.haul.added}" } else { "" },
+    afterward: soak.haul.afterward,
+  }
 }
 
 pub type Slip =
@@ -157,6 +176,15 @@ fn Draft.line(self, string: PotString) -> Line {
   spec typed = @entry(string.id)
   claim result.id == string.id and result.name == string.name and result.entry == typed
   claim if result.reading == :not_hauled { @calls_for(string, none) }
+
+  // A lost pot, a new pot or a move that's typed without a catch is never passed over.
+  claim if result.reading == :not_hauled { typed.added.is_blank() and typed.afterward == :reset }
+  claim if result.reading == :not_hauled
+      and typed.pots is some(count)
+      and not count.trim().is_empty() {
+    result.before is some(setting) and count.trim().to_int() == setting.pots
+  }
+
   claim if result.reading is :hauled(haul) { @calls_for(string, haul) }
   claim if @is_plain_haul(string) {
     result.reading is :hauled(haul) and string.can_take(none, haul)

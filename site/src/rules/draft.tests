@@ -17,6 +17,7 @@ test "no catch typed isn't a catch of none" {
   expect reading(Entry {}) == :not_hauled and reading(Entry { pots: "20" }) == :not_hauled
   expect reading(Entry { crabs: "0" }) == :hauled(Haul { day: 101, crabs: 0 })
   expect reading(Entry { pots: "19" }) == :wrong(:no_catch)
+  expect reading(Entry { added: "1" }) == :wrong(:no_catch)
   expect reading(Entry { afterward: :moved(at(5, 5)) }) == :wrong(:no_catch)
 }
 
@@ -39,7 +40,8 @@ test "a trip isn't written if it's empty, unfinished or in the future" {
 
 test "a trip that's opened and saved again is unchanged" {
   var book = small_book(100)
-  entry = Entry { crabs: "80", pots: "18", added: "4", afterward: :moved(at(500, 50)) }
+  (pots, added) = each(("18", "4"), ("19", "1"))
+  entry = Entry { crabs: "80", pots, added, afterward: :moved(at(500, 50)) }
   draft(99, 10, entry).write_into(edit book, 100)
   expect Draft.of_trip(book, 99).entry(10) == entry
   before = copy book

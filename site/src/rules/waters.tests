@@ -41,3 +41,20 @@ test "no course runs over an island" (from: Spot, to: Spot) {
     }
   }
 }
+
+test "no way between the marks is shorter than the course" (from: Spot, to: Spot) {
+  waters = Waters([box(200, 100, 260, 600), box(420, 250, 480, 700), box(650, 60, 720, 480)])
+  places = [waters.afloat(from), waters.afloat(to)] + waters.marks
+
+  // This is Floyd and Warshall's method.
+  var least = places.map(a => places.map(b => waters.gap(a, b)))
+  for via in 0..places.size {
+    for a in 0..places.size {
+      for b in 0..places.size {
+        least[a][b] = min(least[a][b], least[a][via] + least[via][b])
+      }
+    }
+  }
+
+  expect waters.courses(places[..2])[0][1].length.is_near(least[0][1], 0.001)
+}

@@ -1,6 +1,6 @@
 import test_tabs { css, open_blank_tab, open_tab, wait }
 import ../helpers { open_small, open_with, today }
-import ../rules/fixtures { at, small_book }
+import ../rules/fixtures { at, box, small_book }
 
 with test_tabs
 
@@ -84,4 +84,24 @@ test "tomorrow goes by the family's own clock" {
   wait(21h)
   tab.visit("/")
   expect tab.is_visible("Tuesday, Mar 2")
+}
+
+test "every due string that won't fit is named, with their time even if no day is that long" {
+  var book = small_book(today())
+  book.boat.longest_soak = 4
+  book.boat.pots_an_hour = 2
+  tab = open_with(book, "/")
+  tab.type("Hours on the water", "60")
+  expect tab.texts(css(".missed li"))
+    == ["Red, 4 days on Reef", "Green, 6 days on Sand", "White, 8 days on Sand"]
+  expect tab.is_visible("Hauling every due string would take 27 h 20 min.")
+  expect tab.texts(css(".to-leave strong")) == ["Blue"]
+}
+
+test "the plan steers round the sketched land" {
+  var book = small_book(today())
+  book.add_land(box(380, 0, 420, 500))
+  tab = open_with(book, "/")
+  tab.type("Hours on the water", "210")
+  expect tab.texts(css(".missed li")) == ["White, 8 days on Sand"]
 }

@@ -133,3 +133,26 @@ test "a loop that's cut short by the browser or a second finger draws nothing" {
 
   expect tab.count(css(".land")) == 4
 }
+
+test "the plan keeps to the room that's given for a ground" {
+  tab = open_small("/sketch")
+  tab.click("Change the ground Reef")
+  tab.type(css("dialog input[inputmode=numeric]"), "2")
+  tab.click("Save")
+  tab.click("Plan")
+  expect tab.count(css(".to-haul li")) == 3 and tab.count(css(".tag.tone-move")) == 0
+}
+
+test "a ground that's erased and drawn again gets its hauls back, with its new room" {
+  tab = open_small("/sketch")
+  tab.click("Change the ground Reef")
+  tab.click("Erase it")
+  expect tab.texts(css(".ground-label")) == ["Sand"]
+  draw(tab, [(150, 100)])
+  tab.type("Name", "Ledge")
+  tab.type(css("dialog input[inputmode=numeric]"), "1")
+  tab.click("Add the ground")
+  expect tab.is_visible("2 strings, with room for 1")
+  tab.click("Book")
+  expect tab.texts(css("tbody td:nth-child(3)")) == ["Ledge", "Ledge", "Sand", "Sand"]
+}
