@@ -109,8 +109,15 @@ pub fn advise(book: Book, survey: Survey, minutes: Size) -> Advice {
   plan = planner.plan(outlook, offers(outlook, survey))
   resting = outlook.jobs.filter(job => not outlook.is_due(job) and not hauls(plan.stops, job))
   track = track_of(plan.stops, survey)
+  told = visits(outlook, survey, plan.stops)
+
+  // A string's position in the survey ties its visit to its job.
+  prove every i, job in outlook.jobs {
+    told.any(visit => visit.string.id == survey.strings[i].id) == hauls(plan.stops, job)
+  }
+
   Advice {
-    visits: visits(outlook, survey, plan.stops),
+    visits: told,
     missed: plan.missed.map(job => survey.strings[job.id]),
     left: resting.map(job => left(survey.strings[job.id])),
     minutes: outlook.minutes_for(plan.stops),

@@ -180,7 +180,7 @@ test "a string's forecast goes by the curve that was learned" {
   expect red.fill == 0.5 and red.crabs == 100
 }
 
-test "with one berth, the string that gains more is moved, though the other is quicker to move" {
+test "with one berth, the string that gains more is moved" {
   strings = [(100, 20, 100), (200, 20, 100), (460, 5, 10), (600, 20, 40)].map(
     ((x, pots, crabs)) => {
       string(x, "At {x}", Setting { day: 95, spot: at(x, 100), pots }, [Haul { day: 97, crabs }])
@@ -188,6 +188,13 @@ test "with one berth, the string that gains more is moved, though the other is q
   )
 
   expect moved(advice_for(book_of(strings), 900)) == ["At 600"]
+}
+
+test "a move is worth its string's catch and its gain" {
+  book = small_book(100)
+  found = survey.survey(book, learning.learn(book.catches()), Waters([]), 101)
+  expect offers(outlook_for(book, found, 600), found).map(it => (it.stop.job.id, it.worth))
+    == [(0, 150), (2, 70), (2, 70 + 78), (3, 38), (3, 38 + 39)]
 }
 
 test "before the first haul, a long string is chosen over a short one that's nearer" {
