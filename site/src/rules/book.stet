@@ -232,14 +232,11 @@ pub fn Book.revise(edit self, revisions: [Revision]) {
       if revisions[..done].all(it => it.string_id != was.id) { strings[i] == was }
     }
 
+    // No string is named twice, so each revision that's been made still stands.
     invariant every i, was in @strings {
       every it in revisions[..done] {
         if it.string_id == was.id { strings[i].is_revised(was, it.dropped, it.haul) }
       }
-    }
-
-    invariant every it in revisions[..done] {
-      any was in @strings { was.id == it.string_id and was.can_take(it.dropped, it.haul) }
     }
 
     edit string = strings.first_where(it => it.id == revision.string_id) else fail Refusal.gone

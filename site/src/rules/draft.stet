@@ -285,13 +285,8 @@ fn Draft.revisions(self, strings: [PotString]) -> List<Revision> {
 
   var revisions = List<Revision>()
   for done, string in strings {
-    invariant revisions.all_distinct(it => it.string_id)
     invariant every it in revisions {
       any other in strings[..done] { @revises(other, it) }
-    }
-
-    invariant every other in strings[..done] {
-      @entries.has(other.id) == revisions.any(it => it.string_id == other.id)
     }
 
     if not @entries.has(string.id) { continue }

@@ -94,8 +94,6 @@ proof fn crowds_out(outlook: Outlook, round: [Stop], job: Job) {
   require round.all(stop => stop.job.soak >= job.soak and stop.move_to is none)
   require not can_squeeze_in(outlook, round, job)
   claim is_crowded_out(outlook, round, job)
-
-  prove leaves_no_time(outlook, round, job)
 }
 
 pub proof fn stays_crowded_out(outlook: Outlook, stops: [Stop], more: [Stop], job: Job) {

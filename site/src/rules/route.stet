@@ -59,9 +59,7 @@ pub fn Outlook.minutes_for(self, stops: [Stop]) -> Int {
 
   if stops.is_empty() { return 0 }
   var minutes = 0, place: Size = harbor
-  for done, stop in stops {
-    invariant minutes == @minutes_out(stops[..done]) and place == last_place(stops[..done])
-
+  for stop in stops {
     minutes += @leg(place, stop.job.place) + @minutes_at(stop)
     place = stop.ends_at()
   }

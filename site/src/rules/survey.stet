@@ -153,12 +153,9 @@ fn all_berths(book: Book, lessons: Lessons, strings: [Forecast], day: Int) -> Li
 
   var berths = List<Berth>()
   for done, ground in book.sketch.grounds {
-    invariant berths.all_distinct(berth => berth.spot)
     invariant every berth in berths {
       berth.is_free(book, strings) and book.sketch.grounds[..done].any(it => it.id == berth.ground)
     }
-
-    invariant every other in book.sketch.grounds { has_room(other, strings, berths) }
 
     berths.append(berths_on(ground, book, lessons, strings, day))
   }

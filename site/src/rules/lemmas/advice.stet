@@ -1,0 +1,104 @@
+// The rules as they hold from end to end, when a book is surveyed and then advised on.
+part of advice
+
+// From the book to the advice: a string in the water is hauled, or named if its soak has reached
+// the limit, or else left. A string that's out of the water is none of those.
+pub proof fn every_string_is_accounted_for(
+  book: Book,
+  lessons: Lessons,
+  waters: Waters,
+  day: Int,
+  minutes: Size,
+) {
+  claim if survey.survey(book, lessons, waters, day) returns found
+      and advise(book, found, minutes) returns advice {
+    every string in book.strings {
+      if string.history.now() is some(setting) {
+        advice.names(string.id)
+            == (day - setting.day >= book.boat.longest_soak and not advice.hauls(string.id))
+          and advice.leaves(string.id)
+            == (day - setting.day < book.boat.longest_soak and not advice.hauls(string.id))
+      } else {
+        not (advice.hauls(string.id) or advice.names(string.id) or advice.leaves(string.id))
+      }
+    }
+  }
+
+  claim if survey.survey(book, lessons, waters, day) returns found
+      and advise(book, found, minutes) returns advice {
+    every visit in advice.visits {
+      any string in book.in_water() { visit.string.is_of(string, day) }
+    }
+  }
+
+  if survey.survey(book, lessons, waters, day) returns found {
+    prove every it in found.strings {
+      any string in book.in_water() { it.is_of(string, day) }
+    }
+
+    prove every string in book.strings {
+      if string.history.now() is some(setting) {
+        any it in found.strings { it.id == string.id and it.soak == max(0, day - setting.day) }
+      } else {
+        every it in found.strings { it.id != string.id }
+      }
+    }
+  }
+}
+
+// A string is moved only to a free spot on better ground, and never to a ground that would then be
+// over its room.
+pub proof fn moves_are_sound(
+  book: Book,
+  lessons: Lessons,
+  waters: Waters,
+  day: Int,
+  minutes: Size,
+) {
+  claim if survey.survey(book, lessons, waters, day) returns found
+      and advise(book, found, minutes) returns advice {
+    every visit in advice.visits {
+      if visit.shift is some(shift) {
+        shift.berth.is_free(book, found.strings)
+          and is_worth_a_move(lessons, visit.string.ground, shift.berth.ground, day)
+      }
+    }
+  }
+
+  claim if survey.survey(book, lessons, waters, day) returns found
+      and advise(book, found, minutes) returns advice {
+    every ground in book.sketch.grounds {
+      advice.visits.count(visit => visit.shift?.berth.ground == ground.id)
+        <= max(0, ground.room - found.strings.count(string => string.ground == ground.id))
+    }
+  }
+
+  if survey.survey(book, lessons, waters, day) returns found
+      and advise(book, found, minutes) returns advice {
+    prove every ground in book.sketch.grounds {
+      advice.visits.count(visit => visit.shift?.berth.ground == ground.id)
+        <= found.berths.count(berth => berth.ground == ground.id)
+    } by {
+      no_more_moves_than_berths(advice.visits, found.berths, ground.id)
+    }
+  }
+}
+
+proof fn no_more_moves_than_berths(visits: [Visit], berths: [Berth], ground: Int) {
+  require shift_apart(visits)
+  require every visit in visits {
+    if visit.shift is some(shift) { berths.has(shift.berth) }
+  }
+
+  claim visits.count(visit => visit.shift?.berth.ground == ground)
+    <= berths.count(berth => berth.ground == ground)
+
+  if visits.last() is some(last) {
+    spec earlier = visits[..visits.size - 1]
+    if last.shift is some(shift) and berths.find(shift.berth) is some(at) {
+      no_more_moves_than_berths(earlier, berths.without(at), ground)
+    } else {
+      no_more_moves_than_berths(earlier, berths, ground)
+    }
+  }
+}
