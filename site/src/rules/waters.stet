@@ -11,7 +11,13 @@ fn Shore.blocks(self, from: Spot, to: Spot) -> Bool {
   (low, high) = @box
   if max(from.x, to.x) < low.x or min(from.x, to.x) > high.x { return false }
   if max(from.y, to.y) < low.y or min(from.y, to.y) > high.y { return false }
-  @outline.is_crossed(from, to)
+
+  // A line that just touches a corner has to get the same answer from either end.
+  if (from.x, from.y) < (to.x, to.y) {
+    @outline.is_crossed(from, to)
+  } else {
+    @outline.is_crossed(to, from)
+  }
 }
 
 // `gaps` has the distance between each two marks, which is infinite if there's land in the way.

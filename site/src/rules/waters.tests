@@ -58,3 +58,8 @@ test "no way between the marks is shorter than the course" (from: Spot, to: Spot
 
   expect waters.courses(places[..2])[0][1].length.is_near(least[0][1], 0.001)
 }
+
+test "a course that just touches a corner is as long one way as the other" {
+  (land, from, to) = ([box(200, 100, 260, 600)], at(192, 608), at(396, 584))
+  expect course(land, from, to).length == course(land, to, from).length
+}
