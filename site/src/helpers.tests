@@ -16,6 +16,17 @@ pub fn open_with(book: Book, address: Str) -> BrowserTab {
 
 pub fn open_small(address: Str) -> BrowserTab { open_with(fixtures.small_book(today()), address) }
 
+pub fn saved_book(tab: BrowserTab) -> Book {
+  json.try_decode<Book>(tab.stored(:local, "haul-book") else "") else panic("a book is saved")
+}
+
+// The button is pressed first, as a person would. A question that follows no press is declined.
+pub fn choose_copy(tab: BrowserTab, book: Book) {
+  tab.add_file("copy.json", "application/json", json.encode(book).bytes)
+  tab.click("Open a copy")
+  tab.type(css("input[type=file]"), "copy.json")
+}
+
 // Points at a spot on the sketch.
 pub fn point(tab: BrowserTab, x: Int, y: Int) {
   scale = tab.bounding_box(css(".pad")).width / 1000.0

@@ -1,7 +1,8 @@
 import json
 import test_tabs { css, open_blank_tab, open_tab }
-import ./helpers { draw, open_small, today }
-import ./rules/fixtures { small_book }
+import ./helpers { choose_copy, draw, open_small, saved_book, today }
+import ./rules/book { Book }
+import ./rules/fixtures { book_of, small_book }
 
 with test_tabs
 
@@ -87,4 +88,19 @@ test "a catch goes to one string, even in a copy where two had the same id" {
   expect tab.value("Crabs in Green") == ""
   tab.click("Save the trip")
   expect tab.is_visible("Logged 7 crabs from 1 string.")
+}
+
+test "on every screen, the book is replaced after a yes, kept after a no, and can be brought back" {
+  tab = open_small(each("/", "/log", "/grounds", "/book", "/book/2027-03-01", "/sketch"))
+  (is_copy, own) = (each(true, false), small_book(today()))
+  other = if is_copy { book_of([]) } else { Book.blank() }
+  for is_yes in [false, true] {
+    if is_copy { choose_copy(tab, other) } else { tab.click("Blank book") }
+    expect tab.count(css(".confirm-buttons")) == 1 and saved_book(tab) == own
+    if is_yes { tab.click(css(".confirm-buttons .danger")) } else { tab.press("escape") }
+  }
+
+  expect saved_book(tab) == other
+  tab.click("Undo")
+  expect saved_book(tab) == own
 }
