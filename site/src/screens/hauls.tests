@@ -160,3 +160,13 @@ test "changing how many pots a string began with says that its hauls are recount
   tab.type("Pots", "17")
   expect tab.texts(css(".remark")) == ["Its hauls will have 3 fewer than the book says now."]
 }
+
+test "a correction doesn't put back a catch that another tab has mended meanwhile" {
+  first = open_with(with_a_loss(), "/book/2027-02-23")
+  second = open_tab("/book/2027-02-23")
+  first.type("Crabs in Red", "91")
+  second.type("Crabs in Blue", "400")
+  second.click("Save the trip")
+  first.click("Save the trip")
+  expect column(first, 6) == ["30", "30", "30", "91", "400"]
+}
