@@ -1,5 +1,5 @@
 import test_tabs { BrowserTab, css, open_tab }
-import ../helpers { open_small, open_with, today }
+import ../helpers { open_small, open_with, saved_book, today }
 import ../rules/book { Book }
 import ../rules/fixtures { at, book_of, string }
 import ../rules/history { Haul, Setting }
@@ -169,4 +169,37 @@ test "a correction doesn't put back a catch that another tab has mended meanwhil
   second.click("Save the trip")
   first.click("Save the trip")
   expect column(first, 6) == ["30", "30", "30", "91", "400"]
+}
+
+fn edits_to(string: Str, pots: Int) -> List<List<(Text, Text)>> {
+  [
+    [("Crabs in {string}", "7")],
+    [("Pots up on {string}", "{pots}")],
+    [("New pots on {string}", "2")],
+    [("Then, for {string}", "To Sand")],
+    [("Crabs in {string}", ""), ("Pots up on {string}", "")],
+  ]
+}
+
+fn fill_in(tab: BrowserTab, fields: [(Text, Text)]) {
+  for (field, text) in fields { tab.type(field, text) }
+}
+
+test "two tabs that correct a trip at once leave the book as if they'd taken turns" {
+  set_time_limit(120s)
+  mine = (edits_to("Red", 15)[..3] + [[("Day of the trip", "2027-02-22")]])[each(0..4)]
+  theirs = edits_to("Blue", 5)[each(0..5)]
+  books = [true, false].map(is_at_once => {
+    first = open_with(with_a_loss(), "/book/2027-02-23")
+    second = open_tab("/book/2027-02-23")
+    if is_at_once { fill_in(first, mine) }
+    fill_in(second, theirs)
+    second.click("Save the trip")
+    if not is_at_once { fill_in(first, mine) }
+    first.click("Save the trip")
+    expect [first, second].all(tab => tab.address() == "/book")
+    saved_book(first)
+  })
+
+  expect books[0] == books[1]
 }
