@@ -52,6 +52,20 @@ fn entry_for(soak: Soak) -> Entry {
   }
 }
 
+// The same draft, with only the entries that differ from those in `logged`.
+pub fn Draft.changes_from(self, logged: Draft) -> Draft {
+  var changes = copy self
+  changes.entries.retain((id, entry) => logged.entries.get(id) != entry)
+  changes
+}
+
+// The trip as it's `logged`, with this draft's day and entries laid over it.
+pub fn Draft.over(self, logged: Draft) -> Draft {
+  var entries = copy logged.entries
+  for id, entry in @entries { entries[id] = entry }
+  Draft { ..self, entries }
+}
+
 pub type Slip =
   | no_catch
   | bad_catch

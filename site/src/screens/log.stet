@@ -35,7 +35,8 @@ view LogScreen() at "/log" in Layout {
 }
 
 view CorrectionScreen(date: time.Date) at "/book/{date}" in Layout {
-  var changed: Draft? = none
+  // Only what's been changed is kept here, so the rest follows whatever another tab saves.
+  var changes: Draft? = none
   var problem: Text? = none
 
   live logged = Draft.of_trip(store.book, date.day_number())
@@ -75,8 +76,8 @@ view CorrectionScreen(date: time.Date) at "/book/{date}" in Layout {
     </div>
   } else {
     <TripForm
-      draft={@changed else @logged}
-      on.change={@changed = value}
+      draft={@changes?.over(@logged) else @logged}
+      on.change={@changes = value.changes_from(@logged)}
       on.saved={router.push("/book")}
     >
       <a class="button" href="/book">"Cancel"</a>
