@@ -107,3 +107,12 @@ test "a buoy can be moved with the keys" {
   for key in ["up"].repeat(14) + ["enter"] + ["left"].repeat(10) + ["enter"] { tab.press(key) }
   expect tab.attribute(css(".buoy[data-name=Green]"), "transform") == "translate(300 100)"
 }
+
+test "a figure that was typed and rubbed out doesn't date the next trip" {
+  tab = open_small("/log")
+  tab.type("Crabs in Red", "9")
+  tab.type("Crabs in Red", "")
+  wait(72h)
+  tab.reload()
+  expect tab.value("Day of the trip") == "2027-03-04"
+}
