@@ -116,3 +116,24 @@ test "a figure that was typed and rubbed out doesn't date the next trip" {
   tab.reload()
   expect tab.value("Day of the trip") == "2027-03-04"
 }
+
+test "the next day, the form keeps its old day just if something is still typed in it" {
+  (field, typed, untouched) = each(
+    ("Crabs in Red", "0", ""),
+    ("Pots up on Red", "18", "20"),
+    ("Pots up on Red", "x", ""),
+    ("New pots on Red", "2", " "),
+    ("Then, for Red", "To Sand", "Same spot"),
+    ("Then, for Red", "Brought ashore", "Same spot"),
+  )
+  (is_taken_back, is_reloaded) = each((false, true), (true, true), (true, false))
+  tab = open_small("/log")
+  tab.type("Day of the trip", "2027-02-28")
+  tab.type(field, typed)
+  if is_taken_back { tab.type(field, untouched) }
+  tab.reload()
+  expect tab.value("Day of the trip") == "2027-02-28"
+  wait(24h)
+  if is_reloaded { tab.reload() }
+  expect tab.value("Day of the trip") == if is_taken_back { "2027-03-02" } else { "2027-02-28" }
+}
