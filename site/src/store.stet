@@ -82,10 +82,16 @@ pub fn step_forward() {
 }
 
 // A trip that's half typed is kept too, so that it outlasts a look at another screen, or a reload.
-data Unfinished is Json { draft: Draft? = none }
+data Unfinished is Json { draft: Draft? = none, typed_on: Day? = none }
+
+// A form with nothing in it lapses overnight, or the next trip would be logged under its day.
+fn Unfinished.draft_on(self, day: Day, current: Book) -> Draft? {
+  kept = try @draft
+  if @typed_on != day and kept.is_blank(current) { none } else { kept }
+}
 
 live unfinished = storage.slot("unfinished-trip", Unfinished {})
 
-pub live draft = @unfinished.value.draft
+pub live draft = @unfinished.value.draft_on(@today, @book)
 
-pub fn keep_draft(draft: Draft?) { @unfinished.set(Unfinished { draft }) }
+pub fn keep_draft(draft: Draft?) { @unfinished.set(Unfinished { draft, typed_on: @today }) }

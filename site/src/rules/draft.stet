@@ -234,6 +234,10 @@ fn Draft.line(self, string: PotString) -> Line {
   Line { id: string.id, name: string.name, before, entry, reading, recounts }
 }
 
+pub fn Draft.is_blank(self, book: Book) -> Bool {
+  @lines(book).all(line => line.reading == :not_hauled)
+}
+
 pub fn Draft.hauls(self, book: Book) -> List<Haul> {
   @lines(book).filter_map(line => if line.reading is :hauled(haul) { haul } else { none })
 }
