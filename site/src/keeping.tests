@@ -2,7 +2,8 @@ import json
 import test_tabs { css, open_blank_tab, open_tab }
 import ./helpers { choose_copy, draw, open_small, saved_book, today }
 import ./rules/book { Book }
-import ./rules/fixtures { book_of, small_book }
+import ./rules/fixtures { at, book_of, small_book, string }
+import ./rules/history { Setting }
 
 with test_tabs
 
@@ -103,4 +104,14 @@ test "on every screen, the book is replaced after a yes, kept after a no, and ca
   expect saved_book(tab) == other
   tab.click("Undo")
   expect saved_book(tab) == own
+}
+
+test "undoing Open a copy doesn't give a catch that was typed in it to another string" {
+  tab = open_small("/log")
+  first = Setting { day: today() - 9, spot: at(100, 100), pots: 20 }
+  choose_copy(tab, book_of([string(10, "Gold", first)]))
+  tab.click("Open the copy")
+  tab.type("Crabs in Gold", "77")
+  tab.click("Undo")
+  expect tab.value("Crabs in Red") == ""
 }
