@@ -1,5 +1,5 @@
 import json
-import test_tabs { css, open_blank_tab, open_tab }
+import test_tabs { BrowserTab, css, open_blank_tab, open_tab }
 import ./helpers { choose_copy, draw, open_small, saved_book, today }
 import ./rules/book { Book }
 import ./rules/fixtures { at, book_of, small_book, string }
@@ -114,4 +114,49 @@ test "undoing Open a copy doesn't give a catch that was typed in it to another s
   tab.type("Crabs in Gold", "77")
   tab.click("Undo")
   expect tab.value("Crabs in Red") == ""
+}
+
+type Step = undo | redo | open_copy | add_string | change_speed
+
+fn take_step(tab: BrowserTab, step: Step, new_name: Str) {
+  match step {
+    :undo => if tab.is_enabled("Undo") { tab.click("Undo") }
+    :redo => if tab.is_enabled("Redo") { tab.click("Redo") }
+    :open_copy => {
+      first = Setting { day: today() - 9, spot: at(100, 100), pots: 20 }
+      choose_copy(tab, book_of([string(10, new_name, first)]))
+      tab.click("Open the copy")
+    }
+    :add_string => {
+      tab.click("Sketch")
+      tab.click("String")
+      tab.press_in(css(".pad"), "enter")
+      tab.type("Name", new_name)
+      tab.type("Day it was set", "2027-02-26")
+      tab.click("Add the string")
+    }
+    :change_speed => {
+      tab.click("Sketch")
+      tab.type("Speed, in knots", if tab.value("Speed, in knots") == "9" { "8" } else { "9" })
+      tab.press("enter")
+    }
+  }
+
+  tab.click("Log a trip")
+}
+
+test "what's typed stays with its own string and no other, whatever is done, undone or redone" {
+  set_time_limit(120s)
+  tab = open_small("/log")
+  changes = [Step.open_copy, :add_string, :change_speed]
+  steps = [changes[each(0..3)], :undo, (changes[..] + [Step.redo])[each(0..4)], :undo]
+  for i, step in steps {
+    // Each string's own name is typed for its catch, so that a stray one shows.
+    typed = tab.texts(css(".line strong"))
+    for name in typed { tab.type("Crabs in {name}", name) }
+    take_step(tab, step, "No. {i}")
+    for name in tab.texts(css(".line strong")) {
+      expect tab.value("Crabs in {name}") == if typed.has(name) { name } else { "" }
+    }
+  }
 }
