@@ -73,12 +73,21 @@ pub fn replace_book(other: Book) {
 
 pub fn step_back() {
   var restored = copy @book
-  if @steps.undo(edit restored) { @slot.set(restored) }
+  if @steps.undo(edit restored) { restore(restored) }
 }
 
 pub fn step_forward() {
   var restored = copy @book
-  if @steps.redo(edit restored) { @slot.set(restored) }
+  if @steps.redo(edit restored) { restore(restored) }
+}
+
+fn restore(other: Book) {
+  if @draft is some(typed) {
+    carried = typed.carried(@book, other)
+    if carried != typed { keep_draft(carried) }
+  }
+
+  @slot.set(other)
 }
 
 // A trip that's half typed is kept too, so that it outlasts a look at another screen, or a reload.

@@ -66,6 +66,19 @@ pub fn Draft.over(self, logged: Draft) -> Draft {
   Draft { ..self, entries }
 }
 
+// Undo can free an id, or bring back a book in which it's another string's. So an entry is kept
+// only if its string is still there, with the same name or, if that's been mended, the same hauls.
+pub fn Draft.carried(self, from: Book, to: Book) -> Draft {
+  var kept = copy self
+  kept.entries.retain((id, _) => {
+    now = to.string(id) else return false
+    was = from.string(id) else return true
+    now.name == was.name or now.history == was.history
+  })
+
+  kept
+}
+
 pub type Slip =
   | no_catch
   | bad_catch

@@ -117,3 +117,16 @@ test "once a trip is saved, every count is what the form said that it would be" 
     expect counts(book) == promised
   }
 }
+
+test "an entry is carried across a string's change of name or pots, and its removal" {
+  (book, typed) = (small_book(100), draft(100, 10, Entry { crabs: "5" }))
+  first = book.strings[0].history.first
+  var changed = copy book
+  match each("name", "pots", "removal") {
+    "name" => changed.change_string(10, "Ruby", first, 100)
+    "pots" => changed.change_string(10, "Red", Setting { ..first, pots: 9 }, 100)
+    else => changed.remove_string(10)
+  }
+
+  expect typed.carried(changed, book) == typed
+}
