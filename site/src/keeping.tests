@@ -160,3 +160,12 @@ test "what's typed stays with its own string and no other, whatever is done, und
     }
   }
 }
+
+test "a damaged book can still be taken away after a blank one is started" {
+  tab = open_blank_tab()
+  tab.store(:local, "haul-book", "half a bo")
+  tab.visit("/")
+  tab.click("Blank book")
+  tab.click("Download the unreadable book")
+  expect tab.downloads()[0].text() == "half a bo"
+}
