@@ -169,3 +169,27 @@ test "a damaged book can still be taken away after a blank one is started" {
   tab.click("Download the unreadable book")
   expect tab.downloads()[0].text() == "half a bo"
 }
+
+test "whatever is saved in place of an unreadable book, every tab can still download it" {
+  tab = open_blank_tab()
+  tab.store(:local, "haul-book", "half a bo")
+  tab.visit("/log")
+  other = open_tab("/")
+  match each("copy", "trip", "boat") {
+    "copy" => choose_copy(tab, book_of([]))
+    "trip" => {
+      tab.type("Crabs in Nan", "5")
+      tab.click("Save the trip")
+    }
+    else => take_step(tab, :change_speed, "")
+  }
+
+  expect tab.stored(:local, "haul-book") != "half a bo"
+  if each(false, true) { tab.reload() }
+  for it in [tab, other] {
+    it.click("Download the unreadable book")
+    expect it.downloads()[0].text() == "half a bo"
+  }
+
+  expect not open_tab("/", browser: "phone").is_visible("Download the unreadable book")
+}
