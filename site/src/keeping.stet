@@ -79,5 +79,10 @@ pub view Keeping() {
     <button class="ghost small" on.click={start_afresh()}>
       <Icon name={icons.file_plus}/>"Blank book"
     </button>
+    if store.set_aside is some(text) {
+      <button class="ghost small" on.click={download(text)}>
+        <Icon name={icons.download}/>"Download the unreadable book"
+      </button>
+    }
   </footer>
 }

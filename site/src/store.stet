@@ -51,6 +51,13 @@ pub live waters = Waters(@land)
 
 pub fn saved_text() -> Text { Storage.get(:local, book_key) else "" }
 
+// A slot moves text that it can't read to this key, when something is saved in its place.
+live unread = storage.slot<Text>("{book_key}.unread", "", from_text: as_it_is)
+
+pub live set_aside = @unread.found
+
+fn as_it_is(text: Str) -> Text? { text }
+
 // Changes the book and saves it. If the change is refused, this returns why, in the page's words.
 pub fn change(make_change: pure fn(edit Book) fails Refusal) -> Text? {
   before = @slot.change(book => {
