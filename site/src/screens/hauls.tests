@@ -203,3 +203,29 @@ test "two tabs that correct a trip at once leave the book as if they'd taken tur
 
   expect books[0] == books[1]
 }
+
+test "taking a move out of an old haul says which catches go to another ground" {
+  tab = open_with(with_a_move(), "/book/2027-02-23")
+  tab.type("Then, for Red", "Same spot")
+  expect tab.has_text(
+    css(".remark"),
+    "Its hauls from Feb 25 to Mar 1 will count for Reef, and not Sand.",
+  )
+}
+
+// Red lost two pots on February 23, and all the other 18 on February 26.
+fn with_a_lost_string() -> Book {
+  day = today()
+  book_of([
+    string(10, "Red", Setting { day: day - 9, spot: at(100, 100), pots: 20 }, [
+      Haul { day: day - 6, crabs: 90, lost: 2 },
+      Haul { day: day - 3, crabs: 0, lost: 18 },
+    ]),
+  ])
+}
+
+test "a correction that would bring a lost string back says so" {
+  tab = open_with(with_a_lost_string(), "/book/2027-02-23")
+  tab.type("Pots up on Red", "20")
+  expect tab.has_text(css(".remark"), "It will be back in the water, with 2 pots on Reef.")
+}
