@@ -1,8 +1,10 @@
 // How days, times, counts and refusals are written on the page.
 import locale
 import time
+import ./rules/aftermath { Aftermath }
 import ./rules/book { Refusal }
 import ./rules/history { Day, Impossible }
+import ./rules/sketch { Sketch }
 
 pub fn date_of(day: Day) -> time.Date { time.Date.from_day_number(day) }
 
@@ -30,6 +32,30 @@ pub fn duration(minutes: Int) -> Text {
 // What a correction does to a count of pots.
 pub fn recounted(pots: Int) -> Text {
   "will have {pots.abs()} {if pots < 0 { "fewer" } else { "more" }} than the book says now."
+}
+
+pub fn hauls_between(first: Day, last: Day) -> Text {
+  if first == last { return "haul on {short_date(first)}" }
+  "hauls from {short_date(first)} to {short_date(last)}"
+}
+
+// What else a correction does to a string, which is "it" unless its name is given.
+pub fn aftermath(found: Aftermath, sketch: Sketch, name: Str? = none) -> List<Text> {
+  (who, whose) = (name else "It", name.map(it => "{it}'s") else "Its")
+  var said = found.recredits.group_by(it => (it.from, it.to)).map(((from, to), alike) => {
+    hauls = hauls_between(alike[0].day, alike[alike.size - 1].day)
+    "{whose} {hauls} will count for {sketch.name_of(to)}, and not {sketch.name_of(from)}."
+  })
+
+  match found.presence {
+    :as_before => {}
+    :back(setting) => said.push(
+      "{who} will be back in the water, with {pots(setting.pots)} on {sketch.name_at(setting.spot)}."
+    )
+    :gone => said.push("{who} will be out of the water.")
+  }
+
+  said
 }
 
 pub fn refusal(reason: Refusal) -> Text {

@@ -1,5 +1,6 @@
 // A trip as it's being typed, and how it becomes hauls in the book.
 import json { Json }
+import ./aftermath { Aftermath }
 import ./book { Book, PotString, Refusal, Revision }
 import ./geometry { Spot }
 import ./history { Afterward, Crabs, Day, Haul, Pots, Recount, Setting, Soak }
@@ -170,12 +171,24 @@ pub fn Line.spot(self) -> Spot? {
 }
 
 // The strings that could have been hauled that day, and any others that have something typed or
-// would be recounted.
+// are in the trip that's being corrected.
 pub fn Draft.lines(self, book: Book) -> List<Line> {
   lines = book.strings.map(string => @line(string))
-  lines.filter(
-    line => line.before is not none or line.reading != :not_hauled or not line.recounts.is_empty()
-  )
+  lines.filter(line => {
+    is_corrected = @corrects is not none and @entries.has(line.id)
+    line.before is not none or line.reading != :not_hauled or is_corrected
+  })
+}
+
+// What else saving the trip would do to a line's string.
+pub fn Draft.aftermath(self, line: Line, book: Book) -> Aftermath {
+  string = book.string(line.id) else return Aftermath {}
+  match line.reading {
+    :hauled(haul) => aftermath.of_revision(string.history, @corrects, haul, book.sketch)
+    :not_hauled if @entries.has(line.id) =>
+      aftermath.of_revision(string.history, @corrects, none, book.sketch)
+    else => Aftermath {}
+  }
 }
 
 // This is the haul that was typed for the string, or none if no catch was.

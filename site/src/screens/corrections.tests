@@ -53,7 +53,8 @@ fn corrections() -> List<Correction> {
 
 test "a catch changes ground, and a string leaves or rejoins the plan, just as the page said" {
   set_time_limit(120s)
-  was = book_ending(each(17, 18))
+  lost = each(17, 18)
+  was = book_ending(lost)
   correction = corrections()[each(0..12)]
   tab = open_with(was, correction.address)
   if correction.address == "/sketch" { tab.click("Change the string Red") }
@@ -61,12 +62,10 @@ test "a catch changes ground, and a string leaves or rejoins the plan, just as t
   is_removal = correction.button == "Remove this trip"
   said = tab.texts(css(if is_removal { ".if-removed" } else { ".remark" })).join(" ")
   tab.click(correction.button)
-  if tab.count(css(".danger[role=alert]")) > 0 {
-    expect saved_book(tab) == was
-    return
-  }
-
   now = saved_book(tab)
+
+  // Only one is refused, since 18 pots can't be lost from 17.
+  expect (now == was) == (lost == 18 and correction.fields == [("Pots up on Red", "17")])
   recredited = now.catches().filter(entry => was.catches().any(before => {
     before.string_id == entry.string_id
       and before.soak.haul == entry.soak.haul
@@ -75,7 +74,7 @@ test "a catch changes ground, and a string leaves or rejoins the plan, just as t
 
   expect said.contains("will count for") == not recredited.is_empty()
   for entry in recredited {
-    expect said.contains(words.short_date(entry.soak.haul.day))
+    expect said.contains("Feb {words.date_of(entry.soak.haul.day).day}")
       and said.contains("will count for {now.sketch.name_of(entry.ground)}")
   }
 

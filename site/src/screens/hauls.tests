@@ -42,7 +42,7 @@ test "a correction carries through to later hauls, and can be undone and redone"
   tab.type("Pots up on Red", "15")
   tab.type("Then, for Red", "Same spot")
   expect tab.texts(css(".remark")) == [
-    "5 pots lost. It goes back with 15. Its later hauls will have 3 fewer than the book says now.",
+    "5 pots lost. It goes back with 15. Its later hauls will have 3 fewer than the book says now. Its hauls from Feb 25 to Mar 1 will count for Reef, and not Sand.",
   ]
   tab.click("Save the trip")
   expect column(tab, 3) == ["Reef", "Reef", "Reef"] and column(tab, 5) == ["17", "15", "15"]
@@ -125,9 +125,8 @@ test "before a trip is removed, the page says whose later hauls it would recount
   tab = open_with(with_a_loss(), "/book/2027-02-25")
   expect tab.count(css(".if-removed")) == 0
   tab.visit("/book/2027-02-23")
-  expect tab.texts(css(".if-removed")) == [
-    "Removing this trip would undo its changes of pots. Red's later hauls will have 2 more than the book says now.",
-  ]
+  expect tab.texts(css(".if-removed"))
+    == ["If this trip is removed: Red's later hauls will have 2 more than the book says now."]
   tab.click("Remove this trip")
   expect column(tab, 5) == ["20", "20", "20"]
 }

@@ -4,7 +4,10 @@ import router
 import time
 import widgets/toasts
 import ../app { Layout }
+import ../rules/aftermath
+import ../rules/book { Book }
 import ../rules/draft { Draft, Entry }
+import ../rules/history { Day }
 import ../store
 import ../words
 import ./log_chart { LogChart }
@@ -40,10 +43,7 @@ view CorrectionScreen(date: time.Date) at "/book/{date}" in Layout {
   var problem: Text? = none
 
   live logged = Draft.of_trip(store.book, date.day_number())
-  live recounted = store.book.strings.filter_map(string => {
-    recounts = string.history.recounts(date.day_number(), none)
-    "{string.name}'s later hauls {words.recounted((try recounts.first()).pots)}"
-  })
+  live if_removed = removal_remarks(store.book, date.day_number())
 
   fn remove_trip() {
     day = date.day_number()
@@ -64,10 +64,8 @@ view CorrectionScreen(date: time.Date) at "/book/{date}" in Layout {
       <button class="ghost danger" on.click={remove_trip()}>"Remove this trip"</button>
     }
   </header>
-  if not @recounted.is_empty() {
-    <p class="muted if-removed">
-      "Removing this trip would undo its changes of pots. {@recounted.join(" ")}"
-    </p>
+  if not @if_removed.is_empty() {
+    <p class="muted if-removed">"If this trip is removed: {@if_removed.join(" ")}"</p>
   }
   if @problem is some(message) { <p class="alert danger" role="alert">{message}</p> }
   if @logged.entries.is_empty() {
@@ -83,6 +81,20 @@ view CorrectionScreen(date: time.Date) at "/book/{date}" in Layout {
       <a class="button" href="/book">"Cancel"</a>
     </TripForm>
   }
+}
+
+fn removal_remarks(book: Book, day: Day) -> List<Text> {
+  var said = List<Text>()
+  for string in book.strings {
+    if string.history.recounts(day, none).first() is some(recount) {
+      said.push("{string.name}'s later hauls {words.recounted(recount.pots)}")
+    }
+
+    found = aftermath.of_revision(string.history, day, none, book.sketch)
+    said.append(words.aftermath(found, book.sketch, name: string.name))
+  }
+
+  said
 }
 
 view TripForm(draft: Draft, children: view(), on.change: Draft, on.saved) {
@@ -140,6 +152,7 @@ view TripForm(draft: Draft, children: view(), on.change: Draft, on.saved) {
         for line in @lines {
           <StringLine
             line={line}
+            aftermath={draft.aftermath(line, store.book)}
             day={draft.day}
             taken={@spots}
             is_redated={draft.corrects is some(day) and day != draft.day}

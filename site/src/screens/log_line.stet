@@ -1,5 +1,6 @@
 // One string's part of the trip form.
 import widgets/toasts
+import ../rules/aftermath { Aftermath }
 import ../rules/draft { Entry, Line, Slip }
 import ../rules/geometry { Spot }
 import ../rules/history { Afterward, Day, Haul, Recount }
@@ -10,6 +11,7 @@ import ../words
 // says that the trip is being moved to another day.
 pub view StringLine(
   line: Line,
+  aftermath: Aftermath,
   day: Day,
   taken: [Spot],
   is_redated: Bool,
@@ -77,19 +79,17 @@ pub view StringLine(
       </select>
     </label>
     match line.reading {
-      :not_hauled => if not line.recounts.is_empty() {
-        <p class="remark">
-          "Blanking this haul undoes its change of pots. {recount_remarks(line.recounts, is_redated).join(" ")}"
-        </p>
-      }
-      :hauled(haul) => if remarks(line, haul, is_redated) is some(text) {
-        <p class="remark">{text}</p>
-      }
+      :not_hauled => <Remarks said={blanking_remarks(line, aftermath, is_redated)}/>
+      :hauled(haul) => <Remarks said={remarks(line, haul, aftermath, is_redated)}/>
       :wrong(slip) => <p class="remark" class.danger={has_tried or slip != :no_catch}>
         {explain(slip)}
       </p>
     }
   </div>
+}
+
+view Remarks(said: [Text]) {
+  if not said.is_empty() { <p class="remark">{said.join(" ")}</p> }
 }
 
 fn pots_shown(line: Line) -> Text {
@@ -117,8 +117,8 @@ fn afterward_for(choice: Str, taken: [Spot]) -> Afterward? {
 }
 
 // What the haul will do to the book, where that isn't plain.
-fn remarks(line: Line, haul: Haul, is_redated: Bool) -> Text? {
-  before = try line.before
+fn remarks(line: Line, haul: Haul, aftermath: Aftermath, is_redated: Bool) -> List<Text> {
+  before = line.before else return []
   pots_after = before.pots - haul.lost + haul.added
   var said = List<Text>()
   if haul.lost > 0 { said.push("{words.pots(haul.lost)} lost.") }
@@ -132,23 +132,31 @@ fn remarks(line: Line, haul: Haul, is_redated: Bool) -> Text? {
     said.push("This catch counts for {store.sketch.name_at(before.spot)}.")
   }
 
-  if said.is_empty() { none } else { said.join(" ") }
+  // Where this haul is what ends the string, the line has said so already.
+  is_last = pots_after == 0 or haul.afterward == :ashore
+  untold = Aftermath {
+    ..aftermath,
+    presence: if is_last { :as_before } else { aftermath.presence },
+  }
+
+  said + words.aftermath(untold, store.sketch)
+}
+
+fn blanking_remarks(line: Line, aftermath: Aftermath, is_redated: Bool) -> List<Text> {
+  var said = recount_remarks(line.recounts, is_redated)
+  if not said.is_empty() {
+    said.insert(0, "Blanking this haul undoes its change of pots.")
+  }
+
+  said + words.aftermath(aftermath, store.sketch)
 }
 
 // When a trip changes its day, the hauls that it passes change by one number, and those after by
 // another, so they're told by their dates.
 fn recount_remarks(recounts: [Recount], is_redated: Bool) -> List<Text> {
   recounts.group_by(it => it.pots).map((pots, alike) => {
-    (from, to) = (words.short_date(alike[0].day), words.short_date(alike[alike.size - 1].day))
-    which = if not is_redated {
-      "later hauls"
-    } else if alike.size == 1 {
-      "haul on {from}"
-    } else {
-      "hauls from {from} to {to}"
-    }
-
-    "Its {which} {words.recounted(pots)}"
+    dated = words.hauls_between(alike[0].day, alike[alike.size - 1].day)
+    "Its {if is_redated { dated } else { "later hauls" }} {words.recounted(pots)}"
   })
 }
 

@@ -1,6 +1,7 @@
 // Setting a new string, or correcting how one was first set.
 import time
 import widgets/dialog
+import ../rules/aftermath
 import ../rules/book { PotString }
 import ../rules/geometry { Spot }
 import ../rules/history { Setting }
@@ -48,6 +49,10 @@ view Correction(string: PotString, on.close) {
   var spot = string.history.first.spot
   var problem: Text? = none
 
+  live mended = Setting { day: @date.day_number(), spot: @spot, pots: @pots }
+  live remarks =
+    words.aftermath(aftermath.of_first_setting(string.history, @mended, store.sketch), store.sketch)
+
   fn choose_ground(id: Int?) {
     ground = store.sketch.grounds.first_where(it => it.id == id) else return
     taken = store.book.in_water().map(it => it.setting.spot)
@@ -60,8 +65,7 @@ view Correction(string: PotString, on.close) {
   }
 
   fn save() {
-    (id, typed, today) = (string.id, copy @name, store.today)
-    first = Setting { day: @date.day_number(), spot: @spot, pots: @pots }
+    (id, typed, first, today) = (string.id, copy @name, @mended, store.today)
     @problem = store.change(book => book.change_string(id, typed, first, today))
     if @problem is none { on.close() }
   }
@@ -100,6 +104,7 @@ view Correction(string: PotString, on.close) {
           for ground in store.sketch.grounds { <option value="{ground.id}">{ground.name}</option> }
         </select>
       </label>
+      if not @remarks.is_empty() { <p class="muted remark">{@remarks.join(" ")}</p> }
       if @problem is some(message) { <p class="danger" role="alert">{message}</p> }
       <footer>
         <button type="button" class="ghost danger" on.click={remove()}>"Remove it"</button>

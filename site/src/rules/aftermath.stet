@@ -1,0 +1,91 @@
+// What a correction does to the rest of a string's life, apart from recounting its pots.
+import ./history { Day, Haul, History, Setting, Soak }
+import ./sketch { Sketch }
+
+// The catch of `day` would go from one ground to another. Open water is none.
+pub data Recredit { day: Day, from: Int?, to: Int? }
+
+// Whether the string would come back into the water, or leave it.
+pub type Presence = as_before | back(Setting) | gone
+
+pub data Aftermath { recredits: List<Recredit> = [], presence: Presence = :as_before }
+
+pub fn between(was: History, now: History, sketch: Sketch) -> Aftermath {
+  // Each haul that's kept is listed if its catch changes ground, and no other is.
+  claim every after in now.soaks {
+    every before in was.soaks { is_told(result.recredits, before, after, sketch) }
+  }
+
+  claim every it in result.recredits {
+    it.from != it.to
+      and was.soaks.any(
+        soak => soak.haul.day == it.day and sketch.ground_at(soak.setting.spot) == it.from
+      )
+      and now.soaks.any(
+        soak => soak.haul.day == it.day and sketch.ground_at(soak.setting.spot) == it.to
+      )
+  }
+
+  // No string leaves the plan, or rejoins it, unannounced.
+  claim match result.presence {
+    :as_before => (was.now() is none) == (now.now() is none)
+    :back(setting) => was.now() is none and now.now() == setting
+    :gone => was.now() is not none and now.now() is none
+  }
+
+  var recredits = List<Recredit>()
+  for done, after in now.soaks {
+    invariant every earlier in now.soaks[..done] {
+      every before in was.soaks { is_told(recredits, before, earlier, sketch) }
+    }
+
+    recredits.append(recredits_for(after, was.soaks, sketch))
+  }
+
+  presence: Presence = match (was.now(), now.now()) {
+    (none, some(setting)) => :back(setting)
+    (some(_), none) => :gone
+    else => :as_before
+  }
+
+  Aftermath { recredits, presence }
+}
+
+spec fn is_told(recredits: [Recredit], before: Soak, after: Soak, sketch: Sketch) -> Bool {
+  (from, to) = (sketch.ground_at(before.setting.spot), sketch.ground_at(after.setting.spot))
+  before.haul != after.haul
+    or from == to
+    or recredits.has(Recredit { day: after.haul.day, from, to })
+}
+
+fn recredits_for(after: Soak, was: [Soak], sketch: Sketch) -> List<Recredit> {
+  claim every before in was { is_told(result, before, after, sketch) }
+  claim every it in result {
+    it.from != it.to
+      and it.day == after.haul.day
+      and it.to == sketch.ground_at(after.setting.spot)
+      and was.any(
+        soak => soak.haul.day == it.day and sketch.ground_at(soak.setting.spot) == it.from
+      )
+  }
+
+  var found = List<Recredit>()
+  for before in was {
+    if before.haul != after.haul or before.setting.spot == after.setting.spot { continue }
+    (from, to) = (sketch.ground_at(before.setting.spot), sketch.ground_at(after.setting.spot))
+    if from != to { found.push(Recredit { day: after.haul.day, from, to }) }
+  }
+
+  found
+}
+
+// A revision that the book would refuse has none, and nor has such a first setting.
+pub fn of_revision(was: History, dropped: Day?, added: Haul?, sketch: Sketch) -> Aftermath {
+  now = was.revised(dropped, added) catch _ { return Aftermath {} }
+  between(was, now, sketch)
+}
+
+pub fn of_first_setting(was: History, first: Setting, sketch: Sketch) -> Aftermath {
+  now = History.replay(first, was.hauls()) catch _ { return Aftermath {} }
+  between(was, now, sketch)
+}
