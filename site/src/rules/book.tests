@@ -97,3 +97,10 @@ test "a book that was saved by the first release still opens, and is saved the s
   book = json.try_decode<Book>(saved) else panic("it's a book")
   expect credits(book) == ["60 Reef"] and json.encode(book) == saved
 }
+
+test "a string isn't brought back into the water under a name that's been given to another" {
+  var book = with_a_move()
+  book.add_string("red", Setting { ..on_reef, day: 18 }, 20)
+  _ = book.remove_trip(17) catch _ {}
+  expect book.in_water().map(it => it.name) == ["Blue", "red"]
+}
