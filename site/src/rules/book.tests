@@ -104,3 +104,34 @@ test "a string isn't brought back into the water under a name that's been given 
   _ = book.remove_trip(17) catch _ {}
   expect book.in_water().map(it => it.name) == ["Blue", "red"]
 }
+
+type Few = Int where 0 <= it <= 2
+
+type Act =
+  | set(name: Few)
+  | haul(string: Few, day: Few, lost: Few, is_landed: Bool)
+  | mend(string: Few, name: Few, pots: Few)
+  | remove_trip(day: Few)
+
+fn carry_out(edit book: Book, act: Act) {
+  (names, first) = (["Red", "RED ", "Blue"], Setting { ..on_reef, day: -1, pots: 2 })
+  match act {
+    :set(name) => book.add_string(names[name], first, 9)
+    :haul(id, day, lost, is_landed) => {
+      haul = Haul { day, crabs: 0, lost, afterward: if is_landed { :ashore } else { :reset } }
+      book.revise([Revision { string_id: id + 1, dropped: day, haul }])
+    }
+    :mend(id, name, pots) =>
+      book.change_string(id + 1, names[name], Setting { ..first, pots: pots + 1 }, 9)
+    :remove_trip(day) => book.remove_trip(day)
+  }
+}
+
+test "whatever is done to a book, no two strings in the water share a name" (acts: List<Act>) {
+  var book = Book.blank()
+  for act in acts {
+    _ = carry_out(edit book, act) catch _ {}
+    names = book.in_water().map(it => it.name.trim().lower_ascii())
+    expect Set.of(names).size == names.size
+  }
+}
