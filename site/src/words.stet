@@ -62,6 +62,7 @@ pub fn refusal(reason: Refusal) -> Text {
   match reason {
     :no_name => "Give it a name."
     :name_taken(name) => "The name {name} is already in use."
+    :name_retaken(name) => "That would put {name} back in the water, where another string has that name. Rename one of them first."
     :gone => "That's no longer in the book."
     :on_land => "That spot is on land."
     :in_future => "That day hasn't come yet."

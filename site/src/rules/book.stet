@@ -2,7 +2,7 @@
 import json { Json }
 import unicode
 import ./geometry { Outline, Spot }
-import ./history { Day, Haul, History, Impossible, Setting, Soak, corrected, could_happen }
+import ./history { Day, Haul, History, Impossible, Setting, Soak, corrected, could_happen, left_by }
 import ./sketch { Ground, Miles, Room, Sketch }
 
 pub type Knots = Int where 1 <= it <= 40, "Give a speed from 1 to 40 knots."
@@ -37,6 +37,7 @@ pub fn Book.blank() -> Book {
 pub type Refusal =
   | no_name
   | name_taken(Text)
+  | name_retaken(Text)
   | gone
   | on_land
   | in_future
@@ -104,6 +105,23 @@ fn checked_name(typed: Str, others: [Text]) -> Text {
 // A string that has come ashore gives up its name, so that it can be set again under it.
 fn Book.string_name(self, typed: Str, id: Int) -> Text {
   checked_name(typed, @in_water().filter(other => other.id != id).map(other => other.name))
+}
+
+spec fn PotString.is_namesake_of(self, other: PotString) -> Bool {
+  @id != other.id and unicode.name_key(@name) == unicode.name_key(other.name)
+}
+
+// The string is in the water, and so is one of the others that has its name.
+fn PotString.clashes(self, others: [PotString]) -> Bool {
+  claim result
+    == (@history.now() is not none
+      and any other in others { other.history.now() is not none and @is_namesake_of(other) })
+
+  @history.now() is not none and others.any(other => {
+    other.id != @id
+      and other.history.now() is not none
+      and unicode.name_key(@name) == unicode.name_key(other.name)
+  })
 }
 
 fn Book.ground_name(self, typed: Str, id: Int) -> Text {
@@ -175,7 +193,12 @@ pub fn Book.change_string(edit self, id: Int, name: Str, first: Setting, today: 
     fail Refusal.impossible(new_name, why)
   }
 
-  @strings[at] = PotString { id, name: new_name, history }
+  mended = PotString { id, name: new_name, history }
+  if @strings[at].history.now() is none and mended.clashes(@strings) {
+    fail Refusal.name_retaken(new_name)
+  }
+
+  @strings[at] = mended
 }
 
 pub fn Book.remove_string(edit self, id: Int) {
@@ -192,6 +215,13 @@ pub spec fn PotString.can_take(self, dropped: Day?, haul: Haul?) -> Bool {
   could_happen(@history.first, corrected(@history.hauls(), dropped, haul))
 }
 
+// It's out of the water and would come back, and another string has been given its name.
+pub spec fn PotString.may_clash(self, dropped: Day?, haul: Haul?, others: [PotString]) -> Bool {
+  @history.now() is none
+    and left_by(@history.first, corrected(@history.hauls(), dropped, haul)) is not none
+    and any other in others { @is_namesake_of(other) }
+}
+
 // It's the same string as `was`, but for the haul that's dropped and the one that's added.
 pub spec fn PotString.is_revised(self, was: PotString, dropped: Day?, haul: Haul?) -> Bool {
   @id == was.id
@@ -204,10 +234,23 @@ pub spec fn PotString.is_revised(self, was: PotString, dropped: Day?, haul: Haul
 pub fn Book.revise(edit self, revisions: [Revision]) {
   proved require revisions.all_distinct(revision => revision.string_id)
 
-  // A trip goes in whole or not at all, and is refused only if some string can't take its part.
-  claim if fails { identical(self, old self) }
-  claim succeeds == every it in revisions {
+  // A trip goes in whole or not at all. It's refused only if some string can't take its part, or
+  // would come back under a name that's been given to another.
+  spec can_take = every it in revisions {
     any was in old @strings { was.id == it.string_id and was.can_take(it.dropped, it.haul) }
+  }
+
+  claim if fails { identical(self, old self) } else { can_take }
+  claim if fails and can_take {
+    any it in revisions {
+      any was in old @strings {
+        was.id == it.string_id and was.may_clash(it.dropped, it.haul, old @strings)
+      }
+    }
+  }
+
+  claim every i, was in old @strings {
+    if was.history.now() is none { not @strings[i].clashes(@strings) }
   }
 
   // Each haul goes on its own string, and the rest of the book is left alone.
@@ -245,12 +288,29 @@ pub fn Book.revise(edit self, revisions: [Revision]) {
     }
   }
 
+  for i, string in strings {
+    if @strings[i].history.now() is none and string.clashes(strings) {
+      proof history.soaks_follow_hauls(string.history, string.history.soaks.size)
+      prove every j, was in @strings { strings[j].name == was.name }
+      prove any other in @strings { @strings[i].is_namesake_of(other) }
+      prove any it in revisions {
+        it.string_id == string.id and @strings[i].may_clash(it.dropped, it.haul, @strings)
+      }
+
+      fail Refusal.name_retaken(string.name)
+    }
+  }
+
   @strings = strings
 }
 
 pub fn Book.remove_trip(edit self, day: Day) {
-  claim if fails { identical(self, old self) }
-  claim succeeds == every was in old @strings { was.can_take(day, none) }
+  spec can_take = every was in old @strings { was.can_take(day, none) }
+  claim if fails { identical(self, old self) } else { can_take }
+  claim if fails and can_take {
+    any was in old @strings { was.may_clash(day, none, old @strings) }
+  }
+
   claim identical(self, Book { ..old self, strings: @strings })
     and @strings.size == old @strings.size
   claim if succeeds {

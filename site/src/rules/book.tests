@@ -101,8 +101,26 @@ test "a book that was saved by the first release still opens, and is saved the s
 test "a string isn't brought back into the water under a name that's been given to another" {
   var book = with_a_move()
   book.add_string("red", Setting { ..on_reef, day: 18 }, 20)
-  _ = book.remove_trip(17) catch _ {}
+  expect book.remove_trip(17) fails :name_retaken("Red")
   expect book.in_water().map(it => it.name) == ["Blue", "red"]
+  book.remove_trip(15)
+  book.change_string(10, "Old Red", on_reef, 20)
+  book.remove_trip(17)
+  expect book.in_water().map(it => it.name) == ["Old Red", "Blue", "red"]
+}
+
+test "nor is a lost string, by giving it more pots to begin with" {
+  var book = book_of([string(10, "Red", on_reef, [Haul { day: 13, crabs: 0, lost: 20 }])])
+  book.add_string("Red", on_reef, 20)
+  expect book.change_string(10, "Red", Setting { ..on_reef, pots: 21 }, 20) fails :name_retaken(
+    "Red"
+  )
+}
+
+test "a book that already has two strings with one name still takes their hauls" {
+  var book = book_of([string(10, "Red", on_reef), string(11, "Red", on_reef)])
+  book.revise([Revision { string_id: 10, dropped: none, haul: Haul { day: 20, crabs: 5 } }])
+  expect credits(book) == ["5 Reef"]
 }
 
 type Few = Int where 0 <= it <= 2
