@@ -1,3 +1,4 @@
+import ./book { PotString }
 import ./fixtures { at, book_of, box, small_book, string }
 import ./history { Haul, Setting }
 
@@ -205,4 +206,25 @@ test "before the first haul, a long string is chosen over a short one that's nea
   }))
 
   expect names(advice_for(book_of(strings), 70)) == ["At 200"]
+}
+
+// Green has had two poor hauls on Sand lately. Reef's hauls were rich, and were on these `days`.
+fn with_reef_hauled_on(days: [Int]) -> Book {
+  var strings: List<PotString> = [
+    string(10, "Green", Setting { day: 92, spot: at(500, 100), pots: 20 }, [
+      Haul { day: 94, crabs: 40 },
+      Haul { day: 96, crabs: 40 },
+    ]),
+  ]
+  for i, day in days {
+    first = Setting { day: day - 2, spot: at(100, 100), pots: 20 }
+    strings.push(string(20 + i, "No. {i}", first, [Haul { day, crabs: 100, afterward: :ashore }]))
+  }
+
+  book_of(strings)
+}
+
+test "last year's haul doesn't make one lucky haul into the two that a move needs" {
+  expect moved(advice_for(with_reef_hauled_on([97, 99]), 600)) == ["Green"]
+  expect moved(advice_for(with_reef_hauled_on([-200, 99]), 600)) == []
 }
