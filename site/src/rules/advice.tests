@@ -208,23 +208,36 @@ test "before the first haul, a long string is chosen over a short one that's nea
   expect names(advice_for(book_of(strings), 70)) == ["At 200"]
 }
 
-// Green has had two poor hauls on Sand lately. Reef's hauls were rich, and were on these `days`.
-fn with_reef_hauled_on(days: [Int]) -> Book {
+// Green lies on Sand. Other strings had rich hauls on Reef and poor ones on Sand, on these days.
+fn with_hauls_on(reef: [Int], sand: [Int]) -> Book {
   var strings: List<PotString> = [
-    string(10, "Green", Setting { day: 92, spot: at(500, 100), pots: 20 }, [
-      Haul { day: 94, crabs: 40 },
-      Haul { day: 96, crabs: 40 },
-    ]),
+    string(10, "Green", Setting { day: 96, spot: at(500, 100), pots: 20 }),
   ]
-  for i, day in days {
-    first = Setting { day: day - 2, spot: at(100, 100), pots: 20 }
-    strings.push(string(20 + i, "No. {i}", first, [Haul { day, crabs: 100, afterward: :ashore }]))
+  for i, (day, x, crabs) in reef.map(day => (day, 100, 100)) + sand.map(day => (day, 500, 40)) {
+    first = Setting { day: day - 2, spot: at(x, 100), pots: 20 }
+    strings.push(string(20 + i, "No. {i}", first, [Haul { day, crabs, afterward: :ashore }]))
   }
 
   book_of(strings)
 }
 
 test "last year's haul doesn't make one lucky haul into the two that a move needs" {
-  expect moved(advice_for(with_reef_hauled_on([97, 99]), 600)) == ["Green"]
-  expect moved(advice_for(with_reef_hauled_on([-200, 99]), 600)) == []
+  expect moved(advice_for(with_hauls_on([97, 99], [94, 96]), 600)) == ["Green"]
+  expect moved(advice_for(with_hauls_on([-200, 99], [94, 96]), 600)) == []
+}
+
+type Lately = Int where 80 <= it <= 100
+type LongAgo = Int where -700 <= it <= 30
+data Season { lately: List<Lately>, long_ago: List<LongAgo> }
+
+fn Season.days(self) -> List<Int> {
+  @lately.first_items(3).map(it => Int(it)) + @long_ago.first_items(3).map(it => Int(it))
+}
+
+test "a move needs two hauls lately on each ground, whatever was hauled long ago" (
+  reef: Season,
+  sand: Season,
+) {
+  advice = advice_for(with_hauls_on(reef.days(), sand.days()), 600)
+  expect (moved(advice) != []) == (reef.lately.size >= 2 and sand.lately.size >= 2)
 }
