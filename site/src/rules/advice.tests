@@ -241,3 +241,14 @@ test "a move needs two hauls lately on each ground, whatever was hauled long ago
   advice = advice_for(with_hauls_on(reef.days(), sand.days()), 600)
   expect (moved(advice) != []) == (reef.lately.size >= 2 and sand.lately.size >= 2)
 }
+
+test "hauls bear each other out if they're up to three weeks apart" {
+  gap = each(21, 22)
+  for (reef, sand) in [
+    ([99 - gap, 99], [94, 96]),
+    ([97, 99], [96 - gap, 96]),
+    ([97, 99], [97 - gap, 99 - gap]),
+  ] {
+    expect (moved(advice_for(with_hauls_on(reef, sand), 600)) != []) == (gap == 21)
+  }
+}

@@ -6,13 +6,17 @@ import ./history { Day }
 // A haul counts for half as much with each week that passes.
 const memory_days = 7.0
 
+// A haul that's more than this many days older than another says little beside it.
+pub const days_to_trust = 21
+
 // Grounds are compared by what a pot would hold after a soak of this many days.
 pub const fair_soak = 3
 
 // Recent averages over some hauls. `full_pot` is the richness: the crabs that a pot would end up
-// with.
+// with. `close_hauls` leaves out those that are over three weeks older than the last.
 pub data Rating {
   hauls: Int,
+  close_hauls: Int,
   last_day: Day,
   logged_per_pot: F64,
   soak_days: F64,
@@ -22,6 +26,14 @@ pub data Rating {
 
 // It's none if no pots came up.
 pub fn rate(curve: Curve, catches: [Catch]) -> Rating? {
+  claim if result is some(rating) {
+    catches.any(entry => entry.soak.pots() > 0 and entry.soak.haul.day == rating.last_day)
+      and catches.all(entry => entry.soak.pots() <= 0 or entry.soak.haul.day <= rating.last_day)
+      and rating.close_hauls == catches.count(
+        entry => entry.soak.pots() > 0 and rating.last_day - 21 <= entry.soak.haul.day
+      )
+  }
+
   counted = catches.filter(entry => entry.soak.pots() > 0)
   last_day = try counted.map(entry => entry.soak.haul.day).max()
   var crabs = 0.0, pots = 0.0, pot_days = 0.0, full_pots = 0.0
@@ -35,6 +47,7 @@ pub fn rate(curve: Curve, catches: [Catch]) -> Rating? {
 
   Rating {
     hauls: counted.size,
+    close_hauls: counted.count(entry => last_day - entry.soak.haul.day <= days_to_trust),
     last_day,
     logged_per_pot: crabs / pots,
     soak_days: pot_days / pots,

@@ -55,7 +55,7 @@ test "a haul with every pot lost isn't one of the two that a move needs" {
   var lost = caught(1, 100, 2, 10, 0)
   lost.soak.haul.lost = 10
   rating = rate(two_days, [lost, caught(1, 90, 2, 10, 50)]) else panic("pots came up")
-  expect rating.hauls == 1 and rating.last_day == 90
+  expect rating.hauls == 1 and rating.close_hauls == 1 and rating.last_day == 90
 }
 
 test "a haul in open water counts toward the average, and toward no ground" {

@@ -1,13 +1,12 @@
 // What should be in each string on the day of a trip, and where there's better ground to move to.
 import ./book { Book, Lying }
 import ./geometry { Spot }
-import ./learning { Lessons, fair_soak }
+import ./learning { Lessons, days_to_trust, fair_soak }
 import ./sketch { Ground }
 import ./waters { Course, Waters, are_courses_between }
 
 // One haul can be luck, and an old one says little, so a move isn't advised on less than this.
 const hauls_to_trust = 2
-pub const days_to_trust = 21
 
 // A move has to promise this many times the catch.
 const worth_moving = 1.3
@@ -51,15 +50,17 @@ pub spec fn Forecast.is_of(self, string: Lying, day: Int) -> Bool {
     and @soak == if day > string.setting.day { day - string.setting.day } else { 0 }
 }
 
-// Both grounds have had two hauls, and the new one is over 30% richer and was hauled in the last
-// three weeks.
+// Each ground's last two hauls were within three weeks of each other. The new one is over 30%
+// richer and was hauled in the last three weeks, and the old one no more than three weeks before
+// it.
 pub spec fn is_worth_a_move(lessons: Lessons, from: Int?, to: Int, day: Int) -> Bool {
   id = from else return false
   here = lessons.grounds.get(id) else return false
   there = lessons.grounds.get(to) else return false
-  here.hauls >= 2
-    and there.hauls >= 2
+  here.close_hauls >= 2
+    and there.close_hauls >= 2
     and there.last_day >= day - 21
+    and here.last_day >= there.last_day - 21
     and there.full_pot > 1.3 * here.full_pot
 }
 
@@ -136,10 +137,8 @@ fn gain_from_moving(string: Forecast, to: Int, lessons: Lessons, day: Int) -> In
 
   here = try lessons.grounds.get(try string.ground)
   there = try lessons.grounds.get(to)
-  if min(here.hauls, there.hauls) < hauls_to_trust or day - there.last_day > days_to_trust {
-    return none
-  }
-
+  if min(here.close_hauls, there.close_hauls) < hauls_to_trust { return none }
+  if max(day - there.last_day, there.last_day - here.last_day) > days_to_trust { return none }
   if not (there.full_pot > worth_moving * here.full_pot) { return none }
   whole(
     F64(string.pots) * (there.full_pot - here.full_pot) * lessons.fit.curve.fill(F64(fair_soak))

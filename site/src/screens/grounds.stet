@@ -3,8 +3,7 @@ import fields
 import extra/data_table
 import ../app { Layout }
 import ../rules/curve
-import ../rules/learning { Rating, fair_soak }
-import ../rules/survey
+import ../rules/learning { Rating, days_to_trust, fair_soak }
 import ../store
 import ../words
 import ./curve_plot { CurvePlot }
@@ -139,7 +138,7 @@ view StandingsTable() {
         "trend" => <Trend ground={standing.id}/>
         "fair" => "{standing.fair.to_fixed(1)}"
         "last_day" => {
-          if store.today - standing.last_day > survey.days_to_trust {
+          if store.today - standing.last_day > days_to_trust {
             <span class="tag tone-due">"Old news"</span> " "
           }
           {words.short_date(standing.last_day)}
