@@ -65,3 +65,20 @@ test "the bars are as long as their figures" {
     expect (6.46 * widths[i] / longest).is_near(figure, 0.05)
   }
 }
+
+// Each ground has one haul, so many days ago. Sand is the poorer, and its pots soak for
+// `sand_soak`.
+fn last_hauled(reef_ago: Int, sand_ago: Int, sand_soak: Int) -> Book {
+  hauls = [(100, today() - reef_ago, 2, 50), (500, today() - sand_ago, sand_soak, 7 * sand_soak)]
+  book_of(hauls.map(((x, day, soak, crabs)) => {
+    string(x / 10, "At {x}", Setting { day: day - soak, spot: at(x, 100), pots: 10 }, [
+      Haul { day, crabs },
+    ])
+  }))
+}
+
+test "a ground that was last fished a year ago isn't called the richest lately" {
+  tab = open_with(last_hauled(365, 0, 2), "/grounds")
+  expect tab.texts(css(".verdict"))
+    == ["Only Sand has been fished lately. Try a string on another ground, to compare."]
+}
