@@ -82,3 +82,15 @@ test "a ground that was last fished a year ago isn't called the richest lately" 
   expect tab.texts(css(".verdict"))
     == ["Only Sand has been fished lately. Try a string on another ground, to compare."]
 }
+
+test "the verdict speaks of just the grounds hauled in the last three weeks, and the rest are marked" {
+  set_time_limit(120s)
+  (reef_ago, sand_ago) = (each(21, 22), each(21, 22))
+  tab = open_with(last_hauled(reef_ago, sand_ago, each(2, 8)), "/grounds")
+  stale = [("Reef", reef_ago), ("Sand", sand_ago)].filter(it => it.1 > 21).map(it => "{it.0}")
+  expect stale.all(name => not tab.has_text(css(".verdict"), name))
+  expect stale.size == 2
+    or tab.has_text(css(".verdict"), if stale.has("Reef") { "Sand" } else { "Reef" })
+  expect tab.texts(css(".comparison li:has(.tag) strong")) == stale
+  expect tab.texts(css("tbody tr:has(.tag) td:first-child")) == stale
+}
