@@ -86,6 +86,13 @@ pub fn Lessons.trend(self, catches: [Catch], ground: Int, since: Int) -> List<Ra
   days.filter_map(hauls => rate(@fit.curve, hauls)).sorted_by(rating => rating.last_day)
 }
 
+// The same lessons, without the grounds that haven't been hauled in the last three weeks.
+pub fn Lessons.lately(self, today: Int) -> Lessons {
+  var kept = copy self
+  kept.grounds.retain((_, rating) => today - rating.last_day <= days_to_trust)
+  kept
+}
+
 // The ground that has the fullest pots in the log, and a different one that's really the richest.
 pub fn Lessons.flattered(self) -> (Int, Int)? {
   ratings = @grounds.map((id, rating) => (id, rating))

@@ -3,7 +3,7 @@ import fields
 import extra/data_table
 import ../app { Layout }
 import ../rules/curve
-import ../rules/learning { Rating, days_to_trust, fair_soak }
+import ../rules/learning { Rating, fair_soak }
 import ../store
 import ../words
 import ./curve_plot { CurvePlot }
@@ -38,6 +38,8 @@ live standings = store.sketch.grounds
   })
   .sorted_by(standing => -standing.fair)
 
+live lately = store.lessons.lately(store.today)
+
 view GroundsScreen() at "/grounds" in Layout {
   <title>"Grounds · Crab Pot Haul Book"</title>
   <header>
@@ -54,13 +56,14 @@ view GroundsScreen() at "/grounds" in Layout {
 }
 
 fn verdict() -> Text {
-  if store.lessons.flattered() is some((seeming, richest)) {
+  if @lately.flattered() is some((seeming, richest)) {
     return "{store.sketch.name_of(seeming)} brings up the fullest pots, but only because they soak longer. On an equal soak, {store.sketch.name_of(richest)} is the richer ground."
   }
 
-  match @standings {
-    [] => "Log a haul from one of your grounds, and it will be rated here."
-    [only] => "Only {only.name} has been fished so far. Try a string on another ground, to compare."
+  match @standings.filter(standing => @lately.grounds.has(standing.id)) {
+    [] if @standings.is_empty() => "Log a haul from one of your grounds, and it will be rated here."
+    [] => "No ground has been hauled in the last three weeks, so these ratings are old news."
+    [only] => "Only {only.name} has been fished lately. Try a string on another ground, to compare."
     [first, second, ..] if first.fair <= 1.05 * second.fair =>
       "{first.name} and {second.name} are fishing about as well as each other."
     [first, ..] => "{first.name} is your richest ground lately, with the soak allowed for."
@@ -83,7 +86,7 @@ view Comparison() {
     <ul class="comparison">
       for standing in @standings {
         <li>
-          <strong>{standing.name}</strong>
+          <div><strong>{standing.name}</strong> " " <OldNews ground={standing.id}/></div>
           <div class="bars">
             <div class="logged">
               <i style.width="{share(standing.logged, most) * 0.6}%"></i>
@@ -98,6 +101,10 @@ view Comparison() {
       }
     </ul>
   </div>
+}
+
+view OldNews(ground: Int) {
+  if not @lately.grounds.has(ground) { <span class="tag tone-due">"Old news"</span> " " }
 }
 
 view Filling() {
@@ -138,9 +145,7 @@ view StandingsTable() {
         "trend" => <Trend ground={standing.id}/>
         "fair" => "{standing.fair.to_fixed(1)}"
         "last_day" => {
-          if store.today - standing.last_day > days_to_trust {
-            <span class="tag tone-due">"Old news"</span> " "
-          }
+          <OldNews ground={standing.id}/>
           {words.short_date(standing.last_day)}
         }
         else => "{@table.cell_text(standing, field)}"
