@@ -41,3 +41,15 @@ test "the time that's said to be enough for them all is enough" (sites: List<Sit
   longer = Outlook { ..outlook, minutes: minutes_for_all(outlook, outlook.jobs) }
   expect first_round(longer, outlook.jobs).size == outlook.jobs.size
 }
+
+test "twelve due strings are all hauled on a day that has time for them" {
+  places: List<(i8, i8)> = [
+    (20, -10), (70, -30), (70, -30), (70, 0), (40, -10), (0, 10), (30, -30), (0, 0), (60, -20),
+    (10, -20), (80, 10), (40, 30),
+  ]
+  sites = places.map(((east, south)) => Site { east, south, soak: 7, minutes: 15 })
+  outlook = outlook_of(sites, 450)
+  by_hand = [6, 12, 11, 4, 3, 2, 9, 5, 7, 1, 10, 8].map(id => Stop { job: outlook.jobs[id - 1] })
+  expect outlook.fits(by_hand)
+  expect first_round(outlook, outlook.jobs).size == 12
+}
