@@ -1,7 +1,7 @@
 // The quickest order for a set of stops. Nothing here is trusted: the planner checks what it gets.
 import ./route { Outlook, Stop, harbor }
 
-// The work doubles with each stop, so a longer route keeps the order that it has.
+// The work doubles with each stop, so a longer route is only untangled.
 const most_stops = 10
 
 // The quickest way found to make some set of the stops and end at a given one.
@@ -11,7 +11,8 @@ type Way { minutes: Int, previous: Size? }
 // stops is a number with a bit for each.
 pub fn quickest(outlook: Outlook, stops: [Stop]) -> List<Stop> {
   count = stops.size
-  if count < 2 or count > most_stops { return stops.list() }
+  if count < 2 { return stops.list() }
+  if count > most_stops { return untangled(outlook, stops) }
   ways = best_ways(outlook, stops)
   var set = (1 << count) - 1
   var last = List.filled_by(count, i => i).min_by(i => {
@@ -27,6 +28,35 @@ pub fn quickest(outlook: Outlook, stops: [Stop]) -> List<Stop> {
   }
 
   order.reversed()
+}
+
+// Turns a stretch of the route round, or takes a stop from one end of it to the other, for as long
+// as that saves time.
+fn untangled(outlook: Outlook, stops: [Stop]) -> List<Stop> {
+  var route = stops.list()
+  loop {
+    before = outlook.minutes_for(route)
+    var least = before
+    for from in 0..stops.size {
+      for to in from + 2..=stops.size {
+        if outlook.is_due(route[from].job) != outlook.is_due(route[to - 1].job) { break }
+        for other in rearranged(route, from, to) {
+          minutes = outlook.minutes_for(other)
+          if minutes < least { (route, least) = (copy other, minutes) }
+        }
+      }
+    }
+
+    if least == before { return route }
+  }
+}
+
+fn rearranged(route: [Stop], from: Size, to: Size) -> List<List<Stop>> {
+  stretch = route[from..to]
+  last = stretch.size - 1
+  [stretch.reversed(), stretch[1..] + stretch[..1], stretch[last..] + stretch[..last]].map(
+    middle => route[..from] + middle + route[to..]
+  )
 }
 
 fn best_ways(outlook: Outlook, stops: [Stop]) -> List<Way?> {

@@ -45,3 +45,16 @@ test "on made-up days with 11 to 13 due strings, their round is nearly always th
   expect wasted.count(minutes => minutes == 0) >= 54
   expect wasted.all(minutes => 0 <= minutes < 15)
 }
+
+type Many = List<Site> where 11 <= it.size <= 14
+
+test "a long route keeps its stops, with the due ones first, and gets no slower" (sites: Many) {
+  outlook = outlook_of(sites, 0, berths: [(40, -25)])
+  stops = outlook.jobs
+    .map(job => Stop { job, move_to: if job.id == 2 { sites.size + 1 } else { none } })
+    .sorted_by(stop => not outlook.is_due(stop.job))
+  found = quickest(outlook, stops)
+  expect found.sorted_by(stop => stop.job.id) == stops.sorted_by(stop => stop.job.id)
+  expect found.is_sorted_by(stop => not outlook.is_due(stop.job))
+  expect outlook.minutes_for(found) <= outlook.minutes_for(stops)
+}
