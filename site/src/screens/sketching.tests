@@ -156,3 +156,13 @@ test "a ground that's erased and drawn again gets its hauls back, with its new r
   tab.click("Book")
   expect tab.texts(css("tbody td:nth-child(3)")) == ["Ledge", "Ledge", "Sand", "Sand"]
 }
+
+test "land of any shape can be drawn with the keys alone" {
+  tab = open_small("/sketch?tool=land")
+  tab.focus(css(".pad"))
+  for key in ["space", "right", "right", "right", "space", "down", "down", "enter"] {
+    tab.press(key)
+  }
+
+  expect tab.attribute(css(".land"), "points") == "500,380 560,380 560,420"
+}
