@@ -1,5 +1,5 @@
-import test_tabs { css, open_blank_tab, role }
-import ../helpers { draw, open_small }
+import test_tabs { BrowserTab, css, open_blank_tab, role }
+import ../helpers { draw, open_small, saved_book }
 
 with test_tabs
 
@@ -165,4 +165,39 @@ test "land of any shape can be drawn with the keys alone" {
   }
 
   expect tab.attribute(css(".land"), "points") == "500,380 560,380 560,420"
+}
+
+// What `draw` does with the pointer. The keys' pointer starts in the middle of the sketch.
+fn draw_by_keys(tab: BrowserTab, spots: [(Int, Int)]) {
+  tab.focus(css(".pad"))
+  var at = (500, 380)
+  for i, (x, y) in spots {
+    for (gap, back, on) in [(x - at.0, "left", "right"), (y - at.1, "up", "down")] {
+      key = if gap < 0 { back } else { on }
+      for _ in 0..gap.abs() / 20 { tab.press(key) }
+      for _ in 0..gap.abs() % 20 / 2 { tab.press("shift+{key}") }
+    }
+
+    at = (x, y)
+    tab.press(if i < spots.size - 1 { "space" } else { "enter" })
+  }
+}
+
+test "with every tool, the keys make the same book as the pointer" {
+  set_time_limit(120s)
+  tool = each("ground", "land", "harbor", "string", "erase")
+  strokes: List<List<(Int, Int)>> = [[(504, 216)], [(440, 300), (566, 320), (520, 404), (500, 350)]]
+  stroke = strokes[each(0..2)]
+  books = [true, false].map(uses_keys => {
+    tab = open_small("/sketch?tool={tool}")
+    if uses_keys { draw_by_keys(tab, stroke) } else { draw(tab, stroke) }
+    if tab.count(role(:dialog)) > 0 {
+      tab.type("Name", "New")
+      tab.press("enter")
+    }
+
+    saved_book(tab)
+  })
+
+  expect books[0] == books[1]
 }
