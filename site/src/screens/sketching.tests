@@ -201,3 +201,12 @@ test "with every tool, the keys make the same book as the pointer" {
 
   expect books[0] == books[1]
 }
+
+test "a line that's begun with the keys is dropped by Escape, or by leaving the sketch" {
+  tab = open_small("/sketch?tool=land")
+  tab.focus(css(".pad"))
+  for key in ["space", "right", "space", "down"] { tab.press(key) }
+  expect tab.attribute(css(".pen"), "points") == "500,380 520,380 520,400"
+  tab.press(each("escape", "tab"))
+  expect tab.attribute(css(".pen"), "points") == "" and tab.is_disabled("Undo")
+}
