@@ -22,6 +22,7 @@
   overflow-wrap: anywhere;
 }
 
+.tag { white-space: nowrap; }
 .bars { display: grid; gap: 0.15rem; }
 .bars div { display: flex; align-items: center; gap: 0.5rem; white-space: nowrap; }
 .bars i { flex: none; height: 1rem; border-radius: 0 3px 3px 0; background: var(--bar); }
