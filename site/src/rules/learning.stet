@@ -26,6 +26,7 @@ pub data Rating {
 
 // It's none if no pots came up.
 pub fn rate(curve: Curve, catches: [Catch]) -> Rating? {
+  claim (result is none) == catches.all(entry => entry.soak.pots() <= 0)
   claim if result is some(rating) {
     catches.any(entry => entry.soak.pots() > 0 and entry.soak.haul.day == rating.last_day)
       and catches.all(entry => entry.soak.pots() <= 0 or entry.soak.haul.day <= rating.last_day)
@@ -64,9 +65,21 @@ pub fn learn(catches: [Catch]) -> Lessons {
     identical(rate(result.fit.curve, catches.filter(entry => entry.ground == id)), some(rating))
   }
 
+  // Every ground that a pot has come up from is rated.
+  claim every entry in catches {
+    if entry.ground is some(id) and entry.soak.pots() > 0 { result.grounds.has(id) }
+  }
+
   fit = curve.fit(catches)
   var grounds = Map<Int, Rating>()
-  for ground, group in catches.group_by(entry => entry.ground) {
+  groups = catches.group_by(entry => entry.ground)
+  for ground, group in groups {
+    invariant every entry in catches {
+      if entry.ground is some(id) and entry.soak.pots() > 0 {
+        _rest.has(entry.ground) or grounds.has(id)
+      }
+    }
+
     if ground is some(id) and rate(fit.curve, group) is some(rating) { grounds[id] = rating }
   }
 
