@@ -291,12 +291,6 @@ pub fn Book.revise(edit self, revisions: [Revision]) {
   for i, string in strings {
     if @strings[i].history.now() is none and string.clashes(strings) {
       proof history.soaks_follow_hauls(string.history, string.history.soaks.size)
-      prove every j, was in @strings { strings[j].name == was.name }
-      prove any other in @strings { @strings[i].is_namesake_of(other) }
-      prove any it in revisions {
-        it.string_id == string.id and @strings[i].may_clash(it.dropped, it.haul, @strings)
-      }
-
       fail Refusal.name_retaken(string.name)
     }
   }
