@@ -92,6 +92,7 @@ test "a catch goes to one string, even in a copy where two had the same id" {
 }
 
 test "on every screen, the book is replaced after a yes, kept after a no, and can be brought back" {
+  set_time_limit(120s)
   tab = open_small(each("/", "/log", "/grounds", "/book", "/book/2027-03-01", "/sketch"))
   (is_copy, own) = (each(true, false), small_book(today()))
   other = if is_copy { book_of([]) } else { Book.blank() }

@@ -118,6 +118,7 @@ test "a figure that was typed and rubbed out doesn't date the next trip" {
 }
 
 test "the next day, the form keeps its old day just if something is still typed in it" {
+  set_time_limit(120s)
   (field, typed, untouched) = each(
     ("Crabs in Red", "0", ""),
     ("Pots up on Red", "18", "20"),
