@@ -4,10 +4,13 @@ import ./chart { Chart }
 
 const key_step = 20.0
 const fine_key_step = 2.0
-const key_help = "Arrows point, finely with Shift. Space starts a line or adds a corner. Enter ends it, or taps."
+
+const key_help =
+  "Arrows point, finely with Shift. Space starts a line or adds a corner. Enter ends it, or taps."
 
 // `stroke` has the spots that the pointer has passed since it went down. `on.finish` gets them as
-// it's lifted. With the keys, the spots are the corners and then the cursor. Escape or an interruption drops the stroke.
+// it's lifted. With the keys, the spots are the corners and then the cursor. Escape or an
+// interruption drops the stroke.
 pub view Pad(label: Str, edit stroke: List<Spot>, children: view(), on.finish: List<Spot>) {
   var pointer: Int? = none
   var cursor = Spot { x: sheet_width / 2, y: sheet_height / 2 }
