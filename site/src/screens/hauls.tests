@@ -1,7 +1,7 @@
 import test_tabs { BrowserTab, css, open_tab }
 import ../helpers { open_small, open_with, saved_book, today }
 import ../rules/book { Book }
-import ../rules/fixtures { at, book_of, string }
+import ../rules/fixtures { at, book_of, small_book, string }
 import ../rules/history { Haul, Setting }
 
 with test_tabs
@@ -227,4 +227,12 @@ test "a correction that would bring a lost string back says so" {
   tab = open_with(with_a_lost_string(), "/book/2027-02-23")
   tab.type("Pots up on Red", "20")
   expect tab.has_text(css(".remark"), "It will be back in the water, with 2 pots on Reef.")
+}
+
+test "a half typed correction is dropped on leaving its screen" {
+  tab = open_small("/book/2027-03-01")
+  tab.type("Crabs in Blue", "110")
+  tab.click("Plan")
+  tab.back()
+  expect tab.value("Crabs in Blue") == "100" and saved_book(tab) == small_book(today())
 }
