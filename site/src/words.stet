@@ -1,7 +1,7 @@
 // How days, times, counts and refusals are written on the page.
 import locale
 import time
-import ./rules/aftermath { Aftermath }
+import ./rules/aftermath { Aftermath, Recount }
 import ./rules/book { Refusal }
 import ./rules/history { Day, Impossible }
 import ./rules/sketch { Sketch }
@@ -29,23 +29,55 @@ pub fn duration(minutes: Int) -> Text {
   if minutes % 60 == 0 { "{minutes / 60} h" } else { "{minutes / 60} h {minutes % 60} min" }
 }
 
-// What a correction does to a count of pots.
-pub fn recounted(pots: Int) -> Text {
-  "will have {pots.abs()} {if pots < 0 { "fewer" } else { "more" }} than the book says now."
-}
-
-pub fn hauls_between(first: Day, last: Day) -> Text {
+fn hauls_between(first: Day, last: Day) -> Text {
   if first == last { return "haul on {short_date(first)}" }
   "hauls from {short_date(first)} to {short_date(last)}"
 }
 
-// What else a correction does to a string, which is "it" unless its name is given.
-pub fn aftermath(found: Aftermath, sketch: Sketch, name: Str? = none) -> List<Text> {
+fn recounted(recounts: [Recount], whose: Str, all_hauls: Str?) -> List<Text> {
+  // A count of the family's own keeps a change from reaching the hauls after it.
+  reaches_all = recounts.all(it => it.more_pots() != 0)
+  var said = List<Text>()
+  for alike in recounts.chunks_by(it => it.more_pots()) {
+    more = alike[0].more_pots()
+    if more == 0 {
+      said.append(alike.map(it => "{whose} {other_losses(it)}"))
+    } else {
+      dated = hauls_between(alike[0].day(), alike[alike.size - 1].day())
+      hauls = if reaches_all { all_hauls else dated } else { dated }
+      change = "{more.abs()} {if more < 0 { "fewer" } else { "more" }}"
+      said.push("{whose} {hauls} will have {change} than the book says now.")
+    }
+  }
+
+  said
+}
+
+fn other_losses(recount: Recount) -> Text {
+  (was, now) = (lost(recount.was.lost()), lost(recount.now.lost()))
+  "haul on {short_date(recount.day())} will still have {pots(recount.now.pots())} up, with {now} lost instead of {was}."
+}
+
+fn lost(count: Int) -> Text {
+  if count == 0 { "none" } else { "{count}" }
+}
+
+// What else a correction does to a string, which is "it" unless its name is given. Hauls go by
+// their dates, unless they all get the same change of count and `all_hauls` has words for them.
+pub fn aftermath(
+  found: Aftermath,
+  sketch: Sketch,
+  all_hauls: Str?,
+  name: Str? = none,
+) -> List<Text> {
   (who, whose) = (name else "It", name.map(it => "{it}'s") else "Its")
-  var said = found.recredits.group_by(it => (it.from, it.to)).map(((from, to), alike) => {
+  var said = recounted(found.recounts, whose, all_hauls)
+  for (from, to), alike in found.recredits.group_by(it => (it.from, it.to)) {
     hauls = hauls_between(alike[0].day, alike[alike.size - 1].day)
-    "{whose} {hauls} will count for {sketch.name_of(to)}, and not {sketch.name_of(from)}."
-  })
+    said.push(
+      "{whose} {hauls} will count for {sketch.name_of(to)}, and not {sketch.name_of(from)}."
+    )
+  }
 
   match found.presence {
     :as_before => {}
@@ -72,12 +104,12 @@ pub fn refusal(reason: Refusal) -> Text {
   }
 }
 
-fn impossible(string: Str, why: Impossible) -> Text {
+pub fn impossible(string: Str, why: Impossible) -> Text {
   haul = "{string}'s haul on {short_date(why.day)}"
   match why.fault {
     :not_in_water => "That would leave {haul} with no string in the water."
     :no_soak => "That would leave {haul} with no time to soak."
-    :lost_too_many => "That would have {haul} lose more pots than it had."
+    :too_few_pots => "That would leave {haul} with fewer pots than came up."
     :catch_without_pots => "That would leave {haul} with a catch and no pots."
     :too_many_pots => "That would leave {haul} with over 999 pots."
   }

@@ -193,12 +193,7 @@ pub fn Book.change_string(edit self, id: Int, name: Str, first: Setting, today: 
     fail Refusal.impossible(new_name, why)
   }
 
-  mended = PotString { id, name: new_name, history }
-  if @strings[at].history.now() is none and mended.clashes(@strings) {
-    fail Refusal.name_retaken(new_name)
-  }
-
-  @strings[at] = mended
+  @strings[at] = PotString { id, name: new_name, history }
 }
 
 pub fn Book.remove_string(edit self, id: Int) {

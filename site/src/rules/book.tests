@@ -109,12 +109,11 @@ test "a string isn't brought back into the water under a name that's been given 
   expect book.in_water().map(it => it.name) == ["Old Red", "Blue", "red"]
 }
 
-test "nor is a lost string, by giving it more pots to begin with" {
-  var book = book_of([string(10, "Red", on_reef, [Haul { day: 13, crabs: 0, lost: 20 }])])
+test "a lost string isn't brought back at all by giving it more pots to begin with" {
+  var book = book_of([string(10, "Red", on_reef, [Haul { day: 13, crabs: 0, counted: 0 }])])
   book.add_string("Red", on_reef, 20)
-  expect book.change_string(10, "Red", Setting { ..on_reef, pots: 21 }, 20) fails :name_retaken(
-    "Red"
-  )
+  book.change_string(10, "Red", Setting { ..on_reef, pots: 21 }, 20)
+  expect book.in_water().map(it => it.id) == [100] and book.catches()[0].soak.lost() == 21
 }
 
 test "a book that already has two strings with one name still takes their hauls" {
@@ -127,7 +126,7 @@ type Few = Int where 0 <= it <= 2
 
 type Act =
   | set(name: Few)
-  | haul(string: Few, day: Few, lost: Few, is_landed: Bool)
+  | haul(string: Few, day: Few, counted: Few?, is_landed: Bool)
   | mend(string: Few, name: Few, pots: Few)
   | remove_trip(day: Few)
 
@@ -135,8 +134,8 @@ fn carry_out(edit book: Book, act: Act) {
   (names, first) = (["Red", "RED ", "Blue"], Setting { ..on_reef, day: -1, pots: 2 })
   match act {
     :set(name) => book.add_string(names[name], first, 9)
-    :haul(id, day, lost, is_landed) => {
-      haul = Haul { day, crabs: 0, lost, afterward: if is_landed { :ashore } else { :reset } }
+    :haul(id, day, counted, is_landed) => {
+      haul = Haul { day, crabs: 0, counted, afterward: if is_landed { :ashore } else { :reset } }
       book.revise([Revision { string_id: id + 1, dropped: day, haul }])
     }
     :mend(id, name, pots) =>

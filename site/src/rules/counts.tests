@@ -99,7 +99,7 @@ test "whatever is logged, corrected or removed, the counts and losses are those 
     expect is_taken == changed.is_possible()
     if is_taken { paper = changed }
     expect paper.rows() == book.strings[0].history.soaks.map(soak => {
-      Row { day: soak.haul.day, up: soak.pots(), lost: soak.setting.pots - soak.pots() }
+      Row { day: soak.haul.day, up: soak.pots(), lost: soak.lost() }
     })
   }
 }

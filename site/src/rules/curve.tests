@@ -52,7 +52,7 @@ test "hauls in open water aren't compared" {
 
 test "lost pots don't pass for a slow soak" {
   var short = caught(1, 104, 4, 30, 120)
-  short.soak.haul.lost = 10
+  short.soak.haul.counted = 20
   (catches, same) =
     ([caught(1, 100, 2, 10, 40), short], [caught(1, 100, 2, 10, 40), caught(1, 104, 4, 20, 120)])
   expect fit(catches) == fit(same)

@@ -1,9 +1,9 @@
 // A trip as it's being typed, and how it becomes hauls in the book.
 import json { Json }
-import ./aftermath { Aftermath }
+import ./aftermath { Aftermath, are_recounts }
 import ./book { Book, PotString, Refusal, Revision }
 import ./geometry { Spot }
-import ./history { Afterward, Crabs, Day, Haul, Pots, Recount, Setting, Soak }
+import ./history { Afterward, Crabs, Day, Haul, Impossible, Pots, Setting, Soak }
 
 // What's been typed for one string. `pots` is the count that came up, if that's been touched.
 pub data Entry is Json {
@@ -39,15 +39,15 @@ pub fn Draft.of_trip(book: Book, day: Day) -> Draft {
 spec fn shows_trip(entries: Map<Int, Entry>, string: PotString, day: Day) -> Bool {
   soak = string.history.soaks.first_where(it => it.haul.day == day)
     else return not entries.has(string.id)
-  entries.get(string.id) is some(entry) and entry.is_logged_as(soak)
+  entries.get(string.id) is some(entry) and entry.is_logged_as(soak, soak.haul.counted is not none)
 }
 
 fn entry_for(soak: Soak) -> Entry {
-  claim result.is_logged_as(soak)
+  claim result.is_logged_as(soak, soak.haul.counted is not none)
 
   Entry {
     crabs: "{soak.haul.crabs}",
-    pots: if soak.haul.lost > 0 { "{soak.pots()}" } else { none },
+    pots: if soak.haul.counted is some(pots) { "{pots}" } else { none },
     added: if soak.haul.added > 0 { "{soak.haul.added}" } else { "" },
     afterward: soak.haul.afterward,
   }
@@ -89,6 +89,7 @@ pub type Slip =
   | catch_without_pots
   | not_in_water
   | already_hauled
+  | strands(Impossible)
 
 // What an entry amounts to.
 pub type Reading = not_hauled | hauled(Haul) | wrong(Slip)
@@ -103,12 +104,15 @@ fn number_in(text: Str, if_blank: Int?) -> Int? {
   if text.is_blank() { if_blank } else { text.trim().to_int() }
 }
 
-// The soak has the catch, the pots and the move that were typed.
-spec fn Entry.is_logged_as(self, soak: Soak) -> Bool {
+// The soak has the catch, the pots and the move that were typed. A count that's typed is the
+// family's own if it's not what the form offered, or it replaces one of their own.
+spec fn Entry.is_logged_as(self, soak: Soak, was_counted: Bool) -> Bool {
   count = @pots else ""
   @crabs.trim().to_int() == soak.haul.crabs
     and @afterward == soak.haul.afterward
-    and (if count.is_blank() { soak.haul.lost == 0 } else { count.trim().to_int() == soak.pots() })
+    and (if count.is_blank() { soak.lost() == 0 } else { count.trim().to_int() == soak.pots() })
+    and (soak.haul.counted is not none)
+      == (not count.is_blank() and (was_counted or count.trim().to_int() != soak.setting.pots))
     and (if @added.is_blank() {
       soak.haul.added == 0
     } else {
@@ -129,9 +133,10 @@ spec fn Entry.is_sound(self, pots_before: Int) -> Bool {
     and 0 <= added <= 999 - pots
 }
 
-fn Entry.haul(self, day: Day, before: Setting) -> Haul fails Slip {
+// `was_counted` says that this corrects a haul whose count is the family's own.
+fn Entry.haul(self, day: Day, before: Setting, was_counted: Bool) -> Haul fails Slip {
   claim if succeeds {
-    not @crabs.is_blank() and @is_logged_as(Soak { setting: before, haul: result })
+    not @crabs.is_blank() and @is_logged_as(Soak { setting: before, haul: result }, was_counted)
   }
 
   claim if @is_sound(before.pots) and before.day < day {
@@ -140,7 +145,7 @@ fn Entry.haul(self, day: Day, before: Setting) -> Haul fails Slip {
 
   // The count that's typed is the count at this haul, and whatever is missing from it was lost.
   claim if succeeds and @pots is some(typed) and not typed.is_blank() {
-    typed.trim().to_int() == before.pots - result.lost
+    typed.trim().to_int() == (result.counted else before.pots)
   }
 
   claim if succeeds { result.day == day and result.afterward == @afterward }
@@ -151,19 +156,12 @@ fn Entry.haul(self, day: Day, before: Setting) -> Haul fails Slip {
   added = Pots.of(number_in(@added, 0) else -1) else fail Slip.bad_added
   if pots > before.pots { fail Slip.more_pots_than(before.pots) }
   if pots == 0 and crabs > 0 { fail Slip.catch_without_pots }
-  Haul { day, crabs, lost: before.pots - pots, added, afterward: @afterward }
+  is_own = pots != before.pots or (was_counted and not (@pots else "").is_blank())
+  Haul { day, crabs, counted: if is_own { pots } else { none }, added, afterward: @afterward }
 }
 
-// One string's line in the form. `before` is how it lay that morning, if it could be hauled, and
-// `recounts` has its other hauls whose pots would change if the trip were saved.
-pub data Line {
-  key id: Int,
-  name: Text,
-  before: Setting?,
-  entry: Entry,
-  reading: Reading,
-  recounts: List<Recount>,
-}
+// One string's line in the form. `before` is how it lay that morning, if it could be hauled.
+pub data Line { key id: Int, name: Text, before: Setting?, entry: Entry, reading: Reading }
 
 // Where the string's buoy is shown: at its new place if it's been moved.
 pub fn Line.spot(self) -> Spot? {
@@ -182,6 +180,15 @@ pub fn Draft.lines(self, book: Book) -> List<Line> {
 
 // What else saving the trip would do to a line's string.
 pub fn Draft.aftermath(self, line: Line, book: Book) -> Aftermath {
+  // Blanking a haul is a correction too.
+  spec typed = if line.reading is :hauled(haul) { some(haul) } else { none }
+  claim if @entries.has(line.id)
+      and line.reading is not :wrong(_)
+      and book.string(line.id) is some(was)
+      and was.history.revised(@corrects, typed) returns revised {
+    are_recounts(result.recounts, was.history, revised)
+  }
+
   string = book.string(line.id) else return Aftermath {}
   match line.reading {
     :hauled(haul) => aftermath.of_revision(string.history, @corrects, haul, book.sketch)
@@ -199,7 +206,7 @@ spec fn Draft.calls_for(self, string: PotString, found: Haul?) -> Bool {
   haul.day == @day
     and not entry.crabs.is_blank()
     and string.history.before(@day, ignored: @corrects) is some(setting)
-    and entry.is_logged_as(Soak { setting, haul })
+    and entry.is_logged_as(Soak { setting, haul }, string.history.is_counted_on(@corrects))
 }
 
 // A string's part of an everyday trip: it was in the water by the day before, and its entry is
@@ -230,15 +237,6 @@ fn Draft.line(self, string: PotString) -> Line {
     result.reading is :hauled(haul) and string.can_take(none, haul)
   }
 
-  // Blanking a haul is a correction too.
-  claim if @entries.has(string.id) and result.reading == :not_hauled {
-    result.recounts == string.history.recounts(@corrects, none)
-  }
-
-  claim if result.reading is :hauled(haul) {
-    result.recounts == string.history.recounts(@corrects, haul)
-  }
-
   proof history.lies_as_last_left(string.history, @day)
   entry = @entry(string.id)
   is_logged = @day != @corrects and string.history.hauls().any(haul => haul.day == @day)
@@ -246,18 +244,17 @@ fn Draft.line(self, string: PotString) -> Line {
   reading: Reading = if entry.is_blank(before.map(it => Int(it.pots))) {
     :not_hauled
   } else if before is some(setting) {
-    Reading.hauled(entry.haul(@day, setting)) catch slip { :wrong(slip) }
+    was_counted = string.history.is_counted_on(@corrects)
+    Reading.hauled(entry.haul(@day, setting, was_counted)) catch slip { :wrong(slip) }
+  } else if is_logged {
+    :wrong(:already_hauled)
+  } else if string.history.stranded_before(@day, @corrects) is some(why) {
+    :wrong(:strands(why))
   } else {
-    :wrong(if is_logged { :already_hauled } else { :not_in_water })
+    :wrong(:not_in_water)
   }
 
-  recounts: List<Recount> = match reading {
-    :hauled(haul) => string.history.recounts(@corrects, haul)
-    :not_hauled if @entries.has(string.id) => string.history.recounts(@corrects, none)
-    else => []
-  }
-
-  Line { id: string.id, name: string.name, before, entry, reading, recounts }
+  Line { id: string.id, name: string.name, before, entry, reading }
 }
 
 pub fn Draft.is_blank(self, book: Book) -> Bool {
@@ -274,7 +271,9 @@ spec fn Draft.turns(self, was: PotString, now: PotString) -> Bool {
   entry = @entries.get(was.id) else return now == was
   if entry.crabs.is_blank() { return now.is_revised(was, @corrects, none) }
   any soak in now.history.soaks {
-    soak.haul.day == @day and entry.is_logged_as(soak) and now.is_revised(was, @corrects, soak.haul)
+    soak.haul.day == @day
+      and entry.is_logged_as(soak, was.history.is_counted_on(@corrects))
+      and now.is_revised(was, @corrects, soak.haul)
   }
 }
 
@@ -337,6 +336,7 @@ fn Draft.revisions(self, strings: [PotString]) -> List<Revision> {
     haul: Haul? = match @line(string).reading {
       :not_hauled => none
       :hauled(haul) => haul
+      :wrong(:strands(why)) => fail Refusal.impossible(string.name, why)
       :wrong(_) => fail Refusal.unfinished(string.name)
     }
 

@@ -10,7 +10,7 @@ fn reading(entry: Entry, day: Int = 101, id: Int = 10) -> Reading? {
 
 test "a count that's short is pots lost" {
   expect reading(Entry { crabs: " 80 ", pots: "18", added: "1" })
-    == :hauled(Haul { day: 101, crabs: 80, lost: 2, added: 1 })
+    == :hauled(Haul { day: 101, crabs: 80, counted: 18, added: 1 })
 }
 
 test "no catch typed isn't a catch of none" {
@@ -61,9 +61,12 @@ type SomeDay = Int where 1 <= it <= 6
 data Typed { is_blank: Bool, crabs: Few, lost: Few, added: Few, is_moved: Bool }
 data Trip { day: SomeDay, corrects: SomeDay?, red: Typed?, blue: Typed? }
 
-// Each haul's pots, by its string and day.
-fn counts(book: Book) -> Map<(Int, Int), Int> {
-  Map.of(book.catches(), it => ((it.string_id, Int(it.soak.haul.day)), it.soak.pots()))
+// Each haul's pots and losses, by its string and day.
+fn counts(book: Book) -> Map<(Int, Int), (Int, Int)> {
+  Map.of(
+    book.catches(),
+    it => ((it.string_id, Int(it.soak.haul.day)), (it.soak.pots(), it.soak.lost())),
+  )
 }
 
 fn draft_of(trip: Trip, book: Book) -> Draft {
@@ -91,12 +94,12 @@ fn draft_of(trip: Trip, book: Book) -> Draft {
   typed
 }
 
-test "once a trip is saved, every count is what the form said that it would be" (
+test "once a trip is saved, every count and loss is what the form said that it would be" (
   trips: List<Trip>,
 ) {
   first = Setting { day: 0, spot: at(100, 100), pots: 9 }
   var book = book_of([
-    string(1, "Red", first, [Haul { day: 2, crabs: 1, lost: 2 }, Haul { day: 4, crabs: 1 }]),
+    string(1, "Red", first, [Haul { day: 2, crabs: 1, counted: 7 }, Haul { day: 4, crabs: 1 }]),
     string(2, "Blue", first, [Haul { day: 2, crabs: 1 }, Haul { day: 5, crabs: 1, added: 1 }]),
   ])
   for trip in trips {
@@ -104,12 +107,15 @@ test "once a trip is saved, every count is what the form said that it would be" 
     var promised = counts(book)
     promised.retain(((id, day), _) => day != trip.corrects or not typed.entries.has(id))
     for line in typed.lines(book) {
-      for recount in line.recounts {
-        promised.get_or_insert((line.id, Int(recount.day)), 0) += recount.pots
+      for recount in typed.aftermath(line, book).recounts {
+        place = (line.id, Int(recount.day()))
+        expect promised.get(place) == some((recount.was.pots(), recount.was.lost()))
+        promised[place] = (recount.was.pots() + recount.more_pots(), recount.now.lost())
       }
 
-      if line.reading is :hauled(_) {
-        promised[(line.id, trip.day)] = line.entry.pots?.to_int() else (line.before?.pots else 0)
+      if line.reading is :hauled(_) and line.before is some(before) {
+        pots = line.entry.pots?.to_int() else before.pots
+        promised[(line.id, trip.day)] = (pots, before.pots - pots)
       }
     }
 

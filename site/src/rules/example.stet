@@ -4,7 +4,7 @@ import random
 import ./book { Boat, Book, PotString, SavedBook }
 import ./curve { Curve }
 import ./geometry { Outline, Spot }
-import ./history { Day, Haul, History, Setting }
+import ./history { Day, Haul, History, Pots, Setting }
 import ./sketch { Ground, Sketch }
 
 const season_days = 36
@@ -78,12 +78,12 @@ fn fished(string: Habit, today: Day, edit rng: random.Rng) -> History {
 
   var pots = string.pots, hauls = List<Haul>()
   for i in 1..ages.size {
-    lost = if rng.below(16) == 0 { 1 } else { 0 }
-    pots -= lost
+    counted: Pots? = if rng.below(16) == 0 { pots - 1 } else { none }
+    pots = counted else pots
     full_pot = string.patch.full_pot(ages[i])
     crabs = F64(pots) * full_pot * true_curve.fill(F64(ages[i - 1] - ages[i]))
       * (0.85 + 0.3 * rng.float())
-    hauls.push(Haul { day: today - ages[i], crabs: crabs.to_int_clamped(0, 9999), lost })
+    hauls.push(Haul { day: today - ages[i], crabs: crabs.to_int_clamped(0, 9999), counted })
   }
 
   first = Setting { day: today - ages[0], spot: string.spot, pots: string.pots }

@@ -1,5 +1,6 @@
-// The life of one string: where it was first set, and each haul since. Two of the book's rules are
-// kept here. A catch belongs to the place where the string soaked, and a lost pot stays lost.
+// The life of one string: where it was first set, and each haul since. Three of the book's rules
+// are kept here. A catch belongs to the place where the string soaked, a lost pot is lost once, and
+// a count that the family gave stands.
 import json { Json }
 import time
 import ./geometry { Spot }
@@ -17,12 +18,12 @@ pub data Setting is Json { day: Day, spot: Spot, pots: Pots } where pots > 0
 pub type Afterward = reset | moved(Spot) | ashore
 pub Afterward is Json
 
-// A haul records how the string changed, and not where or how long it was. So a correction to one
-// haul carries through to those after it.
-pub data Haul is Json {
+// A haul records only what the family said, and the rest follows from the hauls before it.
+// `counted` is the pots that came up, if they gave a count of their own. Otherwise they all did.
+pub data Haul {
   day: Day,
   crabs: Crabs,
-  lost: Pots = 0,
+  counted: Pots? = none,
   added: Pots = 0,
   afterward: Afterward = :reset,
 }
@@ -33,11 +34,13 @@ pub data Soak { setting: Setting, haul: Haul }
 pub fn Soak.days(self) -> Int { @haul.day - @setting.day }
 
 // The pots that came up. Those lost in this soak are already left out.
-pub fn Soak.pots(self) -> Int { @setting.pots - @haul.lost }
+pub fn Soak.pots(self) -> Int { @haul.counted else @setting.pots }
+
+pub fn Soak.lost(self) -> Int { @setting.pots - @pots() }
 
 // How the string went back into the water, if it did.
 pub fn Soak.next_setting(self) -> Setting? {
-  spec pots_left = @setting.pots - @haul.lost + @haul.added
+  spec pots_left = (@haul.counted else @setting.pots) + @haul.added
   claim (result is none) == (@haul.afterward == :ashore or not (0 < pots_left <= 999))
   claim if result is some(next) { next.day == @haul.day and next.pots == pots_left }
   claim if result is some(next) {
@@ -53,35 +56,41 @@ pub fn Soak.next_setting(self) -> Setting? {
   }
 }
 
-pub type Fault = not_in_water | no_soak | lost_too_many | catch_without_pots | too_many_pots
+pub type Fault = not_in_water | no_soak | too_few_pots | catch_without_pots | too_many_pots
 
 // Why a haul can't have happened, and its day.
 pub data Impossible { day: Day, fault: Fault }
 
 fn Soak.fault(self) -> Fault? {
   if @days() < 1 { return :no_soak }
-  if @pots() < 0 { return :lost_too_many }
+  if @lost() < 0 { return :too_few_pots }
   if @pots() == 0 and @haul.crabs > 0 { return :catch_without_pots }
   if Pots.of(@pots() + @haul.added) is none { return :too_many_pots }
   none
 }
 
-// A haul comes at least a day after the setting, loses only pots that were there, and has no crabs
-// without a pot.
+// A haul comes at least a day after the setting, brings up only pots that were there, and has no
+// crabs without a pot.
 pub spec fn can_end(setting: Setting, haul: Haul) -> Bool {
-  pots_up = setting.pots - haul.lost
+  pots_up = haul.counted else setting.pots
   haul.day > setting.day
-    and pots_up >= 0
+    and pots_up <= setting.pots
     and (pots_up > 0 or haul.crabs == 0)
     and pots_up + haul.added <= 999
+}
+
+// The last count that was given, or else the first setting's, with the pots added since.
+pub spec fn pots_after(first: Setting, hauls: [Haul]) -> Int {
+  haul = hauls.last() else return first.pots
+  if haul.counted is some(pots) { return pots + haul.added }
+  pots_after(first, hauls[..hauls.size - 1]) + haul.added
 }
 
 // How a string lies after some hauls. It's none if it's out of the water, or they can't have
 // happened.
 pub spec fn left_by(first: Setting, hauls: [Haul]) -> Setting? {
   claim if result is some(setting) {
-    setting.pots == first.pots + hauls.sum(haul => haul.added - haul.lost)
-      and setting.day == (hauls.last()?.day else first.day)
+    setting.pots == pots_after(first, hauls) and setting.day == (hauls.last()?.day else first.day)
   }
 
   haul = hauls.last() else return first
@@ -107,12 +116,12 @@ pub type History { pub readonly first: Setting, pub readonly soaks: List<Soak> }
   // Each soak is at the place, and with the pots, that the haul before it left.
   claim if @soaks.size > 0 { @soaks[0].setting == @first }
   claim every i in 1..@soaks.size { @soaks[i - 1].next_setting() == @soaks[i].setting }
-  // No string is hauled twice in a day or loses more pots than it had, and no crabs come from no
-  // pots.
+  // No string is hauled twice in a day or brings up more pots than it had, and no crabs come from
+  // no pots.
   claim every soak in @soaks {
     soak.haul.day > soak.setting.day
-      and soak.haul.lost <= soak.setting.pots
-      and (soak.haul.crabs == 0 or soak.haul.lost < soak.setting.pots)
+      and soak.pots() <= soak.setting.pots
+      and (soak.haul.crabs == 0 or soak.pots() > 0)
   }
 
 pub fn History.new(first: Setting) -> History { History { first, soaks: [] } }
@@ -123,6 +132,10 @@ pub fn History.now(self) -> Setting? {
 }
 
 pub fn History.hauls(self) -> List<Haul> { @soaks.map(soak => soak.haul) }
+
+pub fn History.is_counted_on(self, day: Day?) -> Bool {
+  @soaks.any(soak => soak.haul.day == day and soak.haul.counted is not none)
+}
 
 // Adds a haul after all the others.
 fn History.add(edit self, haul: Haul) {
@@ -176,60 +189,31 @@ pub fn History.revised(self, dropped: Day?, added: Haul?) -> History {
   History.replay(@first, earlier + [haul] + later)
 }
 
+// The history as it stood on the morning of `day`, leaving out any haul on the day `ignored`. It
+// fails if a later haul needed the pots that were added at that one.
+fn History.until(self, day: Day, ignored: Day?) -> History {
+  History.replay(@first, @hauls().filter(haul => haul.day < day and haul.day != ignored))
+}
+
 // How the string lay on the morning of `day`, leaving out any haul on the day `ignored`.
 pub fn History.before(self, day: Day, ignored: Day? = none) -> Setting? {
-  spec counted = @hauls().filter(haul => haul.day < day and haul.day != ignored)
-  claim result == if @first.day < day { left_by(@first, counted) } else { none }
+  spec earlier = @hauls().filter(haul => haul.day < day and haul.day != ignored)
+  claim result == if @first.day < day { left_by(@first, earlier) } else { none }
 
   // No pot that was lost before that day is counted, and none that's lost later is left out.
   claim if result is some(setting) {
-    setting.day < day and setting.pots == @first.pots + counted.sum(haul => haul.added - haul.lost)
+    setting.day < day and setting.pots == pots_after(@first, earlier)
   }
 
   if @first.day >= day { return none }
-  earlier = @hauls().filter(haul => haul.day < day and haul.day != ignored)
-  history = History.replay(@first, earlier) catch _ { return none }
+  history = @until(day, ignored) catch _ { return none }
   history.now()
 }
 
-// The haul on `day` would have this many more pots, or fewer if it's negative.
-pub data Recount { day: Day, pots: Int }
-
-// The other hauls whose pots would change if the history were revised.
-pub fn History.recounts(self, dropped: Day?, added: Haul?) -> List<Recount> {
-  claim every recount in result {
-    recount.pots != 0 and recount.pots == change_by(recount.day, @hauls(), dropped, added)
-  }
-
-  claim every haul in @hauls() {
-    result.any(recount => recount.day == haul.day)
-      == (haul.day != dropped and change_by(haul.day, @hauls(), dropped, added) != 0)
-  }
-
-  hauls = @hauls()
-  undone = hauls.sum(haul => if haul.day == dropped { haul.added - haul.lost } else { 0 })
-  recounts = hauls.map(haul => {
-    gained = if added is some(new) and new.day < haul.day { new.added - new.lost } else { 0 }
-    taken = if dropped is some(day) and day < haul.day { undone } else { 0 }
-    Recount { day: haul.day, pots: gained - taken }
-  })
-
-  prove every i, haul in hauls {
-    recounts[i].day == haul.day and recounts[i].pots == change_by(haul.day, hauls, dropped, added)
-  } by {
-    change_has_two_parts(haul.day, hauls, dropped, added)
-  }
-
-  recounts.filter(recount => recount.day != dropped and recount.pots != 0)
-}
-
-spec fn gained_by(day: Day, hauls: [Haul]) -> Int {
-  hauls.sum(haul => if haul.day < day { haul.added - haul.lost } else { 0 })
-}
-
-spec fn change_by(day: Day, hauls: [Haul], dropped: Day?, added: Haul?) -> Int {
-  opaque
-  gained_by(day, corrected(hauls, dropped, added)) - gained_by(day, hauls)
+// The first haul before `day` that can't have happened without the one on the day `ignored`.
+pub fn History.stranded_before(self, day: Day, ignored: Day?) -> Impossible? {
+  _ = @until(day, ignored) catch why { return why }
+  none
 }
 
 // Nothing that's done at a haul or after it can change the place that its catch is credited to.
@@ -241,26 +225,81 @@ pub proof fn later_moves_change_no_credit(one: History, other: History, index: S
   if index > 0 { later_moves_change_no_credit(one, other, index - 1) }
 }
 
-// At any haul, the count is short of every pot lost up to and at that haul.
+// At any haul, the count is short of every pot lost up to and at that haul, once each.
 pub proof fn lost_pots_stay_lost(history: History, index: Size) {
   require index < history.soaks.size
 
-  spec lost = history.soaks[..index + 1].sum(soak => Int(soak.haul.lost))
+  spec lost = history.soaks[..index + 1].sum(soak => soak.lost())
   spec added = history.soaks[..index].sum(soak => Int(soak.haul.added))
   claim history.soaks[index].pots() == history.first.pots - lost + added
 
   if index > 0 { lost_pots_stay_lost(history, index - 1) }
 }
 
-pub data SavedHistory is Json { first: Setting, hauls: List<Haul> }
+// A count that the family gave outlasts any change to another haul or to the first setting, and is
+// still their own afterward.
+pub proof fn counts_stand(was: History, dropped: Day?, added: Haul?, now: History) {
+  require now.hauls() == corrected(was.hauls(), dropped, added)
+  claim every before in was.soaks {
+    if before.haul.counted is not none and before.haul.day != dropped {
+      any after in now.soaks { after.haul == before.haul and after.pots() == before.pots() }
+    }
+  }
+}
+
+// A haul is written with its losses in place of its count. Any count that lost pots is the family's
+// own, so `is_counted` is only written for one of theirs that lost none.
+pub data SavedHaul is Json {
+  day: Day,
+  crabs: Crabs,
+  lost: Pots = 0,
+  added: Pots = 0,
+  afterward: Afterward = :reset,
+  is_counted: Bool? = none,
+}
+
+pub data SavedHistory is Json { first: Setting, hauls: List<SavedHaul> }
+
+spec fn SavedHaul.tells(self, soak: Soak) -> Bool {
+  @day == soak.haul.day
+    and @crabs == soak.haul.crabs
+    and @lost == soak.lost()
+    and @added == soak.haul.added
+    and @afterward == soak.haul.afterward
+    and (soak.haul.counted is not none) == (@lost > 0 or @is_counted == true)
+}
+
+spec fn SavedHistory.tells(self, history: History) -> Bool {
+  @first == history.first
+    and @hauls.size == history.soaks.size
+    and every i, haul in @hauls { haul.tells(history.soaks[i]) }
+}
 
 // Loading replays the hauls, so it turns down a history that can't have happened.
 pub History is StandIn {
-  fn stand_in(self) -> SavedHistory { SavedHistory { first: @first, hauls: @hauls() } }
+  fn stand_in(self) -> SavedHistory {
+    claim result.tells(self)
+
+    hauls = @soaks.map(soak => {
+      Haul { day, crabs, counted, added, afterward } = soak.haul
+      is_counted: Bool? = if counted == soak.setting.pots { true } else { none }
+      SavedHaul { day, crabs, lost: soak.lost(), added, afterward, is_counted }
+    })
+
+    SavedHistory { first: @first, hauls }
+  }
 
   fn from_stand_in(take saved: SavedHistory) -> History? {
-    claim if result is some(history) { history.stand_in() == saved }
+    claim if result is some(history) { saved.tells(history) }
 
-    History.replay(saved.first, saved.hauls) catch _ { return none }
+    var history = History(saved.first)
+    for haul in saved.hauls {
+      SavedHaul { day, crabs, lost, added, afterward, is_counted } = haul
+      pots = try Pots.of((try history.now()).pots - lost)
+      counted: Pots? = if lost > 0 or is_counted == true { pots } else { none }
+      history.add(Haul { day, crabs, counted, added, afterward }) catch _ { return none }
+    }
+
+    history
   }
 }

@@ -13,7 +13,7 @@ test "a catch stays where the string soaked, and the next goes where it was move
 test "lost pots count from that haul on, and new ones from the next" {
   history = History.replay(start, [
     Haul { day: 11, crabs: 5 },
-    Haul { day: 12, crabs: 5, lost: 3 },
+    Haul { day: 12, crabs: 5, counted: 17 },
     Haul { day: 13, crabs: 5, added: 2 },
     Haul { day: 14, crabs: 5 },
   ])
@@ -22,7 +22,7 @@ test "lost pots count from that haul on, and new ones from the next" {
 
 test "a haul that's written in late changes only those after it" {
   history = History.replay(start, [Haul { day: 12, crabs: 5 }, Haul { day: 18, crabs: 5 }])
-  late = Haul { day: 15, crabs: 9, lost: 2, afterward: :moved(at(500, 100)) }
+  late = Haul { day: 15, crabs: 9, counted: 18, afterward: :moved(at(500, 100)) }
   soaks = history.revised(none, late).soaks
   expect soaks.map(soak => (soak.days(), soak.pots(), soak.setting.spot.x))
     == [(2, 20, 100), (3, 18, 100), (3, 18, 500)]
@@ -30,7 +30,7 @@ test "a haul that's written in late changes only those after it" {
 }
 
 test "a string that loses every pot is out of the water" {
-  expect History.replay(start, [Haul { day: 12, crabs: 0, lost: 20 }]).now() is none
+  expect History.replay(start, [Haul { day: 12, crabs: 0, counted: 0 }]).now() is none
 }
 
 test "a haul that can't have happened is refused" {
@@ -39,12 +39,12 @@ test "a haul that can't have happened is refused" {
     fault: :no_soak,
   }
 
-  expect History.replay(start, [Haul { day: 11, crabs: 0, lost: 21 }]) fails Impossible {
-    fault: :lost_too_many,
+  expect History.replay(start, [Haul { day: 11, crabs: 0, counted: 21 }]) fails Impossible {
+    fault: :too_few_pots,
     ..,
   }
 
-  expect History.replay(start, [Haul { day: 11, crabs: 1, lost: 20 }]) fails Impossible {
+  expect History.replay(start, [Haul { day: 11, crabs: 1, counted: 0 }]) fails Impossible {
     fault: :catch_without_pots,
     ..,
   }
@@ -63,8 +63,8 @@ test "a haul that can't have happened is refused" {
 
 test "a string's state on an earlier morning leaves out that day's haul" {
   history = History.replay(start, [
-    Haul { day: 12, crabs: 5, lost: 1 },
-    Haul { day: 15, crabs: 5, lost: 2 },
+    Haul { day: 12, crabs: 5, counted: 19 },
+    Haul { day: 15, crabs: 5, counted: 17 },
   ])
   expect history.before(10) is none
   expect [12, 13, 15, 16].map(day => history.before(day)?.pots else 0) == [20, 19, 19, 17]
@@ -72,8 +72,15 @@ test "a string's state on an earlier morning leaves out that day's haul" {
 }
 
 test "a saved history reads back, unless it can't have happened" {
-  history = History.replay(start, [Haul { day: 12, crabs: 5, lost: 1 }])
+  history = History.replay(start, [Haul { day: 12, crabs: 5, counted: 19 }])
   saved = json.encode(history)
   expect json.try_decode<History>(saved) == history
   expect json.try_decode<History>(saved.replace(`"lost":1`, `"lost":21`)) is none
+}
+
+test "in a book that's already saved, the count at each haul that lost pots is the family's own" {
+  hauls =
+    `[{"day":11,"crabs":5,"added":1},{"day":12,"crabs":5,"lost":3},{"day":13,"crabs":5,"lost":0}]`
+  history = json.decode<History>(`{"first":` + json.encode(start) + `,"hauls":` + hauls + "}")
+  expect history.hauls().map(haul => haul.counted) == [none, 18, none]
 }

@@ -21,7 +21,7 @@ test "last week's haul counts half as much as today's" {
 
 test "a haul with every pot lost says nothing about the ground" {
   var lost = caught(1, 100, 2, 10, 0)
-  lost.soak.haul.lost = 10
+  lost.soak.haul.counted = 0
   expect learn([lost]).full_pot(1) is none
   expect learn([lost, caught(1, 90, 2, 10, 50)]).full_pot(1) == 10.0
 }
@@ -45,7 +45,7 @@ test "every figure is a number, however odd the hauls" (hauls: List<(Bool, u16, 
 
 test "a haul's catch is shared among the pots that came up" {
   var short = caught(1, 100, 2, 20, 50)
-  short.soak.haul.lost = 10
+  short.soak.haul.counted = 10
   short.soak.haul.added = 5
   rating = rate(two_days, [short]) else panic("pots came up")
   expect rating.logged_per_pot == 5.0 and rating.full_pot == 10.0 and rating.soak_days == 2.0
@@ -53,7 +53,7 @@ test "a haul's catch is shared among the pots that came up" {
 
 test "a haul with every pot lost isn't one of the two that a move needs" {
   var lost = caught(1, 100, 2, 10, 0)
-  lost.soak.haul.lost = 10
+  lost.soak.haul.counted = 0
   rating = rate(two_days, [lost, caught(1, 90, 2, 10, 50)]) else panic("pots came up")
   expect rating.hauls == 1 and rating.close_hauls == 1 and rating.last_day == 90
 }

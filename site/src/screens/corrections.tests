@@ -3,21 +3,21 @@ import test_tabs { css }
 import ../helpers { open_with, saved_book, today }
 import ../rules/book { Book }
 import ../rules/fixtures { at, book_of, string }
-import ../rules/history { Haul, Setting }
+import ../rules/history { Haul, Pots, Setting }
 import ../words
 
 with test_tabs
 
 // Red is set on Reef, loses two pots and goes to Sand on February 23, and is hauled again on the
-// 25th, and on the 27th with `lost` more gone. Blue only keeps each trip from being empty.
-fn book_ending(lost: Int) -> Book {
+// 25th, and on the 27th with `counted` pots up. Blue only keeps each trip from being empty.
+fn book_ending(counted: Pots) -> Book {
   day = today()
   first = Setting { day: day - 9, spot: at(100, 100), pots: 20 }
   book_of([
     string(10, "Red", first, [
-      Haul { day: day - 6, crabs: 90, lost: 2, afterward: :moved(at(500, 100)) },
+      Haul { day: day - 6, crabs: 90, counted: 18, afterward: :moved(at(500, 100)) },
       Haul { day: day - 4, crabs: 30 },
-      Haul { day: day - 2, crabs: 0, lost },
+      Haul { day: day - 2, crabs: 0, counted },
     ]),
     string(11, "Blue", first, [6, 2].map(ago => Haul { day: day - ago, crabs: 1 })),
   ])
@@ -51,10 +51,9 @@ fn corrections() -> List<Correction> {
   ]
 }
 
-test "a catch changes ground, and a string leaves or rejoins the plan, just as the page said" {
+test "counts, losses, grounds and what's in the water all change just as the page said" {
   set_time_limit(120s)
-  lost = each(17, 18)
-  was = book_ending(lost)
+  was = book_ending(each(1, 0))
   correction = corrections()[each(0..12)]
   tab = open_with(was, correction.address)
   if correction.address == "/sketch" { tab.click("Change the string Red") }
@@ -63,9 +62,7 @@ test "a catch changes ground, and a string leaves or rejoins the plan, just as t
   said = tab.texts(css(if is_removal { ".if-removed" } else { ".remark" })).join(" ")
   tab.click(correction.button)
   now = saved_book(tab)
-
-  // Only one is refused, since 18 pots can't be lost from 17.
-  expect (now == was) == (lost == 18 and correction.fields == [("Pots up on Red", "17")])
+  expect now != was
   recredited = now.catches().filter(entry => was.catches().any(before => {
     before.string_id == entry.string_id
       and before.soak.haul == entry.soak.haul
@@ -76,6 +73,18 @@ test "a catch changes ground, and a string leaves or rejoins the plan, just as t
   for entry in recredited {
     expect said.contains("Feb {words.date_of(entry.soak.haul.day).day}")
       and said.contains("will count for {now.sketch.name_of(entry.ground)}")
+  }
+
+  kept = now.strings[0].history.soaks.filter_map(after => {
+    (try was.strings[0].history.soaks.first_where(before => before.haul == after.haul), after)
+  })
+
+  expect said.contains("than the book says now")
+    == kept.any(((before, after)) => before.pots() != after.pots())
+  for (before, after) in kept {
+    haul = "haul on Feb {words.date_of(after.haul.day).day}"
+    expect said.contains("{haul} will still have {words.pots(after.pots())} up")
+      == (before.lost() != after.lost())
   }
 
   (lay, lies) = (was.strings[0].history.now(), now.strings[0].history.now())

@@ -33,7 +33,11 @@ fn greens_rows(tab: BrowserTab) -> List<Text> {
 test "pots that went on a forgotten trip aren't lost again at the next haul" {
   tab = open_small("/")
   log_green(tab, "2027-03-01", 60, 18)
-  log_green(tab, "2027-02-26", 30, 18)
+  type_green(tab, "2027-02-26", 30, 18)
+  expect tab.texts(css(".remark")) == [
+    "2 pots lost. It goes back with 18. Its haul on Mar 1 will still have 18 pots up, with none lost instead of 2.",
+  ]
+  tab.click("Save the trip")
   expect tab.count(css(".string small"), showing: "Sand · 18 pots") == 1
   expect greens_rows(tab) == ["18 up. 2 pots lost", "18 up."]
   tab.reload()

@@ -39,9 +39,9 @@ fn row_of(entry: Catch, sketch: Sketch) -> HaulRow {
 }
 
 fn notes_on(entry: Catch, sketch: Sketch) -> Text {
-  haul = entry.soak.haul
+  (haul, lost) = (entry.soak.haul, entry.soak.lost())
   var notes = List<Text>()
-  if haul.lost > 0 { notes.push("{words.pots(haul.lost)} lost") }
+  if lost > 0 { notes.push("{words.pots(lost)} lost") }
   if haul.added > 0 { notes.push("{words.pots(haul.added)} added") }
   match haul.afterward {
     :reset => {}

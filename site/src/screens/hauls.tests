@@ -1,4 +1,4 @@
-import test_tabs { BrowserTab, css, open_tab }
+import test_tabs { BrowserTab, css, open_tab, wait }
 import ../helpers { open_small, open_with, saved_book, today }
 import ../rules/book { Book }
 import ../rules/fixtures { at, book_of, small_book, string }
@@ -11,9 +11,9 @@ fn with_a_move() -> Book {
   day = today()
   book_of([
     string(10, "Red", Setting { day: day - 9, spot: at(100, 100), pots: 20 }, [
-      Haul { day: day - 6, crabs: 90, lost: 2, afterward: :moved(at(500, 100)) },
+      Haul { day: day - 6, crabs: 90, counted: 18, afterward: :moved(at(500, 100)) },
       Haul { day: day - 4, crabs: 36, added: 3 },
-      Haul { day, crabs: 62, lost: 1, afterward: :ashore },
+      Haul { day, crabs: 62, counted: 20, afterward: :ashore },
     ]),
   ])
 }
@@ -35,21 +35,21 @@ test "the book credits each catch to where it soaked, with the pots that came up
     == ["1 pot lost · Brought ashore", "3 pots added", "2 pots lost · Moved to Sand"]
 }
 
-test "a correction carries through to later hauls, and can be undone and redone" {
+test "a correction carries through to the next counted haul, and can be undone and redone" {
   tab = open_with(with_a_move(), "/book")
   tab.click("Correct Red's haul on Feb 23, 2027")
   expect tab.value("Crabs in Red") == "90" and tab.value("Pots up on Red") == "18"
-  tab.type("Pots up on Red", "15")
+  tab.type("Pots up on Red", "17")
   tab.type("Then, for Red", "Same spot")
   expect tab.texts(css(".remark")) == [
-    "5 pots lost. It goes back with 15. Its later hauls will have 3 fewer than the book says now. Its hauls from Feb 25 to Mar 1 will count for Reef, and not Sand.",
+    "3 pots lost. It goes back with 17. Its haul on Feb 25 will have 1 fewer than the book says now. Its haul on Mar 1 will still have 20 pots up, with none lost instead of 1. Its hauls from Feb 25 to Mar 1 will count for Reef, and not Sand.",
   ]
   tab.click("Save the trip")
-  expect column(tab, 3) == ["Reef", "Reef", "Reef"] and column(tab, 5) == ["17", "15", "15"]
+  expect column(tab, 3) == ["Reef", "Reef", "Reef"] and column(tab, 5) == ["20", "17", "17"]
   tab.click("Undo")
   expect column(tab, 5) == ["20", "18", "18"] and tab.is_disabled("Undo")
   tab.click("Redo")
-  expect column(tab, 5) == ["17", "15", "15"]
+  expect column(tab, 5) == ["20", "17", "17"]
 }
 
 test "a correction that a later haul rules out is refused, and names that haul" {
@@ -61,10 +61,30 @@ test "a correction that a later haul rules out is refused, and names that haul" 
   expect column(tab, 3) == ["Sand", "Sand", "Reef"] and tab.is_disabled("Undo")
 }
 
+test "no change may take away pots that were counted at a later haul, and each names that haul" {
+  (address, field, text, button) = each(
+    ("/book/2027-02-23", "Pots up on Red", "15", "Save the trip"),
+    ("/book/2027-02-25", "New pots on Red", "1", "Save the trip"),
+    ("/book/2027-02-25", "Day of the trip", "2027-03-02", "Save the trip"),
+    ("/book/2027-02-25", "Crabs in Red", "36", "Remove this trip"),
+  )
+  book = with_a_move()
+  tab = open_with(book, address)
+  wait(24h)
+  tab.type(field, text)
+  tab.click(button)
+  expect tab.texts(css("p[role=alert]"))
+    == ["That would leave Red's haul on Mar 1 with fewer pots than came up."]
+  expect saved_book(tab) == book
+}
+
 test "removing a trip lengthens the next soak" {
-  tab = open_with(with_a_move(), "/book/2027-02-25")
+  tab = open_with(with_a_move(), "/book/2027-02-23")
+  expect tab.texts(css(".if-removed")) == [
+    "If this trip is removed: Red's haul on Feb 25 will have 2 more than the book says now. Red's haul on Mar 1 will still have 20 pots up, with 3 lost instead of 1. Red's hauls from Feb 25 to Mar 1 will count for Reef, and not Sand.",
+  ]
   tab.click("Remove this trip")
-  expect column(tab, 4) == ["6", "3"] and column(tab, 5) == ["17", "18"]
+  expect column(tab, 4) == ["4", "5"] and column(tab, 5) == ["20", "20"]
   tab.back()
   expect tab.is_visible("The book has no trip on this day.")
 }
@@ -102,7 +122,7 @@ fn with_a_loss() -> Book {
       10,
       "Red",
       Setting { day: day - 9, spot: at(100, 100), pots: 20 },
-      [Haul { day: day - 6, crabs: 90, lost: 2 }] + later,
+      [Haul { day: day - 6, crabs: 90, counted: 18 }] + later,
     ),
     string(11, "Blue", Setting { day: day - 12, spot: at(200, 100), pots: 9 }, [
       Haul { day: day - 6, crabs: 40 },
@@ -154,10 +174,21 @@ test "a blanked haul keeps its remark when the trip moves to before its string w
 
 test "changing how many pots a string began with says that its hauls are recounted" {
   tab = open_with(with_a_loss(), "/sketch")
-  tab.click("Change the string Red")
+  tab.click("Change the string Blue")
   expect tab.count(css(".remark")) == 0
-  tab.type("Pots", "17")
+  tab.type("Pots", "6")
   expect tab.texts(css(".remark")) == ["Its hauls will have 3 fewer than the book says now."]
+}
+
+test "a string's first setting changes a counted haul's losses, and can't go below its count" {
+  tab = open_with(with_a_loss(), "/sketch")
+  tab.click("Change the string Red")
+  tab.type("Pots", "17")
+  tab.click("Save")
+  expect tab.is_visible("That would leave Red's haul on Feb 23 with fewer pots than came up.")
+  tab.type("Pots", "21")
+  expect tab.texts(css(".remark"))
+    == ["Its haul on Feb 23 will still have 18 pots up, with 3 lost instead of 2."]
 }
 
 test "a correction doesn't put back a catch that another tab has mended meanwhile" {
@@ -217,15 +248,19 @@ fn with_a_lost_string() -> Book {
   day = today()
   book_of([
     string(10, "Red", Setting { day: day - 9, spot: at(100, 100), pots: 20 }, [
-      Haul { day: day - 6, crabs: 90, lost: 2 },
-      Haul { day: day - 3, crabs: 0, lost: 18 },
+      Haul { day: day - 6, crabs: 90, counted: 18 },
+      Haul { day: day - 3, crabs: 0, counted: 0 },
     ]),
   ])
 }
 
-test "a correction that would bring a lost string back says so" {
+test "a lost string only comes back if the haul that lost it is corrected, and the page says so" {
   tab = open_with(with_a_lost_string(), "/book/2027-02-23")
   tab.type("Pots up on Red", "20")
+  expect tab.texts(css(".remark"))
+    == ["Its haul on Feb 26 will still have 0 pots up, with 20 lost instead of 18."]
+  tab.visit("/book/2027-02-26")
+  tab.type("Pots up on Red", "2")
   expect tab.has_text(css(".remark"), "It will be back in the water, with 2 pots on Reef.")
 }
 

@@ -84,17 +84,10 @@ view CorrectionScreen(date: time.Date) at "/book/{date}" in Layout {
 }
 
 fn removal_remarks(book: Book, day: Day) -> List<Text> {
-  var said = List<Text>()
-  for string in book.strings {
-    if string.history.recounts(day, none).first() is some(recount) {
-      said.push("{string.name}'s later hauls {words.recounted(recount.pots)}")
-    }
-
+  book.strings.flat_map(string => {
     found = aftermath.of_revision(string.history, day, none, book.sketch)
-    said.append(words.aftermath(found, book.sketch, name: string.name))
-  }
-
-  said
+    words.aftermath(found, book.sketch, "later hauls", name: string.name)
+  })
 }
 
 view TripForm(draft: Draft, children: view(), on.change: Draft, on.saved) {

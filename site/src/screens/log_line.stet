@@ -3,7 +3,7 @@ import widgets/toasts
 import ../rules/aftermath { Aftermath }
 import ../rules/draft { Entry, Line, Slip }
 import ../rules/geometry { Spot }
-import ../rules/history { Afterward, Day, Haul, Recount }
+import ../rules/history { Afterward, Day, Haul, Soak }
 import ../store
 import ../words
 
@@ -79,10 +79,10 @@ pub view StringLine(
       </select>
     </label>
     match line.reading {
-      :not_hauled => <Remarks said={blanking_remarks(line, aftermath, is_redated)}/>
+      :not_hauled => <Remarks said={blanking_remarks(aftermath, is_redated)}/>
       :hauled(haul) => <Remarks said={remarks(line, haul, aftermath, is_redated)}/>
       :wrong(slip) => <p class="remark" class.danger={has_tried or slip != :no_catch}>
-        {explain(slip)}
+        {explain(slip, line.name)}
       </p>
     }
   </div>
@@ -119,15 +119,15 @@ fn afterward_for(choice: Str, taken: [Spot]) -> Afterward? {
 // What the haul will do to the book, where that isn't plain.
 fn remarks(line: Line, haul: Haul, aftermath: Aftermath, is_redated: Bool) -> List<Text> {
   before = line.before else return []
-  pots_after = before.pots - haul.lost + haul.added
+  soak = Soak { setting: before, haul }
+  pots_after = soak.pots() + haul.added
   var said = List<Text>()
-  if haul.lost > 0 { said.push("{words.pots(haul.lost)} lost.") }
+  if soak.lost() > 0 { said.push("{words.pots(soak.lost())} lost.") }
   if pots_after == 0 { said.push("The whole string is gone.") }
-  if pots_after > 0 and haul.afterward != :ashore and haul.lost + haul.added > 0 {
+  if pots_after > 0 and haul.afterward != :ashore and soak.lost() + haul.added > 0 {
     said.push("It goes back with {pots_after}.")
   }
 
-  said.extend(recount_remarks(line.recounts, is_redated))
   if haul.afterward is :moved(_) {
     said.push("This catch counts for {store.sketch.name_at(before.spot)}.")
   }
@@ -139,28 +139,25 @@ fn remarks(line: Line, haul: Haul, aftermath: Aftermath, is_redated: Bool) -> Li
     presence: if is_last { :as_before } else { aftermath.presence },
   }
 
-  said + words.aftermath(untold, store.sketch)
+  said + later_remarks(untold, is_redated)
 }
 
-fn blanking_remarks(line: Line, aftermath: Aftermath, is_redated: Bool) -> List<Text> {
-  var said = recount_remarks(line.recounts, is_redated)
-  if not said.is_empty() {
+fn blanking_remarks(aftermath: Aftermath, is_redated: Bool) -> List<Text> {
+  var said = later_remarks(aftermath, is_redated)
+  if not aftermath.recounts.is_empty() {
     said.insert(0, "Blanking this haul undoes its change of pots.")
   }
 
-  said + words.aftermath(aftermath, store.sketch)
+  said
 }
 
 // When a trip changes its day, the hauls that it passes change by one number, and those after by
 // another, so they're told by their dates.
-fn recount_remarks(recounts: [Recount], is_redated: Bool) -> List<Text> {
-  recounts.group_by(it => it.pots).map((pots, alike) => {
-    dated = words.hauls_between(alike[0].day, alike[alike.size - 1].day)
-    "Its {if is_redated { dated } else { "later hauls" }} {words.recounted(pots)}"
-  })
+fn later_remarks(aftermath: Aftermath, is_redated: Bool) -> List<Text> {
+  words.aftermath(aftermath, store.sketch, if is_redated { none } else { "later hauls" })
 }
 
-fn explain(slip: Slip) -> Text {
+fn explain(slip: Slip, string: Str) -> Text {
   match slip {
     :no_catch => "Give its catch too, even if that's 0."
     :bad_catch => "Give the catch as a whole number, up to 99,999."
@@ -171,5 +168,6 @@ fn explain(slip: Slip) -> Text {
     :catch_without_pots => "There can't be a catch if no pots came up."
     :not_in_water => "It wasn't in the water before this day."
     :already_hauled => "It already has a haul on this day. You can correct that in the book."
+    :strands(why) => words.impossible(string, why)
   }
 }

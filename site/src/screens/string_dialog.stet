@@ -50,8 +50,11 @@ view Correction(string: PotString, on.close) {
   var problem: Text? = none
 
   live mended = Setting { day: @date.day_number(), spot: @spot, pots: @pots }
-  live remarks =
-    words.aftermath(aftermath.of_first_setting(string.history, @mended, store.sketch), store.sketch)
+  live remarks = words.aftermath(
+    aftermath.of_first_setting(string.history, @mended, store.sketch),
+    store.sketch,
+    "hauls",
+  )
 
   fn choose_ground(id: Int?) {
     ground = store.sketch.grounds.first_where(it => it.id == id) else return
@@ -94,9 +97,6 @@ view Correction(string: PotString, on.close) {
         "This is for mending a mistake. Lost pots and moves go in when you log a trip."
       </p>
       <Fields name={edit @name} pots={edit @pots} date={edit @date}/>
-      if @pots != string.history.first.pots and not string.history.soaks.is_empty() {
-        <p class="muted remark">"Its hauls {words.recounted(@pots - string.history.first.pots)}"</p>
-      }
       <label>
         "Where"
         <select value={store.sketch.ground_at(@spot)} on.change={choose_ground(value)}>

@@ -59,55 +59,3 @@ proof fn days_rise(history: History, earlier: Size, later: Size) {
     days_rise(history, later - 1, later - 1)
   }
 }
-
-proof fn change_has_two_parts(day: Day, hauls: [Haul], dropped: Day?, added: Haul?) {
-  spec undone = hauls.sum(haul => if haul.day == dropped { haul.added - haul.lost } else { 0 })
-  spec gained = if added is some(new) and new.day < day { new.added - new.lost } else { 0 }
-  spec taken = if dropped is some(gone) and gone < day { undone } else { 0 }
-  claim change_by(day, hauls, dropped, added) == gained - taken
-
-  spec kept = hauls.filter(it => it.day != dropped)
-  prove gained_by(day, kept) == gained_by(day, hauls) - taken
-  if added is some(new) {
-    spec earlier = hauls.filter(it => it.day < new.day and it.day != dropped)
-    spec later = hauls.filter(it => it.day >= new.day and it.day != dropped)
-    prove gained_by(day, earlier) + gained_by(day, later) == gained_by(day, kept)
-  }
-}
-
-// A correction changes another haul's count just when `recounts` says so, and by as much.
-pub proof fn recounts_are_true(
-  was: History,
-  dropped: Day?,
-  added: Haul?,
-  now: History,
-  from: Size,
-  to: Size,
-) {
-  require now.first == was.first and now.hauls() == corrected(was.hauls(), dropped, added)
-  require from < was.soaks.size and to < now.soaks.size
-  require was.soaks[from].haul == now.soaks[to].haul and was.soaks[from].haul.day != dropped
-
-  spec day = was.soaks[from].haul.day
-  spec change = now.soaks[to].pots() - was.soaks[from].pots()
-  claim was.recounts(dropped, added).any(it => it.day == day) == (change != 0)
-  claim every it in was.recounts(dropped, added) {
-    if it.day == day { it.pots == change }
-  }
-
-  pots_go_by_date(was, from)
-  pots_go_by_date(now, to)
-}
-
-proof fn pots_go_by_date(history: History, index: Size) {
-  require index < history.soaks.size
-  claim history.soaks[index].setting.pots
-    == history.first.pots + gained_by(history.soaks[index].haul.day, history.hauls())
-
-  spec hauls = history.hauls()
-  spec day = hauls[index].day
-  soaks_follow_hauls(history, index)
-  prove every i in 0..index { hauls[i].day < day }
-  prove every i in index..hauls.size { hauls[i].day >= day }
-  prove gained_by(day, hauls[index..]) == 0
-}
