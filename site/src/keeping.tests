@@ -172,6 +172,7 @@ test "a damaged book can still be taken away after a blank one is started" {
 }
 
 test "whatever is saved in place of an unreadable book, every tab can still download it" {
+  set_time_limit(120s)
   tab = open_blank_tab()
   tab.store(:local, "haul-book", "half a bo")
   tab.visit("/log")

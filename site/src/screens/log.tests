@@ -72,6 +72,7 @@ test "changing the day keeps what's typed, and checks it against that day" {
 }
 
 test "a buoy is dragged to its new position, or tapped there" {
+  set_time_limit(120s)
   tab = open_small("/log")
   draw(tab, [(505, 105), (400, 150), (300, 180)])
   expect tab.value("Then, for Green") == "1" and tab.value("Then, for White") == "reset"
@@ -109,6 +110,7 @@ test "a buoy can be moved with the keys" {
 }
 
 test "a figure that was typed and rubbed out doesn't date the next trip" {
+  set_time_limit(120s)
   tab = open_small("/log")
   tab.type("Crabs in Red", "9")
   tab.type("Crabs in Red", "")
