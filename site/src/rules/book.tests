@@ -152,3 +152,19 @@ test "whatever is done to a book, no two strings in the water share a name" (act
     expect Set.of(names).size == names.size
   }
 }
+
+test "a patch that's circled twice inside Reef keeps its catches" {
+  var book = small_book(100)
+  book.add_ground("Patch", 3, Outline { corners: box(60, 30, 260, 200).corners.repeat(2) })
+  expect book.sketch.name_at(at(100, 100)) == "Patch" and credits(book)[0] == "100 Patch"
+}
+
+test "a large figure of eight doesn't take the catches of a patch inside one lobe" {
+  var book = book_of(small_book(100).strings, sketch: Sketch {})
+  book.add_ground("Eight", 3, Outline {
+    corners: [at(50, 20), at(750, 230), at(750, 20), at(50, 220)],
+  })
+
+  book.add_ground("Box", 3, box(60, 70, 140, 150))
+  expect credits(book) == ["100 Box", "100 Eight", "40 Eight", "20 Eight"]
+}

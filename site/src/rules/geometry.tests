@@ -35,3 +35,7 @@ test "a dot or a straight stroke is no shape" {
 }
 
 expect Spot.nearest(-4.0, 9000.0) == at(0, sheet_height)
+
+test "a figure of eight with equal lobes has room inside it" {
+  expect Outline.from_stroke([at(0, 0), at(200, 100), at(200, 0), at(0, 100)]) is not none
+}
