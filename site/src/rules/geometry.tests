@@ -39,3 +39,28 @@ expect Spot.nearest(-4.0, 9000.0) == at(0, sheet_height)
 test "a figure of eight with equal lobes has room inside it" {
   expect Outline.from_stroke([at(0, 0), at(200, 100), at(200, 0), at(0, 100)]) is not none
 }
+
+// On so coarse a grid, edges often cross, touch and run along each other.
+type Peg = Int where 0 <= it <= 4
+type Scribble = List<(Peg, Peg)> where 3 <= it.size <= 8
+
+test "a shape's area is the spots that it holds, however it's drawn" (scribble: Scribble) {
+  corners = scribble.map(((x, y)) => at(40 * x, 40 * y))
+  outline = Outline { corners }
+  var held = 0
+  for x in 0..160 {
+    for y in 0..160 {
+      if outline.holds(at(x, y)) { held += 1 }
+    }
+  }
+
+  // Counting spots is rough along the edge.
+  expect F64((outline.area() - held).abs()) <= length_of(corners + corners[..1]) / 2.0
+  for redrawn in [corners.reversed(), corners.repeat(2), corners[1..] + corners[..1]] {
+    expect Outline { corners: redrawn }.area() == outline.area()
+  }
+}
+
+test "a triangle's area is exact" (a: Spot, b: Spot, c: Spot) {
+  expect Outline { corners: [a, b, c] }.area() == turn(a, b, c).abs() / 2
+}
