@@ -82,12 +82,13 @@ pub fn Book.catches(self) -> List<Catch> {
 
   claim result.map(entry => entry.soak) == @strings.flat_map(string => string.history.soaks)
 
+  areas = @sketch.areas()
   @strings.flat_map(string => string.history.soaks.map(soak => {
     Catch {
       string_id: string.id,
       string: string.name,
       soak,
-      ground: @sketch.ground_at(soak.setting.spot),
+      ground: @sketch.measured_ground_at(soak.setting.spot, areas),
     }
   }))
 }

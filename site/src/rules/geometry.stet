@@ -75,7 +75,38 @@ pub fn Outline.signed_area(self) -> Int {
   doubled / 2
 }
 
-pub fn Outline.area(self) -> Int { @signed_area().abs() }
+// Where an edge passes the middle of a row of the sheet. `winding` is 1 going down, and -1 going
+// up.
+data Crossing { x: F64, winding: Int }
+
+// How much of the sheet a loop covers, counting each part once however often it's circled. It's
+// added up a row at a time, which is exact except in a row where two edges cross.
+pub fn Outline.area(self) -> Int {
+  (low, high) = @bounds()
+  var rows = List<List<Crossing>>.filled(high.y - low.y, [])
+  for i, a in @corners {
+    b = @corner_after(i)
+    (top, bottom, winding) = if a.y < b.y { (a, b, 1) } else { (b, a, -1) }
+    for y in top.y..bottom.y {
+      share = (F64(y - top.y) + 0.5) / F64(bottom.y - top.y)
+      rows[y - low.y].push(Crossing { x: F64(top.x) + share * F64(bottom.x - top.x), winding })
+    }
+  }
+
+  // A plain shape's area is a whole number of halves, so this clears the floats' error.
+  (2.0 * rows.sum(row => covered_width(row))).round().to_int_clamped() / 2
+}
+
+fn covered_width(row: [Crossing]) -> F64 {
+  var width = 0.0, winding = 0, last_x = 0.0
+  for crossing in row.sorted_by(it => it.x) {
+    if winding != 0 { width += crossing.x - last_x }
+    winding += crossing.winding
+    last_x = crossing.x
+  }
+
+  width
+}
 
 pub fn Outline.distance_to_edge(self, spot: Spot) -> F64 {
   var least = F64.infinity()

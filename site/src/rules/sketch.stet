@@ -27,8 +27,32 @@ pub fn Sketch.ground_at(self, spot: Spot) -> Int? {
     }
   }
 
-  around = @grounds.filter(ground => ground.outline.holds(spot))
-  around.min_by(ground => ground.outline.area())?.id
+  around = @around(spot)
+  if around.size == 1 { return @grounds[around[0]].id }
+  @grounds[try around.min_by(i => @grounds[i].outline.area())].id
+}
+
+// The positions of the grounds that hold a spot.
+fn Sketch.around(self, spot: Spot) -> List<Int> {
+  claim every i in result { 0 <= i < @grounds.size and @grounds[i].outline.holds(spot) }
+  claim every i, ground in @grounds { result.has(i) == ground.outline.holds(spot) }
+
+  var found = List<Int>()
+  for i, ground in @grounds {
+    if ground.outline.holds(spot) { found.push(i) }
+  }
+
+  found
+}
+
+// Measuring a ground is slow, so for many spots, each is measured just once.
+pub fn Sketch.areas(self) -> List<Int> { @grounds.map(ground => ground.outline.area()) }
+
+pub fn Sketch.measured_ground_at(self, spot: Spot, areas: [Int]) -> Int? {
+  proved require areas == @areas()
+  claim result == @ground_at(spot)
+
+  @grounds[try @around(spot).min_by(i => areas[i])].id
 }
 
 pub fn Sketch.ground(self, id: Int) -> read Ground? {
@@ -61,8 +85,9 @@ pub fn Sketch.miles(self, length: F64) -> F64 {
 pub fn Sketch.free_spot(self, ground: Ground, taken: [Spot]) -> Spot? {
   claim if result is some(spot) { @ground_at(spot) == ground.id and not @is_land(spot) }
 
+  areas = @areas()
   spots = ground.outline.spots_inside()
-    .filter(spot => @ground_at(spot) == ground.id and not @is_land(spot))
+    .filter(spot => @measured_ground_at(spot, areas) == ground.id and not @is_land(spot))
   spots.max_by(spot => elbow_room(spot, ground.outline, taken))
 }
 
