@@ -7,7 +7,7 @@ test "the example's curve and richness are found again from its hauls" {
 
   // A rating is an average of recent hauls, so on changing ground it's about a week behind.
   for patch in Patch.all {
-    expect (lessons.full_pot(1 + Int(patch)) else 0.0).is_near(patch.full_pot(7), 1.0)
+    expect (lessons.full_pot(1 + Int(patch), 20_000) else 0.0).is_near(patch.full_pot(7), 1.0)
   }
 }
 

@@ -9,6 +9,9 @@ const memory_days = 7.0
 // A haul that's more than this many days older than another says little beside it.
 pub const days_to_trust = 21
 
+// A ground that's gone unhauled for more days than this may have changed altogether.
+const days_to_forecast = 60
+
 // Grounds are compared by what a pot would hold after a soak of this many days.
 pub const fair_soak = 3
 
@@ -86,9 +89,21 @@ pub fn learn(catches: [Catch]) -> Lessons {
   Lessons { fit, grounds, overall: rate(fit.curve, catches) }
 }
 
-// Open water, and a ground that hasn't been fished, are taken to be average.
-pub fn Lessons.full_pot(self, ground: Int?) -> F64? {
-  if ground is some(id) and @grounds.get(id) is some(rating) { return rating.full_pot }
+// What a full pot should hold on `day`. Open water is taken to be average, and so is a ground that
+// hasn't been fished this season.
+pub fn Lessons.full_pot(self, ground: Int?, day: Int) -> F64? {
+  claim if ground is some(id) and @grounds.get(id) is some(rating) and rating.last_day >= day - 60 {
+    identical(result, some(rating.full_pot))
+  } else {
+    identical(result, @overall?.full_pot)
+  }
+
+  if ground is some(id)
+      and @grounds.get(id) is some(rating)
+      and day - rating.last_day <= days_to_forecast {
+    return rating.full_pot
+  }
+
   @overall?.full_pot
 }
 

@@ -4,8 +4,8 @@ const two_days = Curve { half_days: 2.0 }
 
 test "a long soak on poor ground fills the pots, but doesn't make it rich" {
   lessons = learn([caught(1, 100, 2, 10, 50), caught(2, 100, 8, 10, 60)])
-  expect lessons.full_pot(1) == 10.0
-  expect lessons.full_pot(2) == 6.4
+  expect lessons.full_pot(1, 100) == 10.0
+  expect lessons.full_pot(2, 100) == 6.4
   expect lessons.flattered() == some((2, 1))
 }
 
@@ -22,13 +22,13 @@ test "last week's haul counts half as much as today's" {
 test "a haul with every pot lost says nothing about the ground" {
   var lost = caught(1, 100, 2, 10, 0)
   lost.soak.haul.counted = 0
-  expect learn([lost]).full_pot(1) is none
-  expect learn([lost, caught(1, 90, 2, 10, 50)]).full_pot(1) == 10.0
+  expect learn([lost]).full_pot(1, 100) is none
+  expect learn([lost, caught(1, 90, 2, 10, 50)]).full_pot(1, 100) == 10.0
 }
 
 test "unfished ground and open water are taken to be average" {
   lessons = learn([caught(1, 100, 2, 10, 50), caught(2, 100, 2, 10, 10)])
-  expect lessons.full_pot(3) == 6.0 and lessons.full_pot(none) == 6.0
+  expect lessons.full_pot(3, 100) == 6.0 and lessons.full_pot(none, 100) == 6.0
 }
 
 test "every figure is a number, however odd the hauls" (hauls: List<(Bool, u16, u8, u8, u16)>) {
@@ -60,5 +60,5 @@ test "a haul with every pot lost isn't one of the two that a move needs" {
 
 test "a haul in open water counts toward the average, and toward no ground" {
   lessons = learn([caught(1, 100, 2, 10, 50), caught(none, 100, 2, 10, 10)])
-  expect lessons.full_pot(1) == 10.0 and lessons.full_pot(none) == 6.0
+  expect lessons.full_pot(1, 100) == 10.0 and lessons.full_pot(none, 100) == 6.0
 }

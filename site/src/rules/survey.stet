@@ -126,7 +126,7 @@ fn forecast(string: Lying, book: Book, lessons: Lessons, day: Int) -> Forecast {
   ground = book.sketch.ground_at(spot)
   soak = max(0, day - string.setting.day)
   fill = lessons.fit.curve.fill(F64(soak))
-  crabs = lessons.full_pot(ground).map(full_pot => whole(F64(pots) * full_pot * fill))
+  crabs = lessons.full_pot(ground, day).map(full_pot => whole(F64(pots) * full_pot * fill))
   Forecast { id: string.id, name: string.name, spot, ground, pots, soak, fill, crabs }
 }
 

@@ -1,6 +1,7 @@
 import test_tabs { css, open_blank_tab, open_tab, wait }
 import ../helpers { open_small, open_with, today }
-import ../rules/fixtures { at, box, small_book }
+import ../rules/fixtures { at, book_of, box, small_book, string }
+import ../rules/history { Haul, Setting }
 
 with test_tabs
 
@@ -104,4 +105,26 @@ test "the plan steers round the sketched land" {
   tab = open_with(book, "/")
   tab.type("Hours on the water", "210")
   expect tab.texts(css(".missed li")) == ["White, 8 days on Sand"]
+}
+
+test "a ground that was last hauled over 60 days before the trip is forecast as average" {
+  (day, age) = (today(), each(60, 61, 301))
+  landed = [(100, day + 1 - age, 0), (500, day, 40)].map(((x, hauled, crabs)) => {
+    first = Setting { day: hauled - 2, spot: at(x, 100), pots: 20 }
+    string(x, "At {x}", first, [Haul { day: hauled, crabs, afterward: :ashore }])
+  })
+
+  red = string(10, "Red", Setting { day: day - 3, spot: at(100, 100), pots: 20 })
+  tab = open_with(book_of(landed + [red]), "/")
+  expect tab.texts(css(".string small")) == ["Reef · 20 pots · 4 days · 75% full"]
+  if age > 60 {
+    expect tab.texts(css(".to-haul .crabs")) == ["~60 crabs"]
+  } else {
+    expect tab.texts(css(".to-leave .tag")) == ["Nothing expected"]
+  }
+
+  tab.click("Today")
+  expect tab.is_visible("Nothing expected") == (age <= 61)
+  tab.click("Grounds")
+  expect tab.texts(css(".bars .fair")) == ["2.6", "0.0"]
 }
