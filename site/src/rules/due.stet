@@ -3,7 +3,8 @@
 import ./ordering
 import ./route { Job, Outlook, Stop, hauls, inserted }
 
-// As many of the `due` strings as there's time for. Those that have soaked longest choose first.
+// As many of the `due` strings as there's time for. Those that have soaked longest choose first,
+// and among equals, the one that adds the least time.
 pub fn first_round(outlook: Outlook, due: [Job]) -> List<Stop> {
   claim outlook.trip_minutes(result) <= outlook.minutes and has_no_repeats(result)
   claim every stop in result { due.has(stop.job) and stop.move_to is none }
@@ -21,6 +22,10 @@ pub fn first_round(outlook: Outlook, due: [Job]) -> List<Stop> {
     every job in due { hauls(result, job) }
   }
 
+  // With time for them all there's nothing to choose. They may even fit together where none would
+  // fit alone, since a course to water that the land closes off goes straight, and is a short cut.
+  whole = whole_round(outlook, due)
+  if outlook.fits(whole) { return whole }
   longest_first = due.sorted_by(job => -job.soak)
   var round = List<Stop>()
   loop {
@@ -47,11 +52,7 @@ pub fn first_round(outlook: Outlook, due: [Job]) -> List<Stop> {
     }
   }
 
-  // Courses to water that the land closes off go straight, so a string there can be a short cut.
-  // Then the rest may fit all together, though none of them would fit alone.
-  if due.all(job => hauls(round, job)) { return round }
-  whole = whole_round(outlook, due)
-  if outlook.fits(whole) { whole } else { round }
+  round
 }
 
 pub fn has_no_repeats(stops: [Stop]) -> Bool {
@@ -101,6 +102,8 @@ pub proof fn stays_crowded_out(outlook: Outlook, stops: [Stop], more: [Stop], jo
   claim is_crowded_out(outlook, more, job)
 }
 
+// Of the strings with the longest soak that still fit, this adds the one that takes the least time,
+// or the first of them if that's equal.
 fn with_one_more(outlook: Outlook, round: [Stop], jobs: [Job]) -> List<Stop>? {
   proved require has_no_repeats(round)
   proved require every later in 0..jobs.size {
@@ -133,13 +136,33 @@ fn with_one_more(outlook: Outlook, round: [Stop], jobs: [Job]) -> List<Stop>? {
     every job in jobs { hauls(round, job) or not can_squeeze_in(outlook, round, job) }
   }
 
-  for job in jobs {
+  for at, job in jobs {
     if hauls(round, job) { continue }
     longer = with_job(outlook, round, job)
-    if outlook.fits(longer) { return longer }
+    if outlook.fits(longer) {
+      rivals = jobs[at + 1..].filter(other => other.soak == job.soak and not hauls(round, other))
+      return quickest_of(outlook, round, longer, rivals)
+    }
   }
 
   none
+}
+
+// The round with one of the `rivals` added, if that's quicker than `first`.
+fn quickest_of(outlook: Outlook, round: [Stop], first: [Stop], rivals: [Job]) -> List<Stop> {
+  claim result == first or any job in rivals { result == with_job(outlook, round, job) }
+  claim result == first or outlook.trip_minutes(result) < outlook.trip_minutes(first)
+  claim every job in rivals {
+    outlook.trip_minutes(result) <= outlook.trip_minutes(with_job(outlook, round, job))
+  }
+
+  var best = first.list()
+  for job in rivals {
+    other = with_job(outlook, round, job)
+    if outlook.minutes_for(other) < outlook.minutes_for(best) { best = other }
+  }
+
+  best
 }
 
 // The round with one more string, in the quickest order that can be found.

@@ -23,13 +23,26 @@ test "a string that's out of reach doesn't hold up the others" {
   expect ids(first_round(outlook, outlook.jobs)) == [1]
 }
 
-test "the round matches a model that tries every order" (sites: List<Site>, minutes: u8) {
-  outlook = outlook_of(sites.first_items(5), 4 * Int(minutes))
+// The time for these stops, in the quickest of all their orders.
+fn least_minutes(outlook: Outlook, stops: [Stop]) -> Int {
+  orders(stops).map(order => outlook.minutes_for(order)).min() else panic("there's always an order")
+}
+
+test "the round matches a model that tries every order" (
+  sites: List<Site>,
+  minutes: u8,
+  is_after_a_blow: Bool,
+) {
+  soaked = sites.first_items(5)
+    .map(site => Site { ..site, soak: if is_after_a_blow { site.soak % 2 } else { site.soak } })
+  outlook = outlook_of(soaked, 4 * Int(minutes))
   var expected = List<Stop>()
-  for job in outlook.jobs.sorted_by(job => -job.soak) {
-    if orders(expected + [Stop { job }]).any(order => outlook.fits(order)) {
-      expected.push(Stop { job })
-    }
+  loop {
+    waiting = outlook.jobs.filter(job => not ids(expected).has(job.id))
+    timed = waiting.map(job => (job, least_minutes(outlook, expected + [Stop { job }])))
+    fitting = timed.filter(((_, time)) => time <= outlook.minutes)
+    (next, _) = fitting.min_by(((job, time)) => (-job.soak, time, job.id)) else break
+    expected.push(Stop { job: next })
   }
 
   all_due = Outlook { ..outlook, longest_soak: 0 }
@@ -52,4 +65,16 @@ test "twelve due strings are all hauled on a day that has time for them" {
   by_hand = [6, 12, 11, 4, 3, 2, 9, 5, 7, 1, 10, 8].map(id => Stop { job: outlook.jobs[id - 1] })
   expect outlook.fits(by_hand)
   expect first_round(outlook, outlook.jobs).size == 12
+}
+
+test "among equal soaks, hauling counts toward the time, and a tie goes to the one entered first" {
+  hauling: u8 = each(49, 50, 51)
+  outlook = outlook_of(
+    [
+      Site { east: -20, south: 0, soak: 7, minutes: 30 },
+      Site { east: 10, south: 0, soak: 7, minutes: hauling },
+    ],
+    100,
+  )
+  expect ids(first_round(outlook, outlook.jobs)) == if hauling < 50 { [2] } else { [1] }
 }

@@ -128,3 +128,23 @@ test "a ground that was last hauled over 60 days before the trip is forecast as 
   tab.click("Grounds")
   expect tab.texts(css(".bars .fair")) == ["2.6", "0.0"]
 }
+
+test "a far string doesn't push three near ones past the limit, unless it has soaked longer" {
+  far_age = each(6, 7)
+  places = [("Far", 700, far_age), ("Near", 100, 6), ("Next", 200, 6), ("Third", 300, 6)]
+  strings = places.map(((name, x, age)) => {
+    string(x, name, Setting { day: today() - age, spot: at(x, 100), pots: 20 })
+  })
+
+  var book = book_of(strings)
+  book.boat.knots = 6
+  tab = open_with(book, "/")
+  tab.type("Hours on the water", "180")
+  (hauled, named) = (tab.texts(css(".to-haul strong")).sorted(), tab.texts(css(".missed strong")))
+  home = tab.texts(css(".totals dd"))[1]
+  if far_age == 6 {
+    expect hauled == ["Near", "Next", "Third"] and named == ["Far"] and home == "2 h 30 min"
+  } else {
+    expect hauled == ["Far"] and named == ["Near", "Next", "Third"] and home == "2 h 50 min"
+  }
+}
