@@ -7,6 +7,7 @@ import ./geometry { Spot }
 import ./planner
 import ./route { Job, Outlook, Stop, harbor, hauls, last_place }
 import ./search { Offer }
+import ./sketch { Sketch }
 import ./survey { Berth, Forecast, Survey, is_worth_a_move }
 
 part lemmas/advice
@@ -25,10 +26,14 @@ pub data Visit { string: Forecast, is_due: Bool, shift: Shift?, arrives: Int }
 pub type Reason = still_filling | nothing_expected | no_time
 pub data Left { string: Forecast, reason: Reason }
 
+// A string that's to be hauled, with no way found by water to it, to its new spot, or to either.
+pub data CutOff { key id: Int, name: Text, at_string: Bool, at_berth: Bool }
+
 pub data Advice {
   visits: List<Visit>,
   missed: List<Forecast>,
   left: List<Left>,
+  cut_off: List<CutOff>,
   minutes: Int,
   minutes_for_due: Int,
   track: List<Spot>,
@@ -122,6 +127,7 @@ pub fn advise(book: Book, survey: Survey, minutes: Size) -> Advice {
     visits: told,
     missed: plan.missed.map(job => survey.strings[job.id]),
     left: resting.map(job => left(survey.strings[job.id])),
+    cut_off: cut_off(plan.stops, survey, book.sketch),
     minutes: outlook.minutes_for(plan.stops),
     minutes_for_due: due.minutes_for_all(outlook, outlook.jobs.filter(job => outlook.is_due(job))),
     track,
@@ -257,6 +263,18 @@ fn left(string: Forecast) -> Left {
 
   if string.fill < ready_fill { return Left { string, reason: :still_filling } }
   Left { string, reason: if string.crabs == 0 { :nothing_expected } else { :no_time } }
+}
+
+fn cut_off(stops: [Stop], survey: Survey, sketch: Sketch) -> List<CutOff> {
+  stops.filter_map(stop => {
+    (string, place) = (survey.strings[stop.job.id], stop.job.place)
+
+    // Land may have been drawn over a string since it was set.
+    at_string = survey.courses[harbor][place].is_over_land or sketch.is_land(string.spot)
+    at_berth = stop.move_to is some(berth) and survey.courses[harbor][berth].is_over_land
+    if not (at_string or at_berth) { return none }
+    CutOff { id: string.id, name: string.name, at_string, at_berth }
+  })
 }
 
 fn track_of(stops: [Stop], survey: Survey) -> List<Spot> {

@@ -57,6 +57,18 @@ fn Waters.gap(self, from: Spot, to: Spot) -> F64 {
   if @land.any(shore => shore.blocks(from, to)) { F64.infinity() } else { from.distance_to(to) }
 }
 
+// A line along the sheet's bottom or left border doesn't count as crossing the land that runs off
+// there, but it's no way past.
+fn Waters.is_behind_land(self, from: Spot, to: Spot) -> Bool {
+  is_on_bottom = from.y == geometry.sheet_height and to.y == from.y
+  is_on_left = from.x == 0 and to.x == 0
+  if is_on_bottom {
+    not @gap(Spot { ..from, y: from.y - 1 }, Spot { ..to, y: to.y - 1 }).is_finite()
+  } else {
+    is_on_left and not @gap(Spot { ..from, x: 1 }, Spot { ..to, x: 1 }).is_finite()
+  }
+}
+
 // A harbor is often drawn a little way inland. Its boats start from the nearest water.
 fn Waters.afloat(self, spot: Spot) -> Spot {
   if not @is_land(spot) { return spot }
@@ -102,13 +114,12 @@ fn Waters.reach(self, spot: Spot) -> Reach {
   Reach { spot, start, in_sight, distances, previous }
 }
 
-// The marks to pass on the way. If the land leaves no way through, the sketch must be missing a
-// channel, and the course goes straight.
-fn Waters.turns(self, from: Reach, to: Reach) -> List<Spot> {
+// The marks to pass on the way, or none if the land leaves no way through.
+fn Waters.turns(self, from: Reach, to: Reach) -> List<Spot>? {
   if @gap(from.start, to.start).is_finite() { return [] }
   totals = List.filled_by(@marks.size, mark => from.distances[mark] + to.in_sight[mark])
-  var mark = totals.find_min_by(total => total) else return []
-  if not totals[mark].is_finite() { return [] }
+  var mark = totals.find_min_by(total => total) else return none
+  if not totals[mark].is_finite() { return none }
   var passed: List<Spot> = [@marks[mark]]
   while from.previous[mark] is some(before) {
     passed.push(@marks[before])
@@ -118,18 +129,21 @@ fn Waters.turns(self, from: Reach, to: Reach) -> List<Spot> {
   passed.reversed()
 }
 
-pub data Course { spots: List<Spot>, length: F64 }
+// Where no way by water is found, the sketch may be missing a channel, so the course goes straight.
+pub data Course { spots: List<Spot>, length: F64, is_over_land: Bool = false }
 
 fn Waters.course(self, from: Reach, to: Reach) -> Course {
   claim result.spots.first() == from.spot and result.spots.last() == to.spot
 
   var spots: List<Spot> = [from.spot]
   if from.spot == to.spot { return Course { spots, length: 0.0 } }
-  for spot in [from.start] + @turns(from, to) + [to.start, to.spot] {
+  turns = @turns(from, to)
+  for spot in [from.start] + (turns else []) + [to.start, to.spot] {
     if spots.last() != spot { spots.push(spot) }
   }
 
-  Course { spots, length: geometry.length_of(spots) }
+  is_over_land = turns is none or (turns == some([]) and @is_behind_land(from.start, to.start))
+  Course { spots, length: geometry.length_of(spots), is_over_land }
 }
 
 pub spec fn are_courses_between(courses: [List<Course>], places: [Spot]) -> Bool {

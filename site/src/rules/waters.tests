@@ -28,6 +28,22 @@ test "with no way through, the course goes straight" {
   expect course([box(200, 0, 300, 760)], at(100, 50), at(400, 50)).length == 300.0
 }
 
+test "a course is over land just if a strip from top to bottom lies between its ends" (
+  from: Spot,
+  to: Spot,
+) {
+  if [from, to].any(spot => 380 <= spot.x <= 420) { return }
+  expect course([box(380, 0, 420, 760)], from, to).is_over_land == ((from.x < 400) != (to.x < 400))
+  expect not course([box(380, 0, 420, 400)], from, to).is_over_land
+}
+
+test "a course along any border of the sheet doesn't slip past such a strip" {
+  y = each(0, 760)
+  expect course([box(380, 0, 420, 760)], at(100, y), at(700, y)).is_over_land
+  x = each(0, 1000)
+  expect course([box(0, 380, 1000, 420)], at(x, 100), at(x, 700)).is_over_land
+}
+
 test "no course runs over an island" (from: Spot, to: Spot) {
   land = [Outline.around(at(300, 300), 150.0, 200.0), Outline.around(at(700, 450), 120.0, 180.0)]
   spots = course(land, from, to).spots

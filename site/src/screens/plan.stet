@@ -5,7 +5,7 @@ import storage
 import extra/zoomable { Zoomable }
 import ../app { Layout }
 import ../chart/chart { Buoy, Chart, Shift, Tone }
-import ../rules/advice { Advice, Left, Visit }
+import ../rules/advice { Advice, CutOff, Left, Visit }
 import ../rules/survey { Forecast }
 import ../store
 import ../words
@@ -57,6 +57,7 @@ view PlanScreen(edit today: Bool = false) at "/" in Layout {
       } else {
         <Hours plan={@plan}/>
         if not @plan.missed.is_empty() { <Missed plan={@plan}/> }
+        if not @plan.cut_off.is_empty() { <OverLand strings={@plan.cut_off}/> }
         <ToHaul plan={@plan}/>
         if not @plan.left.is_empty() { <ToLeave left={@plan.left}/> }
       }
@@ -158,6 +159,23 @@ view Missed(plan: Advice) {
     } else {
       <p>"Hauling every due string would take {words.duration(plan.minutes_for_due)}."</p>
     }
+  </div>
+}
+
+view OverLand(strings: [CutOff]) {
+  <div class="over-land" role="status">
+    <h2><Icon name={icons.triangle_alert}/>"No way found by water from the harbor"</h2>
+    <ul>
+      for string in strings {
+        <li>
+          "To " <strong>{string.name}</strong>
+          if not string.at_string { "'s new spot" } else if string.at_berth { ", or its new spot" }
+        </li>
+      }
+    </ul>
+    <p>
+      "The course is drawn straight over the land, so the hours may be too few. The sketch may be missing a channel."
+    </p>
   </div>
 }
 

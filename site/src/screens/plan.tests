@@ -148,3 +148,36 @@ test "a far string doesn't push three near ones past the limit, unless it has so
     expect hauled == ["Far"] and named == ["Near", "Next", "Third"] and home == "2 h 50 min"
   }
 }
+
+test "the plan names the strings to be hauled that it finds no way to, and keeps its route" {
+  var book = small_book(today())
+  book.add_land(box(380, 0, 420, 760))
+  tab = open_with(book, "/")
+  expect tab.texts(css(".to-haul strong")) == ["White", "Green", "Red"]
+  expect tab.texts(css(".totals dd"))[1] == "3 h 48 min"
+  expect tab.texts(css(".over-land li")) == ["To White", "To Green"]
+  expect tab.texts(css(".over-land p")) == [
+    "The course is drawn straight over the land, so the hours may be too few. The sketch may be missing a channel.",
+  ]
+  tab.type("Hours on the water", "60")
+  expect tab.texts(css(".to-haul strong")) == ["Red"] and tab.count(css(".over-land")) == 0
+}
+
+test "a string is also named for its new spot, or if land has been drawn over it" {
+  (land, named) = each(
+    (box(380, 0, 420, 760), "To Green's new spot; To Red"),
+    (box(580, 0, 620, 760), "To Green, or its new spot; To Red"),
+    (box(670, 70, 730, 130), "To White"),
+  )
+  var book = small_book(today())
+  book.move_harbor(at(900, 100))
+  book.add_land(land)
+  expect open_with(book, "/").texts(css(".over-land li")).sorted().join("; ") == named
+}
+
+test "land with a way round it gives no warning, and nor does a harbor that's a little inland" {
+  var book = small_book(today())
+  book.add_land(each(box(380, 0, 420, 400), box(0, 0, 30, 760)))
+  tab = open_with(book, "/")
+  expect tab.count(css(".to-haul strong")) == 3 and tab.count(css(".over-land")) == 0
+}
