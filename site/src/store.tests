@@ -1,6 +1,6 @@
 import json
 import test_tabs { BrowserTab }
-import ./helpers { open_small }
+import ./helpers { choose_copy, open_small, saved_book }
 
 with test_tabs
 
@@ -17,4 +17,25 @@ test "a trip that there's no room to save isn't called logged, and a copy keeps 
   expect not tab.screen().contains("Logged")
   expect tab.is_visible("The trip isn't saved on this device. Save a copy will keep it.")
   expect copied_book(tab).strings[2].history.hauls().map(haul => haul.crabs) == [40, 60]
+}
+
+test "a change is called done just if it's saved, and otherwise the page says that it isn't" {
+  (done, is_full) = (each("Logged", "Removed", "Opened"), each(false, true))
+  tab = open_small("/book/2027-03-01")
+  was = saved_book(tab)
+  tab.type("Crabs in Blue", "60")
+  tab.set_storage_full(is_full)
+  match done {
+    "Logged" => tab.click("Save the trip")
+    "Removed" => tab.click("Remove this trip")
+    else => {
+      choose_copy(tab, Book.blank())
+      tab.click("Open the copy")
+    }
+  }
+
+  (said, shown) = (tab.screen(), copied_book(tab))
+  expect shown != was and saved_book(tab) == if is_full { was } else { shown }
+  expect said.contains(done) == not is_full
+  expect said.contains("isn't saved on this device. Save a copy will keep it.") == is_full
 }
