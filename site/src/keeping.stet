@@ -33,7 +33,7 @@ action open_copy(file: File) {
 
   if not await may_replace("Open this copy?", "Open the copy") { return }
   store.replace_book(opened)
-  toasts.show("Opened a book with {words.strings(opened.strings.size)}.", kind: :success)
+  store.report("This book", "Opened a book with {words.strings(opened.strings.size)}.")
 }
 
 fn download(text: Str) {
@@ -41,6 +41,11 @@ fn download(text: Str) {
 }
 
 pub view Notices() {
+  if store.unsaved is some(subject) {
+    <p class="alert danger" role="alert">
+      "{subject} isn't saved on this device. Save a copy will keep it."
+    </p>
+  }
   if store.is_unreadable {
     <div class="notice" role="alert">
       <p>"The book that's saved in this browser can't be read, so this is the example."</p>

@@ -4,6 +4,7 @@ import locale
 import storage
 import time
 import extra/undo
+import widgets/toasts
 import ./rules/book { Book, Refusal }
 import ./rules/draft { Draft }
 import ./rules/example
@@ -31,10 +32,18 @@ const book_key = "haul-book"
 
 var first_book = example.example_book(local_day())
 
-live slot = storage.slot(book_key, @first_book, on.outside_change: @steps.clear())
+live slot = storage.slot(book_key, @first_book, on.outside_change: forget_own_changes())
 
 // Undo forgets its steps when another tab saves, since going back would erase that tab's work.
 var steps = undo.History<Book>.new(max_steps: 50)
+
+// The last change that was reported as not saved, for as long as it's in this tab's book alone.
+pub var unsaved: Text? = none
+
+fn forget_own_changes() {
+  @steps.clear()
+  @unsaved = none
+}
 
 pub live can_undo = @steps.can_undo()
 pub live can_redo = @steps.can_redo()
@@ -69,7 +78,13 @@ pub fn change(make_change: pure fn(edit Book) fails Refusal) -> Text? {
   }
 
   if before != @slot.value { @steps.record(before) }
+  if not @slot.has_failed { @unsaved = none }
   none
+}
+
+// Says that the change that's just been made is `done`, or else that its `subject` isn't saved.
+pub fn report(subject: Str, done: Str, kind: toasts.Kind = :success) {
+  if @slot.has_failed { @unsaved = subject } else { toasts.show(done, kind: kind) }
 }
 
 // What was typed for the old book's strings would mean nothing in the new one.
@@ -95,6 +110,7 @@ fn restore(other: Book) {
   }
 
   @slot.set(other)
+  @unsaved = none
 }
 
 // A trip that's half typed is kept too, so that it outlasts a look at another screen, or a reload.

@@ -39,3 +39,21 @@ test "a change is called done just if it's saved, and otherwise the page says th
   expect said.contains(done) == not is_full
   expect said.contains("isn't saved on this device. Save a copy will keep it.") == is_full
 }
+
+test "an unsaved trip stays so until there's room, and is then saved with the next change" {
+  tab = open_small("/log")
+  notice = "The trip isn't saved on this device. Save a copy will keep it."
+  tab.type("Crabs in Green", "60")
+  tab.set_storage_full(true)
+  tab.click("Save the trip")
+  tab.click("Log a trip")
+  tab.click("Correct that trip")
+  tab.click("Save the trip")
+  expect tab.is_visible(notice) and not tab.screen().contains("Logged")
+  tab.set_storage_full(false)
+  tab.click("Log a trip")
+  tab.type("Crabs in Red", "7")
+  tab.click("Save the trip")
+  expect tab.is_visible("Logged 7 crabs from 1 string.") and not tab.is_visible(notice)
+  expect saved_book(tab).catches().size == 6
+}

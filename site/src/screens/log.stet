@@ -2,7 +2,6 @@
 import locale
 import router
 import time
-import widgets/toasts
 import ../app { Layout }
 import ../rules/aftermath
 import ../rules/book { Book }
@@ -49,7 +48,7 @@ view CorrectionScreen(date: time.Date) at "/book/{date}" in Layout {
     day = date.day_number()
     @problem = store.change(book => book.remove_trip(day))
     if @problem is none {
-      toasts.show("Removed the trip of {words.short_date(day)}.")
+      store.report("The trip's removal", "Removed the trip of {words.short_date(day)}.", kind: :info)
       router.push("/book")
     }
   }
@@ -130,7 +129,7 @@ view TripForm(draft: Draft, children: view(), on.change: Draft, on.saved) {
     @has_tried = true
     @problem = store.change(book => trip.write_into(edit book, today))
     if @problem is none {
-      toasts.show("Logged {summary}.", kind: :success)
+      store.report("The trip", "Logged {summary}.")
       on.saved()
     }
   }
