@@ -40,6 +40,7 @@ fn untangled(outlook: Outlook, stops: [Stop]) -> List<Stop> {
     for from in 0..stops.size {
       for to in from + 2..=stops.size {
         if outlook.is_due(route[from].job) != outlook.is_due(route[to - 1].job) { break }
+        if not can_shorten(outlook, route, from, to) { continue }
         for other in rearranged(route, from, to) {
           minutes = outlook.minutes_for(other)
           if minutes < least { (route, least) = (copy other, minutes) }
@@ -50,6 +51,30 @@ fn untangled(outlook: Outlook, stops: [Stop]) -> List<Stop> {
     if least == before { return route }
   }
 }
+
+// Whether any of the `rearranged` routes is quicker. Few are, and this tells without making them.
+fn can_shorten(outlook: Outlook, route: [Stop], from: Size, to: Size) -> Bool {
+  start: Size = if from == 0 { harbor } else { route[from - 1].ends_at() }
+  end: Size = route.get(to)?.job.place else harbor
+  (first, last) = (route[from], route[to - 1])
+  (second, next_to_last) = (route[from + 1], route[to - 2])
+  var turned = in_and_out(outlook, start, last, first, end)
+  for i in from + 1..to {
+    turned += hop(outlook, route[i], route[i - 1]) - hop(outlook, route[i - 1], route[i])
+  }
+
+  first_to_back = in_and_out(outlook, start, second, first, end) - hop(outlook, first, second)
+  last_to_front =
+    in_and_out(outlook, start, last, next_to_last, end) - hop(outlook, next_to_last, last)
+  rotated = min(first_to_back, last_to_front) + hop(outlook, last, first)
+  min(turned, rotated) < in_and_out(outlook, start, first, last, end)
+}
+
+fn in_and_out(outlook: Outlook, start: Size, first: Stop, last: Stop, end: Size) -> Int {
+  outlook.leg(start, first.job.place) + outlook.leg(last.ends_at(), end)
+}
+
+fn hop(outlook: Outlook, from: Stop, to: Stop) -> Int { outlook.leg(from.ends_at(), to.job.place) }
 
 fn rearranged(route: [Stop], from: Size, to: Size) -> List<List<Stop>> {
   stretch = route[from..to]

@@ -58,3 +58,18 @@ test "a long route keeps its stops, with the due ones first, and gets no slower"
   expect found.is_sorted_by(stop => not outlook.is_due(stop.job))
   expect outlook.minutes_for(found) <= outlook.minutes_for(stops)
 }
+
+test "a stretch is passed over just if no way of rearranging it is quicker" (sites: List<Site>) {
+  outlook = outlook_of(sites.first_items(6), 0, berths: [(40, -25)])
+  stops = outlook.jobs.map(job => Stop {
+    job,
+    move_to: if job.id == 2 { outlook.jobs.size + 1 } else { none },
+  })
+
+  for from in 0..stops.size {
+    for to in from + 2..=stops.size {
+      expect can_shorten(outlook, stops, from, to) == rearranged(stops, from, to)
+        .any(it => outlook.minutes_for(it) < outlook.minutes_for(stops))
+    }
+  }
+}
