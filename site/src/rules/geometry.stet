@@ -75,21 +75,20 @@ pub fn Outline.signed_area(self) -> Int {
   doubled / 2
 }
 
-// Where an edge passes the middle of a row of the sheet. `winding` is 1 going down, and -1 going
-// up.
-data Crossing { x: F64, winding: Int }
+// Where an edge passes the middle of a row of the sheet.
+data Crossing { x: F64, goes_down: Bool }
 
 // How much of the sheet a loop covers, counting each part once however often it's circled. It's
 // added up a row at a time, which is exact except in a row where two edges cross.
 pub fn Outline.area(self) -> Int {
-  (low, high) = @bounds()
-  var rows = List<List<Crossing>>.filled(high.y - low.y, [])
+  var rows = List<List<Crossing>>.filled(sheet_height, [])
   for i, a in @corners {
     b = @corner_after(i)
-    (top, bottom, winding) = if a.y < b.y { (a, b, 1) } else { (b, a, -1) }
+    goes_down = a.y < b.y
+    (top, bottom) = if goes_down { (a, b) } else { (b, a) }
     for y in top.y..bottom.y {
       share = (F64(y - top.y) + 0.5) / F64(bottom.y - top.y)
-      rows[y - low.y].push(Crossing { x: F64(top.x) + share * F64(bottom.x - top.x), winding })
+      rows[y].push(Crossing { x: F64(top.x) + share * F64(bottom.x - top.x), goes_down })
     }
   }
 
@@ -101,7 +100,7 @@ fn covered_width(row: [Crossing]) -> F64 {
   var width = 0.0, winding = 0, last_x = 0.0
   for crossing in row.sorted_by(it => it.x) {
     if winding != 0 { width += crossing.x - last_x }
-    winding += crossing.winding
+    if crossing.goes_down { winding += 1 } else { winding -= 1 }
     last_x = crossing.x
   }
 

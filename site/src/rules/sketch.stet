@@ -85,10 +85,11 @@ pub fn Sketch.miles(self, length: F64) -> F64 {
 pub fn Sketch.free_spot(self, ground: Ground, taken: [Spot]) -> Spot? {
   claim if result is some(spot) { @ground_at(spot) == ground.id and not @is_land(spot) }
 
-  areas = @areas()
-  spots = ground.outline.spots_inside()
-    .filter(spot => @measured_ground_at(spot, areas) == ground.id and not @is_land(spot))
-  spots.max_by(spot => elbow_room(spot, ground.outline, taken))
+  ground.outline.spots_inside()
+    .map(spot => (spot, elbow_room(spot, ground.outline, taken)))
+    .sorted_by(((_, room)) => -room)
+    .map(((spot, _)) => spot)
+    .first_where(spot => @ground_at(spot) == ground.id and not @is_land(spot))
 }
 
 // The edge counts for less than another string does, which spreads the strings over the ground.

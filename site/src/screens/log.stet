@@ -48,7 +48,11 @@ view CorrectionScreen(date: time.Date) at "/book/{date}" in Layout {
     day = date.day_number()
     @problem = store.change(book => book.remove_trip(day))
     if @problem is none {
-      store.report("The trip's removal", "Removed the trip of {words.short_date(day)}.", kind: :info)
+      store.report(
+        "The trip's removal",
+        "Removed the trip of {words.short_date(day)}.",
+        kind: :info,
+      )
       router.push("/book")
     }
   }
