@@ -99,6 +99,7 @@ pub fn refusal(reason: Refusal) -> Text {
     :on_land => "That spot is on land."
     :in_future => "That day hasn't come yet."
     :no_hauls => "Give the catch of at least one string."
+    :never_sails => "Leave at least one day of the week to sail on."
     :unfinished(string) => "Look at {string}'s line before you save."
     :impossible(string, why) => impossible(string, why)
   }

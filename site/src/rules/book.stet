@@ -1,8 +1,10 @@
-// Everything that the family writes down: their boat, their sketch, and their strings' hauls.
+// Everything that the family writes down: their boat, their days in port, their sketch, and their
+// strings' hauls.
 import json { Json }
 import unicode
 import ./geometry { Outline, Spot }
 import ./history { Day, Haul, History, Impossible, Setting, Soak, corrected, could_happen, left_by }
+import ./in_port { InPort, Weekday }
 import ./sketch { Ground, Miles, Room, Sketch }
 
 pub type Knots = Int where 1 <= it <= 40, "Give a speed from 1 to 40 knots."
@@ -20,6 +22,7 @@ pub data PotString is Json { key id: Int, name: Text, history: History }
 pub type Book {
   pub is_example: Bool = false,
   pub boat: Boat,
+  pub readonly in_port: InPort,
   pub readonly sketch: Sketch,
   pub readonly strings: List<PotString>,
   next_id: Int,
@@ -31,7 +34,7 @@ pub type Book {
   claim every ground in @sketch.grounds { ground.id < @next_id }
 
 pub fn Book.blank() -> Book {
-  Book { boat: Boat {}, sketch: Sketch {}, strings: [], next_id: 1 }
+  Book { boat: Boat {}, in_port: InPort(), sketch: Sketch {}, strings: [], next_id: 1 }
 }
 
 pub type Refusal =
@@ -42,6 +45,7 @@ pub type Refusal =
   | on_land
   | in_future
   | no_hauls
+  | never_sails
   | unfinished(string: Text)
   | impossible(string: Text, why: Impossible)
 
@@ -150,6 +154,19 @@ pub fn Book.erase_at(edit self, spot: Spot) { @sketch.erase_at(spot) }
 pub fn Book.move_harbor(edit self, spot: Spot) { @sketch.harbor = spot }
 
 pub fn Book.set_scale(edit self, miles_across: Miles) { @sketch.miles_across = miles_across }
+
+pub fn Book.mark_day(edit self, day: Day, stays_in: Bool) {
+  claim identical(self, Book { ..old self, in_port: @in_port }) and @in_port.has(day) == stays_in
+
+  @in_port.mark(day, stays_in)
+}
+
+pub fn Book.choose_weekday(edit self, weekday: Weekday, stays_in: Bool) {
+  claim identical(self, Book { ..old self, in_port: @in_port })
+  claim if fails { identical(self, old self) } else { @in_port.weekdays.has(weekday) == stays_in }
+
+  if not @in_port.choose(weekday, stays_in) { fail Refusal.never_sails }
+}
 
 fn Book.check_setting(self, setting: Setting, today: Day) {
   if setting.day > today { fail Refusal.in_future }
@@ -311,9 +328,11 @@ pub fn Book.remove_trip(edit self, day: Day) {
 }
 
 // A book as it's written down. It may have been changed by hand, so its ids can be anything.
+// `in_port` is left out until a day has been chosen.
 pub data SavedBook is Json {
   is_example: Bool = false,
   boat: Boat,
+  in_port: InPort? = none,
   sketch: Sketch,
   strings: List<PotString>,
   next_id: Int,
@@ -329,6 +348,7 @@ pub fn Book.opened(saved: SavedBook) -> Book {
 
   // Nothing but the ids is ever changed.
   claim result.boat == saved.boat and result.is_example == saved.is_example
+  claim result.in_port == (saved.in_port else InPort())
   claim result.sketch == Sketch { ..saved.sketch, grounds: result.sketch.grounds }
   claim result.strings.size == saved.strings.size and result.sketch.grounds.size == grounds.size
   claim every i, string in result.strings {
@@ -339,17 +359,19 @@ pub fn Book.opened(saved: SavedBook) -> Book {
     ground == Ground { ..grounds[i], id: ground.id }
   }
 
-  SavedBook { is_example, boat, sketch, strings, next_id } = saved
+  SavedBook { is_example, boat, sketch, strings, next_id, .. } = saved
+  in_port = saved.in_port else InPort()
   if next_id <= highest_id
       and are_sound(strings.map(it => it.id), next_id)
       and are_sound(sketch.grounds.map(it => it.id), next_id) {
-    return Book { is_example, boat, sketch, strings, next_id }
+    return Book { is_example, boat, in_port, sketch, strings, next_id }
   }
 
   numbered = List.filled_by(sketch.grounds.size, i => Ground { ..sketch.grounds[i], id: i + 1 })
   Book {
     is_example,
     boat,
+    in_port,
     sketch: Sketch { ..sketch, grounds: numbered },
     strings: List.filled_by(strings.size, i => PotString { ..strings[i], id: i + 1 }),
     next_id: max(sketch.grounds.size, strings.size) + 1,
@@ -373,6 +395,7 @@ pub Book is StandIn {
     SavedBook {
       is_example: @is_example,
       boat: @boat,
+      in_port: if @in_port == InPort() { none } else { @in_port },
       sketch: @sketch,
       strings: @strings,
       next_id: @next_id,

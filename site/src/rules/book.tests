@@ -168,3 +168,23 @@ test "a large figure of eight doesn't take the catches of a patch inside one lob
   book.add_ground("Box", 3, box(60, 70, 140, 150))
   expect credits(book) == ["100 Box", "100 Eight", "40 Eight", "20 Eight"]
 }
+
+test "days in port are saved with the book, and an older book has none" {
+  var book = json.try_decode<Book>(first_release.trim()) else panic("it's a book")
+  expect book.in_port == InPort()
+  book.choose_weekday(3, true)
+  book.mark_day(6, false)
+  book.mark_day(7, true)
+  saved = json.encode(book)
+  expect saved.contains(`"in_port":{"weekdays":[3],"dates":[[6,false],[7,true]]}`)
+  expect json.try_decode<Book>(saved) == book
+  expect json.try_decode<Book>(saved.replace(`"next_id":100`, `"next_id":0`))?.in_port
+    == book.in_port
+}
+
+test "a book never stays in on all seven weekdays, even if its copy is changed by hand" {
+  var book = small_book(100)
+  for weekday in 1..=6 { book.choose_weekday(weekday, true) }
+  expect book.choose_weekday(7, true) fails :never_sails
+  expect json.try_decode<Book>(json.encode(book).replace("5,6]", "5,6,7]")) is none
+}
