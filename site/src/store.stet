@@ -51,6 +51,7 @@ pub live can_redo = @steps.can_redo()
 pub live book = @slot.value
 pub live is_unreadable = @slot.is_unreadable
 pub live is_untouched = @book == @first_book
+pub live fleet = @book.fleet()
 pub live sketch = @book.sketch
 pub live catches = @book.catches()
 pub live lessons = learning.learn(@catches)

@@ -1,5 +1,5 @@
 // Puts a survey to the planner, and turns its answer into what the page shows.
-import ./book { Book }
+import ./book { Book, Fleet }
 import ./learning { Lessons }
 import ./waters { Waters }
 import ./due
@@ -61,11 +61,11 @@ spec fn shift_apart(visits: [Visit]) -> Bool {
   }
 }
 
-pub fn advise(book: Book, survey: Survey, minutes: Size) -> Advice {
-  spec limit = book.boat.longest_soak
+pub fn advise(fleet: Fleet, survey: Survey, minutes: Size) -> Advice {
+  spec limit = fleet.boat.longest_soak
 
   // It tells the planner's route and no other, so all that's proved of that route holds here.
-  spec asked = outlook_for(book, survey, minutes)
+  spec asked = outlook_for(fleet, survey, minutes)
   spec stops = planner.plan(asked, offers(asked, survey)).stops
   claim result.visits.size == stops.size
     and every i, visit in result.visits { visit.tells(stops[i], survey, limit) }
@@ -112,7 +112,7 @@ pub fn advise(book: Book, survey: Survey, minutes: Size) -> Advice {
 
   claim shift_apart(result.visits)
 
-  outlook = outlook_for(book, survey, minutes)
+  outlook = outlook_for(fleet, survey, minutes)
   plan = planner.plan(outlook, offers(outlook, survey))
   resting = outlook.jobs.filter(job => not outlook.is_due(job) and not hauls(plan.stops, job))
   track = track_of(plan.stops, survey)
@@ -127,17 +127,17 @@ pub fn advise(book: Book, survey: Survey, minutes: Size) -> Advice {
     visits: told,
     missed: plan.missed.map(job => survey.strings[job.id]),
     left: resting.map(job => left(survey.strings[job.id])),
-    cut_off: cut_off(plan.stops, survey, book.sketch),
+    cut_off: cut_off(plan.stops, survey, fleet.sketch),
     minutes: outlook.minutes_for(plan.stops),
     minutes_for_due: due.minutes_for_all(outlook, outlook.jobs.filter(job => outlook.is_due(job))),
     track,
-    miles: book.sketch.miles(geometry.length_of(track)),
+    miles: fleet.sketch.miles(geometry.length_of(track)),
   }
 }
 
 // A job's id is its string's position in the survey. Times are rounded up, so as never to flatter.
-fn outlook_for(book: Book, survey: Survey, minutes: Size) -> Outlook {
-  claim result.minutes == minutes and result.longest_soak == book.boat.longest_soak
+fn outlook_for(fleet: Fleet, survey: Survey, minutes: Size) -> Outlook {
+  claim result.minutes == minutes and result.longest_soak == fleet.boat.longest_soak
 
   // Each string is one job, at its own place, with its own soak and just enough time for its pots.
   claim result.jobs.size == survey.strings.size
@@ -146,14 +146,14 @@ fn outlook_for(book: Book, survey: Survey, minutes: Size) -> Outlook {
   }
 
   claim every i, job in result.jobs {
-    (job.minutes - 1) * book.boat.pots_an_hour
+    (job.minutes - 1) * fleet.boat.pots_an_hour
       < 60 * survey.strings[i].pots
-      <= job.minutes * book.boat.pots_an_hour
+      <= job.minutes * fleet.boat.pots_an_hour
   }
 
   claim result.legs.size == survey.courses.size and every from, row in survey.courses {
     result.legs[from].size == row.size and every to, course in row {
-      result.legs[from][to] == minutes_to_steam(course.length, book)
+      result.legs[from][to] == minutes_to_steam(course.length, fleet)
     }
   }
 
@@ -163,16 +163,16 @@ fn outlook_for(book: Book, survey: Survey, minutes: Size) -> Outlook {
       id: i,
       place: i + 1,
       soak: string.soak,
-      minutes: (60 * string.pots).ceil_div(book.boat.pots_an_hour),
+      minutes: (60 * string.pots).ceil_div(fleet.boat.pots_an_hour),
     }
   })
 
-  legs = survey.courses.map(row => row.map(course => minutes_to_steam(course.length, book)))
-  Outlook { jobs, legs, longest_soak: book.boat.longest_soak, minutes }
+  legs = survey.courses.map(row => row.map(course => minutes_to_steam(course.length, fleet)))
+  Outlook { jobs, legs, longest_soak: fleet.boat.longest_soak, minutes }
 }
 
-fn minutes_to_steam(length: F64, book: Book) -> Int {
-  (60.0 * book.sketch.miles(length) / F64(book.boat.knots)).ceil().to_int_clamped()
+fn minutes_to_steam(length: F64, fleet: Fleet) -> Int {
+  (60.0 * fleet.sketch.miles(length) / F64(fleet.boat.knots)).ceil().to_int_clamped()
 }
 
 // The stop moves its string, if at all, by one of the survey's moves for it.

@@ -4,7 +4,7 @@ import ./history { Haul, Setting }
 
 fn advice_for(book: Book, minutes: Size, day: Int = 101) -> Advice {
   lessons = learning.learn(book.catches())
-  advise(book, survey.survey(book, lessons, Waters(book.sketch.land), day), minutes)
+  advise(book.fleet(), survey.survey(book.fleet(), lessons, Waters(book.sketch.land), day), minutes)
 }
 
 fn names(advice: Advice) -> List<Text> { advice.visits.map(visit => visit.string.name) }
@@ -177,7 +177,7 @@ test "a string's forecast goes by the curve that was learned" {
   book = small_book(100)
   var lessons = learning.learn(book.catches())
   lessons.fit.curve.half_days = 4.0
-  red = survey.forecasts(book, lessons, 101)[0]
+  red = survey.forecasts(book.fleet(), lessons, 101)[0]
   expect red.fill == 0.5 and red.crabs == 100
 }
 
@@ -193,8 +193,8 @@ test "with one berth, the string that gains more is moved" {
 
 test "a move is worth its string's catch and its gain" {
   book = small_book(100)
-  found = survey.survey(book, learning.learn(book.catches()), Waters([]), 101)
-  expect offers(outlook_for(book, found, 600), found).map(it => (it.stop.job.id, it.worth))
+  found = survey.survey(book.fleet(), learning.learn(book.catches()), Waters([]), 101)
+  expect offers(outlook_for(book.fleet(), found, 600), found).map(it => (it.stop.job.id, it.worth))
     == [(0, 150), (2, 70), (2, 70 + 78), (3, 38), (3, 38 + 39)]
 }
 

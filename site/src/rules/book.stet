@@ -71,6 +71,20 @@ pub fn Book.in_water(self) -> List<Lying> {
   @strings.filter_map(it => Lying { id: it.id, name: it.name, setting: try it.history.now() })
 }
 
+// All that a plan needs of a book, which is none of its hauls.
+pub type Fleet {
+  pub readonly boat: Boat,
+  pub readonly in_port: InPort,
+  pub readonly sketch: Sketch,
+  pub readonly strings: List<Lying>,
+}
+  claim @strings.all_distinct(string => string.id)
+  claim @sketch.grounds.all_distinct(ground => ground.id)
+
+pub fn Book.fleet(self) -> Fleet {
+  Fleet { boat: @boat, in_port: @in_port, sketch: @sketch, strings: @in_water() }
+}
+
 // A haul, with the ground that its crabs count for. That's none for open water.
 pub data Catch { string_id: Int, string: Text, soak: Soak, ground: Int? }
 

@@ -1,5 +1,5 @@
 // What should be in each string on the day of a trip, and where there's better ground to move to.
-import ./book { Book, Lying }
+import ./book { Fleet, Lying }
 import ./geometry { Spot }
 import ./learning { Lessons, days_to_trust, fair_soak }
 import ./sketch { Ground }
@@ -65,9 +65,9 @@ pub spec fn is_worth_a_move(lessons: Lessons, from: Int?, to: Int, day: Int) -> 
 }
 
 // A berth is in the water of its ground, and no string lies there.
-pub spec fn Berth.is_free(self, book: Book, strings: [Forecast]) -> Bool {
-  book.sketch.ground_at(@spot) == @ground
-    and not book.sketch.is_land(@spot)
+pub spec fn Berth.is_free(self, fleet: Fleet, strings: [Forecast]) -> Bool {
+  fleet.sketch.ground_at(@spot) == @ground
+    and not fleet.sketch.is_land(@spot)
     and strings.all(string => string.spot != @spot)
 }
 
@@ -77,12 +77,12 @@ pub spec fn has_room(ground: Ground, strings: [Forecast], berths: [Berth]) -> Bo
     <= max(0, ground.room - strings.count(string => string.ground == ground.id))
 }
 
-pub fn survey(book: Book, lessons: Lessons, waters: Waters, day: Int) -> Survey {
-  claim result.strings.size == book.in_water().size
-  claim every i, string in book.in_water() { result.strings[i].is_of(string, day) }
-  claim every string in result.strings { string.ground == book.sketch.ground_at(string.spot) }
-  claim every berth in result.berths { berth.is_free(book, result.strings) }
-  claim every ground in book.sketch.grounds { has_room(ground, result.strings, result.berths) }
+pub fn survey(fleet: Fleet, lessons: Lessons, waters: Waters, day: Int) -> Survey {
+  claim result.strings.size == fleet.strings.size
+  claim every i, string in fleet.strings { result.strings[i].is_of(string, day) }
+  claim every string in result.strings { string.ground == fleet.sketch.ground_at(string.spot) }
+  claim every berth in result.berths { berth.is_free(fleet, result.strings) }
+  claim every ground in fleet.sketch.grounds { has_room(ground, result.strings, result.berths) }
   claim every move in result.moves {
     is_worth_a_move(
       lessons,
@@ -94,11 +94,11 @@ pub fn survey(book: Book, lessons: Lessons, waters: Waters, day: Int) -> Survey 
 
   claim are_courses_between(
     result.courses,
-    [book.sketch.harbor] + result.strings.map(it => it.spot) + result.berths.map(it => it.spot),
+    [fleet.sketch.harbor] + result.strings.map(it => it.spot) + result.berths.map(it => it.spot),
   )
 
-  strings = forecasts(book, lessons, day)
-  berths = all_berths(book, lessons, strings, day)
+  strings = forecasts(fleet, lessons, day)
+  berths = all_berths(fleet, lessons, strings, day)
   var moves = List<Move>()
   for i, string in strings {
     for j, berth in berths {
@@ -107,23 +107,23 @@ pub fn survey(book: Book, lessons: Lessons, waters: Waters, day: Int) -> Survey 
     }
   }
 
-  places = [book.sketch.harbor] + strings.map(it => it.spot) + berths.map(it => it.spot)
+  places = [fleet.sketch.harbor] + strings.map(it => it.spot) + berths.map(it => it.spot)
   Survey { strings, berths, moves, courses: waters.courses(places) }
 }
 
-pub fn forecasts(book: Book, lessons: Lessons, day: Int) -> List<Forecast> {
-  claim result.size == book.in_water().size
-  claim every i, string in book.in_water() { result[i].is_of(string, day) }
-  claim every string in result { string.ground == book.sketch.ground_at(string.spot) }
+pub fn forecasts(fleet: Fleet, lessons: Lessons, day: Int) -> List<Forecast> {
+  claim result.size == fleet.strings.size
+  claim every i, string in fleet.strings { result[i].is_of(string, day) }
+  claim every string in result { string.ground == fleet.sketch.ground_at(string.spot) }
 
-  book.in_water().map(string => forecast(string, book, lessons, day))
+  fleet.strings.map(string => forecast(string, fleet, lessons, day))
 }
 
-fn forecast(string: Lying, book: Book, lessons: Lessons, day: Int) -> Forecast {
-  claim result.is_of(string, day) and result.ground == book.sketch.ground_at(result.spot)
+fn forecast(string: Lying, fleet: Fleet, lessons: Lessons, day: Int) -> Forecast {
+  claim result.is_of(string, day) and result.ground == fleet.sketch.ground_at(result.spot)
 
   (spot, pots) = (string.setting.spot, string.setting.pots)
-  ground = book.sketch.ground_at(spot)
+  ground = fleet.sketch.ground_at(spot)
   soak = max(0, day - string.setting.day)
   fill = lessons.fit.curve.fill(F64(soak))
   crabs = lessons.full_pot(ground, day).map(full_pot => whole(F64(pots) * full_pot * fill))
@@ -145,18 +145,18 @@ fn gain_from_moving(string: Forecast, to: Int, lessons: Lessons, day: Int) -> In
   )
 }
 
-fn all_berths(book: Book, lessons: Lessons, strings: [Forecast], day: Int) -> List<Berth> {
+fn all_berths(fleet: Fleet, lessons: Lessons, strings: [Forecast], day: Int) -> List<Berth> {
   claim result.all_distinct(berth => berth.spot)
-  claim every berth in result { berth.is_free(book, strings) }
-  claim every ground in book.sketch.grounds { has_room(ground, strings, result) }
+  claim every berth in result { berth.is_free(fleet, strings) }
+  claim every ground in fleet.sketch.grounds { has_room(ground, strings, result) }
 
   var berths = List<Berth>()
-  for done, ground in book.sketch.grounds {
+  for done, ground in fleet.sketch.grounds {
     invariant every berth in berths {
-      berth.is_free(book, strings) and book.sketch.grounds[..done].any(it => it.id == berth.ground)
+      berth.is_free(fleet, strings) and fleet.sketch.grounds[..done].any(it => it.id == berth.ground)
     }
 
-    berths.append(berths_on(ground, book, lessons, strings, day))
+    berths.append(berths_on(ground, fleet, lessons, strings, day))
   }
 
   berths
@@ -165,20 +165,20 @@ fn all_berths(book: Book, lessons: Lessons, strings: [Forecast], day: Int) -> Li
 // As many berths as the ground has room for, and as there are strings that would do better there.
 fn berths_on(
   ground: Ground,
-  book: Book,
+  fleet: Fleet,
   lessons: Lessons,
   strings: [Forecast],
   day: Int,
 ) -> List<Berth> {
   claim result.all_distinct(berth => berth.spot)
-  claim every berth in result { berth.ground == ground.id and berth.is_free(book, strings) }
+  claim every berth in result { berth.ground == ground.id and berth.is_free(fleet, strings) }
   claim has_room(ground, strings, result)
 
   room = ground.room - strings.count(string => string.ground == ground.id)
   wanted = strings.count(string => gain_from_moving(string, ground.id, lessons, day) is not none)
   var taken = strings.map(string => string.spot), berths = List<Berth>()
   while berths.size < min(room, wanted) {
-    spot = book.sketch.free_spot(ground, taken) else break
+    spot = fleet.sketch.free_spot(ground, taken) else break
     if taken.has(spot) { break }
     taken.push(spot)
     berths.push(Berth { ground: ground.id, spot })

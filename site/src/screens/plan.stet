@@ -28,8 +28,8 @@ fn set_minutes(minutes: Int) {
 
 view PlanScreen(edit today: Bool = false) at "/" in Layout {
   live day = store.today + if @today { 0 } else { 1 }
-  live outlook = survey.survey(store.book, store.lessons, store.waters, @day)
-  live plan = advice.advise(store.book, @outlook, @wishes.value.minutes)
+  live outlook = survey.survey(store.fleet, store.lessons, store.waters, @day)
+  live plan = advice.advise(store.fleet, @outlook, @wishes.value.minutes)
 
   <title>"Plan · Crab Pot Haul Book"</title>
   <header>

@@ -10,8 +10,8 @@ pub proof fn every_string_is_accounted_for(
   day: Int,
   minutes: Size,
 ) {
-  claim if survey.survey(book, lessons, waters, day) returns found
-      and advise(book, found, minutes) returns advice {
+  claim if survey.survey(book.fleet(), lessons, waters, day) returns found
+      and advise(book.fleet(), found, minutes) returns advice {
     every string in book.strings {
       if string.history.now() is some(setting) {
         advice.names(string.id)
@@ -24,14 +24,14 @@ pub proof fn every_string_is_accounted_for(
     }
   }
 
-  claim if survey.survey(book, lessons, waters, day) returns found
-      and advise(book, found, minutes) returns advice {
+  claim if survey.survey(book.fleet(), lessons, waters, day) returns found
+      and advise(book.fleet(), found, minutes) returns advice {
     every visit in advice.visits {
       any string in book.in_water() { visit.string.is_of(string, day) }
     }
   }
 
-  if survey.survey(book, lessons, waters, day) returns found {
+  if survey.survey(book.fleet(), lessons, waters, day) returns found {
     prove every it in found.strings {
       any string in book.in_water() { it.is_of(string, day) }
     }
@@ -55,26 +55,26 @@ pub proof fn moves_are_sound(
   day: Int,
   minutes: Size,
 ) {
-  claim if survey.survey(book, lessons, waters, day) returns found
-      and advise(book, found, minutes) returns advice {
+  claim if survey.survey(book.fleet(), lessons, waters, day) returns found
+      and advise(book.fleet(), found, minutes) returns advice {
     every visit in advice.visits {
       if visit.shift is some(shift) {
-        shift.berth.is_free(book, found.strings)
+        shift.berth.is_free(book.fleet(), found.strings)
           and is_worth_a_move(lessons, visit.string.ground, shift.berth.ground, day)
       }
     }
   }
 
-  claim if survey.survey(book, lessons, waters, day) returns found
-      and advise(book, found, minutes) returns advice {
+  claim if survey.survey(book.fleet(), lessons, waters, day) returns found
+      and advise(book.fleet(), found, minutes) returns advice {
     every ground in book.sketch.grounds {
       advice.visits.count(visit => visit.shift?.berth.ground == ground.id)
         <= max(0, ground.room - found.strings.count(string => string.ground == ground.id))
     }
   }
 
-  if survey.survey(book, lessons, waters, day) returns found
-      and advise(book, found, minutes) returns advice {
+  if survey.survey(book.fleet(), lessons, waters, day) returns found
+      and advise(book.fleet(), found, minutes) returns advice {
     prove every ground in book.sketch.grounds {
       advice.visits.count(visit => visit.shift?.berth.ground == ground.id)
         <= found.berths.count(berth => berth.ground == ground.id)
