@@ -27,6 +27,14 @@ pub fn choose_copy(tab: BrowserTab, book: Book) {
   tab.type(css("input[type=file]"), "copy.json")
 }
 
+// Marks or unmarks some days of March on the Plan screen.
+pub fn mark(tab: BrowserTab, days: [Int]) {
+  if not tab.is_visible(css(".dates")) { tab.click(css(".in-port summary")) }
+  for day in days {
+    tab.click("In port on {["Sun", "Mon", "Tue", "Wed", "Thu", "Fri", "Sat"][day % 7]}, Mar {day}")
+  }
+}
+
 // Points at a spot on the sketch.
 pub fn point(tab: BrowserTab, x: Int, y: Int) {
   scale = tab.bounding_box(css(".pad")).width / 1000.0

@@ -4,6 +4,7 @@ import time
 import ./rules/aftermath { Aftermath, Recount }
 import ./rules/book { Refusal }
 import ./rules/history { Day, Impossible }
+import ./rules/in_port { Weekday }
 import ./rules/sketch { Sketch }
 
 pub fn date_of(day: Day) -> time.Date { time.Date.from_day_number(day) }
@@ -11,6 +12,17 @@ pub fn date_of(day: Day) -> time.Date { time.Date.from_day_number(day) }
 pub fn short_date(day: Day) -> Text { locale.date(date_of(day), :month_and_day) }
 
 pub fn long_date(day: Day) -> Text { "{locale.date(date_of(day), :weekday)}, {short_date(day)}" }
+
+pub fn brief_date(day: Day) -> Text {
+  "{locale.date(date_of(day), :short_weekday)}, {short_date(day)}"
+}
+
+// Day 4 was a Monday.
+fn date_on(weekday: Weekday) -> time.Date { date_of(weekday + 3) }
+
+pub fn weekday(number: Weekday) -> Text { locale.date(date_on(number), :weekday) }
+
+pub fn short_weekday(number: Weekday) -> Text { locale.date(date_on(number), :short_weekday) }
 
 pub fn days(count: Int) -> Text { count.with_noun("day", "days") }
 

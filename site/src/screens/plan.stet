@@ -9,6 +9,7 @@ import ../rules/advice { Advice, CutOff, Left, Visit }
 import ../rules/survey { Forecast }
 import ../store
 import ../words
+import ./days_in_port { DaysInPort }
 import ./first_steps { FirstSteps }
 
 const step_minutes = 30
@@ -27,7 +28,9 @@ fn set_minutes(minutes: Int) {
 }
 
 view PlanScreen(edit today: Bool = false) at "/" in Layout {
-  live day = store.today + if @today { 0 } else { 1 }
+  live next_day = store.book.in_port.next_sailing(store.today)
+  live is_tomorrow = @next_day == store.today + 1
+  live day = if @today { store.today } else { @next_day }
   live outlook = survey.survey(store.fleet, store.lessons, store.waters, @day)
   live plan = advice.advise(store.fleet, @outlook, @wishes.value.minutes)
 
@@ -35,13 +38,24 @@ view PlanScreen(edit today: Bool = false) at "/" in Layout {
   <header>
     <hgroup>
       <h1>
-        if @today { "Today's haul" } else { "Tomorrow's haul" }
+        if @today {
+          "Today's haul"
+        } else if @is_tomorrow {
+          "Tomorrow's haul"
+        } else {
+          "The next haul"
+        }
       </h1>
-      <p>{words.long_date(@day)}</p>
+      <p class="row">
+        <span>{words.long_date(@day)}</span>
+        if store.book.in_port.has(@day) { <span class="tag tone-due">"Marked in port"</span> }
+      </p>
     </hgroup>
     <div class="segmented" role="group" aria-label="Day to plan">
       <button aria-pressed={@today} on.click={@today = true}>"Today"</button>
-      <button aria-pressed={not @today} on.click={@today = false}>"Tomorrow"</button>
+      <button aria-pressed={not @today} on.click={@today = false}>
+        if @is_tomorrow { "Tomorrow" } else { {words.brief_date(@next_day)} }
+      </button>
     </div>
   </header>
   <div class="beside-chart">
@@ -52,6 +66,7 @@ view PlanScreen(edit today: Bool = false) at "/" in Layout {
       <Legend has_missed={not @plan.missed.is_empty()}/>
     </div>
     <div class="stack">
+      <DaysInPort/>
       if @outlook.strings.is_empty() {
         <FirstSteps/>
       } else {
