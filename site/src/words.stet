@@ -41,6 +41,10 @@ pub fn duration(minutes: Int) -> Text {
   if minutes % 60 == 0 { "{minutes / 60} h" } else { "{minutes / 60} h {minutes % 60} min" }
 }
 
+pub fn long_stay(next_sailing: Day) -> Text {
+  "Even freshly set strings will be past the limit by the next sailing day, {brief_date(next_sailing)}. Think about bringing them ashore."
+}
+
 fn hauls_between(first: Day, last: Day) -> Text {
   if first == last { return "haul on {short_date(first)}" }
   "hauls from {short_date(first)} to {short_date(last)}"

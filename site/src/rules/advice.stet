@@ -1,5 +1,6 @@
 // Puts a survey to the planner, and turns its answer into what the page shows.
-import ./book { Book, Fleet }
+import ./book { Boat, Book, Fleet }
+import ./history { Setting }
 import ./learning { Lessons }
 import ./waters { Waters }
 import ./due
@@ -29,7 +30,12 @@ pub data Left { string: Forecast, reason: Reason }
 // A string that's to be hauled, with no way found by water to it, to its new spot, or to either.
 pub data CutOff { key id: Int, name: Text, at_string: Bool, at_berth: Bool }
 
+// `next_sailing` is the first sailing day after the trip. After a long stay, even a string that's
+// set on the trip will be past the limit by then.
 pub data Advice {
+  day: Int,
+  next_sailing: Int,
+  is_long_stay: Bool,
   visits: List<Visit>,
   missed: List<Forecast>,
   left: List<Left>,
@@ -63,26 +69,35 @@ spec fn shift_apart(visits: [Visit]) -> Bool {
 
 pub fn advise(fleet: Fleet, survey: Survey, minutes: Size) -> Advice {
   spec limit = fleet.boat.longest_soak
+  spec wait = result.next_sailing - survey.day
+  spec asked = outlook_for(fleet, survey, minutes)
+  spec due_soak = asked.due_soak
+
+  // A string is due if it would be past the limit by the next sailing day, unless it's freshly set.
+  claim result.day == survey.day and result.next_sailing == fleet.in_port.next_sailing(survey.day)
+  claim every soak: Int { (soak >= due_soak) == (soak > 0 and soak + wait > limit) }
+  claim result.is_long_stay == (wait > limit)
 
   // It tells the planner's route and no other, so all that's proved of that route holds here.
-  spec asked = outlook_for(fleet, survey, minutes)
   spec stops = planner.plan(asked, offers(asked, survey)).stops
   claim result.visits.size == stops.size
-    and every i, visit in result.visits { visit.tells(stops[i], survey, limit) }
+    and every i, visit in result.visits { visit.tells(stops[i], survey, due_soak) }
   claim result.minutes == asked.trip_minutes(stops) and result.minutes <= minutes
 
-  // No string is hauled twice, those at the limit come first, and no other is under half full.
+  // No string is hauled twice, those that are due come first, and no other is under half full.
   claim result.visits.all_distinct(visit => visit.string.id)
   claim every i in 1..result.visits.size {
-    if result.visits[i].string.soak >= limit { result.visits[i - 1].string.soak >= limit }
+    if result.visits[i].string.soak >= due_soak { result.visits[i - 1].string.soak >= due_soak }
   }
 
-  claim every visit in result.visits { visit.string.soak >= limit or not (visit.string.fill < 0.5) }
+  claim every visit in result.visits {
+    visit.string.soak >= due_soak or not (visit.string.fill < 0.5)
+  }
 
-  // Each string that isn't hauled is named if it's at the limit, and otherwise it's left.
+  // Each string that isn't hauled is named if it's due, and otherwise it's left.
   claim every string in survey.strings {
-    result.names(string.id) == (string.soak >= limit and not result.hauls(string.id))
-      and result.leaves(string.id) == (string.soak < limit and not result.hauls(string.id))
+    result.names(string.id) == (string.soak >= due_soak and not result.hauls(string.id))
+      and result.leaves(string.id) == (string.soak < due_soak and not result.hauls(string.id))
   }
 
   claim every it in result.visits {
@@ -123,7 +138,11 @@ pub fn advise(fleet: Fleet, survey: Survey, minutes: Size) -> Advice {
     told.any(visit => visit.string.id == survey.strings[i].id) == hauls(plan.stops, job)
   }
 
+  next_sailing = fleet.in_port.next_sailing(survey.day)
   Advice {
+    day: survey.day,
+    next_sailing,
+    is_long_stay: next_sailing - survey.day > fleet.boat.longest_soak,
     visits: told,
     missed: plan.missed.map(job => survey.strings[job.id]),
     left: resting.map(job => left(survey.strings[job.id])),
@@ -137,7 +156,11 @@ pub fn advise(fleet: Fleet, survey: Survey, minutes: Size) -> Advice {
 
 // A job's id is its string's position in the survey. Times are rounded up, so as never to flatter.
 fn outlook_for(fleet: Fleet, survey: Survey, minutes: Size) -> Outlook {
-  claim result.minutes == minutes and result.longest_soak == fleet.boat.longest_soak
+  spec wait = fleet.in_port.next_sailing(survey.day) - survey.day
+  claim result.minutes == minutes
+  claim every soak: Int {
+    (soak >= result.due_soak) == (soak > 0 and soak + wait > fleet.boat.longest_soak)
+  }
 
   // Each string is one job, at its own place, with its own soak and just enough time for its pots.
   claim result.jobs.size == survey.strings.size
@@ -168,7 +191,8 @@ fn outlook_for(fleet: Fleet, survey: Survey, minutes: Size) -> Outlook {
   })
 
   legs = survey.courses.map(row => row.map(course => minutes_to_steam(course.length, fleet)))
-  Outlook { jobs, legs, longest_soak: fleet.boat.longest_soak, minutes }
+  days_in_port = fleet.in_port.next_sailing(survey.day) - survey.day - 1
+  Outlook { jobs, legs, due_soak: max(1, fleet.boat.longest_soak - days_in_port), minutes }
 }
 
 fn minutes_to_steam(length: F64, fleet: Fleet) -> Int {
@@ -183,10 +207,10 @@ spec fn is_surveyed(stop: Stop, survey: Survey) -> Bool {
 }
 
 // The visit is to the stop's string, and shifts it to the stop's berth.
-spec fn Visit.tells(self, stop: Stop, survey: Survey, limit: Int) -> Bool {
+spec fn Visit.tells(self, stop: Stop, survey: Survey, due_soak: Int) -> Bool {
   0 <= stop.job.id < survey.strings.size
     and identical(@string, survey.strings[stop.job.id])
-    and @is_due == (@string.soak >= limit)
+    and @is_due == (@string.soak >= due_soak)
     and (@shift is none) == (stop.move_to is none)
     and if @shift is some(shift) and stop.move_to is some(place) {
       survey.berths.get(place - 1 - survey.strings.size) == shift.berth
@@ -201,7 +225,7 @@ fn offers(outlook: Outlook, survey: Survey) -> List<Offer> {
   claim every offer in result { is_surveyed(offer.stop, survey) }
   claim every offer in result {
     survey.strings.get(offer.stop.job.id) is some(string)
-      and (offer.stop.job.soak >= outlook.longest_soak or not (string.fill < 0.5))
+      and (offer.stop.job.soak >= outlook.due_soak or not (string.fill < 0.5))
   }
 
   var found = List<Offer>()
@@ -225,7 +249,7 @@ fn visits(outlook: Outlook, survey: Survey, stops: [Stop]) -> List<Visit> {
   }
 
   claim result.size == stops.size
-    and every i, visit in result { visit.tells(stops[i], survey, outlook.longest_soak) }
+    and every i, visit in result { visit.tells(stops[i], survey, outlook.due_soak) }
   claim every i, visit in result {
     visit.arrives
       == outlook.minutes_out(stops[..i])

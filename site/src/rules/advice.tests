@@ -252,3 +252,26 @@ test "hauls bear each other out if they're up to three weeks apart" {
     expect (moved(advice_for(with_hauls_on(reef, sand), 600)) != []) == (gap == 21)
   }
 }
+
+type Short = Int where 0 <= it <= 9
+
+test "the due strings are those that would be past the limit, and they come first" (
+  strings: List<(Spot, Short)>,
+  days_in_port: Short,
+  limit: Short,
+  minutes: u8,
+) {
+  var book = book_of([])
+  book.boat.longest_soak = limit + 1
+  for i, (spot, age) in strings.first_items(6) {
+    book.add_string("No. {i}", Setting { day: 101 - age, spot, pots: 12 }, 101)
+  }
+
+  for day in 102..102 + days_in_port { book.mark_day(day, true) }
+  advice = advice_for(book, 3 * Int(minutes))
+  overdue = book.in_water().filter(it => 102 + days_in_port - it.setting.day > limit + 1)
+  first = advice.visits[..advice.visits.count(visit => visit.is_due)].map(visit => visit.string)
+  expect (first + advice.missed).map(it => it.id).sorted()
+    == overdue.filter(it => it.setting.day < 101).map(it => it.id)
+  expect advice.is_long_stay == (days_in_port > limit)
+}

@@ -1,4 +1,4 @@
-// The strings that have reached the longest allowed soak. They get the day's time before any other
+// The strings that can't wait for the next sailing day. They get the day's time before any other
 // string is thought of.
 import ./ordering
 import ./route { Job, Outlook, Stop, hauls, inserted }

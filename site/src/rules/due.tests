@@ -45,12 +45,12 @@ test "the round matches a model that tries every order" (
     expected.push(Stop { job: next })
   }
 
-  all_due = Outlook { ..outlook, longest_soak: 0 }
+  all_due = Outlook { ..outlook, due_soak: 0 }
   expect ids(first_round(all_due, outlook.jobs)).sorted() == ids(expected).sorted()
 }
 
 test "the time that's said to be enough for them all is enough" (sites: List<Site>) {
-  outlook = Outlook { ..outlook_of(sites.first_items(6), 0), longest_soak: 0 }
+  outlook = Outlook { ..outlook_of(sites.first_items(6), 0), due_soak: 0 }
   longer = Outlook { ..outlook, minutes: minutes_for_all(outlook, outlook.jobs) }
   expect first_round(longer, outlook.jobs).size == outlook.jobs.size
 }

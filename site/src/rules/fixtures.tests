@@ -50,7 +50,7 @@ pub fn outlook_of(sites: [Site], minutes: Size, berths: [(Int, Int)] = []) -> Ou
     legs: places.map(
       a => places.map(b => F64(a.0 - b.0).hypot(F64(a.1 - b.1)).ceil().to_int_clamped())
     ),
-    longest_soak: 7,
+    due_soak: 7,
     minutes,
   }
 }

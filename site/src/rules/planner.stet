@@ -8,7 +8,7 @@ pub data Plan { stops: List<Stop>, missed: List<Job> }
 
 pub fn plan(outlook: Outlook, offers: [Offer]) -> Plan {
   spec stops = result.stops
-  spec due_jobs = outlook.jobs.filter(job => job.soak >= outlook.longest_soak)
+  spec due_jobs = outlook.jobs.filter(job => job.soak >= outlook.due_soak)
 
   // The boat is home in time, and hauls only strings that are there, once each.
   claim outlook.trip_minutes(stops) <= outlook.minutes
@@ -17,7 +17,7 @@ pub fn plan(outlook: Outlook, offers: [Offer]) -> Plan {
   // It makes only the stops that were offered, or that are due, and no two moves share a berth.
   claim every stop in stops {
     offers.any(offer => offer.stop == stop)
-      or (stop.job.soak >= outlook.longest_soak and stop.move_to is none)
+      or (stop.job.soak >= outlook.due_soak and stop.move_to is none)
   }
 
   claim every later in 0..stops.size {
@@ -26,9 +26,9 @@ pub fn plan(outlook: Outlook, offers: [Offer]) -> Plan {
     }
   }
 
-  // Strings at the limit are hauled before any other.
+  // Strings that are due are hauled before any other.
   claim every i in 1..stops.size {
-    if stops[i].job.soak >= outlook.longest_soak { stops[i - 1].job.soak >= outlook.longest_soak }
+    if stops[i].job.soak >= outlook.due_soak { stops[i - 1].job.soak >= outlook.due_soak }
   }
 
   // No catch or move, however good, takes the place of one. The first round knows of neither.

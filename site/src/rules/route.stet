@@ -14,10 +14,11 @@ pub data Stop { job: Job, move_to: Size? = none }
 
 pub fn Stop.ends_at(self) -> Size { @move_to else @job.place }
 
-// `legs` has the minutes of steaming from each place to each.
-pub data Outlook { jobs: List<Job>, legs: List<List<Int>>, longest_soak: Int, minutes: Size }
+// `legs` has the minutes of steaming from each place to each. A string is due if it has soaked for
+// `due_soak` days or more.
+pub data Outlook { jobs: List<Job>, legs: List<List<Int>>, due_soak: Int, minutes: Size }
 
-pub fn Outlook.is_due(self, job: Job) -> Bool { job.soak >= @longest_soak }
+pub fn Outlook.is_due(self, job: Job) -> Bool { job.soak >= @due_soak }
 
 pub fn Outlook.leg(self, from: Size, to: Size) -> Int { @legs[from][to] }
 

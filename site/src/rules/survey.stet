@@ -32,6 +32,7 @@ pub data Move { string: Size, berth: Size, gain: Int }
 
 // The courses run between the harbor, the strings and the berths, numbered in that order.
 pub type Survey {
+  pub readonly day: Int,
   pub readonly strings: List<Forecast>,
   pub readonly berths: List<Berth>,
   pub readonly moves: List<Move>,
@@ -78,7 +79,7 @@ pub spec fn has_room(ground: Ground, strings: [Forecast], berths: [Berth]) -> Bo
 }
 
 pub fn survey(fleet: Fleet, lessons: Lessons, waters: Waters, day: Int) -> Survey {
-  claim result.strings.size == fleet.strings.size
+  claim result.day == day and result.strings.size == fleet.strings.size
   claim every i, string in fleet.strings { result.strings[i].is_of(string, day) }
   claim every string in result.strings { string.ground == fleet.sketch.ground_at(string.spot) }
   claim every berth in result.berths { berth.is_free(fleet, result.strings) }
@@ -108,7 +109,7 @@ pub fn survey(fleet: Fleet, lessons: Lessons, waters: Waters, day: Int) -> Surve
   }
 
   places = [fleet.sketch.harbor] + strings.map(it => it.spot) + berths.map(it => it.spot)
-  Survey { strings, berths, moves, courses: waters.courses(places) }
+  Survey { day, strings, berths, moves, courses: waters.courses(places) }
 }
 
 pub fn forecasts(fleet: Fleet, lessons: Lessons, day: Int) -> List<Forecast> {

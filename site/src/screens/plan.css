@@ -30,7 +30,7 @@ ul, ol { margin: 0; padding: 0; list-style: none; }
 .totals dt { color: var(--muted-foreground); font-size: 0.85rem; font-weight: 400; }
 .totals dd { margin: 0; font: 600 1.45rem var(--font-heading); white-space: nowrap; }
 
-.missed, .over-land {
+.missed, .long-stay, .over-land {
   display: grid;
   justify-items: start;
   gap: 0.5rem;
@@ -40,10 +40,10 @@ ul, ol { margin: 0; padding: 0; list-style: none; }
   background: var(--destructive-soft);
 }
 
-.missed h2, .over-land h2 { display: flex; align-items: center; gap: 0.5rem; color: var(--destructive); font-size: 1.1rem; }
-.over-land { border-color: var(--due); background: color-mix(in srgb, var(--due) 8%, transparent); }
-.over-land h2 { color: var(--due); }
-.over-land p { margin: 0; }
+.missed h2, .long-stay h2, .over-land h2 { display: flex; align-items: center; gap: 0.5rem; color: var(--destructive); font-size: 1.1rem; }
+.long-stay, .over-land { border-color: var(--due); background: color-mix(in srgb, var(--due) 8%, transparent); }
+.long-stay h2, .over-land h2 { color: var(--due); }
+.long-stay p, .over-land p { margin: 0; }
 
 .strings h2 { margin-block: 0.4rem; }
 

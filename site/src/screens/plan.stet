@@ -63,7 +63,7 @@ view PlanScreen(edit today: Bool = false) at "/" in Layout {
       <div class="chart-frame">
         <Zoomable label="Chart of the trip" most={4.0}><PlanChart plan={@plan}/></Zoomable>
       </div>
-      <Legend has_missed={not @plan.missed.is_empty()}/>
+      <Legend plan={@plan}/>
     </div>
     <div class="stack">
       <DaysInPort/>
@@ -72,6 +72,7 @@ view PlanScreen(edit today: Bool = false) at "/" in Layout {
       } else {
         <Hours plan={@plan}/>
         if not @plan.missed.is_empty() { <Missed plan={@plan}/> }
+        if @plan.is_long_stay { <LongStay plan={@plan}/> }
         if not @plan.cut_off.is_empty() { <OverLand strings={@plan.cut_off}/> }
         <ToHaul plan={@plan}/>
         if not @plan.left.is_empty() { <ToLeave left={@plan.left}/> }
@@ -112,10 +113,12 @@ view StringBuoy(string: Forecast, tone: Tone, badge: Str = "") {
   />
 }
 
-view Legend(has_missed: Bool) {
+view Legend(plan: Advice) {
+  due = plan.visits.filter(visit => visit.is_due).map(visit => visit.string) + plan.missed
+
   <ul class="legend">
-    <li class="tone-due">"At the soak limit"</li>
-    if has_missed { <li class="tone-missed">"Won't fit"</li> }
+    <li class="tone-due">{due_words(due)}</li>
+    if not plan.missed.is_empty() { <li class="tone-missed">"Won't fit"</li> }
     <li class="tone-haul">"Haul"</li>
     <li class="tone-move">"Move to"</li>
     <li class="tone-idle">"Leave"</li>
@@ -158,12 +161,15 @@ view Missed(plan: Advice) {
   needed = plan.minutes_for_due.ceil_div(step_minutes) * step_minutes
 
   <div class="missed" role="status">
-    <h2><Icon name={icons.triangle_alert}/>"At the soak limit, and won't fit"</h2>
+    <h2><Icon name={icons.triangle_alert}/>"{due_words(plan.missed)}, and won't fit"</h2>
     <ul>
       for string in plan.missed {
         <li>
           <strong>{string.name}</strong>
           ", {words.days(string.soak)} on {store.sketch.name_of(string.ground)}"
+          if is_under_limit(string) {
+            " " <span class="tag tone-due">{why_due(string, plan)}</span>
+          }
         </li>
       }
     </ul>
@@ -174,6 +180,13 @@ view Missed(plan: Advice) {
     } else {
       <p>"Hauling every due string would take {words.duration(plan.minutes_for_due)}."</p>
     }
+  </div>
+}
+
+view LongStay(plan: Advice) {
+  <div class="long-stay" role="status">
+    <h2><Icon name={icons.triangle_alert}/>"A long stay in port"</h2>
+    <p>{words.long_stay(plan.next_sailing)}</p>
   </div>
 }
 
@@ -211,7 +224,7 @@ view ToHaul(plan: Advice) {
       for i, visit in plan.visits key visit.string.id {
         <Row string={visit.string} tone={tone_of(visit)} badge="{i + 1}" arrives={visit.arrives}>
           if visit.is_due {
-            <span class="tag tone-due">{limit_words(visit.string.soak)}</span>
+            <span class="tag tone-due">{why_due(visit.string, plan)}</span>
           }
           if visit.shift is some(shift) {
             <span class="tag tone-move">
@@ -227,7 +240,19 @@ view ToHaul(plan: Advice) {
 fn limit_words(soak: Int) -> Text {
   over = soak - store.book.boat.longest_soak
   if over > 0 { return "{words.days(over)} past the limit" }
-  if over == 0 { "At the limit" } else { "Due in {words.days(-over)}" }
+  if over == 0 { "At the limit" } else { "Limit in {words.days(-over)}" }
+}
+
+fn is_under_limit(string: Forecast) -> Bool { string.soak < store.book.boat.longest_soak }
+
+fn why_due(string: Forecast, plan: Advice) -> Text {
+  if not is_under_limit(string) { return limit_words(string.soak) }
+  soak_by_then = string.soak + plan.next_sailing - plan.day
+  "Can't wait: {words.days(soak_by_then)} by {words.brief_date(plan.next_sailing)}"
+}
+
+fn due_words(due: [Forecast]) -> Str {
+  if due.any(string => is_under_limit(string)) { "Due" } else { "At the soak limit" }
 }
 
 view ToLeave(left: [Left]) {

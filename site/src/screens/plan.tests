@@ -1,5 +1,5 @@
 import test_tabs { css, open_blank_tab, open_tab, wait }
-import ../helpers { open_small, open_with, today }
+import ../helpers { mark, open_small, open_with, today }
 import ../rules/fixtures { at, book_of, box, small_book, string }
 import ../rules/history { Haul, Setting }
 
@@ -13,7 +13,7 @@ test "the plan lists what to haul and leave, with the totals" {
     == ["Sand · 10 pots · 8 days · 94% full", "Reef · 20 pots · 4 days · 75% full"]
   expect tab.texts(css(".to-haul .crabs")) == ["~38 crabs", "~150 crabs"]
   expect tab.texts(css(".to-leave strong")) == ["Blue", "Green"]
-  expect tab.texts(css(".to-leave .tag")) == ["Still filling", "No time", "Due in 1 day"]
+  expect tab.texts(css(".to-leave .tag")) == ["Still filling", "No time", "Limit in 1 day"]
   expect tab.texts(css(".to-haul .tone-due.tag")) == ["1 day past the limit"]
 }
 
@@ -127,6 +127,19 @@ test "a ground that was last hauled over 60 days before the trip is forecast as 
   expect tab.is_visible("Nothing expected") == (age <= 61)
   tab.click("Grounds")
   expect tab.texts(css(".bars .fair")) == ["2.6", "0.0"]
+}
+
+test "the 60 days count to the first sailing day" {
+  landed = [(100, today() - 59, 0), (500, today(), 40)].map(((x, hauled, crabs)) => {
+    first = Setting { day: hauled - 2, spot: at(x, 100), pots: 20 }
+    string(x, "At {x}", first, [Haul { day: hauled, crabs, afterward: :ashore }])
+  })
+
+  red = string(10, "Red", Setting { day: today() - 2, spot: at(100, 100), pots: 20 })
+  tab = open_with(book_of(landed + [red]), "/")
+  expect tab.is_visible("Nothing expected")
+  mark(tab, [2])
+  expect tab.texts(css(".to-haul .crabs")) == ["~60 crabs"]
 }
 
 test "a far string doesn't push three near ones past the limit, unless it has soaked longer" {

@@ -1,8 +1,13 @@
 // The rules as they hold from end to end, when a book is surveyed and then advised on.
 part of advice
 
-// From the book to the advice: a string in the water is hauled, or named if its soak has reached
-// the limit, or else left. A string that's out of the water is none of those.
+// It was set before the trip's day, and would be past the limit by the next sailing day.
+spec fn is_due(setting: Setting, day: Int, next_sailing: Int, boat: Boat) -> Bool {
+  setting.day < day and next_sailing - setting.day > boat.longest_soak
+}
+
+// From the book to the advice: a string in the water is hauled, or named if it's due, or else left.
+// A string that's out of the water is none of those.
 pub proof fn every_string_is_accounted_for(
   book: Book,
   lessons: Lessons,
@@ -15,9 +20,11 @@ pub proof fn every_string_is_accounted_for(
     every string in book.strings {
       if string.history.now() is some(setting) {
         advice.names(string.id)
-            == (day - setting.day >= book.boat.longest_soak and not advice.hauls(string.id))
+            == (is_due(setting, day, advice.next_sailing, book.boat)
+              and not advice.hauls(string.id))
           and advice.leaves(string.id)
-            == (day - setting.day < book.boat.longest_soak and not advice.hauls(string.id))
+            == (not is_due(setting, day, advice.next_sailing, book.boat)
+              and not advice.hauls(string.id))
       } else {
         not (advice.hauls(string.id) or advice.names(string.id) or advice.leaves(string.id))
       }
