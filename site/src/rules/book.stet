@@ -85,6 +85,13 @@ pub fn Book.fleet(self) -> Fleet {
   Fleet { boat: @boat, in_port: @in_port, sketch: @sketch, strings: @in_water() }
 }
 
+// Supposes that a string is hauled and goes back with all its pots.
+pub fn Fleet.set_again(edit self, id: Int, day: Day, spot: Spot) {
+  for edit string in @strings {
+    if string.id == id { string.setting = Setting { day, spot, pots: string.setting.pots } }
+  }
+}
+
 // A haul, with the ground that its crabs count for. That's none for open water.
 pub data Catch { string_id: Int, string: Text, soak: Soak, ground: Int? }
 
