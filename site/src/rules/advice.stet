@@ -51,6 +51,11 @@ pub fn Advice.crabs(self) -> Int? {
   @visits.sum(visit => visit.string.crabs else 0)
 }
 
+// Some string would be hauled if there were time.
+pub fn Advice.is_short_of_time(self) -> Bool {
+  not @missed.is_empty() or @left.any(it => it.reason == :no_time)
+}
+
 pub spec fn Advice.hauls(self, id: Int) -> Bool { @visits.any(visit => visit.string.id == id) }
 
 pub spec fn Advice.names(self, id: Int) -> Bool { @missed.any(string => string.id == id) }

@@ -88,7 +88,9 @@ pub fn Book.fleet(self) -> Fleet {
 // Supposes that a string is hauled and goes back with all its pots.
 pub fn Fleet.set_again(edit self, id: Int, day: Day, spot: Spot) {
   for edit string in @strings {
-    if string.id == id { string.setting = Setting { day, spot, pots: string.setting.pots } }
+    if string.id == id {
+      string.setting = Setting { day, spot, pots: string.setting.pots }
+    }
   }
 }
 

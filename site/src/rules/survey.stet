@@ -154,7 +154,8 @@ fn all_berths(fleet: Fleet, lessons: Lessons, strings: [Forecast], day: Int) -> 
   var berths = List<Berth>()
   for done, ground in fleet.sketch.grounds {
     invariant every berth in berths {
-      berth.is_free(fleet, strings) and fleet.sketch.grounds[..done].any(it => it.id == berth.ground)
+      berth.is_free(fleet, strings)
+        and fleet.sketch.grounds[..done].any(it => it.id == berth.ground)
     }
 
     berths.append(berths_on(ground, fleet, lessons, strings, day))

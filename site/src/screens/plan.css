@@ -45,6 +45,8 @@ ul, ol { margin: 0; padding: 0; list-style: none; }
 .long-stay h2, .over-land h2 { color: var(--due); }
 .long-stay p, .over-land p { margin: 0; }
 
+.tag { display: inline-block; text-wrap: balance; }
+
 .strings h2 { margin-block: 0.4rem; }
 
 .string {

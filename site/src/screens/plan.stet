@@ -11,6 +11,7 @@ import ../store
 import ../words
 import ./days_in_port { DaysInPort }
 import ./first_steps { FirstSteps }
+import ./week_ahead { WeekAhead }
 
 const step_minutes = 30
 const longest_trip = 16 * 60
@@ -79,6 +80,9 @@ view PlanScreen(edit today: Bool = false) at "/" in Layout {
       }
     </div>
   </div>
+  if not @outlook.strings.is_empty() {
+    <WeekAhead plan={@plan} minutes={@wishes.value.minutes}/>
+  }
 }
 
 fn tone_of(visit: Visit) -> Tone {
@@ -157,9 +161,13 @@ view Hours(plan: Advice) {
   </div>
 }
 
-view Missed(plan: Advice) {
+// The least that the slider can be set to with time for every due string, if it goes that far.
+pub fn minutes_to_offer(plan: Advice) -> Int? {
   needed = plan.minutes_for_due.ceil_div(step_minutes) * step_minutes
+  if needed <= longest_trip { needed } else { none }
+}
 
+view Missed(plan: Advice) {
   <div class="missed" role="status">
     <h2><Icon name={icons.triangle_alert}/>"{due_words(plan.missed)}, and won't fit"</h2>
     <ul>
@@ -173,7 +181,7 @@ view Missed(plan: Advice) {
         </li>
       }
     </ul>
-    if needed <= longest_trip {
+    if minutes_to_offer(plan) is some(needed) {
       <button class="small" on.click={set_minutes(needed)}>
         "Allow {words.duration(needed)} to haul every due string"
       </button>
@@ -211,9 +219,8 @@ view ToHaul(plan: Advice) {
   <div class="strings">
     <h2>"Haul, in this order"</h2>
     if plan.visits.is_empty() {
-      is_short = not plan.missed.is_empty() or plan.left.any(left => left.reason == :no_time)
       <p class="muted">
-        if is_short {
+        if plan.is_short_of_time() {
           "There isn't time to haul a string and get home."
         } else {
           "Nothing is worth the run yet. Stay in, and let the pots fish."
