@@ -100,15 +100,28 @@ fn Entry.is_blank(self, pots_before: Int?) -> Bool {
   @crabs.is_blank() and @added.is_blank() and @afterward == :reset and is_same_count
 }
 
-fn number_in(text: Str, if_blank: Int?) -> Int? {
+fn number_in(text: Str, if_blank: Int) -> Int? {
   if text.is_blank() { if_blank } else { text.trim().to_int() }
+}
+
+// A catch may have commas between its thousands, but nowhere else, since "1,2" could mean anything.
+fn catch_in(text: Str) -> Int? {
+  claim if text.trim().to_int() is some(plain) {
+    result == plain
+  } else if result is some(number) {
+    text.trim() == number.with_commas()
+  }
+
+  if text.trim().to_int() is some(plain) { return plain }
+  number = try text.trim().replace(",", "").to_int()
+  if text.trim() == number.with_commas() { number } else { none }
 }
 
 // The soak has the catch, the pots and the move that were typed. A count that's typed is the
 // family's own if it's not what the form offered, or it replaces one of their own.
 spec fn Entry.is_logged_as(self, soak: Soak, was_counted: Bool) -> Bool {
   count = @pots else ""
-  @crabs.trim().to_int() == soak.haul.crabs
+  catch_in(@crabs) == soak.haul.crabs
     and @afterward == soak.haul.afterward
     and (if count.is_blank() { soak.lost() == 0 } else { count.trim().to_int() == soak.pots() })
     and (soak.haul.counted is not none)
@@ -123,7 +136,7 @@ spec fn Entry.is_logged_as(self, soak: Soak, was_counted: Bool) -> Bool {
 // There's a catch, and the numbers make sense for a string that had `pots_before`.
 spec fn Entry.is_sound(self, pots_before: Int) -> Bool {
   count = @pots else ""
-  crabs = @crabs.trim().to_int() else return false
+  crabs = catch_in(@crabs) else return false
   pots = if count.is_blank() { pots_before } else { count.trim().to_int() else -1 }
   added = if @added.is_blank() { 0 } else { @added.trim().to_int() else -1 }
   not @crabs.is_blank()
@@ -151,7 +164,7 @@ fn Entry.haul(self, day: Day, before: Setting, was_counted: Bool) -> Haul fails 
   claim if succeeds { result.day == day and result.afterward == @afterward }
 
   if @crabs.is_blank() { fail Slip.no_catch }
-  crabs = Crabs.of(number_in(@crabs, none) else -1) else fail Slip.bad_catch
+  crabs = Crabs.of(catch_in(@crabs) else -1) else fail Slip.bad_catch
   pots = Pots.of(number_in(@pots else "", before.pots) else -1) else fail Slip.bad_pots
   added = Pots.of(number_in(@added, 0) else -1) else fail Slip.bad_added
   if pots > before.pots { fail Slip.more_pots_than(before.pots) }

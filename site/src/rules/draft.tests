@@ -31,6 +31,19 @@ test "slips are told apart" {
   expect reading(Entry { crabs: "5" }, day: 95) == :wrong(:not_in_water)
 }
 
+test "a catch can have a comma after its thousands, and nowhere else" {
+  expect reading(Entry { crabs: " 1,200 " }) == :hauled(Haul { day: 101, crabs: 1200 })
+  for thousands in 1..=99 {
+    for rest in [0, 7, 80, 999] {
+      expect catch_in("{thousands},{rest.zero_pad(3)}") == 1000 * thousands + rest
+    }
+  }
+
+  for crabs in ["1,2", "1,20", "1,2000", ",200", "0,200", "1200,", "1,,200", "-1,200", "100,000"] {
+    expect reading(Entry { crabs }) == :wrong(:bad_catch)
+  }
+}
+
 test "a trip isn't written if it's empty, unfinished or in the future" {
   var book = small_book(100)
   expect Draft { day: 100 }.write_into(edit book, 100) fails :no_hauls

@@ -140,3 +140,10 @@ test "the next day, the form keeps its old day just if something is still typed 
   if is_reloaded { tab.reload() }
   expect tab.value("Day of the trip") == if is_taken_back { "2027-03-02" } else { "2027-02-28" }
 }
+
+test "a catch can be typed with a comma" {
+  tab = open_small("/log")
+  tab.type("Crabs in Red", "1,200")
+  tab.click("Save the trip")
+  expect tab.is_visible("Logged 1,200 crabs from 1 string.")
+}
