@@ -28,7 +28,7 @@
 .tone-missed { --tone: var(--destructive); }
 .tone-haul { --tone: var(--haul); }
 .tone-move { --tone: var(--move); }
-.tone-idle { --tone: var(--idle); }
+.tone-idle, .tone-logged { --tone: var(--idle); }
 
 body, .shell { background: var(--paper); }
 main.flow { max-width: 84rem; }

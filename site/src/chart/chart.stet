@@ -88,7 +88,7 @@ view ScaleBar(sketch: Sketch) {
   </g>
 }
 
-pub type Tone = due | missed | haul | move | idle
+pub type Tone = due | missed | haul | move | idle | logged
 
 // A string's marker. Its ring shows how full the pots should be.
 pub view Buoy(

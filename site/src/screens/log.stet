@@ -4,7 +4,7 @@ import router
 import time
 import ../app { Layout }
 import ../rules/aftermath
-import ../rules/book { Book }
+import ../rules/book { Book, Lying }
 import ../rules/draft { Draft, Entry }
 import ../rules/history { Day }
 import ../store
@@ -109,9 +109,14 @@ view TripForm(draft: Draft, children: view(), on.change: Draft, on.saved) {
   live lines = draft.lines(store.book)
   live spots =
     store.book.in_water().map(it => it.setting.spot) + @lines.filter_map(line => line.spot())
-  live already_logged = store.catches
-    .filter(it => it.soak.haul.day == draft.day and draft.corrects != draft.day)
-    .map(it => it.string)
+  live already_logged =
+    store.catches.filter(it => it.soak.haul.day == draft.day and draft.corrects != draft.day)
+  live set_again = @already_logged.filter_map(it => Lying {
+    id: it.string_id,
+    name: it.string,
+    setting: try it.soak.next_setting(),
+  })
+
   live hauls = draft.hauls(store.book)
   live total =
     "{words.crabs(@hauls.sum(haul => Int(haul.crabs)))} from {words.strings(@hauls.size)}"
@@ -159,7 +164,7 @@ view TripForm(draft: Draft, children: view(), on.change: Draft, on.saved) {
       </div>
       if not @already_logged.is_empty() {
         <p class="muted already">
-          "Already logged that day: {locale.list(@already_logged)}. "
+          "Already logged that day: {locale.list(@already_logged.map(it => it.string))}. "
           <a href="/book/{words.date_of(draft.day)}">"Correct that trip"</a>
         </p>
       } else if @lines.is_empty() {
@@ -174,6 +179,7 @@ view TripForm(draft: Draft, children: view(), on.change: Draft, on.saved) {
     </form>
     <LogChart
       lines={@lines}
+      logged={@set_again}
       on.place={change_entry(value.0, Entry { ..draft.entry(value.0), afterward: :moved(value.1) })}
     />
   </div>

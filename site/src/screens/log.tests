@@ -1,6 +1,7 @@
 import test_tabs { css, wait }
 import ../helpers { draw, open_small, open_with, point, today }
-import ../rules/fixtures { box, small_book }
+import ../rules/fixtures { at, box, small_book }
+import ../rules/history { Setting }
 
 with test_tabs
 
@@ -146,4 +147,37 @@ test "a catch can be typed with a comma" {
   tab.type("Crabs in Red", "1,200")
   tab.click("Save the trip")
   expect tab.is_visible("Logged 1,200 crabs from 1 string.")
+}
+
+test "the chart has the strings that are already logged that day, where they were put back" {
+  tab = open_small("/log")
+  expect tab.attribute(css(".buoy.tone-logged"), "data-name") == "Blue"
+  tab.type("Crabs in Green", "40")
+  tab.type("Then, for Green", "To Reef")
+  moved_to = tab.attribute(css(".buoy[data-name=Green]"), "transform")
+  tab.type("Crabs in White", "20")
+  tab.type("Then, for White", "Brought ashore")
+  tab.click("Save the trip")
+  tab.click("Log a trip")
+  expect tab.texts(css(".tone-logged .name")) == ["Blue", "Green"] and tab.count(css(".buoy")) == 3
+  expect tab.attribute(css(".buoy[data-name=Green]"), "transform") == moved_to
+  tab.type("Day of the trip", "2027-02-24")
+  expect tab.texts(css(".tone-logged .name")) == ["Green"]
+  expect tab.attribute(css(".buoy[data-name=Green]"), "transform") == "translate(500 100)"
+  tab.visit("/book/2027-03-01")
+  expect tab.count(css(".tone-logged")) == 0 and tab.count(css(".buoy")) == 4
+}
+
+test "a logged string's buoy can't be moved, and a press on it doesn't move its neighbor" {
+  set_time_limit(120s)
+  var book = small_book(today())
+  book.add_string("Pink", Setting { day: today() - 1, spot: at(230, 100), pots: 5 }, today())
+  tab = open_with(book, "/log")
+  draw(tab, [(200, 100), (300, 180)])
+  draw(tab, [(200, 100)])
+  draw(tab, [(300, 180)])
+  expect tab.attribute(css(".buoy[data-name=Blue]"), "transform") == "translate(200 100)"
+  expect tab.count(css(".shift")) == 0
+  draw(tab, [(225, 100), (300, 180)])
+  expect tab.value("Then, for Pink") == "1"
 }

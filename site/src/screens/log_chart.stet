@@ -2,24 +2,26 @@
 import widgets/toasts
 import ../chart/chart { Buoy, Shift }
 import ../chart/pad { Pad, is_tap }
+import ../rules/book { Lying }
 import ../rules/draft { Line }
 import ../rules/geometry { Spot }
 import ../store
 
 const reach = 36.0
 
+// `logged` has the strings that are already in the book for that day, where those hauls left them.
 // `on.place` gets a string's id and its new spot.
-pub view LogChart(lines: [Line], on.place: (Int, Spot)) {
+pub view LogChart(lines: [Line], logged: [Lying], on.place: (Int, Spot)) {
   var stroke = List<Spot>()
 
   // A buoy that's been tapped goes wherever the next tap is.
   var picked: Int? = none
 
-  live dragged = @stroke.first().map(start => line_near(lines, start)) else none
+  live dragged = @stroke.first().map(start => line_near(lines, logged, start)) else none
 
   fn finish(finished: [Spot]) {
     (start, end) = (finished[0], finished[finished.size - 1])
-    touched = line_near(lines, start)
+    touched = line_near(lines, logged, start)
     if not is_tap(finished) {
       if touched is some(id) { place(id, end) }
     } else if @picked is some(id) and touched != id {
@@ -37,6 +39,9 @@ pub view LogChart(lines: [Line], on.place: (Int, Spot)) {
 
   <div class="chart-side">
     <Pad label="New positions" stroke={edit @stroke} on.finish={finish(value)}>
+      for string in logged {
+        <Buoy spot={string.setting.spot} name={string.name} tone={:logged} badge="✓"/>
+      }
       for line in lines {
         before = line.before else continue
         spot = if @dragged == line.id {
@@ -67,13 +72,16 @@ pub view LogChart(lines: [Line], on.place: (Int, Spot)) {
         "Now tap where {line.name} was set."
       } else {
         "Moved a string? Drag its buoy, or tap it and then its new position."
+        if not logged.is_empty() { " Those with a gray tick are already logged, and stay put." }
       }
     </p>
   </div>
 }
 
-fn line_near(lines: [Line], spot: Spot) -> Int? {
+// A press on a buoy that's fixed in place doesn't pick up its neighbor.
+fn line_near(lines: [Line], logged: [Lying], spot: Spot) -> Int? {
   gaps = lines.filter_map(line => (line.id, (try line.spot()).distance_to(spot)))
   (id, gap) = try gaps.min_by(it => it.1)
-  if gap <= reach { id } else { none }
+  is_nearest = logged.all(string => string.setting.spot.distance_to(spot) >= gap)
+  if gap <= reach and is_nearest { id } else { none }
 }
