@@ -73,7 +73,7 @@ h2 { font: 600 1.3rem var(--font-heading); }
   font-weight: 600;
 }
 
-/* On a small chart the zoom buttons would hide strings, so they go over the compass instead. */
+/* On a small chart the zoom buttons would hide strings or the compass, so they go below it. */
 @container (width < 620px) {
-  .chart-frame :has(> button[aria-label="Zoom in"]) { inset: 0.3rem auto auto 0.3rem; }
+  .chart-frame :has(> button[aria-label="Zoom in"]) { position: static; justify-content: end; padding: 0.25rem; }
 }

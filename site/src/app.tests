@@ -1,5 +1,5 @@
-import test_tabs { css, open_tab }
-import ./helpers { open_small, open_with, today }
+import test_tabs { css, open_tab, wait }
+import ./helpers { mark, open_small, open_with, today }
 import ./rules/fixtures { large_book }
 
 with test_tabs
@@ -24,6 +24,18 @@ test "every screen fits a phone" {
   set_time_limit(120s)
   tab = open_tab(each("/", "/log", "/grounds", "/book", "/sketch"))
   tab.resize(360, 740)
+  expect not tab.overflows_horizontally(css("html"))
+}
+
+test "on a phone, the zoom buttons are clear of the chart, and the days fit" {
+  set_time_limit(120s)
+  tab = open_small("/")
+  tab.resize(360, 740)
+  (sea, button) = (tab.bounding_box(css(".sea")), tab.bounding_box("Zoom in"))
+  expect button.y >= sea.y + sea.height
+  mark(tab, [4, 5, 6, 7, 8, 9, 10])
+  wait(1s)
+  expect tab.texts(css(".stands-out h3")) == ["Wed, Mar 3"]
   expect not tab.overflows_horizontally(css("html"))
 }
 

@@ -36,6 +36,9 @@ pub fn strings(count: Int) -> Text { count.with_noun("string", "strings") }
 
 pub fn percent(share: F64) -> Text { "{(100.0 * share).to_fixed(0)}%" }
 
+// The space before each dot doesn't break, so that no wrapped line starts with one.
+pub fn dotted(parts: [Text]) -> Text { parts.join("\u{a0}· ") }
+
 pub fn duration(minutes: Int) -> Text {
   if minutes < 60 { return "{minutes} min" }
   if minutes % 60 == 0 { "{minutes / 60} h" } else { "{minutes / 60} h {minutes % 60} min" }
@@ -132,4 +135,5 @@ pub fn impossible(string: Str, why: Impossible) -> Text {
   }
 }
 
+expect dotted(["Reef", "3 days"]) == "Reef\u{a0}· 3 days"
 expect [0, 59, 60, 215].map(duration) == ["0 min", "59 min", "1 h", "3 h 35 min"]

@@ -1,4 +1,4 @@
-summary small { color: var(--muted-foreground); font-weight: 400; }
+summary small { align-self: end; color: var(--muted-foreground); font-weight: 400; }
 
 fieldset {
   display: grid;

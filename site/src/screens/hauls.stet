@@ -50,7 +50,7 @@ fn notes_on(entry: Catch, sketch: Sketch) -> Text {
     :ashore => notes.push("Brought ashore")
   }
 
-  notes.join(" · ")
+  words.dotted(notes)
 }
 
 view HaulsScreen() at "/book" in Layout {

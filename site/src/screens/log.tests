@@ -46,7 +46,7 @@ test "a slip is pointed out, and nothing is saved until it's mended" {
   tab.type("New pots on Green", "5")
   tab.click("Save the trip")
   expect tab.is_visible("Logged 130 crabs from 2 strings.")
-    and tab.count(css(".string small"), showing: "Sand · 25 pots") == 1
+    and tab.count(css(".string small"), showing: "Sand\u{a0}· 25 pots") == 1
 }
 
 test "a half typed trip outlasts a reload and the night, and keeps its day" {
@@ -84,8 +84,8 @@ test "a buoy is dragged to its new position, or tapped there" {
   tab.type("Crabs in Green", "40")
   tab.type("Crabs in White", "20")
   tab.click("Save the trip")
-  expect tab.count(css(".string small"), showing: "Open water · 10 pots") == 1
-  expect tab.count(css(".string small"), showing: "Reef · 20 pots") == 3
+  expect tab.count(css(".string small"), showing: "Open water\u{a0}· 10 pots") == 1
+  expect tab.count(css(".string small"), showing: "Reef\u{a0}· 20 pots") == 3
 }
 
 test "a drag that's given up, or ends on land, moves nothing" {

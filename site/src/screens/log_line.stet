@@ -30,7 +30,9 @@ pub view StringLine(
     <div class="name">
       <strong>{line.name}</strong>
       if line.before is some(before) {
-        <small>"{store.sketch.name_at(before.spot)} · {words.days(day - before.day)}"</small>
+        <small>
+          {words.dotted([store.sketch.name_at(before.spot), words.days(day - before.day)])}
+        </small>
       }
     </div>
     <label>

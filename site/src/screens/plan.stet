@@ -294,7 +294,12 @@ view Row(string: Forecast, tone: Tone, badge: Str = "", arrives: Int? = none, ch
     <div>
       <div class="title"><strong>{string.name}</strong>children()</div>
       <small>
-        "{store.sketch.name_of(string.ground)} · {words.pots(string.pots)} · {words.days(string.soak)} · {words.percent(string.fill)} full"
+        {words.dotted([
+          store.sketch.name_of(string.ground),
+          words.pots(string.pots),
+          words.days(string.soak),
+          "{words.percent(string.fill)} full",
+        ])}
       </small>
     </div>
     <div class="figures">
