@@ -62,6 +62,17 @@ pub spec fn Advice.names(self, id: Int) -> Bool { @missed.any(string => string.i
 
 pub spec fn Advice.leaves(self, id: Int) -> Bool { @left.any(it => it.string.id == id) }
 
+// Every string is planned for, and none is just left to go past the limit without a warning.
+pub spec fn Advice.overlooks_none(self, fleet: Fleet) -> Bool {
+  @next_sailing == fleet.in_port.next_sailing(@day)
+    and (every string in fleet.strings {
+      @hauls(string.id) or @names(string.id) or @leaves(string.id)
+    })
+    and every it in @left {
+      @is_long_stay or it.string.soak + @next_sailing - @day <= fleet.boat.longest_soak
+    }
+}
+
 spec fn shift_apart(visits: [Visit]) -> Bool {
   every later in 0..visits.size {
     every earlier in 0..later {

@@ -87,10 +87,18 @@ pub fn Book.fleet(self) -> Fleet {
 
 // Supposes that a string is hauled and goes back with all its pots.
 pub fn Fleet.set_again(edit self, id: Int, day: Day, spot: Spot) {
+  claim identical(self, Fleet { ..old self, strings: @strings })
+  claim @strings.size == old @strings.size and every i, was in old @strings {
+    @strings[i]
+      == if was.id == id {
+        Lying { ..was, setting: Setting { ..was.setting, day, spot } }
+      } else {
+        was
+      }
+  }
+
   for edit string in @strings {
-    if string.id == id {
-      string.setting = Setting { day, spot, pots: string.setting.pots }
-    }
+    if string.id == id { string.setting = Setting { ..string.setting, day, spot } }
   }
 }
 

@@ -65,7 +65,23 @@ pub fn InPort.next_sailing(self, day: Int) -> Int {
     if day < between < result { @has(between) }
   }
 
+  claim terminates
+
   var next = day + 1
-  while @has(next) { next += 1 }
+  while @has(next) {
+    // Each day in port uses up a date's own choice, or comes nearer to a weekday that's free.
+    decreases (@dates.keys().count(date => date >= next), @days_to_free_weekday(next))
+
+    prove @dates.has(next) or @days_to_free_weekday(next + 1) < @days_to_free_weekday(next)
+    prove @dates.keys().count(date => date >= next + 1) + (if @dates.has(next) { 1 } else { 0 })
+      <= @dates.keys().count(date => date >= next)
+    next += 1
+  }
+
   next
+}
+
+spec fn InPort.days_to_free_weekday(self, day: Int) -> Int {
+  free = [1, 2, 3, 4, 5, 6, 7].first_where(weekday => not @weekdays.has(weekday)) else 0
+  (free - 4 - day).floor_mod(7)
 }

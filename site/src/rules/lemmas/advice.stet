@@ -53,6 +53,37 @@ pub proof fn every_string_is_accounted_for(
   }
 }
 
+// No string goes past the limit before the boat is next out without the family being told.
+pub proof fn none_goes_past_the_limit_unsaid(
+  book: Book,
+  lessons: Lessons,
+  waters: Waters,
+  day: Int,
+  minutes: Size,
+) {
+  claim if survey.survey(book.fleet(), lessons, waters, day) returns found
+      and advise(book.fleet(), found, minutes) returns advice {
+    every string in book.strings {
+      if string.history.now() is some(setting)
+          and book.in_port.next_sailing(day) - setting.day > book.boat.longest_soak {
+        advice.hauls(string.id) or advice.names(string.id) or advice.is_long_stay
+      }
+    }
+  }
+
+  every_string_is_accounted_for(book, lessons, waters, day, minutes)
+}
+
+// With no days in port, the planner is asked just what it was before days could be marked.
+pub proof fn due_at_the_limit_if_never_in_port(fleet: Fleet, found: Survey, minutes: Size) {
+  require fleet.in_port.weekdays.is_empty() and fleet.in_port.dates.is_empty()
+  claim if outlook_for(fleet, found, minutes) returns asked {
+    asked.due_soak == fleet.boat.longest_soak
+  }
+
+  if found.day < Int.max_value() { prove not fleet.in_port.has(found.day + 1) }
+}
+
 // A string is moved only to a free spot on better ground, and never to a ground that would then be
 // over its room.
 pub proof fn moves_are_sound(
