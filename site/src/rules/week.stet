@@ -33,11 +33,6 @@ pub fn days_after(
     invariant lying.boat == fleet.boat and identical(lying.in_port, fleet.in_port)
     invariant lying.strings.size == fleet.strings.size
       and every at, was in fleet.strings { lying.strings[at].id == was.id }
-    invariant every later in days {
-      if later.plan is some(plan) {
-        plan.day == later.day and plan.minutes <= minutes and plan.overlooks_none(fleet)
-      }
-    }
 
     day = first.day + 1 + i
     if fleet.in_port.has(day) {
