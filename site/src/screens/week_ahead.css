@@ -7,7 +7,7 @@ small { color: var(--muted-foreground); }
 
 .day {
   display: grid;
-  grid-template-columns: clamp(5.5rem, 20%, 9rem) minmax(0, 1fr);
+  grid-template-columns: clamp(6.25rem, 20%, 9rem) minmax(0, 1fr);
   align-items: baseline;
   gap: 0.35rem 0.5rem;
   padding: 0.6rem 0.7rem;
