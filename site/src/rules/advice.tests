@@ -77,6 +77,13 @@ test "a string on empty ground is left until it's due" {
   expect names(advice_for(book, 300, day: 104)) == ["Red"]
 }
 
+test "last season's average stands until a season's first haul" {
+  first = Setting { day: -202, spot: at(100, 100), pots: 20 }
+  last_season = string(10, "Old", first, [Haul { day: -200, crabs: 100, afterward: :ashore }])
+  book = book_of([last_season, string(11, "Red", Setting { ..first, day: 97 })])
+  expect advice_for(book, 300).crabs() == 150
+}
+
 test "every string is hauled, named or left, and none at the limit is just left" (
   strings: List<(Spot, u8)>,
   minutes: u8,
