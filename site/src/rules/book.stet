@@ -1,5 +1,5 @@
-// Everything that the family writes down: their boat, their days in port, their sketch, and their
-// strings' hauls.
+// Everything that the family writes down: their boat, their days in port, their sketch, their
+// strings' hauls, and the strings that they've chosen to haul.
 import json { Json }
 import unicode
 import ./geometry { Outline, Spot }
@@ -19,12 +19,17 @@ pub data Boat is Json {
 
 pub data PotString is Json { key id: Int, name: Text, history: History }
 
+// A string that the family wants hauled on a day, whatever the plan would say.
+pub data Choice is Json { day: Int, string_id: Int }
+
+// `choices` are in the order that they were made.
 pub type Book {
   pub is_example: Bool = false,
   pub boat: Boat,
   pub readonly in_port: InPort,
   pub readonly sketch: Sketch,
   pub readonly strings: List<PotString>,
+  pub readonly choices: List<Choice> = [],
   next_id: Int,
 }
   // An id names one string or one ground, and the next to be given out is free.
@@ -32,6 +37,8 @@ pub type Book {
   claim @sketch.grounds.all_distinct(ground => ground.id)
   claim every string in @strings { string.id < @next_id }
   claim every ground in @sketch.grounds { ground.id < @next_id }
+  // So a new string doesn't inherit a choice.
+  claim every choice in @choices { choice.string_id < @next_id }
 
 pub fn Book.blank() -> Book {
   Book { boat: Boat {}, in_port: InPort(), sketch: Sketch {}, strings: [], next_id: 1 }
@@ -77,12 +84,13 @@ pub type Fleet {
   pub readonly in_port: InPort,
   pub readonly sketch: Sketch,
   pub readonly strings: List<Lying>,
+  pub readonly choices: List<Choice>,
 }
   claim @strings.all_distinct(string => string.id)
   claim @sketch.grounds.all_distinct(ground => ground.id)
 
 pub fn Book.fleet(self) -> Fleet {
-  Fleet { boat: @boat, in_port: @in_port, sketch: @sketch, strings: @in_water() }
+  Fleet { boat: @boat, in_port: @in_port, sketch: @sketch, strings: @in_water(), choices: @choices }
 }
 
 // Supposes that a string is hauled and goes back with all its pots.
@@ -197,6 +205,24 @@ pub fn Book.choose_weekday(edit self, weekday: Weekday, stays_in: Bool) {
   claim if fails { identical(self, old self) } else { @in_port.weekdays.has(weekday) == stays_in }
 
   if not @in_port.choose(weekday, stays_in) { fail Refusal.never_sails }
+}
+
+// A choice that's been made already keeps its place.
+pub fn Book.choose_haul(edit self, choice: Choice) {
+  claim identical(self, Book { ..old self, choices: @choices })
+  claim fails == not @strings.any(string => string.id == choice.string_id)
+  claim @choices
+    == if fails or (old @choices).has(choice) { old @choices } else { old @choices + [choice] }
+
+  if @string(choice.string_id) is none { fail Refusal.gone }
+  if not @choices.has(choice) { @choices.push(choice) }
+}
+
+pub fn Book.take_back(edit self, choice: Choice) {
+  claim identical(self, Book { ..old self, choices: @choices })
+  claim @choices == (old @choices).filter(other => other != choice)
+
+  @choices.retain(other => other != choice)
 }
 
 fn Book.check_setting(self, setting: Setting, today: Day) {
@@ -359,13 +385,14 @@ pub fn Book.remove_trip(edit self, day: Day) {
 }
 
 // A book as it's written down. It may have been changed by hand, so its ids can be anything.
-// `in_port` is left out until a day has been chosen.
+// `in_port` is left out until a day has been chosen, and `choices` while there are none.
 pub data SavedBook is Json {
   is_example: Bool = false,
   boat: Boat,
   in_port: InPort? = none,
   sketch: Sketch,
   strings: List<PotString>,
+  choices: List<Choice>? = none,
   next_id: Int,
 }
 
@@ -377,7 +404,7 @@ const highest_id = 1 << 52
 pub fn Book.opened(saved: SavedBook) -> Book {
   spec grounds = saved.sketch.grounds
 
-  // Nothing but the ids is ever changed.
+  // Nothing but the ids is ever changed, except that a choice of no string may be dropped.
   claim result.boat == saved.boat and result.is_example == saved.is_example
   claim result.in_port == (saved.in_port else InPort())
   claim result.sketch == Sketch { ..saved.sketch, grounds: result.sketch.grounds }
@@ -390,12 +417,21 @@ pub fn Book.opened(saved: SavedBook) -> Book {
     ground == Ground { ..grounds[i], id: ground.id }
   }
 
+  // Each choice stays with its string, whatever that's now numbered.
+  claim every choice in saved.choices else [] {
+    if saved.strings.find_where(it => it.id == choice.string_id) is some(at) {
+      result.choices.has(Choice { ..choice, string_id: result.strings[at].id })
+    }
+  }
+
   SavedBook { is_example, boat, sketch, strings, next_id, .. } = saved
   in_port = saved.in_port else InPort()
+  choices = saved.choices else []
   if next_id <= highest_id
       and are_sound(strings.map(it => it.id), next_id)
-      and are_sound(sketch.grounds.map(it => it.id), next_id) {
-    return Book { is_example, boat, in_port, sketch, strings, next_id }
+      and are_sound(sketch.grounds.map(it => it.id), next_id)
+      and choices.all(it => it.string_id < next_id) {
+    return Book { is_example, boat, in_port, sketch, strings, choices, next_id }
   }
 
   numbered = List.filled_by(sketch.grounds.size, i => Ground { ..sketch.grounds[i], id: i + 1 })
@@ -405,6 +441,9 @@ pub fn Book.opened(saved: SavedBook) -> Book {
     in_port,
     sketch: Sketch { ..sketch, grounds: numbered },
     strings: List.filled_by(strings.size, i => PotString { ..strings[i], id: i + 1 }),
+    choices: choices.filter_map(choice => {
+      Choice { ..choice, string_id: 1 + (try strings.find_where(it => it.id == choice.string_id)) }
+    }),
     next_id: max(sketch.grounds.size, strings.size) + 1,
   }
 }
@@ -429,6 +468,7 @@ pub Book is StandIn {
       in_port: if @in_port == InPort() { none } else { @in_port },
       sketch: @sketch,
       strings: @strings,
+      choices: if @choices.is_empty() { none } else { @choices },
       next_id: @next_id,
     }
   }

@@ -188,3 +188,45 @@ test "a book never stays in on all seven weekdays, even if its copy is changed b
   expect book.choose_weekday(7, true) fails :never_sails
   expect json.try_decode<Book>(json.encode(book).replace("5,6]", "5,6,7]")) is none
 }
+
+fn chosen_names(book: Book) -> List<Text> {
+  book.choices.map(it => "{it.day} {book.string(it.string_id)?.name else "nothing"}")
+}
+
+fn with_choices(choices: [(Int, Int)]) -> Book {
+  var book = small_book(100)
+  for (day, string_id) in choices { book.choose_haul(Choice { day, string_id }) }
+  book
+}
+
+test "choices keep the order that they were made in, and each is taken back alone" {
+  var book = with_choices([(101, 13), (102, 13), (101, 11), (101, 13)])
+  expect chosen_names(book) == ["101 White", "102 White", "101 Blue"]
+  book.take_back(Choice { day: 101, string_id: 13 })
+  book.choose_haul(Choice { day: 101, string_id: 13 })
+  expect chosen_names(book) == ["102 White", "101 Blue", "101 White"]
+  expect book.choose_haul(Choice { day: 101, string_id: 14 }) fails :gone
+}
+
+test "choices are saved with the book, and an older book has none" {
+  book = with_choices([(101, 13), (101, 11)])
+  saved = json.encode(book)
+  expect saved.contains(`"choices":[{"day":101,"string_id":13},{"day":101,"string_id":11}]`)
+  expect json.try_decode<Book>(saved) == book
+  expect json.try_decode<Book>(first_release.trim())?.choices.size == 0
+}
+
+test "choices follow their strings when a copy is numbered afresh" {
+  var book = with_choices([(101, 13), (101, 10), (102, 11)])
+  book.remove_string(10)
+  saved = json.encode(book).replace(`"next_id":100`, `"next_id":0`)
+  opened = json.try_decode<Book>(saved) else panic("it's still a book")
+  expect opened.strings.map(it => it.id) == [1, 2, 3]
+  expect chosen_names(opened) == ["101 White", "102 Blue"]
+}
+
+test "a new string isn't chosen, whatever a copy says" {
+  var book = tampered(`"next_id"`, `"choices":[{"day":101,"string_id":100}],"next_id"`)
+  book.add_string("Pink", on_reef, 100)
+  expect book.choices == []
+}

@@ -295,7 +295,7 @@ pub fn Draft.write_into(self, edit book: Book, today: Day) {
 
   // Each string gets what was typed for it, and nothing else in the book changes.
   claim book.sketch == old book.sketch and book.boat == old book.boat
-  claim book.in_port == old book.in_port
+  claim book.in_port == old book.in_port and book.choices == old book.choices
   claim book.strings.size == old book.strings.size
   claim if succeeds {
     @day <= today and every i, was in old book.strings { @turns(was, book.strings[i]) }
