@@ -178,10 +178,20 @@ fn with_job(outlook: Outlook, round: [Stop], job: Job) -> List<Stop> {
     if outlook.minutes_for(other) < outlook.minutes_for(best) { best = other }
   }
 
-  proposed = ordering.quickest(outlook, best)
-  has_same_stops = proposed.all(stop => best.has(stop)) and best.all(stop => proposed.has(stop))
-  is_quicker = outlook.minutes_for(proposed) < outlook.minutes_for(best)
-  if has_same_stops and has_no_repeats(proposed) and is_quicker { proposed } else { best }
+  reordered(outlook, best)
+}
+
+// The same stops in a quicker order, if one can be found with the due strings first.
+pub fn reordered(outlook: Outlook, stops: [Stop]) -> List<Stop> {
+  claim result.all(stop => stops.has(stop)) and stops.all(stop => result.has(stop))
+  claim result == stops or (has_no_repeats(result) and outlook.has_due_first(result))
+  claim outlook.trip_minutes(result) <= outlook.trip_minutes(stops)
+
+  proposed = ordering.quickest(outlook, stops)
+  has_same_stops = proposed.all(stop => stops.has(stop)) and stops.all(stop => proposed.has(stop))
+  is_sound = has_same_stops and has_no_repeats(proposed) and outlook.has_due_first(proposed)
+  is_quicker = outlook.minutes_for(proposed) < outlook.minutes_for(stops)
+  if is_sound and is_quicker { proposed } else { stops.list() }
 }
 
 // How long a trip would have to be to haul them all.

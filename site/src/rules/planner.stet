@@ -1,4 +1,5 @@
 // Decides a day's route. The search proposes routes, and only one that keeps the rules is taken.
+import ./chosen { is_out_of_time, with_choices }
 import ./due { first_round, has_no_repeats, is_crowded_out, minutes_for_all, stays_crowded_out }
 import ./route { Job, Outlook, Stop, hauls }
 import ./search { Offer }
@@ -7,6 +8,8 @@ import ./search { Offer }
 pub data Plan { stops: List<Stop>, missed: List<Job> }
 
 pub fn plan(outlook: Outlook, offers: [Offer]) -> Plan {
+  proved require every job in outlook.chosen { outlook.jobs.has(job) }
+
   spec stops = result.stops
   spec due_jobs = outlook.jobs.filter(job => job.soak >= outlook.due_soak)
 
@@ -14,10 +17,11 @@ pub fn plan(outlook: Outlook, offers: [Offer]) -> Plan {
   claim outlook.trip_minutes(stops) <= outlook.minutes
   claim has_no_repeats(stops) and every stop in stops { outlook.jobs.has(stop.job) }
 
-  // It makes only the stops that were offered, or that are due, and no two moves share a berth.
+  // It makes only the stops that were offered, due or chosen, and no two moves share a berth.
   claim every stop in stops {
     offers.any(offer => offer.stop == stop)
-      or (stop.job.soak >= outlook.due_soak and stop.move_to is none)
+      or ((stop.job.soak >= outlook.due_soak or outlook.chosen.has(stop.job))
+        and stop.move_to is none)
   }
 
   claim every later in 0..stops.size {
@@ -31,7 +35,7 @@ pub fn plan(outlook: Outlook, offers: [Offer]) -> Plan {
     if stops[i].job.soak >= outlook.due_soak { stops[i - 1].job.soak >= outlook.due_soak }
   }
 
-  // No catch or move, however good, takes the place of one. The first round knows of neither.
+  // No catch, move or choice takes the place of one. The first round knows of none of them.
   claim every job in due_jobs {
     hauls(stops, job) == hauls(first_round(outlook, due_jobs), job)
   }
@@ -43,28 +47,32 @@ pub fn plan(outlook: Outlook, offers: [Offer]) -> Plan {
   claim result.missed == due_jobs.filter(job => not hauls(stops, job))
   claim result.missed.is_empty() or minutes_for_all(outlook, due_jobs) > outlook.minutes
 
-  due = outlook.jobs.filter(job => outlook.is_due(job))
-  round = first_round(outlook, due)
-  proposals = search.proposals(outlook, round, offers)
-  chosen =
-    proposals.first_where(proposal => keeps_the_rules(outlook, round, offers, proposal)) else round
-  prove every job in due { hauls(chosen, job) or is_crowded_out(outlook, chosen, job) } by {
-    if not hauls(round, job) { stays_crowded_out(outlook, round, chosen, job) }
+  // A chosen string gives way only to due strings and to earlier choices.
+  claim every turn, job in outlook.chosen {
+    job.soak >= outlook.due_soak or hauls(stops, job) or is_out_of_time(outlook, stops, turn)
   }
 
-  Plan { stops: chosen, missed: due.filter(job => not hauls(chosen, job)) }
+  due = outlook.jobs.filter(job => outlook.is_due(job))
+  due_round = first_round(outlook, due)
+  round = with_choices(outlook, due_round)
+  proposals = search.proposals(outlook, round, offers)
+  route =
+    proposals.first_where(proposal => keeps_the_rules(outlook, round, offers, proposal)) else round
+  prove every job in due { hauls(route, job) or is_crowded_out(outlook, route, job) } by {
+    if not hauls(due_round, job) { stays_crowded_out(outlook, due_round, route, job) }
+  }
+
+  Plan { stops: route, missed: due.filter(job => not hauls(route, job)) }
 }
 
 fn keeps_the_rules(outlook: Outlook, round: [Stop], offers: [Offer], proposal: [Stop]) -> Bool {
-  for i in 1..proposal.size {
-    if outlook.is_due(proposal[i].job) and not outlook.is_due(proposal[i - 1].job) { return false }
-  }
-
-  outlook.fits(proposal)
+  outlook.has_due_first(proposal)
+    and outlook.fits(proposal)
     and has_no_repeats(proposal)
     and shares_no_berth(proposal)
     and proposal.all(stop => outlook.jobs.has(stop.job))
     and proposal.all(stop => round.has(stop) or offers.any(offer => offer.stop == stop))
+    and round.all(stop => hauls(proposal, stop.job))
     and outlook.jobs.all(
       job => not outlook.is_due(job) or hauls(proposal, job) == hauls(round, job)
     )

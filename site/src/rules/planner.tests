@@ -55,12 +55,25 @@ test "a proposal is turned down if two moves share a berth, or a move wasn't off
   expect keeps_the_rules(outlook, [], offers, proposal) == (berth == 4)
 }
 
-test "the search's best route always keeps the rules" (sites: List<Site>, minutes: u8) {
-  outlook = outlook_of(sites.first_items(7), 4 * Int(minutes), berths: [(30, 0)])
+test "a proposal is turned down if it leaves out a chosen string that fits" {
+  outlook = outlook_of([site(10, 4), site(10, 4)], 500)
+  (offers, stops) = (offered(outlook, [0, 900]), outlook.jobs.map(job => Stop { job }))
+  expect keeps_the_rules(outlook, stops[..1], offers, stops)
+  expect not keeps_the_rules(outlook, stops[..1], offers, stops[1..])
+}
+
+test "the search's best route always keeps the rules" (
+  sites: List<Site>,
+  minutes: u8,
+  picks: List<u8>,
+) {
+  var outlook = outlook_of(sites.first_items(7), 4 * Int(minutes), berths: [(30, 0)])
+  outlook.chosen = picks.filter_map(pick => outlook.jobs.get(pick % 16))
   moves =
     outlook.jobs.map(job => Offer { stop: Stop { job, move_to: outlook.jobs.size + 1 }, worth: 50 })
   offers = offered(outlook, outlook.jobs.map(job => 10 + 7 * job.id)) + moves
-  round = first_round(outlook, outlook.jobs.filter(job => outlook.is_due(job)))
+  round =
+    with_choices(outlook, first_round(outlook, outlook.jobs.filter(job => outlook.is_due(job))))
   expect plan(outlook, offers).stops == search.proposals(outlook, round, offers)[0]
 }
 

@@ -15,10 +15,22 @@ pub data Stop { job: Job, move_to: Size? = none }
 pub fn Stop.ends_at(self) -> Size { @move_to else @job.place }
 
 // `legs` has the minutes of steaming from each place to each. A string is due if it has soaked for
-// `due_soak` days or more.
-pub data Outlook { jobs: List<Job>, legs: List<List<Int>>, due_soak: Int, minutes: Size }
+// `due_soak` days or more. `chosen` has the jobs that the family chose, in the order that they did.
+pub data Outlook { jobs: List<Job>, legs: List<List<Int>>, due_soak: Int, minutes: Size, chosen: List<Job> = [] }
 
 pub fn Outlook.is_due(self, job: Job) -> Bool { job.soak >= @due_soak }
+
+pub fn Outlook.has_due_first(self, stops: [Stop]) -> Bool {
+  claim result == every i in 1..stops.size {
+    if stops[i].job.soak >= @due_soak { stops[i - 1].job.soak >= @due_soak }
+  }
+
+  for i in 1..stops.size {
+    if @is_due(stops[i].job) and not @is_due(stops[i - 1].job) { return false }
+  }
+
+  true
+}
 
 pub fn Outlook.leg(self, from: Size, to: Size) -> Int { @legs[from][to] }
 

@@ -1,4 +1,4 @@
-// Looks for the best use of the time that the due strings leave. It finds good routes, though not
+// Looks for the best use of the time that the due and chosen strings leave. It finds good routes, though not
 // always the best one. Nothing here is trusted: the planner checks what it gets.
 import ./ordering
 import ./route { Outlook, Stop, harbor, inserted }
@@ -9,9 +9,10 @@ pub data Offer { stop: Stop, worth: Int }
 // Greed alone stays close to home, so the search also starts from this many of the best offers.
 const openings = 10
 
-// Routes that begin with the due strings in `round`, from the most worthwhile to the least.
+// Routes that haul every string in `round`, from the most worthwhile to the least.
 pub fn proposals(outlook: Outlook, round: [Stop], offers: [Offer]) -> List<List<Stop>> {
-  var starts: List<List<Stop>> = [round.list(), round.reversed()]
+  other_way = round.reversed().sorted_by(stop => not outlook.is_due(stop.job))
+  var starts: List<List<Stop>> = [round.list(), other_way]
   for offer in best_offers(offers).first_items(openings) {
     if best_change(outlook, round, offers, [offer]) is some(start) { starts.push(start) }
   }

@@ -1,0 +1,77 @@
+// The strings that the family has chosen to haul. They get the time that the due strings leave.
+import ./due { has_no_repeats, reordered }
+import ./route { Job, Outlook, Stop, hauls, inserted }
+
+// The `round` of due strings, with each chosen string that there's still time for in its turn.
+pub fn with_choices(outlook: Outlook, round: [Stop]) -> List<Stop> {
+  proved require outlook.trip_minutes(round) <= outlook.minutes and has_no_repeats(round)
+  proved require every stop in round { outlook.is_due(stop.job) and stop.move_to is none }
+  claim outlook.trip_minutes(result) <= outlook.minutes and has_no_repeats(result)
+  claim outlook.has_due_first(result) and every stop in round { result.has(stop) }
+  claim every stop in result { round.has(stop) or is_choice(outlook, outlook.chosen, stop) }
+  claim if outlook.chosen.is_empty() { result == round }
+  claim every turn, job in outlook.chosen {
+    outlook.is_due(job) or hauls(result, job) or is_out_of_time(outlook, result, turn)
+  }
+
+  var stops = round.list()
+  for job in outlook.chosen {
+    if outlook.is_due(job) or hauls(stops, job) { continue }
+    longer = with_choice(outlook, stops, job)
+    if outlook.fits(longer) { stops = longer }
+  }
+
+  stops
+}
+
+spec fn is_choice(outlook: Outlook, chosen: [Job], stop: Stop) -> Bool {
+  chosen.has(stop.job) and not outlook.is_due(stop.job) and stop.move_to is none
+}
+
+spec fn can_follow_the_due(outlook: Outlook, stops: [Stop], job: Job) -> Bool {
+  any at in 0..=stops.size {
+    stops[at..].all(stop => stop.job.soak < outlook.due_soak)
+      and outlook.trip_minutes(stops[..at] + [Stop { job }] + stops[at..]) <= outlook.minutes
+  }
+}
+
+// Some of the strings that are hauled, each of them due or chosen earlier, and none of them moved,
+// make a trip with no time for the choice whose `turn` this is.
+pub spec fn is_out_of_time(outlook: Outlook, stops: [Stop], turn: Size) -> Bool {
+  opaque
+  any ahead: List<Stop> {
+    takes_the_time(outlook, ahead, turn) and every stop in ahead { hauls(stops, stop.job) }
+  }
+}
+
+pub spec fn takes_the_time(outlook: Outlook, ahead: [Stop], turn: Size) -> Bool {
+  opaque
+  outlook.chosen.get(turn) is some(job)
+    and ahead.all(stop => stop.job.soak >= outlook.due_soak or outlook.chosen[..turn].has(stop.job))
+    and ahead.all(stop => stop.move_to is none)
+    and has_no_repeats(ahead)
+    and outlook.has_due_first(ahead)
+    and outlook.trip_minutes(ahead) <= outlook.minutes
+    and not can_follow_the_due(outlook, ahead, job)
+}
+
+// The stops with one more after those that are due, in the quickest order that can be found.
+fn with_choice(outlook: Outlook, stops: [Stop], job: Job) -> List<Stop> {
+  proved require has_no_repeats(stops) and outlook.has_due_first(stops)
+  proved require not hauls(stops, job) and not outlook.is_due(job)
+  claim has_no_repeats(result) and outlook.has_due_first(result)
+  claim every stop in result { stops.has(stop) or stop == Stop { job } }
+  claim result.has(Stop { job }) and every stop in stops { result.has(stop) }
+  claim if can_follow_the_due(outlook, stops, job) {
+    outlook.trip_minutes(result) <= outlook.minutes
+  }
+
+  var best = inserted(stops, stops.size, Stop { job })
+  for at, stop in stops {
+    if outlook.is_due(stop.job) { continue }
+    other = inserted(stops, at, Stop { job })
+    if outlook.minutes_for(other) < outlook.minutes_for(best) { best = other }
+  }
+
+  reordered(outlook, best)
+}
