@@ -1,5 +1,5 @@
 // Puts a survey to the planner, and turns its answer into what the page shows.
-import ./book { Boat, Book, Fleet }
+import ./book { Boat, Book, Choice, Fleet }
 import ./history { Setting }
 import ./learning { Lessons }
 import ./waters { Waters }
@@ -31,7 +31,8 @@ pub data Left { string: Forecast, reason: Reason }
 pub data CutOff { key id: Int, name: Text, at_string: Bool, at_berth: Bool }
 
 // `next_sailing` is the first sailing day after the trip. After a long stay, even a string that's
-// set on the trip will be past the limit by then.
+// set on the trip will be past the limit by then. `chosen` has the ids of the strings that were
+// chosen for this day, and are still to be hauled.
 pub data Advice {
   day: Int,
   next_sailing: Int,
@@ -39,6 +40,7 @@ pub data Advice {
   visits: List<Visit>,
   missed: List<Forecast>,
   left: List<Left>,
+  chosen: List<Int>,
   cut_off: List<CutOff>,
   minutes: Int,
   minutes_for_due: Int,
@@ -56,6 +58,11 @@ pub fn Advice.is_short_of_time(self) -> Bool {
   not @missed.is_empty() or @left.any(it => it.reason == :no_time)
 }
 
+// The chosen strings that are left for want of time. Any that are due are in `missed` instead.
+pub fn Advice.unmet_choices(self) -> List<Forecast> {
+  @left.map(it => it.string).filter(string => @chosen.has(string.id))
+}
+
 pub spec fn Advice.hauls(self, id: Int) -> Bool { @visits.any(visit => visit.string.id == id) }
 
 pub spec fn Advice.names(self, id: Int) -> Bool { @missed.any(string => string.id == id) }
@@ -71,6 +78,18 @@ pub spec fn Advice.overlooks_none(self, fleet: Fleet) -> Bool {
     and every it in @left {
       @is_long_stay or it.string.soak + @next_sailing - @day <= fleet.boat.longest_soak
     }
+}
+
+// It's chosen for that day, and hasn't been hauled or set on it.
+pub spec fn is_chosen(string: Forecast, fleet: Fleet, day: Int) -> Bool {
+  string.soak > 0 and fleet.choices.has(Choice { day, string_id: string.id })
+}
+
+// A chosen string is left only for want of time, and is still shown as chosen.
+pub spec fn Advice.heeds_choices(self, fleet: Fleet) -> Bool {
+  every it in @left {
+    if is_chosen(it.string, fleet, @day) { it.reason == :no_time and @chosen.has(it.string.id) }
+  }
 }
 
 spec fn shift_apart(visits: [Visit]) -> Bool {
@@ -100,15 +119,25 @@ pub fn advise(fleet: Fleet, survey: Survey, minutes: Size) -> Advice {
     and every i, visit in result.visits { visit.tells(stops[i], survey, due_soak) }
   claim result.minutes == asked.trip_minutes(stops) and result.minutes <= minutes
 
-  // No string is hauled twice, those that are due come first, and no other is under half full.
+  // No string is hauled twice, those that are due come first, and no other is under half full
+  // unless it's chosen.
   claim result.visits.all_distinct(visit => visit.string.id)
   claim every i in 1..result.visits.size {
     if result.visits[i].string.soak >= due_soak { result.visits[i - 1].string.soak >= due_soak }
   }
 
   claim every visit in result.visits {
-    visit.string.soak >= due_soak or not (visit.string.fill < 0.5)
+    visit.string.soak >= due_soak
+      or is_chosen(visit.string, fleet, survey.day)
+      or not (visit.string.fill < 0.5)
   }
+
+  // Just this day's choices count.
+  claim every string in survey.strings {
+    result.chosen.has(string.id) == is_chosen(string, fleet, survey.day)
+  }
+
+  claim result.heeds_choices(fleet)
 
   // Each string that isn't hauled is named if it's due, and otherwise it's left.
   claim every string in survey.strings {
@@ -161,7 +190,8 @@ pub fn advise(fleet: Fleet, survey: Survey, minutes: Size) -> Advice {
     is_long_stay: next_sailing - survey.day > fleet.boat.longest_soak,
     visits: told,
     missed: plan.missed.map(job => survey.strings[job.id]),
-    left: resting.map(job => left(survey.strings[job.id])),
+    left: resting.map(job => left(survey.strings[job.id], outlook.chosen.has(job))),
+    chosen: outlook.chosen.map(job => survey.strings[job.id].id),
     cut_off: cut_off(plan.stops, survey, fleet.sketch),
     minutes: outlook.minutes_for(plan.stops),
     minutes_for_due: due.minutes_for_all(outlook, outlook.jobs.filter(job => outlook.is_due(job))),
@@ -196,6 +226,12 @@ fn outlook_for(fleet: Fleet, survey: Survey, minutes: Size) -> Outlook {
     }
   }
 
+  // The day's choices keep their order.
+  claim every job in result.chosen { result.jobs.has(job) }
+  claim every i, job in result.jobs {
+    result.chosen.has(job) == is_chosen(survey.strings[i], fleet, survey.day)
+  }
+
   jobs = List.filled_by(survey.strings.size, i => {
     string = survey.strings[i]
     Job {
@@ -208,7 +244,16 @@ fn outlook_for(fleet: Fleet, survey: Survey, minutes: Size) -> Outlook {
 
   legs = survey.courses.map(row => row.map(course => minutes_to_steam(course.length, fleet)))
   days_in_port = fleet.in_port.next_sailing(survey.day) - survey.day - 1
-  Outlook { jobs, legs, due_soak: max(1, fleet.boat.longest_soak - days_in_port), minutes }
+  chosen = chosen_in(survey, fleet).map(i => jobs[i])
+  Outlook { jobs, legs, due_soak: max(1, fleet.boat.longest_soak - days_in_port), minutes, chosen }
+}
+
+// The positions in the survey of the strings that are chosen, in the order that they were.
+fn chosen_in(survey: Survey, fleet: Fleet) -> List<Size> {
+  fleet.choices.filter_map(choice => {
+    if choice.day != survey.day { return none }
+    survey.strings.find_where(string => string.id == choice.string_id and string.soak > 0)
+  })
 }
 
 fn minutes_to_steam(length: F64, fleet: Fleet) -> Int {
@@ -241,13 +286,18 @@ fn offers(outlook: Outlook, survey: Survey) -> List<Offer> {
   claim every offer in result { is_surveyed(offer.stop, survey) }
   claim every offer in result {
     survey.strings.get(offer.stop.job.id) is some(string)
-      and (offer.stop.job.soak >= outlook.due_soak or not (string.fill < 0.5))
+      and (offer.stop.job.soak >= outlook.due_soak
+        or outlook.chosen.has(offer.stop.job)
+        or not (string.fill < 0.5))
   }
 
   var found = List<Offer>()
   for i, string in survey.strings {
     job = outlook.jobs[i]
-    if string.fill < ready_fill and not outlook.is_due(job) { continue }
+    if string.fill < ready_fill and not outlook.is_due(job) and not outlook.chosen.has(job) {
+      continue
+    }
+
     worth = string.crabs else (F64(string.pots) * guessed_full_pot * string.fill).to_int_clamped()
     found.push(Offer { stop: Stop { job }, worth })
     for move in survey.moves.filter(move => move.string == i) {
@@ -298,9 +348,10 @@ fn visits(outlook: Outlook, survey: Survey, stops: [Stop]) -> List<Visit> {
   found
 }
 
-fn left(string: Forecast) -> Left {
-  claim identical(result.string, string)
+fn left(string: Forecast, is_wanted: Bool) -> Left {
+  claim identical(result.string, string) and if is_wanted { result.reason == :no_time }
 
+  if is_wanted { return Left { string, reason: :no_time } }
   if string.fill < ready_fill { return Left { string, reason: :still_filling } }
   Left { string, reason: if string.crabs == 0 { :nothing_expected } else { :no_time } }
 }

@@ -1,4 +1,4 @@
-import ./book { PotString }
+import ./book { PotString, Revision }
 import ./fixtures { at, book_of, box, small_book, string }
 import ./history { Haul, Setting }
 
@@ -281,4 +281,66 @@ test "the due strings are those that would be past the limit, and they come firs
   expect (first + advice.missed).map(it => it.id).sorted()
     == overdue.filter(it => it.setting.day < 101).map(it => it.id)
   expect advice.is_long_stay == (days_in_port > limit)
+}
+
+fn choosing(take book: Book, ids: [Int], day: Int = 101) -> Book {
+  for string_id in ids { book.choose_haul(Choice { day, string_id }) }
+  book
+}
+
+test "a move is dropped to make room for a chosen string" {
+  expect moved(advice_for(small_book(100), 245)) == ["Green"]
+  var book = choosing(small_book(100), [10, 11, 12])
+  advice = advice_for(book, 245)
+  expect names(advice) == ["White", "Green", "Blue", "Red"] and moved(advice) == []
+}
+
+test "a chosen string may be moved, however little it holds" {
+  var book = small_book(100)
+  book.revise([Revision { string_id: 12, dropped: none, haul: Haul { day: 100, crabs: 66 } }])
+  expect not names(advice_for(book, 600)).has("Green")
+  expect moved(advice_for(choosing(book, [12]), 600)) == ["Green"]
+}
+
+test "a string on empty ground is hauled if it's chosen, or else left for want of time" {
+  first = Setting { day: 90, spot: at(100, 100), pots: 20 }
+  book = choosing(book_of([string(10, "Red", first, [Haul { day: 97, crabs: 0 }])]), [10])
+  expect names(advice_for(book, 300)) == ["Red"]
+  expect advice_for(book, 30).left.map(it => it.reason) == [Reason.no_time]
+}
+
+test "a choice does nothing on another day, or once its string is hauled that day or gone" {
+  var book = choosing(small_book(100), [11], day: each(100, 102))
+  expect advice_for(book, 600) == advice_for(small_book(100), 600)
+  for (day, afterward) in [(101, history.Afterward.reset), (100, :ashore)] {
+    book = small_book(100)
+    book.revise([
+      Revision { string_id: 10, dropped: none, haul: Haul { day, crabs: 9, afterward } },
+    ])
+    expect advice_for(choosing(book, [10]), 600) == advice_for(book, 600)
+  }
+
+  book = choosing(small_book(100), [11])
+  book.remove_string(11)
+  expect advice_for(book, 600).chosen == []
+}
+
+test "choices never cost a due string its haul, or an earlier choice its own" (
+  strings: List<(Spot, Short)>,
+  picks: List<Short>,
+  minutes: u8,
+) {
+  var book = small_book(100)
+  for i, (spot, age) in strings.first_items(5) {
+    book.add_string("No. {i}", Setting { day: 100 - age, spot, pots: 12 }, 100)
+  }
+
+  var before = advice_for(book, 2 * Int(minutes))
+  for pick in picks.first_items(4) {
+    book = choosing(book, [book.strings[pick % book.strings.size].id])
+    after = advice_for(book, 2 * Int(minutes))
+    expect after.missed == before.missed and after.minutes <= 2 * Int(minutes)
+    expect after.unmet_choices().filter(it => before.chosen.has(it.id)) == before.unmet_choices()
+    before = after
+  }
 }

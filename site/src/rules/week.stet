@@ -24,13 +24,17 @@ pub fn days_after(
 
   claim every later in result {
     if later.plan is some(plan) {
-      plan.day == later.day and plan.minutes <= minutes and plan.overlooks_none(fleet)
+      plan.day == later.day
+        and plan.minutes <= minutes
+        and plan.overlooks_none(fleet)
+        and plan.heeds_choices(fleet)
     }
   }
 
   var lying = followed(fleet, first), days = List<Later>()
   for i in 0..later_days {
     invariant lying.boat == fleet.boat and identical(lying.in_port, fleet.in_port)
+    invariant lying.choices == fleet.choices
     invariant lying.strings.size == fleet.strings.size
       and every at, was in fleet.strings { lying.strings[at].id == was.id }
 
@@ -60,7 +64,7 @@ spec fn is_put_back(now: Lying, was: Lying, visit: Visit, day: Int) -> Bool {
 
 fn followed(fleet: Fleet, plan: Advice) -> Fleet {
   claim result.boat == fleet.boat and result.sketch == fleet.sketch
-  claim identical(result.in_port, fleet.in_port)
+  claim identical(result.in_port, fleet.in_port) and result.choices == fleet.choices
   claim result.strings.size == fleet.strings.size and every i, was in fleet.strings {
     if plan.hauls(was.id) {
       any visit in plan.visits { is_put_back(result.strings[i], was, visit, plan.day) }

@@ -1,4 +1,4 @@
-import ./book { Book, Revision }
+import ./book { Book, Choice, Revision }
 import ./fixtures { small_book }
 import ./geometry { Spot }
 import ./history { Haul, Setting }
@@ -40,6 +40,7 @@ type Hours = Int where 1 <= it <= 8
 test "the week is what the plan would say each day, if each trip were logged as it was planned" (
   strings: List<(Spot, Few)>,
   in_port: List<Few>,
+  choices: List<(Few, Few)>,
   limit: Few,
   hours: Hours,
 ) {
@@ -51,6 +52,13 @@ test "the week is what the plan would say each day, if each trip were logged as 
   }
 
   for day in in_port { book.mark_day(101 + day, true) }
+  for (day, i) in choices {
+    book.choose_haul(Choice {
+      day: 101 + day % 7,
+      string_id: book.strings[i % book.strings.size].id,
+    })
+  }
+
   (lessons, start) = (learning.learn(book.catches()), book.in_port.next_sailing(100))
   week = week_of(book, 60 * hours)
   expect week.size == 7
@@ -60,6 +68,11 @@ test "the week is what the plan would say each day, if each trip were logged as 
     if found is none { continue }
     plan = plan_on(day, book, lessons, 60 * hours)
     expect found == plan
+    for choice in book.choices.filter(it => it.day == day) {
+      told = plan.visits.map(visit => visit.string) + plan.missed + plan.unmet_choices()
+      expect told.any(string => string.id == choice.string_id)
+    }
+
     book.revise(plan.visits.map(visit => {
       var haul = Haul { day, crabs: 0 }
       if visit.shift is some(shift) { haul.afterward = :moved(shift.berth.spot) }
