@@ -3,9 +3,11 @@ import icons { Icon }
 import json { Json }
 import storage
 import extra/zoomable { Zoomable }
+import widgets/toasts
 import ../app { Layout }
 import ../chart/chart { Buoy, Chart, Shift, Tone }
-import ../rules/advice { Advice, CutOff, Left, Visit }
+import ../rules/advice { Advice, CutOff, Visit }
+import ../rules/book { Choice }
 import ../rules/survey { Forecast }
 import ../store
 import ../words
@@ -26,6 +28,15 @@ var lit: Int? = none
 
 fn set_minutes(minutes: Int) {
   @wishes.set(Wishes { minutes: TripMinutes.of(minutes) else return })
+}
+
+// The string may go to another list, so the focus follows it there.
+fn set_chosen(choice: Choice, is_chosen: Bool) {
+  problem =
+    store.change(book => if is_chosen { book.choose_haul(choice) } else { book.take_back(choice) })
+  if problem is some(message) { return toasts.show(message, kind: :warning) }
+  @lit = none
+  Window.focus("string-{choice.string_id}")
 }
 
 view PlanScreen(edit today: Bool = false) at "/" in Layout {
@@ -76,7 +87,7 @@ view PlanScreen(edit today: Bool = false) at "/" in Layout {
         if @plan.is_long_stay { <LongStay plan={@plan}/> }
         if not @plan.cut_off.is_empty() { <OverLand strings={@plan.cut_off}/> }
         <ToHaul plan={@plan}/>
-        if not @plan.left.is_empty() { <ToLeave left={@plan.left}/> }
+        if not @plan.left.is_empty() { <ToLeave plan={@plan}/> }
       }
     </div>
   </div>
@@ -172,11 +183,16 @@ view Missed(plan: Advice) {
     <h2><Icon name={icons.triangle_alert}/>"{due_words(plan.missed)}, and won't fit"</h2>
     <ul>
       for string in plan.missed {
-        <li>
+        <li id="string-{string.id}" tabindex="-1">
           <strong>{string.name}</strong>
           ", {words.days(string.soak)} on {store.sketch.name_of(string.ground)}"
           if is_under_limit(string) {
             " " <span class="tag tone-due">{why_due(string, plan)}</span>
+          }
+          if plan.chosen.has(string.id) {
+            " "
+            <span class="tag tone-idle">"No time"</span> " "
+            <YourChoice string={string} day={plan.day}/>
           }
         </li>
       }
@@ -238,6 +254,7 @@ view ToHaul(plan: Advice) {
               "Move to {store.sketch.name_of(shift.berth.ground)}: about {shift.gain} more a haul"
             </span>
           }
+          if plan.chosen.has(visit.string.id) { <YourChoice string={visit.string} day={plan.day}/> }
         </Row>
       }
     </ol>
@@ -262,11 +279,11 @@ fn due_words(due: [Forecast]) -> Str {
   if due.any(string => is_under_limit(string)) { "Due" } else { "At the soak limit" }
 }
 
-view ToLeave(left: [Left]) {
+view ToLeave(plan: Advice) {
   <div class="strings">
     <h2>"Leave"</h2>
     <ul class="to-leave">
-      for entry in left key entry.string.id {
+      for entry in plan.left key entry.string.id {
         <Row string={entry.string} tone={:idle}>
           <span class="tag tone-idle">
             match entry.reason {
@@ -278,14 +295,40 @@ view ToLeave(left: [Left]) {
           if entry.string.soak + 2 >= store.book.boat.longest_soak {
             <span class="tag tone-due">{limit_words(entry.string.soak)}</span>
           }
+          if plan.chosen.has(entry.string.id) {
+            <YourChoice string={entry.string} day={plan.day}/>
+          } else if entry.string.soak > 0 {
+            <ChoiceButton string={entry.string} day={plan.day} is_chosen={false}/>
+          }
         </Row>
       }
     </ul>
   </div>
 }
 
+view YourChoice(string: Forecast, day: Int) {
+  <span class="chosen">
+    <span class="tag tone-haul">"Your choice"</span>
+    <ChoiceButton string={string} day={day} is_chosen={true}/>
+  </span>
+}
+
+view ChoiceButton(string: Forecast, day: Int, is_chosen: Bool) {
+  label = if is_chosen { "Take back" } else { "Haul anyway" }
+
+  <button
+    class="small choice"
+    aria-label="{label}: {string.name}"
+    on.click={set_chosen(Choice { day, string_id: string.id }, not is_chosen)}
+  >
+    {label}
+  </button>
+}
+
 view Row(string: Forecast, tone: Tone, badge: Str = "", arrives: Int? = none, children: view()) {
   <li
+    id="string-{string.id}"
+    tabindex="-1"
     class="string tone-{tone.name}"
     on.pointerenter={@lit = string.id}
     on.pointerleave={@lit = none}
