@@ -19,6 +19,7 @@ small { color: var(--muted-foreground); }
 }
 
 .day > div { display: grid; gap: 0.35rem; }
+.unmet { color: var(--due); }
 .length { font-weight: 600; }
 .stays-in { border-style: dashed; background: none; }
 

@@ -69,6 +69,7 @@ view Entry(day: Int, plan: read Advice?) {
 
 view Trip(plan: Advice) {
   sketch = store.sketch
+  unmet = plan.unmet_choices().map(string => string.name)
 
   if not plan.missed.is_empty() {
     <p class="trouble">
@@ -78,6 +79,9 @@ view Trip(plan: Advice) {
   }
   if plan.is_long_stay {
     <p class="trouble"><strong>"A long stay."</strong>" {words.long_stay(plan.next_sailing)}"</p>
+  }
+  if not unmet.is_empty() {
+    <p class="unmet">"Chosen, but no time: {locale.list(unmet)}."</p>
   }
   if plan.visits.is_empty() {
     <p class="muted">

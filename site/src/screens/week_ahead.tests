@@ -125,3 +125,27 @@ test "a book with no strings has no week, but its days can be marked" {
   mark(tab, [2])
   expect entries(tab) == [] and tab.is_visible("Wednesday, Mar 3")
 }
+
+test "hauling one string early eases an overfull day" {
+  tab = four_set_today()
+  tab.type("Hours on the water", "180")
+  mark(tab, [4, 5, 6, 7, 8])
+  expect entries(tab)[1].contains("Won't fit: Far.") and standing_out(tab) == ["Wed, Mar 3"]
+  tab.click("Haul anyway: Far")
+  days = entries(tab)
+  expect days[0] == "Tue, Mar 2 1 string in 2 h 50 min Far on Sand"
+  expect days[1].starts_with("Wed, Mar 3 3 strings in 2 h 30 min") and standing_out(tab) == []
+  expect ["Near", "Next", "Third"].all(name => days[1].contains("{name} on Reef"))
+}
+
+test "a later day names the chosen strings that it has no time for" {
+  tab = four_set_today()
+  tab.type("Hours on the water", "120")
+  tab.click("Haul anyway: Far")
+  tab.click("Haul anyway: Near")
+  tab.click("Today")
+  expect entries(tab)[1] == "Tue, Mar 2 Chosen, but no time: Far. 1 string in 50 min Near on Reef"
+  expect tab.count(css(".unmet")) == 1 and not standing_out(tab).has("Tue, Mar 2")
+  tab.type("Hours on the water", "210")
+  expect entries(tab)[1].starts_with("Tue, Mar 2 2 strings in 3 h 20 min")
+}
