@@ -117,6 +117,10 @@ view TripForm(draft: Draft, children: view(), on.change: Draft, on.saved) {
     setting: try it.soak.next_setting(),
   })
 
+  live first_set = store.book.strings
+    .filter(it => it.history.first.day == draft.day)
+    .map(it => Lying { id: it.id, name: it.name, setting: it.history.first })
+
   live hauls = draft.hauls(store.book)
   live total =
     "{words.crabs(@hauls.sum(haul => Int(haul.crabs)))} from {words.strings(@hauls.size)}"
@@ -179,7 +183,7 @@ view TripForm(draft: Draft, children: view(), on.change: Draft, on.saved) {
     </form>
     <LogChart
       lines={@lines}
-      logged={@set_again}
+      logged={@set_again + @first_set}
       on.place={change_entry(value.0, Entry { ..draft.entry(value.0), afterward: :moved(value.1) })}
     />
   </div>

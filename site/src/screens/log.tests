@@ -1,7 +1,8 @@
 import test_tabs { css, wait }
 import ../helpers { draw, open_small, open_with, point, today }
+import ../rules/book { Revision }
 import ../rules/fixtures { at, box, small_book }
-import ../rules/history { Setting }
+import ../rules/history { Haul, Setting }
 
 with test_tabs
 
@@ -162,7 +163,9 @@ test "the chart has the strings that are already logged that day, where they wer
   expect tab.texts(css(".tone-logged .name")) == ["Blue", "Green"] and tab.count(css(".buoy")) == 3
   expect tab.attribute(css(".buoy[data-name=Green]"), "transform") == moved_to
   tab.type("Day of the trip", "2027-02-24")
-  expect tab.texts(css(".tone-logged .name")) == ["Green"]
+
+  // Red was first set that day.
+  expect tab.texts(css(".tone-logged .name")) == ["Green", "Red"]
   expect tab.attribute(css(".buoy[data-name=Green]"), "transform") == "translate(500 100)"
   tab.visit("/book/2027-03-01")
   expect tab.count(css(".tone-logged")) == 0 and tab.count(css(".buoy")) == 4
@@ -180,4 +183,29 @@ test "a logged string's buoy can't be moved, and a press on it doesn't move its 
   expect tab.count(css(".shift")) == 0
   draw(tab, [(225, 100), (300, 180)])
   expect tab.value("Then, for Pink") == "1"
+}
+
+test "the chart has a string that was first set that day, fixed in place and with no line" {
+  set_time_limit(120s)
+  var book = small_book(today())
+  book.add_string("New", Setting { day: today(), spot: at(600, 100), pots: 20 }, today())
+  tab = open_with(book, "/log")
+  expect tab.texts(css(".tone-logged .name")) == ["Blue", "New"]
+  draw(tab, [(600, 100), (300, 180)])
+  expect tab.attribute(css(".buoy[data-name=New]"), "transform") == "translate(600 100)"
+  expect tab.count(css(".shift")) == 0
+    and tab.texts(css(".line strong")) == ["Red", "Green", "White"]
+  tab.type("Day of the trip", "2027-02-28")
+  expect tab.count(css(".buoy[data-name=New]")) == 0
+  tab.visit("/book/2027-03-01")
+  expect tab.texts(css(".tone-logged .name")) == ["New"]
+}
+
+test "on the day that a string was first set, it's shown there even if it has moved since" {
+  var book = small_book(today())
+  haul = Haul { day: today(), crabs: 9, afterward: :moved(at(600, 150)) }
+  book.revise([Revision { string_id: 10, dropped: none, haul }])
+  tab = open_with(book, "/log")
+  tab.type("Day of the trip", "2027-02-24")
+  expect tab.attribute(css(".tone-logged[data-name=Red]"), "transform") == "translate(100 100)"
 }

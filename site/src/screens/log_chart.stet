@@ -9,7 +9,8 @@ import ../store
 
 const reach = 36.0
 
-// `logged` has the strings that are already in the book for that day, where those hauls left them.
+// `logged` has the strings that the book already has as hauled or first set that day, where they
+// were put.
 // `on.place` gets a string's id and its new spot.
 pub view LogChart(lines: [Line], logged: [Lying], on.place: (Int, Spot)) {
   var stroke = List<Spot>()
@@ -72,7 +73,7 @@ pub view LogChart(lines: [Line], logged: [Lying], on.place: (Int, Spot)) {
         "Now tap where {line.name} was set."
       } else {
         "Moved a string? Drag its buoy, or tap it and then its new position."
-        if not logged.is_empty() { " Those with a gray tick are already logged, and stay put." }
+        if not logged.is_empty() { " Those with a gray tick are already logged or were set that day, and stay put." }
       }
     </p>
   </div>
