@@ -39,6 +39,22 @@ pub fn percent(share: F64) -> Text { "{(100.0 * share).to_fixed(0)}%" }
 // The space before each dot doesn't break, so that no wrapped line starts with one.
 pub fn dotted(parts: [Text]) -> Text { parts.join("\u{a0}· ") }
 
+// The spaces on either side of a number don't break, as in "20 pots" or "Mar 4".
+pub fn unbroken(text: Str) -> Text {
+  var joined = "", follows_number = false
+  for i, word in text.split(' ').list() {
+    is_number = word.bytes.first() is some(first) and first.is_digit()
+    if i > 0 {
+      joined.add(if is_number or follows_number { "\u{a0}" } else { " " })
+    }
+
+    joined.add(word)
+    follows_number = is_number
+  }
+
+  joined
+}
+
 pub fn duration(minutes: Int) -> Text {
   if minutes < 60 { return "{minutes} min" }
   if minutes % 60 == 0 { "{minutes / 60} h" } else { "{minutes / 60} h {minutes % 60} min" }
@@ -136,4 +152,5 @@ pub fn impossible(string: Str, why: Impossible) -> Text {
 }
 
 expect dotted(["Reef", "3 days"]) == "Reef\u{a0}· 3 days"
+expect unbroken(" 8 days by Thu, Mar 4").replace("\u{a0}", "_") == "_8_days by Thu, Mar_4"
 expect [0, 59, 60, 215].map(duration) == ["0 min", "59 min", "1 h", "3 h 35 min"]

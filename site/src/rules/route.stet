@@ -16,7 +16,13 @@ pub fn Stop.ends_at(self) -> Size { @move_to else @job.place }
 
 // `legs` has the minutes of steaming from each place to each. A string is due if it has soaked for
 // `due_soak` days or more. `chosen` has the jobs that the family chose, in the order that they did.
-pub data Outlook { jobs: List<Job>, legs: List<List<Int>>, due_soak: Int, minutes: Size, chosen: List<Job> = [] }
+pub data Outlook {
+  jobs: List<Job>,
+  legs: List<List<Int>>,
+  due_soak: Int,
+  minutes: Size,
+  chosen: List<Job> = [],
+}
 
 pub fn Outlook.is_due(self, job: Job) -> Bool { job.soak >= @due_soak }
 

@@ -1,5 +1,5 @@
-// Looks for the best use of the time that the due and chosen strings leave. It finds good routes, though not
-// always the best one. Nothing here is trusted: the planner checks what it gets.
+// Looks for the best use of the time that the due and chosen strings leave. It finds good routes,
+// though not always the best one. Nothing here is trusted: the planner checks what it gets.
 import ./ordering
 import ./route { Outlook, Stop, harbor, inserted }
 

@@ -46,7 +46,7 @@ test "a string that's still filling is hauled if it's chosen, until that's taken
   tab.click("Haul anyway: Blue")
   expect hauled(tab) == ["Blue", "Green", "Red", "White"] and crabs(tab) == "317"
   expect tab.texts(css(".to-haul .title", showing: "Your choice")) == ["Blue Your choice Take back"]
-  expect tab.has_text(css("#string-11"), "29% full") and tab.is_focused(css("#string-11"))
+  expect tab.has_text(css("#string-11"), "29%\u{a0}full") and tab.is_focused(css("#string-11"))
   expect week(tab)[1] == "Wed, Mar 3 Nothing worth hauling" and other_screens(tab) == screens
   expect saved_book(tab).strings == small_book(today()).strings
   tab.click("Take back: Blue")

@@ -38,7 +38,7 @@ test "pots that went on a forgotten trip aren't lost again at the next haul" {
     "2 pots lost. It goes back with 18. Its haul on Mar 1 will still have 18 pots up, with none lost instead of 2.",
   ]
   tab.click("Save the trip")
-  expect tab.count(css(".string small"), showing: "Sand\u{a0}· 18 pots") == 1
+  expect tab.count(css(".string small"), showing: "Sand\u{a0}· 18\u{a0}pots") == 1
   expect greens_rows(tab) == ["18 up. 2 pots lost", "18 up."]
   tab.reload()
   tab.click("Correct Green's haul on Feb 26, 2027")

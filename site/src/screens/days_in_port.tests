@@ -100,7 +100,7 @@ test "a string that can't wait is hauled in place of a fuller one" {
   tab = open_small("/")
   tab.type("Hours on the water", "210")
   expect hauled(tab) == ["Red", "White"] and tab.texts(css(".totals dd"))[0] == "188"
-  expect tab.is_visible("Limit in 1 day") and tab.is_visible("At the soak limit")
+  expect tab.texts(css(".tag")).has("Limit in 1 day") and tab.is_visible("At the soak limit")
   mark(tab, [3])
   expect tab.texts(css(".to-haul strong")) == ["White", "Green"]
   expect tab.texts(css(".to-haul .tone-due.tag"))

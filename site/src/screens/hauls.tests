@@ -237,10 +237,8 @@ test "two tabs that correct a trip at once leave the book as if they'd taken tur
 test "taking a move out of an old haul says which catches go to another ground" {
   tab = open_with(with_a_move(), "/book/2027-02-23")
   tab.type("Then, for Red", "Same spot")
-  expect tab.has_text(
-    css(".remark"),
-    "Its hauls from Feb 25 to Mar 1 will count for Reef, and not Sand.",
-  )
+  expect tab.texts(css(".remark"))[0]
+    .contains("Its hauls from Feb 25 to Mar 1 will count for Reef, and not Sand.")
 }
 
 // Red lost two pots on February 23, and all the other 18 on February 26.
@@ -261,7 +259,7 @@ test "a lost string only comes back if the haul that lost it is corrected, and t
     == ["Its haul on Feb 26 will still have 0 pots up, with 20 lost instead of 18."]
   tab.visit("/book/2027-02-26")
   tab.type("Pots up on Red", "2")
-  expect tab.has_text(css(".remark"), "It will be back in the water, with 2 pots on Reef.")
+  expect tab.texts(css(".remark"))[0].contains("It will be back in the water, with 2 pots on Reef.")
 }
 
 test "a half typed correction is dropped on leaving its screen" {

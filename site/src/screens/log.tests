@@ -40,14 +40,14 @@ test "a slip is pointed out, and nothing is saved until it's mended" {
   tab.type("Pots up on Green", "25")
   tab.click("Save the trip")
   expect tab.is_visible("Look at Green's line before you save.")
-  expect tab.is_visible("Give its catch too, even if that's 0.")
+  expect tab.texts(css(".remark")) == ["Give its catch too, even if that's 0."]
   tab.type("Crabs in Green", "40")
-  expect tab.has_text(css(".remark"), "It only had 20 pots.")
+  expect tab.texts(css(".remark"))[0].contains("It only had 20 pots.")
   tab.type("Pots up on Green", "20")
   tab.type("New pots on Green", "5")
   tab.click("Save the trip")
   expect tab.is_visible("Logged 130 crabs from 2 strings.")
-    and tab.count(css(".string small"), showing: "Sand\u{a0}· 25 pots") == 1
+    and tab.count(css(".string small"), showing: "Sand\u{a0}· 25\u{a0}pots") == 1
 }
 
 test "a half typed trip outlasts a reload and the night, and keeps its day" {
@@ -85,8 +85,8 @@ test "a buoy is dragged to its new position, or tapped there" {
   tab.type("Crabs in Green", "40")
   tab.type("Crabs in White", "20")
   tab.click("Save the trip")
-  expect tab.count(css(".string small"), showing: "Open water\u{a0}· 10 pots") == 1
-  expect tab.count(css(".string small"), showing: "Reef\u{a0}· 20 pots") == 3
+  expect tab.count(css(".string small"), showing: "Open water\u{a0}· 10\u{a0}pots") == 1
+  expect tab.count(css(".string small"), showing: "Reef\u{a0}· 20\u{a0}pots") == 3
 }
 
 test "a drag that's given up, or ends on land, moves nothing" {

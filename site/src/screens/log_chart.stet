@@ -73,7 +73,9 @@ pub view LogChart(lines: [Line], logged: [Lying], on.place: (Int, Spot)) {
         "Now tap where {line.name} was set."
       } else {
         "Moved a string? Drag its buoy, or tap it and then its new position."
-        if not logged.is_empty() { " Those with a gray tick are already logged or were set that day, and stay put." }
+        if not logged.is_empty() {
+          " Those with a gray tick are already logged or were set that day, and stay put."
+        }
       }
     </p>
   </div>

@@ -31,7 +31,10 @@ pub view StringLine(
       <strong>{line.name}</strong>
       if line.before is some(before) {
         <small>
-          {words.dotted([store.sketch.name_at(before.spot), words.days(day - before.day)])}
+          {words.dotted([
+            store.sketch.name_at(before.spot),
+            words.unbroken(words.days(day - before.day)),
+          ])}
         </small>
       }
     </div>
@@ -84,14 +87,14 @@ pub view StringLine(
       :not_hauled => <Remarks said={blanking_remarks(aftermath, is_redated)}/>
       :hauled(haul) => <Remarks said={remarks(line, haul, aftermath, is_redated)}/>
       :wrong(slip) => <p class="remark" class.danger={has_tried or slip != :no_catch}>
-        {explain(slip, line.name)}
+        {words.unbroken(explain(slip, line.name))}
       </p>
     }
   </div>
 }
 
 view Remarks(said: [Text]) {
-  if not said.is_empty() { <p class="remark">{said.join(" ")}</p> }
+  if not said.is_empty() { <p class="remark">{words.unbroken(said.join(" "))}</p> }
 }
 
 fn pots_shown(line: Line) -> Text {

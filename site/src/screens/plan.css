@@ -68,7 +68,7 @@ ul, ol { margin: 0; padding: 0; list-style: none; }
 .string small { display: block; text-wrap: balance; color: var(--muted-foreground); }
 .title { display: flex; flex-wrap: wrap; align-items: baseline; gap: 0.15rem 0.5rem; }
 .figures { display: grid; justify-items: end; }
-.arrives { color: var(--muted-foreground); font-size: 0.8rem; }
+.arrives { color: var(--muted-foreground); font-size: 0.8rem; white-space: nowrap; }
 .crabs { font: 600 1.15rem var(--font-heading); }
 .to-leave .crabs { color: var(--muted-foreground); font-weight: 400; }
 

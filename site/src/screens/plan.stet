@@ -185,9 +185,9 @@ view Missed(plan: Advice) {
       for string in plan.missed {
         <li id="string-{string.id}" tabindex="-1">
           <strong>{string.name}</strong>
-          ", {words.days(string.soak)} on {store.sketch.name_of(string.ground)}"
+          ", {words.unbroken(words.days(string.soak))} on {store.sketch.name_of(string.ground)}"
           if is_under_limit(string) {
-            " " <span class="tag tone-due">{why_due(string, plan)}</span>
+            " " <span class="tag tone-due">{words.unbroken(why_due(string, plan))}</span>
           }
           if plan.chosen.has(string.id) {
             " "
@@ -247,11 +247,11 @@ view ToHaul(plan: Advice) {
       for i, visit in plan.visits key visit.string.id {
         <Row string={visit.string} tone={tone_of(visit)} badge="{i + 1}" arrives={visit.arrives}>
           if visit.is_due {
-            <span class="tag tone-due">{why_due(visit.string, plan)}</span>
+            <span class="tag tone-due">{words.unbroken(why_due(visit.string, plan))}</span>
           }
           if visit.shift is some(shift) {
             <span class="tag tone-move">
-              "Move to {store.sketch.name_of(shift.berth.ground)}: about {shift.gain} more a haul"
+              "Move to {store.sketch.name_of(shift.berth.ground)}: about {shift.gain}\u{a0}more a haul"
             </span>
           }
           if plan.chosen.has(visit.string.id) { <YourChoice string={visit.string} day={plan.day}/> }
@@ -293,7 +293,7 @@ view ToLeave(plan: Advice) {
             }
           </span>
           if entry.string.soak + 2 >= store.book.boat.longest_soak {
-            <span class="tag tone-due">{limit_words(entry.string.soak)}</span>
+            <span class="tag tone-due">{words.unbroken(limit_words(entry.string.soak))}</span>
           }
           if plan.chosen.has(entry.string.id) {
             <YourChoice string={entry.string} day={plan.day}/>
@@ -337,12 +337,14 @@ view Row(string: Forecast, tone: Tone, badge: Str = "", arrives: Int? = none, ch
     <div>
       <div class="title"><strong>{string.name}</strong>children()</div>
       <small>
-        {words.dotted([
-          store.sketch.name_of(string.ground),
-          words.pots(string.pots),
-          words.days(string.soak),
-          "{words.percent(string.fill)} full",
-        ])}
+        {words.dotted(
+          [
+            store.sketch.name_of(string.ground),
+            words.pots(string.pots),
+            words.days(string.soak),
+            "{words.percent(string.fill)} full",
+          ].map(part => words.unbroken(part))
+        )}
       </small>
     </div>
     <div class="figures">

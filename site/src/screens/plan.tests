@@ -194,3 +194,17 @@ test "land with a way round it gives no warning, and nor does a harbor that's a 
   tab = open_with(book, "/")
   expect tab.count(css(".to-haul strong")) == 3 and tab.count(css(".over-land")) == 0
 }
+
+test "a string's line doesn't break between a number and its word" {
+  tab = open_small("/")
+  for phrase in ["10_pots", "8_days", "94%_full", "1_day past", "78_more"] {
+    expect tab.count(css(".to-haul li", showing: phrase.replace("_", "\u{a0}"))) == 1
+  }
+
+  tab.click("Log a trip")
+  tab.type("Crabs in Red", "90")
+  tab.type("Pots up on Red", "18")
+  for phrase in ["3_days", "2_pots lost"] {
+    expect tab.count(css(".line", showing: phrase.replace("_", "\u{a0}"))) == 1
+  }
+}
