@@ -85,6 +85,15 @@ pub spec fn is_chosen(string: Forecast, fleet: Fleet, day: Int) -> Bool {
   string.soak > 0 and fleet.choices.has(Choice { day, string_id: string.id })
 }
 
+spec fn chosen_ids(survey: Survey, fleet: Fleet) -> [Int] {
+  fleet.choices
+    .filter(
+      it => it.day == survey.day
+        and survey.strings.any(string => string.id == it.string_id and string.soak > 0)
+    )
+    .map(it => it.string_id)
+}
+
 // A chosen string is left only for want of time, and is still shown as chosen.
 pub spec fn Advice.heeds_choices(self, fleet: Fleet) -> Bool {
   every it in @left {
@@ -226,7 +235,8 @@ fn outlook_for(fleet: Fleet, survey: Survey, minutes: Size) -> Outlook {
     }
   }
 
-  // The day's choices keep their order.
+  // It's given the day's choices, in their order.
+  claim result.chosen.map(job => survey.strings[job.id].id) == chosen_ids(survey, fleet)
   claim every job in result.chosen { result.jobs.has(job) }
   claim every i, job in result.jobs {
     result.chosen.has(job) == is_chosen(survey.strings[i], fleet, survey.day)
@@ -250,6 +260,9 @@ fn outlook_for(fleet: Fleet, survey: Survey, minutes: Size) -> Outlook {
 
 // The positions in the survey of the strings that are chosen, in the order that they were.
 fn chosen_in(survey: Survey, fleet: Fleet) -> List<Size> {
+  claim every i in result { i < survey.strings.size }
+  claim result.map(i => survey.strings[i].id) == chosen_ids(survey, fleet)
+
   fleet.choices.filter_map(choice => {
     if choice.day != survey.day { return none }
     survey.strings.find_where(string => string.id == choice.string_id and string.soak > 0)

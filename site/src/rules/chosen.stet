@@ -15,10 +15,31 @@ pub fn with_choices(outlook: Outlook, round: [Stop]) -> List<Stop> {
   }
 
   var stops = round.list()
-  for job in outlook.chosen {
+  for turn, job in outlook.chosen {
+    invariant outlook.trip_minutes(stops) <= outlook.minutes and has_no_repeats(stops)
+    invariant outlook.has_due_first(stops) and every stop in round { stops.has(stop) }
+    invariant every stop in stops {
+      round.has(stop) or is_choice(outlook, outlook.chosen[..turn], stop)
+    }
+
+    invariant if turn == 0 { stops == round }
+    invariant every past, other in outlook.chosen[..turn] {
+      outlook.is_due(other) or hauls(stops, other) or is_out_of_time(outlook, stops, past)
+    }
+
     if outlook.is_due(job) or hauls(stops, job) { continue }
     longer = with_choice(outlook, stops, job)
-    if outlook.fits(longer) { stops = longer }
+    if outlook.fits(longer) {
+      prove every past in 0..turn {
+        if is_out_of_time(outlook, stops, past) { is_out_of_time(outlook, longer, past) }
+      } by {
+        stays_out_of_time(outlook, stops, longer, past)
+      }
+
+      stops = longer
+    } else {
+      proof runs_out_of_time(outlook, stops, turn)
+    }
   }
 
   stops
@@ -55,6 +76,22 @@ pub spec fn takes_the_time(outlook: Outlook, ahead: [Stop], turn: Size) -> Bool 
     and not can_follow_the_due(outlook, ahead, job)
 }
 
+proof fn runs_out_of_time(outlook: Outlook, stops: [Stop], turn: Size) {
+  require turn < outlook.chosen.size
+    and not can_follow_the_due(outlook, stops, outlook.chosen[turn])
+  require stops.all(
+    stop => stop.job.soak >= outlook.due_soak or outlook.chosen[..turn].has(stop.job)
+  )
+  require stops.all(stop => stop.move_to is none) and has_no_repeats(stops)
+  require outlook.has_due_first(stops) and outlook.trip_minutes(stops) <= outlook.minutes
+  claim is_out_of_time(outlook, stops, turn)
+}
+
+pub proof fn stays_out_of_time(outlook: Outlook, stops: [Stop], more: [Stop], turn: Size) {
+  require is_out_of_time(outlook, stops, turn) and every stop in stops { hauls(more, stop.job) }
+  claim is_out_of_time(outlook, more, turn)
+}
+
 // The stops with one more after those that are due, in the quickest order that can be found.
 fn with_choice(outlook: Outlook, stops: [Stop], job: Job) -> List<Stop> {
   proved require has_no_repeats(stops) and outlook.has_due_first(stops)
@@ -68,6 +105,14 @@ fn with_choice(outlook: Outlook, stops: [Stop], job: Job) -> List<Stop> {
 
   var best = inserted(stops, stops.size, Stop { job })
   for at, stop in stops {
+    invariant outlook.trip_minutes(best)
+      <= outlook.trip_minutes(stops[..stops.size] + [Stop { job }] + stops[stops.size..])
+    invariant every tried in 0..at {
+      outlook.is_due(stops[tried].job)
+        or outlook.trip_minutes(best)
+          <= outlook.trip_minutes(stops[..tried] + [Stop { job }] + stops[tried..])
+    }
+
     if outlook.is_due(stop.job) { continue }
     other = inserted(stops, at, Stop { job })
     if outlook.minutes_for(other) < outlook.minutes_for(best) { best = other }

@@ -1,5 +1,5 @@
 // Decides a day's route. The search proposes routes, and only one that keeps the rules is taken.
-import ./chosen { is_out_of_time, with_choices }
+import ./chosen { is_out_of_time, stays_out_of_time, with_choices }
 import ./due { first_round, has_no_repeats, is_crowded_out, minutes_for_all, stays_crowded_out }
 import ./route { Job, Outlook, Stop, hauls }
 import ./search { Offer }
@@ -55,11 +55,18 @@ pub fn plan(outlook: Outlook, offers: [Offer]) -> Plan {
   due = outlook.jobs.filter(job => outlook.is_due(job))
   due_round = first_round(outlook, due)
   round = with_choices(outlook, due_round)
+  prove every job in due { hauls(round, job) == hauls(due_round, job) }
   proposals = search.proposals(outlook, round, offers)
   route =
     proposals.first_where(proposal => keeps_the_rules(outlook, round, offers, proposal)) else round
   prove every job in due { hauls(route, job) or is_crowded_out(outlook, route, job) } by {
     if not hauls(due_round, job) { stays_crowded_out(outlook, due_round, route, job) }
+  }
+
+  prove every turn, job in outlook.chosen {
+    outlook.is_due(job) or hauls(route, job) or is_out_of_time(outlook, route, turn)
+  } by {
+    if is_out_of_time(outlook, round, turn) { stays_out_of_time(outlook, round, route, turn) }
   }
 
   Plan { stops: route, missed: due.filter(job => not hauls(route, job)) }

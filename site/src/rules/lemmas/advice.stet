@@ -74,6 +74,39 @@ pub proof fn none_goes_past_the_limit_unsaid(
   every_string_is_accounted_for(book, lessons, waters, day, minutes)
 }
 
+// A chosen string that's still to be hauled is never passed over without a word, and never keeps
+// the boat out past its hours.
+pub proof fn no_choice_is_lost(
+  book: Book,
+  lessons: Lessons,
+  waters: Waters,
+  day: Int,
+  minutes: Size,
+) {
+  claim if survey.survey(book.fleet(), lessons, waters, day) returns found
+      and advise(book.fleet(), found, minutes) returns advice {
+    advice.minutes <= minutes and every string in book.strings {
+      if book.choices.has(Choice { day, string_id: string.id })
+          and string.history.now() is some(setting)
+          and setting.day < day {
+        advice.chosen.has(string.id)
+          and (advice.hauls(string.id)
+            or advice.names(string.id)
+            or advice.left.any(it => it.string.id == string.id and it.reason == :no_time))
+      }
+    }
+  }
+
+  every_string_is_accounted_for(book, lessons, waters, day, minutes)
+  if survey.survey(book.fleet(), lessons, waters, day) returns found {
+    prove every string in book.strings {
+      if string.history.now() is some(setting) {
+        any it in found.strings { it.id == string.id and it.soak == max(0, day - setting.day) }
+      }
+    }
+  }
+}
+
 // With no days in port, the planner is asked just what it was before days could be marked.
 pub proof fn due_at_the_limit_if_never_in_port(fleet: Fleet, found: Survey, minutes: Size) {
   require fleet.in_port.weekdays.is_empty() and fleet.in_port.dates.is_empty()
