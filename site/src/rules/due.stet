@@ -174,6 +174,11 @@ fn with_job(outlook: Outlook, round: [Stop], job: Job) -> List<Stop> {
 
   var best = inserted(round, 0, Stop { job })
   for at in 1..=round.size {
+    invariant every tried in 0..at {
+      outlook.trip_minutes(best)
+        <= outlook.trip_minutes(round[..tried] + [Stop { job }] + round[tried..])
+    }
+
     other = inserted(round, at, Stop { job })
     if outlook.minutes_for(other) < outlook.minutes_for(best) { best = other }
   }
