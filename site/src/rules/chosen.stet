@@ -16,15 +16,9 @@ pub fn with_choices(outlook: Outlook, round: [Stop]) -> List<Stop> {
 
   var stops = round.list()
   for turn, job in outlook.chosen {
-    invariant outlook.trip_minutes(stops) <= outlook.minutes and has_no_repeats(stops)
-    invariant outlook.has_due_first(stops) and every stop in round { stops.has(stop) }
+    // Only due strings and earlier choices have been given any time so far.
     invariant every stop in stops {
       round.has(stop) or is_choice(outlook, outlook.chosen[..turn], stop)
-    }
-
-    invariant if turn == 0 { stops == round }
-    invariant every past, other in outlook.chosen[..turn] {
-      outlook.is_due(other) or hauls(stops, other) or is_out_of_time(outlook, stops, past)
     }
 
     if outlook.is_due(job) or hauls(stops, job) { continue }

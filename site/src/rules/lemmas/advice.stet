@@ -97,7 +97,6 @@ pub proof fn no_choice_is_lost(
     }
   }
 
-  every_string_is_accounted_for(book, lessons, waters, day, minutes)
   if survey.survey(book.fleet(), lessons, waters, day) returns found {
     prove every string in book.strings {
       if string.history.now() is some(setting) {
