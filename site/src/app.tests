@@ -52,6 +52,8 @@ test "three years of a large fleet can still be planned for and logged" {
     expect tab.count(css(".string")) + tab.count(css(".missed li")) == 40
   }
 
+  tab.click("Haul anyway: No. 1")
+  expect tab.texts(css(".to-haul .title", showing: "Your choice"))[0].starts_with("No. 1 ")
   tab.click("Log a trip")
   tab.type("Crabs in No. 2", "50")
   tab.click("Save the trip")
