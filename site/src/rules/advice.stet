@@ -192,13 +192,20 @@ pub fn advise(fleet: Fleet, survey: Survey, minutes: Size) -> Advice {
     told.any(visit => visit.string.id == survey.strings[i].id) == hauls(plan.stops, job)
   }
 
+  // It ties a string that's named to its job too.
+  missed = plan.missed.map(job => survey.strings[job.id])
+  prove every i, job in outlook.jobs {
+    missed.any(string => string.id == survey.strings[i].id)
+      == (outlook.is_due(job) and not hauls(plan.stops, job))
+  }
+
   next_sailing = fleet.in_port.next_sailing(survey.day)
   Advice {
     day: survey.day,
     next_sailing,
     is_long_stay: next_sailing - survey.day > fleet.boat.longest_soak,
     visits: told,
-    missed: plan.missed.map(job => survey.strings[job.id]),
+    missed,
     left: resting.map(job => left(survey.strings[job.id], outlook.chosen.has(job))),
     chosen: outlook.chosen.map(job => survey.strings[job.id].id),
     cut_off: cut_off(plan.stops, survey, fleet.sketch),
