@@ -42,3 +42,58 @@ Below, today is Monday, March 1, 2027. Spots are (x, y) on the sketch, which is 
 3. **Should a haul that's given another day say that its own catch changes ground?** A haul of 90 crabs from 20 pots on Reef was redated past a later haul that lost five pots and moved the string. It became 90 from 15 pots on Sand. The line's small print and Pots up changed, but no sentence said so, as one does for the other hauls (rule 4).
 4. **Should a double click on Haul anyway count once?** The lists shift under the pointer. In one try of ten it chose a second string: on the example book at 1280 pixels wide, a double click on Skipper's button chose Old Tom too. Both are tagged, and can be taken back.
 5. **Should the plan say when it has guessed at the water?** README.md names both of these gaps, and neither gives a warning. A harbor near the middle of a neck of land a mile wide starts from whichever side is nearer, so moving it 0.15 miles changed a trip from 1 h 4 min to 3 h 54 min. And a channel 4 units wide was missed in favor of a long way round, for 4 h 24 min against 1 h 50 min at 8 units.
+
+## January 9, 2027, a second look, of 16d0d0c
+
+The code is as it was for the review above, so its four bugs are still open. I looked at what that one left: the curve and the verdict, the choice of route on small days, moves to grounds of odd shapes, the Sketch's dialogs, a device that sleeps, and what follows a failed save. I drove the page in Chromium, by tests and scripts that aren't committed, and gave the rules 33,000 made-up plans and 100 made-up seasons. I saw no panic, and no proved rule broken.
+
+I found nothing wrong with dates typed by the keys, a speed such as 4.5, going from one correction to another, four time zones with their languages, or a screen 320 pixels wide. A book with 27,000 hauls, one with 48 islands and one with a coast of 600 corners each opened in under 2 seconds. The slowest was 100 strings of one pot, on grounds with room for 99, where the slider took 8 seconds to answer at 14 hours.
+
+Today, the spots and the small book are as above, and Reef and Sand are the small book's grounds. Each bug was seen in Chromium.
+
+### Bugs, worst first
+
+**1. A string is left with "No time" on a day that has time for it, with only four strings.**
+
+- Input: in a blank book, set three strings on February 23: Red with 30 pots at (100, 300), Green with 20 at (800, 300), and White with 30 at (400, 500). Set Blue on February 26, with 30 at (900, 200). Plan tomorrow, with the usual 6 hours.
+- Right: all four are hauled. Blue is 75% full, and Red, White, Green, Blue takes 5 h 25 min, with the due strings first. README.md allows that a route isn't always the best, but it names a false "No time" only with over ten strings, or where land closes off some water.
+- Seen: it hauls Red, Green and White in 4 h 14 min, and leaves Blue with "No time". So it does with 6 h 30 min, when over two hours are spare. Haul anyway on Blue gives the trip of 5 h 25 min, and drops nothing.
+- In 124 of my 33,000 plans, which had 4 to 9 strings and no land, a string with "No time" could be chosen without losing any other haul or move. In the worst plan of all, choosing one string took the crabs from 364 to 589.
+
+**2. A long, narrow ground is never advised for a move, and the trip form says that it's covered by land.**
+
+- Input: Red is at (400, 400), and Green is on Sand at (500, 100). Both have 20 pots and were set on February 23. On February 25 and again on February 27, Red gave 200 crabs and Green 40. Draw a ground called Ledge through (100, 400), (320, 380), (700, 385), (900, 400), (700, 425), (320, 425), which is 8 miles by nearly half a mile. There's no land, and no ground overlaps it. Plan with 6 hours.
+- Right: Green is advised to move to Ledge, which is five times as rich and has room for two more. With 440 in place of 425, the plan does say "Move to Ledge: about 207 more a haul".
+- Seen: no move is advised on any day of the week, with three hours spare on each trip, and nothing says why. On the trip form, "To Ledge" is refused with "Ledge is covered by land or by other grounds.", and the line goes back to "Same spot". In a string's first setting, choosing Ledge goes back to Sand.
+
+**3. After the device has slept overnight, a trip that's begun in the first minute is logged on the day before.**
+
+- Input: leave the small book open on Monday evening, and let the device sleep until Tuesday evening. About 15 seconds after it wakes, open Log a trip and type 150 for Red. A minute later, type 70 for Green, and save. I couldn't put this machine to sleep, so I moved the page's date on by 24 hours and left its timers alone, and told the page that it was visible and had the focus.
+- Right: the trip is dated Tuesday, March 2. README.md says that an empty form starts from today again the next morning.
+- Seen: on waking, the plan still calls Tuesday "Tomorrow", and the form starts from March 1. It keeps March 1 after the page has caught up, and only the date field shows it. "Logged 220 crabs from 2 strings." puts both hauls in Monday's trip, so each soak is a day short. Blue, which was hauled on Monday, has no line on the form.
+
+**4. The verdict says that a ground soaks longer when it soaks less.**
+
+- Input: Red is on Reef and Green on Sand, with 20 pots each. Red was set on February 23, and gave 130 crabs on February 26 and 130 on March 1. Green was set on February 21, and gave 200 on February 28 and 64 on March 1. Open Grounds.
+- Right: Sand is called the richer, without saying that Reef's pots soak longer, since they don't.
+- Seen: "Reef brings up the fullest pots, but only because they soak longer." The bars just below give Reef "6.5 in 3.0 days" and Sand "6.4 in 3.9 days". It takes a ground with both very long and very short soaks, and none of my made-up seasons did it.
+
+**5. A string's first count can't be corrected once land has been drawn over its first spot.**
+
+- Input: Red was set with 20 pots at (100, 100) on February 23, hauled and moved to (500, 100) on February 26, and hauled again on March 1. With the Land tool, tap (110, 120). Change Red's first count to 25, and save.
+- Right: it's saved, as the dialog has just said: "Its hauls will have 5 more than the book says now." The spot isn't being changed, and README.md allows for land that's drawn over a string.
+- Seen: "That spot is on land." The dialog's only other spots are on other grounds, which would take the first catch away from Reef.
+
+**6. A string on the bottom or right edge of the sketch isn't on the ground that's drawn there.**
+
+- Input: in the small book, draw a ground called Bank from (400, 400) off the right and bottom edges. Log 50 from Green for February 27, and drag its buoy into Bank until it's just off the bottom of the chart. Log 70 from Green today.
+- Right: the 70 count for Bank (rule 1), as they do if the buoy is let go at y = 755.
+- Seen: the form says "To open water", and the Book gives the 70 to Open water. The right edge does the same.
+
+### For the owner to decide
+
+1. **Should a haul elsewhere make the page forget the curve?** The fortnights count back from the latest haul of all, so they shift with every trip, and can part two hauls that are a week apart. Two strings of 20 pots on Reef each gave 30 crabs on February 15 after one day, and 170 on February 22. One on Sand gave 100 on February 28 after three days. Grounds said that pots are half full in 4.6 days, and that Sand is the richer. Then I logged a haul in open water for March 1. It now said 2.0 days, called Reef the richest, and asked for short and long soaks on one ground, which the book has.
+2. **Should the notice of an unsaved trip outlast Undo?** README.md says that Undo ends it, but the trip may still be unsaved. With storage full, log a trip, dismiss the general notice, mark a day in port, and undo the mark. The Book still has the trip, no notice is left, and none comes when a string is then added. After a reload the trip is gone.
+3. **Should the plan warn of a long stay that starts tomorrow?** In the small book, mark March 2 to 10. The plan jumps to March 11, with every string 3 to 10 days past the limit, and no day stands out. Today is the last chance to bring them ashore, but that advice shows only if Today is pressed.
+4. **Should one empty haul stop the boat?** In a new book, the only haul is 0 crabs from Sand, after one day. Two strings on unfished Reef, both 82% full, are then left with "Nothing expected", under "Stay in, and let the pots fish." That follows from taking unfished ground to be average.
+5. **Should Open a copy say that it drops a half-typed trip?** Its question names only the sketch and the hauls. With 55 typed for Red, I opened a copy of the very same book. The form was emptied, and there was nothing to undo.
