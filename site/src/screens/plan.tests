@@ -1,6 +1,8 @@
 import test_tabs { css, open_blank_tab, open_tab, wait }
 import ../helpers { mark, open_small, open_with, today }
+import ../rules/book { Book }
 import ../rules/fixtures { at, book_of, box, small_book, string }
+import ../rules/geometry { Outline, Spot }
 import ../rules/history { Haul, Setting }
 
 with test_tabs
@@ -207,4 +209,42 @@ test "a string's line doesn't break between a number and its word" {
   for phrase in ["3_days", "2_pots lost"] {
     expect tab.count(css(".line", showing: phrase.replace("_", "\u{a0}"))) == 1
   }
+}
+
+// Red is due, four miles east of the harbor.
+fn book_across(y: Int, land: [Spot]) -> Book {
+  var book = Book.blank()
+  book.move_harbor(at(300, y))
+  book.add_string("Red", Setting { day: today() - 7, spot: at(700, y), pots: 20 }, today())
+  book.add_land(Outline { corners: land.list() })
+  book
+}
+
+test "an island whose ends cross is rounded at that end" {
+  land = [at(490, 70), at(600, 400), at(500, 700), at(400, 400), at(510, 70)]
+  tab = open_with(book_across(160, land), "/")
+  tab.type("Hours on the water", each("120", "360"))
+  expect tab.texts(css(".to-haul strong")) == ["Red"] and tab.count(css(".over-land")) == 0
+  expect tab.texts(css(".totals dd"))[1..] == ["1 h 48 min", "9.0"]
+}
+
+test "an island or a cape is rounded alike, whether or not its line ends where it began" {
+  island: List<Spot> = [at(500, 100), at(600, 400), at(500, 700), at(400, 400)]
+  cape: List<Spot> = [at(500, 300), at(400, 0), at(600, 0)]
+  (y, land, home, miles) =
+    each((160, island, "1 h 44 min", "8.5"), (200, cape, "1 h 50 min", "9.2"))
+  tab = open_with(book_across(y, land + land[..each(0, 1)]), "/")
+  expect tab.texts(css(".totals dd"))[1..] == [home, miles] and tab.count(css(".over-land")) == 0
+}
+
+test "the course keeps off a figure of eight" {
+  var book = small_book(today())
+  book.add_land(Outline { corners: [at(360, 30), at(440, 400), at(360, 400), at(440, 30)] })
+  tab = open_with(book, "/")
+  expect tab.texts(css(".to-haul strong")).sorted() == ["Green", "Red", "White"]
+  expect tab.count(css(".over-land")) == 0
+
+  // These are just off the two northern corners.
+  track = tab.attribute(css(".track"), "points") else ""
+  expect track.starts_with("0,100 351,22 449,22 700,100 500,100 449,22 351,22 ")
 }
