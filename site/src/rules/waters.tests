@@ -79,3 +79,140 @@ test "a course that just touches a corner is as long one way as the other" {
   (land, from, to) = ([box(200, 100, 260, 600)], at(192, 608), at(396, 584))
   expect course(land, from, to).length == course(land, to, from).length
 }
+
+// On so coarse a grid, edges often cross, touch and run along each other.
+type Peg = Int where 0 <= it <= 4
+type Scribble = List<(Peg, Peg)> where 3 <= it.size <= 8
+
+fn drawn(scribble: Scribble) -> List<Spot> {
+  scribble.map(((x, y)) => at(300 + 100 * x, 180 + 100 * y))
+}
+
+// Places on the pegs, between them and all round them.
+fn lattice(step: Int) -> List<Spot> {
+  var places = List<Spot>()
+  for y in 130..=630 by step {
+    for x in 250..=750 by step { places.push(at(x, y)) }
+  }
+
+  places
+}
+
+fn courses_round(land: [List<Spot>], places: [Spot]) -> List<List<Course>> {
+  Waters(land.map(corners => Outline { corners })).courses(places)
+}
+
+test "land is steered round in the same way, however its line was drawn" (scribble: Scribble) {
+  (corners, places) = (drawn(scribble), lattice(250))
+  closed = corners + corners[..1]
+  halved = List.filled_by(2 * corners.size, i => {
+    (a, b) = (closed[i / 2], closed[(i + 1) / 2])
+    at((a.x + b.x) / 2, (a.y + b.y) / 2)
+  })
+
+  expected = courses_round([corners], places)
+  for redrawn in [
+    corners.reversed(),
+    corners[1..] + corners[..1],
+    corners.repeat(2),
+    corners.flat_map(corner => [corner, corner]),
+    closed,
+    halved,
+  ] {
+    expect courses_round([redrawn], places) == expected
+  }
+}
+
+test "a line that's hidden in an island makes no difference to the courses" (
+  scribble: Scribble,
+  is_one_line: Bool,
+) {
+  margin = each(0, 5)
+  island = box(300 - margin, 180 - margin, 700 + margin, 580 + margin).corners
+
+  // Going round the island more often than the scribble can unwind leaves no hole in it.
+  one_line = island.repeat(5) + island[..1] + drawn(scribble)
+  land: List<List<Spot>> = if is_one_line { [one_line] } else { [drawn(scribble), island] }
+
+  // The last two are on the coast itself.
+  places = lattice(250) + [at(700 + margin, 330), at(450, 580 + margin)]
+  expect courses_round(land, places) == courses_round([island], places)
+}
+
+fn is_well_clear(land: Outline, from: Spot, to: Spot) -> Bool {
+  run = Outline { corners: [from, to, to] }
+  not land.is_crossed(from, to)
+    and [from, to].all(end => not land.holds(end) and land.distance_to_edge(end) > 15.0)
+    and land.corners.all(corner => run.distance_to_edge(corner) > 15.0)
+}
+
+// The shortest way from the first place to each, by runs between them that give the land a wide
+// berth. It knows nothing of headlands or marks.
+fn wide_ways(land: Outline, places: [Spot]) -> List<F64> {
+  var least = List.filled_by(places.size, i => if i == 0 { 0.0 } else { F64.infinity() })
+  var waiting = List.filled_by(places.size, i => i)
+  while waiting.find_min_by(i => least[i]) is some(position) {
+    from = waiting.swap_remove(position)
+    for to in waiting {
+      length = least[from] + places[from].distance_to(places[to])
+      if length < least[to] and is_well_clear(land, places[from], places[to]) { least[to] = length }
+    }
+  }
+
+  least
+}
+
+test "round land of any shape, a course keeps off it and is as short as any wide way round" (
+  scribble: Scribble,
+) {
+  set_time_limit(120s)
+  (land, places) = (Outline { corners: drawn(scribble) }, lattice(50))
+  waters = Waters([land])
+  for i, wide in wide_ways(land, places) {
+    if not wide.is_finite() { continue }
+    found = waters.courses([places[0], places[i]])[0][1]
+    expect not found.is_over_land and found.length <= wide + offing
+    for leg in 1..found.spots.size {
+      (a, b) = (found.spots[leg - 1], found.spots[leg])
+      for step in 1..20 {
+        spot = at(a.x + (b.x - a.x) * step / 20, a.y + (b.y - a.y) * step / 20)
+        expect not land.holds(spot) or land.distance_to_edge(spot) < 2.0
+      }
+    }
+  }
+}
+
+test "a long, sharp spit is rounded from either side" {
+  spits = Outline { corners: [at(300, 280), at(400, 580), at(300, 280), at(700, 180)] }
+  expect course([spits], at(250, 130), at(500, 580)).length < 600.0
+}
+
+// Each end runs on past the start by `overlap` degrees, veering outward or inward as it does.
+fn oval(start: Int, overlap: Int, veer: F64) -> Outline {
+  var stroke = List<Spot>()
+  for degrees in -overlap..=360 + overlap by 2 {
+    angle = F64(start + degrees).to_radians()
+    swell = 1.0 + veer * F64(max(0, max(-degrees, degrees - 360))) / 20.0
+    stroke.push(
+      Spot.nearest(500.0 + 120.0 * swell * angle.cos(), 380.0 + 230.0 * swell * angle.sin())
+    )
+  }
+
+  Outline.from_stroke(stroke) else panic("an oval has room inside it")
+}
+
+type Degrees = Int where 0 <= it < 360
+
+test "an oval whose ends run on and cross is rounded about as closely as a neat one" (
+  start: Degrees,
+) {
+  set_time_limit(120s)
+  places = lattice(250).filter(spot => spot != at(500, 380))
+  neat = Waters([oval(start, 0, 0.0)]).courses(places)
+  for from, row in Waters([oval(start, each(10, 20), each(-0.1, 0.1))]).courses(places) {
+    for to, found in row {
+      // The ends are land too, and stick out by up to 23.
+      expect not found.is_over_land and found.length <= neat[from][to].length + 2.0 * 23.0
+    }
+  }
+}
