@@ -33,6 +33,11 @@ pub fn turn(a: Spot, b: Spot, spot: Spot) -> Int {
   (b.x - a.x) * (spot.y - a.y) - (b.y - a.y) * (spot.x - a.x)
 }
 
+// Whether `a` and `b` lie in just the same direction from `spot`.
+pub fn is_same_way(spot: Spot, a: Spot, b: Spot) -> Bool {
+  turn(spot, a, b) == 0 and (a.x - spot.x) * (b.x - spot.x) + (a.y - spot.y) * (b.y - spot.y) > 0
+}
+
 fn distance_to_edge(spot: Spot, a: Spot, b: Spot) -> F64 {
   if (spot.x - a.x) * (b.x - a.x) + (spot.y - a.y) * (b.y - a.y) <= 0 { return spot.distance_to(a) }
   if (spot.x - b.x) * (a.x - b.x) + (spot.y - b.y) * (a.y - b.y) <= 0 { return spot.distance_to(b) }
@@ -44,17 +49,33 @@ pub data Outline is Json { corners: List<Spot> } where corners.size >= 3
 
 pub fn Outline.corner_after(self, index: Size) -> Spot { @corners[(index + 1) % @corners.size] }
 
-// This goes by the winding number, as SVG does, so that a loop which overlaps itself holds just
-// what it's seen to.
-pub fn Outline.holds(self, spot: Spot) -> Bool {
+pub fn Outline.holds(self, spot: Spot) -> Bool { @holds_point(F64(spot.x), F64(spot.y)) }
+
+// The point may lie between spots. This goes by the winding number, as SVG does, so that a loop
+// which overlaps itself holds just what it's seen to.
+pub fn Outline.holds_point(self, x: F64, y: F64) -> Bool {
   var winding = 0
   for i, a in @corners {
     b = @corner_after(i)
-    if a.y <= spot.y < b.y and turn(a, b, spot) > 0 { winding += 1 }
-    if b.y <= spot.y < a.y and turn(a, b, spot) < 0 { winding -= 1 }
+    if (F64(a.y) <= y) == (F64(b.y) <= y) { continue }
+    side = F64(b.x - a.x) * (y - F64(a.y)) - F64(b.y - a.y) * (x - F64(a.x))
+    if a.y < b.y and side > 0.0 { winding += 1 }
+    if b.y < a.y and side < 0.0 { winding -= 1 }
   }
 
   winding != 0
+}
+
+// Where the shape's edge leads from a spot that's on it: the other ends of the sides that meet
+// there, and both ends of any that passes through.
+pub fn Outline.leads_from(self, spot: Spot) -> List<Spot> {
+  var ends = List<Spot>()
+  for i, a in @corners {
+    b = @corner_after(i)
+    if turn(a, b, spot) == 0 and not is_same_way(spot, a, b) { ends.extend([a, b]) }
+  }
+
+  ends.filter(end => end != spot)
 }
 
 // Whether the straight line between two spots crosses the shape's edge.
@@ -66,13 +87,6 @@ pub fn Outline.is_crossed(self, from: Spot, to: Spot) -> Bool {
   }
 
   false
-}
-
-// Positive if the corners run clockwise on the sheet.
-pub fn Outline.signed_area(self) -> Int {
-  var doubled = 0
-  for i, corner in @corners { doubled += turn(@corners[0], corner, @corner_after(i)) }
-  doubled / 2
 }
 
 // Where an edge passes the middle of a row of the sheet.

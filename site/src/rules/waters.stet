@@ -1,11 +1,20 @@
 // Courses that keep off the land. A boat can turn at a mark just off each headland, and steers
-// straight from one to the next.
-import ./geometry { Outline, Spot, turn }
+// straight from one to the next. The land is all that's shown, so nothing here may depend on how
+// many lines it took to draw, where they began or which way they ran.
+import ./geometry { Outline, Spot, is_same_way, turn }
 
 const offing = 12.0
 
+// No edge on the sheet passes this close to a spot without touching it.
+const hair = 0.0001
+
 // Most lines pass nowhere near a given shore, which the box round it shows at once.
 type Shore { outline: Outline, box: (Spot, Spot) }
+
+fn Shore.holds_point(self, x: F64, y: F64) -> Bool {
+  (low, high) = @box
+  F64(low.x) <= x <= F64(high.x) and F64(low.y) <= y <= F64(high.y) and @outline.holds_point(x, y)
+}
 
 fn Shore.blocks(self, from: Spot, to: Spot) -> Bool {
   (low, high) = @box
@@ -26,35 +35,58 @@ pub type Waters { land: List<Shore>, marks: List<Spot>, gaps: List<List<F64>> }
 pub fn Waters.new(land: [Outline]) -> Waters {
   shores = land.map(outline => Shore { outline, box: outline.bounds() })
   var waters = Waters { land: shores, marks: [], gaps: [] }
-  waters.marks = land.flat_map(headland_marks).filter(mark => not waters.is_land(mark))
+
+  // The marks' order decides between ways that are equally short.
+  corners = Set.of(land.flat_map(outline => outline.corners)).keys().sorted_by(it => (it.y, it.x))
+  waters.marks = corners.flat_map(corner => waters.marks_off(corner))
   waters.gaps = waters.marks.map(a => waters.marks.map(b => waters.gap(a, b)))
   waters
 }
 
-fn headland_marks(shore: Outline) -> List<Spot> {
-  winding = shore.signed_area()
-  var marks = List<Spot>()
-  for i, before in shore.corners {
-    (corner, after) = (shore.corner_after(i), shore.corner_after(i + 1))
-    if turn(before, corner, after) * winding <= 0 { continue }
-    (x1, y1) = heading(before, corner)
-    (x2, y2) = heading(after, corner)
-    scale = offing / (x1 + x2).hypot(y1 + y2)
-    mark = Spot.nearest(F64(corner.x) + (x1 + x2) * scale, F64(corner.y) + (y1 + y2) * scale)
-    if not mark.is_on_border() { marks.push(mark) }
-  }
+// A corner is a headland if there's water more than half the way round it.
+fn Waters.marks_off(self, corner: Spot) -> List<Spot> {
+  ends = @coast_from(corner)
+  (x1, y1) = heading(outermost(corner, ends, 1) else return [], corner)
+  (x2, y2) = heading(outermost(corner, ends, -1) else return [], corner)
+  size = (x1 + x2).hypot(y1 + y2)
+  (x, y, east, south) = (F64(corner.x), F64(corner.y), (x1 + x2) / size, (y1 + y2) / size)
+  if @is_land_at(x + hair * east, y + hair * south) { return [] }
 
-  marks
+  // Off a spit that's sharper than about 8°, one mark could be rounded out of sight of either side.
+  asides: List<F64> = if size > 1.995 { [-1.0, 1.0] } else { [0.0] }
+  asides
+    .map(
+      aside => Spot.nearest(x + offing * east + aside * south, y + offing * south - aside * east)
+    )
+    .filter(mark => not mark.is_on_border() and not @is_land(mark))
+}
+
+// The end that has all the others within half a turn to one `side` of it, as seen from the corner.
+fn outermost(corner: Spot, ends: [Spot], side: Int) -> Spot? {
+  ends.first_where(a => ends.all(b => side * turn(corner, a, b) > 0 or is_same_way(corner, a, b)))
 }
 
 fn heading(from: Spot, to: Spot) -> (F64, F64) {
   (F64(to.x - from.x) / from.distance_to(to), F64(to.y - from.y) / from.distance_to(to))
 }
 
-fn Waters.is_land(self, spot: Spot) -> Bool { @land.any(shore => shore.outline.holds(spot)) }
+fn Waters.coast_from(self, spot: Spot) -> List<Spot> {
+  @land.flat_map(shore => shore.outline.leads_from(spot))
+}
+
+fn Waters.is_land_at(self, x: F64, y: F64) -> Bool { @land.any(shore => shore.holds_point(x, y)) }
+
+fn Waters.is_land(self, spot: Spot) -> Bool { @is_land_at(F64(spot.x), F64(spot.y)) }
 
 fn Waters.gap(self, from: Spot, to: Spot) -> F64 {
-  if @land.any(shore => shore.blocks(from, to)) { F64.infinity() } else { from.distance_to(to) }
+  is_blocked = @land.any(shore => shore.blocks(from, to)) or @is_coast_to_coast(from, to)
+  if is_blocked { F64.infinity() } else { from.distance_to(to) }
+}
+
+// A line between two spots on the coast itself can go over land without crossing an edge.
+fn Waters.is_coast_to_coast(self, from: Spot, to: Spot) -> Bool {
+  @is_land_at(F64(from.x + to.x) / 2.0, F64(from.y + to.y) / 2.0)
+    and [from, to].all(end => not @coast_from(end).is_empty())
 }
 
 // A line along the sheet's bottom or left border doesn't count as crossing the land that runs off
