@@ -1,5 +1,5 @@
 import json
-import test_tabs { BrowserTab }
+import test_tabs { BrowserTab, open_tab }
 import ./helpers { choose_copy, open_small, saved_book }
 
 with test_tabs
@@ -56,4 +56,37 @@ test "an unsaved trip stays so until there's room, and is then saved with the ne
   tab.click("Save the trip")
   expect tab.is_visible("Logged 7 crabs from 1 string.") and not tab.is_visible(notice)
   expect saved_book(tab).catches().size == 6
+}
+
+fn log_trip(tab: BrowserTab, string: Str, crabs: Str) {
+  tab.click("Log a trip")
+  tab.type("Crabs in {string}", crabs)
+  tab.click("Save the trip")
+}
+
+fn press_if_on(tab: BrowserTab, button: Str) {
+  if tab.is_enabled(button) { tab.click(button) }
+}
+
+fn has_haul(book: Book, string: Str, crabs: Int) -> Bool {
+  book.catches().any(it => it.string == string and it.soak.haul.crabs == crabs)
+}
+
+test "after a failed save, Undo, Redo and another trip keep the trip that another tab has saved" {
+  (first, second) = (open_small("/log"), open_tab("/log"))
+  first.set_storage_full(true)
+  log_trip(first, "Red", "55")
+  first.set_storage_full(false)
+  log_trip(second, "Green", "66")
+  expect second.is_visible("Logged 66 crabs from 1 string.")
+  expect has_haul(copied_book(first), "Red", 55)
+  expect first.is_visible("The trip isn't saved on this device. Save a copy will keep it.")
+  if each(false, true) { log_trip(first, "White", "7") }
+  for button in ["Undo", "Redo"] {
+    expect has_haul(saved_book(first), "Green", 66)
+    press_if_on(first, button)
+  }
+
+  first.reload()
+  expect has_haul(saved_book(first), "Green", 66) and has_haul(copied_book(first), "Green", 66)
 }
