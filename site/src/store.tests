@@ -1,6 +1,6 @@
 import json
 import test_tabs { BrowserTab, open_tab }
-import ./helpers { choose_copy, open_small, saved_book }
+import ./helpers { choose_copy, mark, open_small, saved_book }
 
 with test_tabs
 
@@ -89,4 +89,35 @@ test "after a failed save, Undo, Redo and another trip keep the trip that anothe
 
   first.reload()
   expect has_haul(saved_book(first), "Green", 66) and has_haul(copied_book(first), "Green", 66)
+}
+
+test "whatever a tab has failed to save, nothing that it does loses a trip logged in another" {
+  set_time_limit(120s)
+  (first, second) = (open_small("/log"), open_tab("/log"))
+  log_trip(first, "White", "7")
+  failed = each("nothing", "trip", "Undo", "Redo")
+  if failed == "Redo" { first.click("Undo") }
+  first.set_storage_full(true)
+  if failed == "trip" {
+    log_trip(first, "Red", "55")
+  } else if failed != "nothing" {
+    first.click(failed)
+  }
+
+  first.set_storage_full(false)
+
+  // The second tab may log the very trip that the first couldn't save.
+  (string, crabs) = each(("Green", 66), ("Red", 55))
+  log_trip(second, string, "{crabs}")
+  expect second.is_visible("Logged {crabs} crabs from 1 string.")
+  for step in [each("Undo", "Redo", "mark"), each("Undo", "mark"), "Undo", "Redo"] {
+    if step == "mark" {
+      first.click("Plan")
+      mark(first, [5])
+    } else {
+      press_if_on(first, step)
+    }
+
+    expect has_haul(saved_book(first), string, crabs)
+  }
 }
