@@ -46,6 +46,11 @@ pub view Notices() {
       "{subject} isn't saved on this device. Save a copy will keep it."
     </p>
   }
+  if store.is_overtaken {
+    <p class="alert danger" role="alert">
+      "Another tab has saved the book since a save failed here, so this tab won't save over it. Reload to go on from the saved book."
+    </p>
+  }
   if store.is_unreadable {
     <div class="notice" role="alert">
       <p>"The book that's saved in this browser can't be read, so this is the example."</p>

@@ -45,6 +45,28 @@ fn forget_own_changes() {
   @unsaved = none
 }
 
+// After a failed save, the slot keeps this tab's book and tells of no other tab's. So the saved
+// text is followed here too. This is how it was when this tab last looked.
+var last_seen = saved_text()
+
+// Another tab has saved since a save failed here. The slot's `change` won't write over that.
+pub var is_overtaken = false
+
+live other_tabs = storage.watch(book_key, on.outside_change: heed_other_tabs())
+
+fn heed_other_tabs() {
+  text = saved_text()
+  if text == @last_seen { return }
+  @last_seen = text
+  @steps.clear()
+  @is_overtaken = @slot.has_failed
+}
+
+fn note_own_save() {
+  if @slot.has_failed { return }
+  (@last_seen, @is_overtaken, @unsaved) = (saved_text(), false, none)
+}
+
 pub live can_undo = @steps.can_undo()
 pub live can_redo = @steps.can_redo()
 
@@ -70,6 +92,7 @@ fn as_it_is(text: Str) -> Text? { text }
 
 // Changes the book and saves it. If the change is refused, this returns why, in the page's words.
 pub fn change(make_change: pure fn(edit Book) fails Refusal) -> Text? {
+  heed_other_tabs()
   before = @slot.change(book => {
     unchanged = copy book
     make_change(edit book)
@@ -78,8 +101,9 @@ pub fn change(make_change: pure fn(edit Book) fails Refusal) -> Text? {
     return words.refusal(refusal)
   }
 
-  if before != @slot.value { @steps.record(before) }
-  if not @slot.has_failed { @unsaved = none }
+  // An overtaken tab's book lacks the other tab's work, so it's never one to go back to.
+  if before != @slot.value and not @is_overtaken { @steps.record(before) }
+  note_own_save()
   none
 }
 
@@ -95,11 +119,13 @@ pub fn replace_book(other: Book) {
 }
 
 pub fn step_back() {
+  heed_other_tabs()
   var restored = copy @book
   if @steps.undo(edit restored) { restore(restored) }
 }
 
 pub fn step_forward() {
+  heed_other_tabs()
   var restored = copy @book
   if @steps.redo(edit restored) { restore(restored) }
 }
@@ -110,7 +136,8 @@ fn restore(other: Book) {
     if carried != typed { keep_draft(carried) }
   }
 
-  @slot.set(other)
+  @slot.change(book => book = copy other)
+  note_own_save()
   @unsaved = none
 }
 

@@ -1,5 +1,5 @@
 import json
-import test_tabs { BrowserTab, open_tab }
+import test_tabs { BrowserTab, css, open_tab }
 import ./helpers { choose_copy, mark, open_small, saved_book }
 
 with test_tabs
@@ -120,4 +120,32 @@ test "whatever a tab has failed to save, nothing that it does loses a trip logge
 
     expect has_haul(saved_book(first), string, crabs)
   }
+}
+
+test "a tab that another has overtaken says so, and saves again once it's reloaded" {
+  (first, second) = (open_small("/log"), open_tab("/log"))
+  notice = css("[role=alert]", showing: "Another tab has saved the book")
+  first.set_storage_full(true)
+  log_trip(first, "Red", "55")
+  first.set_storage_full(false)
+  expect first.count(notice) == 0 and first.is_enabled("Undo")
+  log_trip(second, "Green", "66")
+  expect first.count(notice) == 1 and second.count(notice) == 0 and first.is_disabled("Undo")
+  log_trip(first, "White", "7")
+  expect not first.screen().contains("Logged") and has_haul(copied_book(first), "White", 7)
+  first.reload()
+  log_trip(first, "Red", "55")
+  expect first.count(notice) == 0 and first.is_visible("Logged 55 crabs from 1 string.")
+  expect has_haul(saved_book(first), "Red", 55) and has_haul(saved_book(first), "Green", 66)
+}
+
+test "taking back the change that wasn't saved leaves no way back to a book without the other trip" {
+  (first, second) = (open_small("/"), open_tab("/log"))
+  first.set_storage_full(true)
+  first.click("Haul anyway: Blue")
+  first.set_storage_full(false)
+  log_trip(second, "Green", "66")
+  first.click("Take back: Blue")
+  press_if_on(first, "Undo")
+  expect has_haul(saved_book(first), "Green", 66)
 }
