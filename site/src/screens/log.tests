@@ -1,5 +1,6 @@
-import test_tabs { css, wait }
-import ../helpers { draw, open_small, open_with, point, today }
+import clock { FakeClock }
+import test_tabs { BrowserTab, css, wait }
+import ../helpers { draw, open_small, open_with, point, saved_book, today }
 import ../rules/book { Revision }
 import ../rules/fixtures { at, box, small_book }
 import ../rules/history { Haul, Setting }
@@ -208,4 +209,51 @@ test "on the day that a string was first set, it's shown there even if it has mo
   tab = open_with(book, "/log")
   tab.type("Day of the trip", "2027-02-24")
   expect tab.attribute(css(".tone-logged[data-name=Red]"), "transform") == "translate(100 100)"
+}
+
+fn soaks_on(day: Int, tab: BrowserTab) -> List<(Text, Int)> {
+  saved_book(tab)
+    .catches()
+    .filter(it => it.soak.haul.day == day)
+    .map(it => (it.string, it.soak.haul.day - it.soak.setting.day))
+}
+
+test "a trip that's begun just after midnight is logged on the new day" with Clock = FakeClock() {
+  // The clock starts at nine in the morning.
+  Clock.ms += (15h - 10s).ms()
+  (monday, tab) = (today(), open_small("/"))
+  expect tab.is_visible("Tuesday, Mar 2")
+  wait(25s)
+  tab.click("Log a trip")
+  expect tab.value("Day of the trip") == "2027-03-02"
+  expect tab.texts(css(".line strong")) == ["Red", "Blue", "Green", "White"]
+  tab.type("Crabs in Red", "150")
+  wait(1m)
+  tab.type("Crabs in Green", "70")
+  tab.click("Save the trip")
+  expect soaks_on(monday + 1, tab) == [("Red", 4), ("Green", 6)]
+}
+
+test "after a night asleep, the plan catches up at once, and only a half-typed trip keeps its day"
+    with Clock = FakeClock() {
+  (monday, is_half_typed) = (today(), each(false, true))
+  tab = open_small("/log")
+  if is_half_typed { tab.type("Crabs in Red", "150") }
+  tab.click("Plan")
+  tab.hide()
+  Clock.jump_after(1s, 24h)
+  wait(2s)
+  tab.show()
+  expect tab.is_visible("Wednesday, Mar 3")
+  tab.click("Log a trip")
+  expect tab.value("Day of the trip") == if is_half_typed { "2027-03-01" } else { "2027-03-02" }
+  if not is_half_typed { tab.type("Crabs in Red", "150") }
+  wait(1m)
+  tab.type("Crabs in Green", "70")
+  tab.click("Save the trip")
+  if is_half_typed {
+    expect soaks_on(monday, tab) == [("Red", 3), ("Blue", 2), ("Green", 5)]
+  } else {
+    expect soaks_on(monday + 1, tab) == [("Red", 4), ("Green", 6)]
+  }
 }
