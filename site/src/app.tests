@@ -1,6 +1,8 @@
+import clock { FakeClock }
 import test_tabs { css, open_tab, wait }
-import ./helpers { mark, open_small, open_with, today }
+import ./helpers { mark, open_small, open_with, saved_book, today }
 import ./rules/fixtures { large_book }
+import ./words
 
 with test_tabs
 
@@ -58,4 +60,57 @@ test "three years of a large fleet can still be planned for and logged" {
   tab.type("Crabs in No. 2", "50")
   tab.click("Save the trip")
   expect tab.is_visible("Logged 50 crabs from 1 string.")
+}
+
+// The clock jumps, as it does over a sleep. The page isn't told, and its timers take no notice.
+test "however the date has just changed, what's begun next is dated by the device"
+    with Clock = FakeClock() {
+  set_time_limit(120s)
+  begun = each("trip", "catch", "catch again", "move", "string")
+  tab = open_small(
+    if begun == "trip" { "/" } else if begun == "string" { "/sketch?tool=string" } else { "/log" }
+  )
+  if begun == "catch again" {
+    for typed in ["9", ""] { tab.type("Crabs in Red", typed) }
+  }
+
+  if begun == "string" { tab.focus(css(".pad")) }
+  Clock.jump_after(1s, each(15h, 72h))
+  wait(2s)
+  if begun == "string" {
+    tab.press("enter")
+    tab.type("Name", "New")
+    tab.click("Add the string")
+    expect saved_book(tab).strings.last()?.history.first.day == today()
+    return
+  }
+
+  if begun == "trip" {
+    tab.click("Log a trip")
+    expect tab.value("Day of the trip") == "{words.date_of(today())}"
+  }
+
+  if begun == "move" { tab.type("Then, for Red", "To Sand") }
+  tab.type("Crabs in Red", "150")
+  tab.click("Save the trip")
+  expect saved_book(tab).strings[0].history.hauls().last()?.day == today()
+}
+
+test "the plan has the device's date at midnight, and at any sign that someone is back"
+    with Clock = FakeClock() {
+  set_time_limit(120s)
+  sign = each("midnight", "shown", "pointer", "key")
+  Clock.ms += (15h - 10s).ms()
+  tab = open_small("/")
+  if sign == "shown" { tab.hide() }
+  if sign != "midnight" { Clock.jump_after(1s, 20h) }
+  wait(if sign == "midnight" { 11s } else { 2s })
+  match sign {
+    "shown" => tab.show()
+    "pointer" => tab.hover(css("h1"))
+    "key" => tab.press("tab")
+    else => {}
+  }
+
+  expect tab.is_visible("Wednesday, Mar 3")
 }
