@@ -5,6 +5,7 @@ import router
 import widgets/dialog
 import widgets/toasts
 import widgets/tooltips
+import ./device { Device, ThisDevice }
 import ./keeping { Keeping, Notices }
 import ./screens/grounds
 import ./screens/hauls
@@ -12,6 +13,8 @@ import ./screens/sketching
 import ./store
 import ./screens/log
 import ./screens/plan
+
+with Device = ThisDevice {}
 
 pub view Layout(children: view()) {
   <div class="shell">

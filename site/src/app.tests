@@ -1,6 +1,7 @@
 import clock { FakeClock }
 import test_tabs { css, open_tab, wait }
-import ./helpers { mark, open_small, open_with, saved_book, today }
+import ./device { Device }
+import ./helpers { SleepingDevice, mark, open_small, open_with, saved_book, today }
 import ./rules/fixtures { large_book }
 import ./words
 
@@ -62,54 +63,61 @@ test "three years of a large fleet can still be planned for and logged" {
   expect tab.is_visible("Logged 50 crabs from 1 string.")
 }
 
-// The clock jumps, as it does over a sleep. The page isn't told, and its timers take no notice.
-test "however the date has just changed, what's begun next is dated by the device"
-    with Clock = FakeClock() {
+test "however the device has slept, what's begun next has its date"
+    with Device = SleepingDevice {} {
   set_time_limit(120s)
-  begun = each("trip", "catch", "catch again", "move", "string")
-  tab = open_small(
-    if begun == "trip" { "/" } else if begun == "string" { "/sketch?tool=string" } else { "/log" }
+  (begun, address) = each(
+    ("trip", "/"),
+    ("catch", "/log"),
+    ("catch again", "/log"),
+    ("move", "/log"),
+    ("string", "/sketch?tool=string"),
   )
+  tab = open_small(address)
   if begun == "catch again" {
     for typed in ["9", ""] { tab.type("Crabs in Red", typed) }
   }
 
-  if begun == "string" { tab.focus(css(".pad")) }
-  Clock.jump_after(1s, each(15h, 72h))
-  wait(2s)
+  Device.nights += each(1, 3)
   if begun == "string" {
-    tab.press("enter")
+    tab.press_in(css(".pad"), "enter")
     tab.type("Name", "New")
     tab.click("Add the string")
-    expect saved_book(tab).strings.last()?.history.first.day == today()
+    expect saved_book(tab).strings.last()?.history.first.day == Device.today()
     return
   }
 
   if begun == "trip" {
     tab.click("Log a trip")
-    expect tab.value("Day of the trip") == "{words.date_of(today())}"
+    expect tab.value("Day of the trip") == "{words.date_of(Device.today())}"
   }
 
   if begun == "move" { tab.type("Then, for Red", "To Sand") }
   tab.type("Crabs in Red", "150")
   tab.click("Save the trip")
-  expect saved_book(tab).strings[0].history.hauls().last()?.day == today()
+  expect saved_book(tab).strings[0].history.hauls().last()?.day == Device.today()
 }
 
-test "the plan has the device's date at midnight, and at any sign that someone is back"
-    with Clock = FakeClock() {
-  set_time_limit(120s)
-  sign = each("midnight", "shown", "pointer", "key")
-  Clock.ms += (15h - 10s).ms()
+test "the plan has the device's date from midnight on" with Clock = FakeClock() {
+  // The clock starts at nine in the morning.
+  Clock.ms += (15h - each(1s, 10s, 95s)).ms()
   tab = open_small("/")
+  wait(Duration.from_ms(24h.ms() - Clock.now().ms() % 24h.ms()) - 100ms)
+  expect tab.is_visible("Tuesday, Mar 2")
+  wait(200ms)
+  expect tab.is_visible("Wednesday, Mar 3")
+}
+
+test "the plan has the device's date at any sign that someone is back"
+    with Device = SleepingDevice {} {
+  set_time_limit(120s)
+  (tab, sign) = (open_small("/"), each("shown", "pointer", "key"))
   if sign == "shown" { tab.hide() }
-  if sign != "midnight" { Clock.jump_after(1s, 20h) }
-  wait(if sign == "midnight" { 11s } else { 2s })
+  Device.nights += 1
   match sign {
     "shown" => tab.show()
     "pointer" => tab.hover(css("h1"))
-    "key" => tab.press("tab")
-    else => {}
+    else => tab.press("tab")
   }
 
   expect tab.is_visible("Wednesday, Mar 3")

@@ -2,10 +2,19 @@
 import json
 import test_tabs { BrowserTab, css, open_blank_tab }
 import time
+import ./device { Device }
 import ./rules/book { Book }
 import ./rules/fixtures
 
 pub fn today() -> Int { time.date(Clock.now()).day_number() }
+
+// A test adds to `nights` to move the date on, as a sleep does. The page isn't told, and its timers
+// take no notice.
+pub shared type SleepingDevice { pub nights: Int = 0 }
+
+pub SleepingDevice is Device {
+  fn today(self) -> time.DayNumber { today() + @nights }
+}
 
 pub fn open_with(book: Book, address: Str) -> BrowserTab {
   tab = open_blank_tab()

@@ -1,10 +1,9 @@
 // The book that's saved in this browser, and what's been learned from it.
 import json { Json }
-import locale
 import storage
-import time
 import extra/undo
 import widgets/toasts
+import ./device { Device }
 import ./rules/book { Book, Refusal }
 import ./rules/draft { Draft }
 import ./rules/example
@@ -13,24 +12,19 @@ import ./rules/history { Day }
 import ./rules/learning
 import ./rules/waters { Waters }
 
-pub var today = local_day()
-
-fn local_day() -> Day {
-  now = Clock.now()
-  (locale.local_date(now) else time.date(now)).day_number()
-}
+pub var today = Device.today()
 
 // The page may be left open overnight.
 task follow_the_date {
   loop {
     await sleep(1m)
-    @today = local_day()
+    @today = Device.today()
   }
 }
 
 const book_key = "haul-book"
 
-var first_book = example.example_book(local_day())
+var first_book = example.example_book(Device.today())
 
 live slot = storage.slot(book_key, @first_book, on.outside_change: forget_own_changes())
 

@@ -1,6 +1,7 @@
 import clock { FakeClock }
 import test_tabs { BrowserTab, css, wait }
-import ../helpers { draw, open_small, open_with, point, saved_book, today }
+import ../device { Device }
+import ../helpers { SleepingDevice, draw, open_small, open_with, point, saved_book, today }
 import ../rules/book { Revision }
 import ../rules/fixtures { at, box, small_book }
 import ../rules/history { Haul, Setting }
@@ -235,14 +236,13 @@ test "a trip that's begun just after midnight is logged on the new day" with Clo
 }
 
 test "after a night asleep, the plan catches up at once, and only a half-typed trip keeps its day"
-    with Clock = FakeClock() {
+    with Device = SleepingDevice {} {
   (monday, is_half_typed) = (today(), each(false, true))
   tab = open_small("/log")
   if is_half_typed { tab.type("Crabs in Red", "150") }
   tab.click("Plan")
   tab.hide()
-  Clock.jump_after(1s, 24h)
-  wait(2s)
+  Device.nights += 1
   tab.show()
   expect tab.is_visible("Wednesday, Mar 3")
   tab.click("Log a trip")
