@@ -12,13 +12,28 @@ import ./rules/history { Day }
 import ./rules/learning
 import ./rules/waters { Waters }
 
+// The day that's shown. It can lag behind a device that has just woken, so anything that's written
+// down is dated by `Device.today`.
 pub var today = Device.today()
 
-// The page may be left open overnight.
+pub fn catch_up() { @today = Device.today() }
+
+// The page may be left open overnight. Wherever it is, midnight comes on a whole minute.
 task follow_the_date {
   loop {
-    await sleep(1m)
-    @today = Device.today()
+    await sleep(1m - Duration.from_ms(Clock.now().ms() % 1m.ms()))
+    catch_up()
+  }
+}
+
+// Timers stand still while a device sleeps, and a page that's in front may not be told of its
+// waking.
+task notice_a_return {
+  loop {
+    await Window.wait_for([
+      "visibilitychange", "focus", "pageshow", "pointermove", "pointerdown", "keydown",
+    ])
+    catch_up()
   }
 }
 
@@ -148,4 +163,7 @@ live unfinished = storage.slot("unfinished-trip", Unfinished {})
 
 pub live draft = @unfinished.value.draft_on(@today, @book)
 
-pub fn keep_draft(draft: Draft?) { @unfinished.set(Unfinished { draft, typed_on: @today }) }
+pub fn keep_draft(draft: Draft?) {
+  catch_up()
+  @unfinished.set(Unfinished { draft, typed_on: @today })
+}

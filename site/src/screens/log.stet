@@ -3,6 +3,7 @@ import locale
 import router
 import time
 import ../app { Layout }
+import ../device { Device }
 import ../rules/aftermath
 import ../rules/book { Book, Lying }
 import ../rules/draft { Draft, Entry }
@@ -15,6 +16,14 @@ import ./log_line { StringLine }
 view LogScreen() at "/log" in Layout {
   live draft = store.draft else Draft { day: store.today }
 
+  task start_from_today { store.catch_up() }
+
+  // An empty form may have been drawn before the date changed.
+  fn keep_entries(changed: Draft) {
+    store.catch_up()
+    store.keep_draft(Draft { ..changed, day: @draft.day })
+  }
+
   <title>"Log a trip · Crab Pot Haul Book"</title>
   <header>
     <hgroup>
@@ -24,7 +33,8 @@ view LogScreen() at "/log" in Layout {
   </header>
   <TripForm
     draft={@draft}
-    on.change={store.keep_draft(value)}
+    on.change={keep_entries(value)}
+    on.redate={store.keep_draft(value)}
     on.saved={
       store.keep_draft(none)
       router.push("/")
@@ -79,6 +89,7 @@ view CorrectionScreen(date: time.Date) at "/book/{date}" in Layout {
     <TripForm
       draft={@changes?.over(@logged) else @logged}
       on.change={@changes = value.changes_from(@logged)}
+      on.redate={@changes = value.changes_from(@logged)}
       on.saved={router.push("/book")}
     >
       <a class="button" href="/book">"Cancel"</a>
@@ -93,7 +104,8 @@ fn removal_remarks(book: Book, day: Day) -> List<Text> {
   })
 }
 
-view TripForm(draft: Draft, children: view(), on.change: Draft, on.saved) {
+// `on.change` gets the draft with an entry changed, and `on.redate` gets it with another day.
+view TripForm(draft: Draft, children: view(), on.change: Draft, on.redate: Draft, on.saved) {
   var problem: Text? = none
   var has_tried = false
 
@@ -134,11 +146,11 @@ view TripForm(draft: Draft, children: view(), on.change: Draft, on.saved) {
 
   fn change_day() {
     @problem = none
-    if @date is some(chosen) { on.change(Draft { ..draft, day: chosen.day_number() }) }
+    if @date is some(chosen) { on.redate(Draft { ..draft, day: chosen.day_number() }) }
   }
 
   fn save() {
-    (trip, today, summary) = (copy draft, store.today, copy @total)
+    (trip, today, summary) = (copy draft, Device.today(), copy @total)
     @has_tried = true
     @problem = store.change(book => trip.write_into(edit book, today))
     if @problem is none {

@@ -1,6 +1,7 @@
 // Setting a new string, or correcting how one was first set.
 import time
 import widgets/dialog
+import ../device { Device }
 import ../rules/aftermath
 import ../rules/book { PotString }
 import ../rules/geometry { Spot }
@@ -13,11 +14,11 @@ type SomePots = Int where 1 <= it <= 999, "Give from 1 to 999 pots."
 pub view NewString(spot: Spot, on.close) {
   var name = ""
   var pots: SomePots = store.book.strings.last()?.history.first.pots else 20
-  var date = words.date_of(store.today)
+  var date = words.date_of(Device.today())
   var problem: Text? = none
 
   fn save() {
-    (typed, today) = (copy @name, store.today)
+    (typed, today) = (copy @name, Device.today())
     first = Setting { day: @date.day_number(), spot, pots: @pots }
     @problem = store.change(book => book.add_string(typed, first, today))
     if @problem is none { on.close() }
@@ -68,7 +69,7 @@ view Correction(string: PotString, on.close) {
   }
 
   fn save() {
-    (id, typed, first, today) = (string.id, copy @name, @mended, store.today)
+    (id, typed, first, today) = (string.id, copy @name, @mended, Device.today())
     @problem = store.change(book => book.change_string(id, typed, first, today))
     if @problem is none { on.close() }
   }
