@@ -3,7 +3,7 @@ import test_tabs { BrowserTab, css, wait }
 import ../device { Device }
 import ../helpers { SleepingDevice, draw, open_small, open_with, point, saved_book, today }
 import ../rules/book { Revision }
-import ../rules/fixtures { at, box, small_book }
+import ../rules/fixtures { at, box, ledge_book, small_book }
 import ../rules/history { Haul, Setting }
 
 with test_tabs
@@ -256,4 +256,20 @@ test "after a night asleep, the plan catches up at once, and only a half-typed t
   } else {
     expect soaks_on(monday + 1, tab) == [("Red", 4), ("Green", 6)]
   }
+}
+
+test "a string can be moved to a long, narrow ground, unless that's all under land" {
+  var book = ledge_book(today())
+  is_covered = each(false, true)
+  if is_covered { book.add_land(box(90, 370, 910, 430)) }
+  tab = open_with(book, "/log")
+  tab.type("Day of the trip", "2027-02-28")
+  tab.type("Crabs in Green", "20")
+  tab.type("Then, for Green", "To Ledge")
+  expect tab.is_visible("Ledge is covered by land or by other grounds.") == is_covered
+  tab.click("Save the trip")
+  tab.click("Log a trip")
+  tab.type("Crabs in Green", "99")
+  tab.click("Save the trip")
+  expect saved_book(tab).catches().last()?.ground == if is_covered { 2 } else { 3 }
 }

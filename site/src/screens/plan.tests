@@ -1,7 +1,7 @@
 import test_tabs { css, open_blank_tab, open_tab, wait }
 import ../helpers { mark, open_small, open_with, today }
 import ../rules/book { Book }
-import ../rules/fixtures { at, book_of, box, small_book, string }
+import ../rules/fixtures { at, book_of, box, ledge_book, small_book, string }
 import ../rules/geometry { Outline, Spot }
 import ../rules/history { Haul, Setting }
 
@@ -247,4 +247,14 @@ test "the course keeps off a figure of eight" {
   // These are just off the two northern corners.
   track = tab.attribute(css(".track"), "points") else ""
   expect track.starts_with("0,100 351,22 449,22 700,100 500,100 449,22 351,22 ")
+}
+
+test "a move is advised to a long, narrow ground" {
+  book = ledge_book(today())
+  tab = open_with(book, "/")
+  expect tab.texts(css(".to-haul .title", showing: "Move"))
+    == ["GreenMove to Ledge: about 207 more a haul"]
+  end = (tab.attribute(css(".shift"), "points") else "").cut_last(' ').1 else ""
+  (x, some(y)) = end.cut(',') else panic("the line has an end")
+  expect book.sketch.name_at(at(x.to_int() else 0, y.to_int() else 0)) == "Ledge"
 }

@@ -1,5 +1,6 @@
 import test_tabs { BrowserTab, css, open_blank_tab, role }
-import ../helpers { draw, open_small, saved_book }
+import ../helpers { draw, open_small, open_with, saved_book, today }
+import ../rules/fixtures { ledge_book }
 
 with test_tabs
 
@@ -209,4 +210,12 @@ test "a line that's begun with the keys is dropped by Escape, or by leaving the 
   expect tab.attribute(css(".pen"), "points") == "500,380 520,380 520,400"
   tab.press(each("escape", "tab"))
   expect tab.attribute(css(".pen"), "points") == "" and tab.is_disabled("Undo")
+}
+
+test "a string's first setting can be put on a long, narrow ground" {
+  tab = open_with(ledge_book(today()), "/sketch")
+  tab.click("Change the string Green")
+  tab.type("Where", "Ledge")
+  tab.click("Save")
+  expect saved_book(tab).catches().all(it => it.ground == 3)
 }
