@@ -141,10 +141,11 @@ pub fn Outline.bounds(self) -> (Spot, Spot) {
   (low, high)
 }
 
-// An even spread of spots inside the shape.
-pub fn Outline.spots_inside(self) -> List<Spot> {
+// An even spread of spots inside the shape, `step` apart.
+pub fn Outline.spots_inside(self, step: Int) -> List<Spot> {
+  require step > 0
+
   (low, high) = @bounds()
-  step = max(1, max(high.x - low.x, high.y - low.y) / 16)
   var spots = List<Spot>()
   for y in low.y..=high.y by step {
     for x in low.x..=high.x by step {

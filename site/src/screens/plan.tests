@@ -253,7 +253,7 @@ test "a move is advised to a long, narrow ground" {
   book = ledge_book(today())
   tab = open_with(book, "/")
   expect tab.texts(css(".to-haul .title", showing: "Move"))
-    == ["GreenMove to Ledge: about 207 more a haul"]
+    == ["Green Move to Ledge: about 207 more a haul"]
   end = (tab.attribute(css(".shift"), "points") else "").cut_last(' ').1 else ""
   (x, some(y)) = end.cut(',') else panic("the line has an end")
   expect book.sketch.name_at(at(x.to_int() else 0, y.to_int() else 0)) == "Ledge"
