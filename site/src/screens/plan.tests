@@ -258,3 +258,26 @@ test "a move is advised to a long, narrow ground" {
   (x, some(y)) = end.cut(',') else panic("the line has an end")
   expect book.sketch.name_at(at(x.to_int() else 0, y.to_int() else 0)) == "Ledge"
 }
+
+test "a string is hauled if the due ones can be put in another order to make time for it" {
+  var book = Book.blank()
+  for (name, x, y, pots, age) in [
+    ("Red", 100, 300, 30, 6),
+    ("Green", 800, 300, 20, 6),
+    ("White", 400, 500, 30, 6),
+    ("Blue", 900, 200, 30, 3),
+  ] {
+    book.add_string(name, Setting { day: today() - age, spot: at(x, y), pots }, today())
+  }
+
+  (tab, minutes) = (open_with(book, "/"), each(300, 330, 360, 390))
+  tab.type("Hours on the water", "{minutes}")
+  (hauled, home) = (tab.texts(css(".to-haul strong")), tab.texts(css(".totals dd"))[1])
+  if minutes == 300 {
+    expect hauled.sorted() == ["Green", "Red", "White"] and home == "4 h 14 min"
+    expect tab.texts(css(".to-leave .tag")) == ["No time"]
+  } else {
+    expect hauled == ["Red", "White", "Green", "Blue"] and home == "5 h 25 min"
+    expect not tab.is_visible("No time") and not tab.is_visible("Your choice")
+  }
+}
