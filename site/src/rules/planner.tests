@@ -107,3 +107,53 @@ test "on made-up days, the plan brings in nearly as much as the best possible" {
 
   expect 100 * planned >= 98 * possible
 }
+
+// Whether some order of the `rest`, with the due ones first, gets the boat home in time. It tries
+// each, and gives up on one as soon as it's too late.
+fn can_be_fitted(outlook: Outlook, place: Size, spare: Int, rest: [Stop]) -> Bool {
+  if rest.is_empty() { return outlook.legs[place][0] <= spare }
+  if rest.any(
+    stop => outlook.legs[place][stop.job.place] + outlook.legs[stop.job.place][0] > spare
+  ) {
+    return false
+  }
+
+  due = rest.filter(stop => stop.job.soak >= outlook.due_soak)
+  (if due.is_empty() { rest.list() } else { due }).any(next => {
+    end = next.move_to else next.job.place
+    carrying = if next.move_to is none { 0 } else { outlook.legs[next.job.place][end] + 10 }
+    left = spare - outlook.legs[place][next.job.place] - carrying
+    can_be_fitted(outlook, end, left, rest.filter(stop => stop != next))
+  })
+}
+
+test "on made-up days of up to ten strings, no order has time for one that's left" (seed: u8) {
+  set_time_limit(120s)
+  var rng = random.new(seed)
+  for count in 4..=10 {
+    sites = List.filled_by(count, _ => Site {
+      east: i8(rng.below(80)),
+      south: i8(rng.below(80) - 40),
+      soak: u8(3 + rng.below(7)),
+      minutes: u8(5 + rng.below(25)),
+    })
+
+    // The hardest days have about enough time for them all.
+    var outlook = outlook_of(sites, 0, berths: [(30, 0)])
+    all = outlook.jobs.map(job => Stop { job }).sorted_by(stop => not outlook.is_due(stop.job))
+    outlook.minutes =
+      max(0, outlook.minutes_for(ordering.quickest(outlook, all)) + 30 - rng.below(90))
+    outlook.chosen = outlook.jobs.filter(_ => rng.below(8) == 0)
+    moves = outlook.jobs
+      .filter(_ => rng.below(4) == 0)
+      .map(job => Offer { stop: Stop { job, move_to: count + 1 }, worth: 200 })
+
+    stops =
+      plan(outlook, offered(outlook, outlook.jobs.map(_ => 20 + rng.below(150))) + moves).stops
+    for job in outlook.jobs.filter(job => not hauls(stops, job)) {
+      longer = stops + [Stop { job }]
+      spare = outlook.minutes - longer.sum(stop => stop.job.minutes)
+      expect not can_be_fitted(outlook, 0, spare, longer)
+    }
+  }
+}
