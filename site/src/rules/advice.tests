@@ -344,3 +344,24 @@ test "choices never cost a due string its haul, or an earlier choice its own" (
     before = after
   }
 }
+
+test "Haul anyway never fits in a string that had no time, without dropping a haul or a move" (
+  strings: List<(Spot, Short)>,
+  island: Spot?,
+  minutes: u8,
+) {
+  var book = small_book(100)
+  for i, (spot, age) in strings.first_items(6) {
+    book.add_string("No. {i}", Setting { day: 100 - age, spot, pots: 4 + 4 * i }, 100)
+  }
+
+  if island is some(center) { book.add_land(geometry.Outline.around(center, 80.0, 150.0)) }
+  before = advice_for(book, 100 + 2 * Int(minutes))
+  for left in before.left.filter(it => it.reason == :no_time) {
+    after = advice_for(choosing(book, [left.string.id]), 100 + 2 * Int(minutes))
+    expect not names(after).has(left.string.name)
+      or before.visits.any(
+        was => not after.visits.any(it => (it.string, it.shift) == (was.string, was.shift))
+      )
+  }
+}

@@ -115,10 +115,12 @@ pub fn ledge_book(today: Int) -> Book {
   corners = [at(100, 400), at(320, 380), at(700, 385), at(900, 400), at(700, 425), at(320, 425)]
   var sketch = two_grounds()
   sketch.grounds.push(Ground { id: 3, name: "Ledge", outline: Outline { corners } })
-  strings = [(10, "Red", at(400, 400), 200), (11, "Green", at(500, 100), 40)].map(((id, name, spot, crabs)) => {
-    hauls = [4, 2].map(ago => Haul { day: today - ago, crabs })
-    string(id, name, Setting { day: today - 6, spot, pots: 20 }, hauls)
-  })
+  strings = [(10, "Red", at(400, 400), 200), (11, "Green", at(500, 100), 40)].map(
+    ((id, name, spot, crabs)) => {
+      hauls = [4, 2].map(ago => Haul { day: today - ago, crabs })
+      string(id, name, Setting { day: today - 6, spot, pots: 20 }, hauls)
+    }
+  )
 
   book_of(strings, sketch: sketch)
 }

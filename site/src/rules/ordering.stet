@@ -2,7 +2,7 @@
 import ./route { Outlook, Stop, harbor }
 
 // The work doubles with each stop, so a longer route is only untangled.
-const most_stops = 10
+pub const most_stops = 10
 
 // The quickest way found to make some set of the stops and end at a given one.
 type Way { minutes: Int, previous: Size? }

@@ -1,7 +1,7 @@
 // Looks for the best use of the time that the due and chosen strings leave. It finds good routes,
 // though not always the best one. Nothing here is trusted: the planner checks what it gets.
 import ./ordering
-import ./route { Outlook, Stop, harbor, inserted }
+import ./route { Outlook, Stop, harbor, hauls, inserted }
 
 // A stop that may be made, and what it would bring in.
 pub data Offer { stop: Stop, worth: Int }
@@ -29,9 +29,48 @@ pub fn proposals(outlook: Outlook, round: [Stop], offers: [Offer]) -> List<List<
 
   // A quicker order may leave time for another stop.
   tidied = routes.map(route => filled(outlook, ordering.quickest(outlook, route), offers, offers))
-  tidied.sorted_by(
+  var ranked = tidied.sorted_by(
     route => (-route.sum(stop => worth_of(stop, offers)), outlook.minutes_for(route))
   )
+
+  // So may an order that would be slower without it. Finding those is slow, so only the best tries.
+  while squeezed_in(outlook, ranked[0], offers) is some(longer) {
+    ranked[0] = filled(outlook, longer, offers, offers)
+  }
+
+  ranked
+}
+
+// The route with one more haul, if any order has time for one. Choices get the first try. It's none
+// if there would be too many stops to try every order.
+fn squeezed_in(outlook: Outlook, route: [Stop], offers: [Offer]) -> List<Stop>? {
+  if route.size >= ordering.most_stops { return none }
+  spare = outlook.minutes - outlook.minutes_for(ordering.quickest(outlook, route))
+  worthwhile = best_offers(offers).filter(it => it.worth > 0 and it.stop.move_to is none)
+  for job in outlook.chosen + worthwhile.map(offer => offer.stop.job) {
+    stop = Stop { job }
+    if outlook.is_due(job) or hauls(route, job) or least_added(outlook, route, stop) > spare {
+      continue
+    }
+
+    longer = ordering.quickest(outlook, route + [stop])
+    if outlook.fits(longer) { return longer }
+  }
+
+  none
+}
+
+// Whatever the order, a stop comes between two others, or the harbor, and adds at least this much.
+fn least_added(outlook: Outlook, route: [Stop], stop: Stop) -> Int {
+  var least = Int.max_value()
+  for before in 0..=route.size {
+    for after in 0..=route.size {
+      (from, to) = (place_before(route, before), place_at(route, after))
+      least = min(least, by_way_of(outlook, from, stop, to) - outlook.leg(from, to))
+    }
+  }
+
+  least
 }
 
 // The best plain haul and the best move for each string, with the most worthwhile first.
