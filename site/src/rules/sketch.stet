@@ -81,36 +81,34 @@ pub fn Sketch.miles(self, length: F64) -> F64 {
   length * F64(@miles_across) / F64(geometry.sheet_width)
 }
 
+// Water that's narrower than this may be missed. Any that's as wide has a spot of the fine grid.
+const least_width = 10.0
+const fine_step = 7
+
 // A spot in the water of a ground, well inside its edge and away from the spots that are `taken`.
 pub fn Sketch.free_spot(self, ground: Ground, taken: [Spot]) -> Spot? {
   claim if result is some(spot) { @ground_at(spot) == ground.id and not @is_land(spot) }
 
   (low, high) = ground.outline.bounds()
-  spread = ground.outline.spots_inside(max(1, max(high.x - low.x, high.y - low.y) / 16))
+  step = max(1, max(high.x - low.x, high.y - low.y) / 16)
+  usual = @roomiest(ground, ground.outline.spots_inside(step), taken)
+  if usual is some(spot) and not taken.has(spot) { return spot }
+
+  // So few spots can miss most or all of a ground that's narrow, or largely covered.
+  areas = @areas()
+  water = ground.outline.spots_inside(fine_step)
+    .filter(spot => not @is_land(spot) and @measured_ground_at(spot, areas) == ground.id)
+  clear = water.filter(spot => taken.all(other => spot.distance_to(other) >= least_width))
+  if not clear.is_empty() { return @roomiest(ground, clear, taken) }
+  if usual is none { @roomiest(ground, water, taken) } else { usual }
+}
+
+fn Sketch.roomiest(self, ground: Ground, spots: [Spot], taken: [Spot]) -> Spot? {
+  spots
     .map(spot => (spot, elbow_room(spot, ground.outline, taken)))
     .sorted_by(((_, room)) => -room)
     .map(((spot, _)) => spot)
     .first_where(spot => @ground_at(spot) == ground.id and not @is_land(spot))
-  if spread is some(spot) and not taken.has(spot) { return spot }
-
-  // So few spots can miss most or all of a ground that's narrow, or largely covered.
-  water = @water_of(ground)
-  clear = water.filter(spot => taken.all(other => spot.distance_to(other) >= least_width))
-  if clear.is_empty() and spread is not none { return spread }
-  choices = if clear.is_empty() { water } else { clear }
-  choices.max_by(spot => elbow_room(spot, ground.outline, taken))
-}
-
-// Water that's narrower than this may be missed. Any that's as wide has a spot of the fine grid.
-const least_width = 10.0
-const fine_step = 7
-
-fn Sketch.water_of(self, ground: Ground) -> List<Spot> {
-  claim every spot in result { @ground_at(spot) == ground.id and not @is_land(spot) }
-
-  areas = @areas()
-  ground.outline.spots_inside(fine_step)
-    .filter(spot => not @is_land(spot) and @measured_ground_at(spot, areas) == ground.id)
 }
 
 // The edge counts for less than another string does, which spreads the strings over the ground.
