@@ -31,7 +31,7 @@ task follow_the_date {
 task notice_a_return {
   loop {
     await Window.wait_for([
-      "visibilitychange", "focus", "pageshow", "pointermove", "pointerdown", "keydown",
+      "visibilitychange", "focus", "pageshow", "pointerover", "pointerdown", "keydown",
     ])
     catch_up()
   }

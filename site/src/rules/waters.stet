@@ -39,7 +39,14 @@ pub fn Waters.new(land: [Outline]) -> Waters {
   // The marks' order decides between ways that are equally short.
   corners = Set.of(land.flat_map(outline => outline.corners)).keys().sorted_by(it => (it.y, it.x))
   waters.marks = corners.flat_map(corner => waters.marks_off(corner))
-  waters.gaps = waters.marks.map(a => waters.marks.map(b => waters.gap(a, b)))
+
+  // A gap is the same from either end, so each is measured once.
+  for from, mark in copy waters.marks {
+    row = waters.gaps.map(earlier => earlier[from])
+      + waters.marks[from..].map(to => waters.gap(mark, to))
+    waters.gaps.push(row)
+  }
+
   waters
 }
 
