@@ -8,20 +8,9 @@ Below, today is Monday, March 1, 2027. Spots are (x, y) on the sketch, which is 
 
 ### Bugs, worst first
 
-**1. Land whose outline crosses or meets its own start can't be rounded there, so hours are wrong and a due string is left, with no warning.**
+**1. Land whose outline crossed or met its own start couldn't be rounded there.** Fixed.
 
-- Input: the harbor is at (300, 160), and Red, with 20 pots set on February 22, is at (700, 160). With the Land tool, draw an island whose two ends cross a little at the top: (490, 70), (600, 400), (500, 700), (400, 400), (510, 70). Plan with 2 hours.
-- Right: Red is hauled by the north end, in about 9 miles and 1 h 50 min. The water there is open, and README.md says that trips go round the sketched land.
-- Seen: nothing is hauled. It says "At the soak limit, and won't fit" and "Allow 4 h to haul every due string". With 6 hours, the course goes round the south end, in 23.5 miles and 3 h 52 min.
-- Ending a line just where it began does the same, with the pointer or the keys. The island (500, 100), (600, 400), (500, 700), (400, 400) gives 8.5 miles and 1 h 44 min. With (500, 100) again at the end it looks the same, and gives 23.5 miles and 3 h 52 min.
-- On a cape, the course goes over the land. Put the harbor at (300, 200) and Red at (700, 200), and draw (500, 300), (400, 0), (600, 0), (500, 300). It says "No way found by water from the harbor", and 1 h 40 min. Without the last corner, it rounds the cape in 1 h 50 min.
-- It doesn't take an odd shape. I gave the rules 60 ovals whose ends each ran on for 10° and crossed, as a hand draws them. With 33, some course was over 15% too long. At 20° it was 55, and up to 2.2 times as long.
-
-**2. After a save has failed, Undo erases a trip that another tab has saved since, and it can't be got back.**
-
-- Input: open the small book in two tabs. With storage full, log 55 crabs from Red in the first, which says that the trip isn't saved. Make room, and log 66 from Green in the second, which says "Logged 66 crabs from 1 string." Press Undo in the first.
-- Right: Green's haul stays. That's so when no save has failed, and README.md says that the notice ends when another tab changes the book.
-- Seen: the first tab keeps its notice and its Undo. Undo takes Green's haul out of the saved book and both tabs, and neither says anything. The second tab's Undo and Redo are both off, and Redo in the first brings back Red's haul alone.
+**2. After a failed save, Undo erased a trip that another tab had saved.** Fixed.
 
 **3. A run between two strings on the sketch's bottom edge goes over land, with no warning, so the hours are too few.**
 
@@ -35,7 +24,9 @@ Below, today is Monday, March 1, 2027. Spots are (x, y) on the sketch, which is 
 - Right: Blue still has its 100. README.md says that what's typed for a string is dropped if Undo or Redo takes that string away, and Log a trip does drop it.
 - Seen: Blue's field has 88, and 88 is saved as Blue's catch. In the other direction, 77 that's typed for Blue shows as Gold's catch once the copy is open.
 
-### For the owner to decide
+### Questions for the owner
+
+The owner has decided that on each of these, the page stays as it is.
 
 1. **Is "No time" acceptable where a better route would fit, with over ten strings?** README.md names this gap. Set eleven strings of 10 pots today in a blank book, at (700, 100), (700, 300), (900, 400), (600, 100), (600, 400), (600, 200), (400, 500), (600, 200), (800, 300), (700, 200) and (400, 600), and plan 6 hours. Chosen first to last, all are hauled, in 5 h 53 min. Chosen last to first, one has "No time". The order mattered like this on 5 of 400 made-up days.
 2. **Should the week show a choice, and let it be taken back?** In the small book with a limit of 10 days and 3 hours, mark Tuesday in port, choose White for Wednesday, and unmark Tuesday. Wednesday now hauls White in place of Blue, and nothing says why. The choice can't be seen or taken back until Wednesday is the day that's planned.
@@ -45,7 +36,7 @@ Below, today is Monday, March 1, 2027. Spots are (x, y) on the sketch, which is 
 
 ## January 9, 2027, a second look, of 16d0d0c
 
-The code is as it was for the review above, so its four bugs are still open. I looked at what that one left: the curve and the verdict, the choice of route on small days, moves to grounds of odd shapes, the Sketch's dialogs, a device that sleeps, and what follows a failed save. I drove the page in Chromium, by tests and scripts that aren't committed, and gave the rules 33,000 made-up plans and 100 made-up seasons. I saw no panic, and no proved rule broken.
+The code was as it was for the review above. I looked at what that one left: the curve and the verdict, the choice of route on small days, moves to grounds of odd shapes, the Sketch's dialogs, a device that sleeps, and what follows a failed save. I drove the page in Chromium, by tests and scripts that aren't committed, and gave the rules 33,000 made-up plans and 100 made-up seasons. I saw no panic, and no proved rule broken.
 
 I found nothing wrong with dates typed by the keys, a speed such as 4.5, going from one correction to another, four time zones with their languages, or a screen 320 pixels wide. A book with 27,000 hauls, one with 48 islands and one with a coast of 600 corners each opened in under 2 seconds. The slowest was 100 strings of one pot, on grounds with room for 99, where the slider took 8 seconds to answer at 14 hours.
 
@@ -53,24 +44,11 @@ Today, the spots and the small book are as above, and Reef and Sand are the smal
 
 ### Bugs, worst first
 
-**1. A string is left with "No time" on a day that has time for it, with only four strings.**
+**1. A string was left with "No time" on a day that had time for it.** Fixed.
 
-- Input: in a blank book, set three strings on February 23: Red with 30 pots at (100, 300), Green with 20 at (800, 300), and White with 30 at (400, 500). Set Blue on February 26, with 30 at (900, 200). Plan tomorrow, with the usual 6 hours.
-- Right: all four are hauled. Blue is 75% full, and Red, White, Green, Blue takes 5 h 25 min, with the due strings first. README.md allows that a route isn't always the best, but it names a false "No time" only with over ten strings, or where land closes off some water.
-- Seen: it hauls Red, Green and White in 4 h 14 min, and leaves Blue with "No time". So it does with 6 h 30 min, when over two hours are spare. Haul anyway on Blue gives the trip of 5 h 25 min, and drops nothing.
-- In 124 of my 33,000 plans, which had 4 to 9 strings and no land, a string with "No time" could be chosen without losing any other haul or move. In the worst plan of all, choosing one string took the crabs from 364 to 589.
+**2. A long, narrow ground couldn't be moved to.** Fixed.
 
-**2. A long, narrow ground is never advised for a move, and the trip form says that it's covered by land.**
-
-- Input: Red is at (400, 400), and Green is on Sand at (500, 100). Both have 20 pots and were set on February 23. On February 25 and again on February 27, Red gave 200 crabs and Green 40. Draw a ground called Ledge through (100, 400), (320, 380), (700, 385), (900, 400), (700, 425), (320, 425), which is 8 miles by nearly half a mile. There's no land, and no ground overlaps it. Plan with 6 hours.
-- Right: Green is advised to move to Ledge, which is five times as rich and has room for two more. With 440 in place of 425, the plan does say "Move to Ledge: about 207 more a haul".
-- Seen: no move is advised on any day of the week, with three hours spare on each trip, and nothing says why. On the trip form, "To Ledge" is refused with "Ledge is covered by land or by other grounds.", and the line goes back to "Same spot". In a string's first setting, choosing Ledge goes back to Sand.
-
-**3. After the device has slept overnight, a trip that's begun in the first minute is logged on the day before.**
-
-- Input: leave the small book open on Monday evening, and let the device sleep until Tuesday evening. About 15 seconds after it wakes, open Log a trip and type 150 for Red. A minute later, type 70 for Green, and save. I couldn't put this machine to sleep, so I moved the page's date on by 24 hours and left its timers alone, and told the page that it was visible and had the focus.
-- Right: the trip is dated Tuesday, March 2. README.md says that an empty form starts from today again the next morning.
-- Seen: on waking, the plan still calls Tuesday "Tomorrow", and the form starts from March 1. It keeps March 1 after the page has caught up, and only the date field shows it. "Logged 220 crabs from 2 strings." puts both hauls in Monday's trip, so each soak is a day short. Blue, which was hauled on Monday, has no line on the form.
+**3. After the device had slept, a trip was logged on the day before.** Fixed.
 
 **4. The verdict says that a ground soaks longer when it soaks less.**
 
@@ -90,7 +68,9 @@ Today, the spots and the small book are as above, and Reef and Sand are the smal
 - Right: the 70 count for Bank (rule 1), as they do if the buoy is let go at y = 755.
 - Seen: the form says "To open water", and the Book gives the 70 to Open water. The right edge does the same.
 
-### For the owner to decide
+### Questions for the owner
+
+The owner has decided that on each of these, the page stays as it is.
 
 1. **Should a haul elsewhere make the page forget the curve?** The fortnights count back from the latest haul of all, so they shift with every trip, and can part two hauls that are a week apart. Two strings of 20 pots on Reef each gave 30 crabs on February 15 after one day, and 170 on February 22. One on Sand gave 100 on February 28 after three days. Grounds said that pots are half full in 4.6 days, and that Sand is the richer. Then I logged a haul in open water for March 1. It now said 2.0 days, called Reef the richest, and asked for short and long soaks on one ground, which the book has.
 2. **Should the notice of an unsaved trip outlast Undo?** README.md says that Undo ends it, but the trip may still be unsaved. With storage full, log a trip, dismiss the general notice, mark a day in port, and undo the mark. The Book still has the trip, no notice is left, and none comes when a string is then added. After a reload the trip is gone.
