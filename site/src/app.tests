@@ -1,7 +1,7 @@
 import clock { FakeClock }
 import test_tabs { css, open_tab, wait }
 import ./device { Device }
-import ./helpers { SleepingDevice, mark, open_small, open_with, saved_book, today }
+import ./helpers { SleepingDevice, log_trip, mark, open_small, open_with, saved_book, today }
 import ./rules/fixtures { large_book }
 import ./words
 
@@ -57,9 +57,7 @@ test "three years of a large fleet can still be planned for and logged" {
 
   tab.click("Haul anyway: No. 1")
   expect tab.texts(css(".to-haul .title", showing: "Your choice"))[0].starts_with("No. 1 ")
-  tab.click("Log a trip")
-  tab.type("Crabs in No. 2", "50")
-  tab.click("Save the trip")
+  log_trip(tab, "No. 2", 50)
   expect tab.is_visible("Logged 50 crabs from 1 string.")
 }
 

@@ -1,6 +1,6 @@
 // Opens the page on a book that's small enough to check by hand.
 import json
-import test_tabs { BrowserTab, css, open_blank_tab }
+import test_tabs { BrowserTab, css, open_blank_tab, wait }
 import time
 import ./device { Device }
 import ./rules/book { Book }
@@ -34,6 +34,37 @@ pub fn choose_copy(tab: BrowserTab, book: Book) {
   tab.add_file("copy.json", "application/json", json.encode(book).bytes)
   tab.click("Open a copy")
   tab.type(css("input[type=file]"), "copy.json")
+}
+
+// Fills in one string's haul. The day and the pots are left as they're offered, unless they're
+// given.
+pub fn type_trip(tab: BrowserTab, string: Str, crabs: Int, date: Str? = none, pots: Int? = none) {
+  tab.click("Log a trip")
+  if date is some(day) { tab.type("Day of the trip", day) }
+  tab.type("Crabs in {string}", "{crabs}")
+  if pots is some(count) { tab.type("Pots up on {string}", "{count}") }
+}
+
+pub fn log_trip(tab: BrowserTab, string: Str, crabs: Int, date: Str? = none, pots: Int? = none) {
+  type_trip(tab, string, crabs, date: date, pots: pots)
+  tab.click("Save the trip")
+}
+
+// The strings that the plan hauls, in the order of their names.
+pub fn hauled(tab: BrowserTab) -> List<Text> { tab.texts(css(".to-haul strong")).sorted() }
+
+pub data Totals { crabs: Text, home_after: Text, miles: Text }
+
+pub fn totals(tab: BrowserTab) -> Totals {
+  expect tab.texts(css(".totals dt")) == ["Crabs expected", "Home after", "Miles run"]
+  [crabs, home_after, miles] = tab.texts(css(".totals dd")) else panic("each has one figure")
+  Totals { crabs, home_after, miles }
+}
+
+// Each day of the week ahead, once the later ones have been planned.
+pub fn week(tab: BrowserTab) -> List<Text> {
+  wait(1s)
+  tab.texts(css(".day"))
 }
 
 // Marks or unmarks some days of March on the Plan screen.

@@ -1,6 +1,6 @@
 import json
 import test_tabs { BrowserTab, css, open_blank_tab, open_tab }
-import ./helpers { choose_copy, draw, open_small, saved_book, today }
+import ./helpers { Totals, choose_copy, draw, log_trip, open_small, saved_book, today, totals }
 import ./rules/book { Book }
 import ./rules/fixtures { at, book_of, small_book, string }
 import ./rules/history { Setting }
@@ -22,10 +22,8 @@ test "a family starts their own book, and gets a plan from their first haul" {
   tab.type("Day it was set", "2027-02-27")
   tab.click("Add the string")
   tab.click("Plan")
-  expect tab.texts(css(".totals dd")) == ["Not known", "1 h 18 min", "5.6"]
-  tab.click("Log a trip")
-  tab.type("Crabs in One", "100")
-  tab.click("Save the trip")
+  expect totals(tab) == Totals { crabs: "Not known", home_after: "1 h 18 min", miles: "5.6" }
+  log_trip(tab, "One", 100)
   expect tab.is_visible("Nothing is worth the run yet. Stay in, and let the pots fish.")
   expect tab.texts(css(".to-leave .crabs")) == ["~59 crabs"]
 }

@@ -1,6 +1,6 @@
 import json
 import test_tabs { BrowserTab, css, open_tab }
-import ./helpers { choose_copy, mark, open_small, saved_book }
+import ./helpers { choose_copy, log_trip, mark, open_small, saved_book }
 
 with test_tabs
 
@@ -51,17 +51,9 @@ test "an unsaved trip stays so until there's room, and is then saved with the ne
   tab.click("Save the trip")
   expect tab.is_visible(notice) and not tab.screen().contains("Logged")
   tab.set_storage_full(false)
-  tab.click("Log a trip")
-  tab.type("Crabs in Red", "7")
-  tab.click("Save the trip")
+  log_trip(tab, "Red", 7)
   expect tab.is_visible("Logged 7 crabs from 1 string.") and not tab.is_visible(notice)
   expect saved_book(tab).catches().size == 6
-}
-
-fn log_trip(tab: BrowserTab, string: Str, crabs: Str) {
-  tab.click("Log a trip")
-  tab.type("Crabs in {string}", crabs)
-  tab.click("Save the trip")
 }
 
 fn press_if_on(tab: BrowserTab, button: Str) {
@@ -75,13 +67,13 @@ fn has_haul(book: Book, string: Str, crabs: Int) -> Bool {
 test "after a failed save, Undo, Redo and another trip keep the trip that another tab has saved" {
   (first, second) = (open_small("/log"), open_tab("/log"))
   first.set_storage_full(true)
-  log_trip(first, "Red", "55")
+  log_trip(first, "Red", 55)
   first.set_storage_full(false)
-  log_trip(second, "Green", "66")
+  log_trip(second, "Green", 66)
   expect second.is_visible("Logged 66 crabs from 1 string.")
   expect has_haul(copied_book(first), "Red", 55)
   expect first.is_visible("The trip isn't saved on this device. Save a copy will keep it.")
-  if each(false, true) { log_trip(first, "White", "7") }
+  if each(false, true) { log_trip(first, "White", 7) }
   for button in ["Undo", "Redo"] {
     expect has_haul(saved_book(first), "Green", 66)
     press_if_on(first, button)
@@ -94,12 +86,12 @@ test "after a failed save, Undo, Redo and another trip keep the trip that anothe
 test "whatever a tab has failed to save, nothing that it does loses a trip logged in another" {
   set_time_limit(120s)
   (first, second) = (open_small("/log"), open_tab("/log"))
-  log_trip(first, "White", "7")
+  log_trip(first, "White", 7)
   failed = each("nothing", "trip", "Undo", "Redo")
   if failed == "Redo" { first.click("Undo") }
   first.set_storage_full(true)
   if failed == "trip" {
-    log_trip(first, "Red", "55")
+    log_trip(first, "Red", 55)
   } else if failed != "nothing" {
     first.click(failed)
   }
@@ -108,7 +100,7 @@ test "whatever a tab has failed to save, nothing that it does loses a trip logge
 
   // The second tab may log the very trip that the first couldn't save.
   (string, crabs) = each(("Green", 66), ("Red", 55))
-  log_trip(second, string, "{crabs}")
+  log_trip(second, string, crabs)
   expect second.is_visible("Logged {crabs} crabs from 1 string.")
   for step in [each("Undo", "Redo", "mark"), each("Undo", "mark"), "Undo", "Redo"] {
     if step == "mark" {
@@ -126,15 +118,15 @@ test "a tab that another has overtaken says so, and saves again once it's reload
   (first, second) = (open_small("/log"), open_tab("/log"))
   notice = css("[role=alert]", showing: "Another tab has saved the book")
   first.set_storage_full(true)
-  log_trip(first, "Red", "55")
+  log_trip(first, "Red", 55)
   first.set_storage_full(false)
   expect first.count(notice) == 0 and first.is_enabled("Undo")
-  log_trip(second, "Green", "66")
+  log_trip(second, "Green", 66)
   expect first.count(notice) == 1 and second.count(notice) == 0 and first.is_disabled("Undo")
-  log_trip(first, "White", "7")
+  log_trip(first, "White", 7)
   expect not first.screen().contains("Logged") and has_haul(copied_book(first), "White", 7)
   first.reload()
-  log_trip(first, "Red", "55")
+  log_trip(first, "Red", 55)
   expect first.count(notice) == 0 and first.is_visible("Logged 55 crabs from 1 string.")
   expect has_haul(saved_book(first), "Red", 55) and has_haul(saved_book(first), "Green", 66)
 }
@@ -144,7 +136,7 @@ test "taking back the change that wasn't saved leaves no way back to a book with
   first.set_storage_full(true)
   first.click("Haul anyway: Blue")
   first.set_storage_full(false)
-  log_trip(second, "Green", "66")
+  log_trip(second, "Green", 66)
   first.click("Take back: Blue")
   press_if_on(first, "Undo")
   expect has_haul(saved_book(first), "Green", 66)

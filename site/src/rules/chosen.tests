@@ -1,8 +1,6 @@
-import ./fixtures { Site, ids, orders, outlook_of }
+import ./fixtures { Site, ids, orders, outlook_of, site }
 import ./planner
 import ./search { Offer }
-
-fn site(east: i8, soak: u8) -> Site { Site { east, south: 0, soak, minutes: 30 } }
 
 fn choosing(outlook: Outlook, chosen: [Int]) -> Outlook {
   Outlook { ..outlook, chosen: chosen.filter_map(id => outlook.jobs.get(id - 1)) }

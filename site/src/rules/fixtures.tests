@@ -11,6 +11,10 @@ pub fn box(left: Int, top: Int, right: Int, bottom: Int) -> Outline {
   Outline { corners: [at(left, top), at(right, top), at(right, bottom), at(left, bottom)] }
 }
 
+// On so coarse a grid, edges often cross, touch and run along each other.
+pub type Peg = Int where 0 <= it <= 4
+pub type Scribble = List<(Peg, Peg)> where 3 <= it.size <= 8
+
 // A hundred units are a mile. Reef is ground 1, and Sand is ground 2.
 pub fn two_grounds() -> Sketch {
   Sketch {
@@ -38,6 +42,9 @@ pub fn caught(ground: Int?, day: Int, soak: Int, pots: Int, crabs: Int) -> Catch
 
 // A string for the planner, which is `east` and `south` minutes from a harbor at (0, 0).
 pub data Site { east: i8, south: i8, soak: u8, minutes: u8 }
+
+// One that takes half an hour to haul, on the line that runs east from the harbor.
+pub fn site(east: i8, soak: u8) -> Site { Site { east, south: 0, soak, minutes: 30 } }
 
 // The strings are numbered from 1, and are due after seven days. `berths` are places to move them
 // to.

@@ -1,4 +1,4 @@
-import ./fixtures { at, box }
+import ./fixtures { Scribble, at, box }
 
 test "a shape holds what's inside it, and not what's in its bay" {
   bay = Outline {
@@ -39,10 +39,6 @@ expect Spot.nearest(-4.0, 9000.0) == at(0, sheet_height)
 test "a figure of eight with equal lobes has room inside it" {
   expect Outline.from_stroke([at(0, 0), at(200, 100), at(200, 0), at(0, 100)]) is not none
 }
-
-// On so coarse a grid, edges often cross, touch and run along each other.
-type Peg = Int where 0 <= it <= 4
-type Scribble = List<(Peg, Peg)> where 3 <= it.size <= 8
 
 test "a shape's area is the spots that it holds, however it's drawn" (scribble: Scribble) {
   corners = scribble.map(((x, y)) => at(40 * x, 40 * y))

@@ -1,12 +1,10 @@
 import random
 import ./ordering
-import ./fixtures { Site, ids, outlook_of }
+import ./fixtures { Site, ids, outlook_of, site }
 
 fn offered(outlook: Outlook, worths: [Int]) -> List<Offer> {
   outlook.jobs.map(job => Offer { stop: Stop { job }, worth: worths[job.id - 1] })
 }
-
-fn site(east: i8, soak: u8) -> Site { Site { east, south: 0, soak, minutes: 30 } }
 
 test "an empty string at the limit comes before a full one that's nearer" {
   outlook = outlook_of([site(5, 4), site(40, 7)], each(110, 140))

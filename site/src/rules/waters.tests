@@ -1,4 +1,4 @@
-import ./fixtures { at, box }
+import ./fixtures { Scribble, at, box }
 
 fn course(land: [Outline], from: Spot, to: Spot) -> Course {
   Waters(land).courses([from, to])[0][1]
@@ -79,10 +79,6 @@ test "a course that just touches a corner is as long one way as the other" {
   (land, from, to) = ([box(200, 100, 260, 600)], at(192, 608), at(396, 584))
   expect course(land, from, to).length == course(land, to, from).length
 }
-
-// On so coarse a grid, edges often cross, touch and run along each other.
-type Peg = Int where 0 <= it <= 4
-type Scribble = List<(Peg, Peg)> where 3 <= it.size <= 8
 
 fn drawn(scribble: Scribble) -> List<Spot> {
   scribble.map(((x, y)) => at(300 + 100 * x, 180 + 100 * y))

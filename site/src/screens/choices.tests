@@ -1,6 +1,6 @@
 // Today is Monday, March 1, and the plan is for Tuesday.
 import test_tabs { BrowserTab, css, open_tab, wait }
-import ../helpers { mark, open_with, saved_book, today }
+import ../helpers { hauled, log_trip, mark, open_with, saved_book, today, totals, week }
 import ../rules/fixtures { small_book }
 
 with test_tabs
@@ -14,12 +14,6 @@ fn open_for(minutes: Int) -> BrowserTab {
   tab
 }
 
-fn hauled(tab: BrowserTab) -> List<Text> { tab.texts(css(".to-haul strong")).sorted() }
-
-fn crabs(tab: BrowserTab) -> Text { tab.texts(css(".totals dd"))[0] }
-
-fn home_after(tab: BrowserTab) -> Text { tab.texts(css(".totals dd"))[1] }
-
 fn left(tab: BrowserTab) -> List<Text> { tab.texts(css(".to-leave .title")) }
 
 fn other_screens(tab: BrowserTab) -> List<Text> {
@@ -32,19 +26,14 @@ fn other_screens(tab: BrowserTab) -> List<Text> {
   texts
 }
 
-fn week(tab: BrowserTab) -> List<Text> {
-  wait(1s)
-  tab.texts(css(".day"))
-}
-
 test "a string that's still filling is hauled if it's chosen, until that's taken back" {
   tab = open_for(360)
   (screens, days, lists) = (other_screens(tab), week(tab), tab.texts(css(".strings")))
-  expect hauled(tab) == ["Green", "Red", "White"] and crabs(tab) == "258"
+  expect hauled(tab) == ["Green", "Red", "White"] and totals(tab).crabs == "258"
   expect left(tab) == ["Blue Still filling Haul anyway"]
   expect days[1] == "Wed, Mar 3 1 string in 1 h 10 min Blue on Reef"
   tab.click("Haul anyway: Blue")
-  expect hauled(tab) == ["Blue", "Green", "Red", "White"] and crabs(tab) == "317"
+  expect hauled(tab) == ["Blue", "Green", "Red", "White"] and totals(tab).crabs == "317"
   expect tab.texts(css(".to-haul .title", showing: "Your choice")) == ["Blue Your choice Take back"]
   expect tab.has_text(css("#string-11"), "29%\u{a0}full") and tab.is_focused(css("#string-11"))
   expect week(tab)[1] == "Wed, Mar 3 Nothing worth hauling" and other_screens(tab) == screens
@@ -55,13 +44,13 @@ test "a string that's still filling is hauled if it's chosen, until that's taken
 
 test "other hauls are dropped to make room" {
   tab = open_for(180)
-  expect hauled(tab) == ["Green", "Red"] and crabs(tab) == "220"
+  expect hauled(tab) == ["Green", "Red"] and totals(tab).crabs == "220"
   tab.click("Haul anyway: White")
-  expect hauled(tab) == ["White"] and crabs(tab) == "38"
+  expect hauled(tab) == ["White"] and totals(tab).crabs == "38"
   expect left(tab)
     == ["Red No time Haul anyway", "Blue Still filling Haul anyway", "Green No time Haul anyway"]
   tab.type("Hours on the water", "210")
-  expect hauled(tab) == ["Red", "White"] and crabs(tab) == "188"
+  expect hauled(tab) == ["Red", "White"] and totals(tab).crabs == "188"
 }
 
 test "a later choice waits for time" {
@@ -70,7 +59,7 @@ test "a later choice waits for time" {
   tab.click("Haul anyway: Blue")
   expect hauled(tab) == ["White"] and left(tab)[1] == "Blue No time Your choice Take back"
   tab.type("Hours on the water", "210")
-  expect hauled(tab) == ["Blue", "White"] and crabs(tab) == "97"
+  expect hauled(tab) == ["Blue", "White"] and totals(tab).crabs == "97"
 }
 
 test "a later choice gets the time of one that's taken back" {
@@ -87,9 +76,11 @@ test "a choice that won't fit holds nothing up, and can be taken back where it's
   tab = open_for(120)
   tab.click("Haul anyway: White")
   expect left(tab)[2] == "White No time Limit in 2 days Your choice Take back"
-  expect hauled(tab) == ["Red"] and home_after(tab) == "50 min"
+  expect hauled(tab) == ["Red"] and totals(tab).home_after == "50 min"
   tab.click("Haul anyway: Blue")
-  expect hauled(tab) == ["Blue", "Red"] and crabs(tab) == "209" and home_after(tab) == "1 h 40 min"
+  expect hauled(tab) == ["Blue", "Red"]
+    and totals(tab).crabs == "209"
+    and totals(tab).home_after == "1 h 40 min"
   tab.click("Take back: White")
   expect left(tab)[1] == "White No time Limit in 2 days Haul anyway"
 }
@@ -126,9 +117,7 @@ test "a choice is undone, saved and copied with the book, and ends with its haul
   expect tab.is_visible("Wednesday, Mar 3") and not tab.is_visible("Your choice")
   tab.click("Today")
   expect hauled(tab).has("Blue") and tab.is_visible("Take back: Blue")
-  tab.click("Log a trip")
-  tab.type("Crabs in Blue", "60")
-  tab.click("Save the trip")
+  log_trip(tab, "Blue", 60)
   tab.click("Today")
   expect left(tab) == ["Blue Still filling"] and not tab.is_visible("Your choice")
 }

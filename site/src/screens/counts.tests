@@ -1,21 +1,9 @@
 // A count that the family gave stands, whatever is done to the hauls before it. Green was set with
 // 20 pots on February 22, and they all came up on the 24th.
 import test_tabs { BrowserTab, css }
-import ../helpers { open_small, saved_book }
+import ../helpers { log_trip, open_small, saved_book, type_trip }
 
 with test_tabs
-
-fn type_green(tab: BrowserTab, date: Str, crabs: Int, pots: Int) {
-  tab.click("Log a trip")
-  tab.type("Day of the trip", date)
-  tab.type("Crabs in Green", "{crabs}")
-  tab.type("Pots up on Green", "{pots}")
-}
-
-fn log_green(tab: BrowserTab, date: Str, crabs: Int, pots: Int) {
-  type_green(tab, date, crabs, pots)
-  tab.click("Save the trip")
-}
 
 // The pots and notes of Green's hauls since February 24, as the book shows them, oldest first.
 fn greens_rows(tab: BrowserTab) -> List<Text> {
@@ -32,8 +20,8 @@ fn greens_rows(tab: BrowserTab) -> List<Text> {
 
 test "pots that went on a forgotten trip aren't lost again at the next haul" {
   tab = open_small("/")
-  log_green(tab, "2027-03-01", 60, 18)
-  type_green(tab, "2027-02-26", 30, 18)
+  log_trip(tab, "Green", 60, date: "2027-03-01", pots: 18)
+  type_trip(tab, "Green", 30, date: "2027-02-26", pots: 18)
   expect tab.texts(css(".remark")) == [
     "2 pots lost. It goes back with 18. Its haul on Mar 1 will still have 18 pots up, with none lost instead of 2.",
   ]
@@ -48,26 +36,26 @@ test "pots that went on a forgotten trip aren't lost again at the next haul" {
 
 test "an earlier haul can't leave fewer pots than were counted later" {
   tab = open_small("/")
-  log_green(tab, "2027-03-01", 60, 18)
+  log_trip(tab, "Green", 60, date: "2027-03-01", pots: 18)
   was = saved_book(tab)
-  log_green(tab, "2027-02-26", 30, 17)
+  log_trip(tab, "Green", 30, date: "2027-02-26", pots: 17)
   expect saved_book(tab) == was
   expect tab.is_visible("That would leave Green's haul on Mar 1 with fewer pots than came up.")
-  log_green(tab, "2027-02-26", 30, 19)
+  log_trip(tab, "Green", 30, date: "2027-02-26", pots: 19)
   expect greens_rows(tab) == ["19 up. 1 pot lost", "18 up. 1 pot lost"]
 }
 
 test "a count that was saved as the form offered it follows an earlier haul" {
   tab = open_small("/")
-  type_green(tab, "2027-03-01", 60, 2)
-  log_green(tab, "2027-03-01", 60, 20)
-  log_green(tab, "2027-02-26", 30, 18)
+  type_trip(tab, "Green", 60, date: "2027-03-01", pots: 2)
+  log_trip(tab, "Green", 60, date: "2027-03-01", pots: 20)
+  log_trip(tab, "Green", 30, date: "2027-02-26", pots: 18)
   expect greens_rows(tab) == ["18 up. 2 pots lost", "18 up."]
 }
 
 test "a string that was lost whole isn't brought back by new pots at an earlier haul" {
   tab = open_small("/")
-  log_green(tab, "2027-03-01", 0, 0)
+  log_trip(tab, "Green", 0, date: "2027-03-01", pots: 0)
   tab.visit("/book/2027-02-24")
   tab.type("New pots on Green", "2")
   tab.click("Save the trip")

@@ -1,12 +1,10 @@
 // Today is Monday, March 1.
 import test_tabs { BrowserTab, css, open_tab, wait }
-import ../helpers { mark, open_small, saved_book }
+import ../helpers { hauled, log_trip, mark, open_small, saved_book, totals }
 
 with test_tabs
 
 fn marked(tab: BrowserTab) -> List<Text> { tab.texts(css(".dates [aria-pressed=true]")) }
-
-fn hauled(tab: BrowserTab) -> List<Text> { tab.texts(css(".to-haul strong")).sorted() }
 
 test "fourteen days can be marked, starting today, and they move on overnight" {
   tab = open_small("/")
@@ -42,9 +40,7 @@ test "today is planned even if it's in port, and a trip can still be logged" {
   mark(tab, [1])
   expect tab.has_text(css("hgroup"), "Monday, Mar 1") and tab.is_visible("Marked in port")
   expect tab.texts(css(".to-haul .tone-due strong")) == ["White"]
-  tab.click("Log a trip")
-  tab.type("Crabs in Green", "60")
-  tab.click("Save the trip")
+  log_trip(tab, "Green", 60)
   expect tab.is_visible("Logged 60 crabs from 1 string.")
 }
 
@@ -99,13 +95,13 @@ test "days that are marked in two tabs are both kept" {
 test "a string that can't wait is hauled in place of a fuller one" {
   tab = open_small("/")
   tab.type("Hours on the water", "210")
-  expect hauled(tab) == ["Red", "White"] and tab.texts(css(".totals dd"))[0] == "188"
+  expect hauled(tab) == ["Red", "White"] and totals(tab).crabs == "188"
   expect tab.texts(css(".tag")).has("Limit in 1 day") and tab.is_visible("At the soak limit")
   mark(tab, [3])
   expect tab.texts(css(".to-haul strong")) == ["White", "Green"]
   expect tab.texts(css(".to-haul .tone-due.tag"))
     == ["1 day past the limit", "Can't wait: 8 days by Thu, Mar 4"]
-  expect tab.texts(css(".totals dd"))[0] == "108"
+  expect totals(tab).crabs == "108"
   expect tab.texts(css(".to-leave strong")) == ["Red", "Blue"]
   expect not tab.screen().contains("At the")
 }
@@ -136,7 +132,7 @@ test "a string that would be just at the limit by the next sailing day can wait"
 test "a stay of more than the limit is warned of, and a string hauled that day is left" {
   tab = open_small("/")
   mark(tab, [3, 4, 5, 6, 7, 8])
-  expect tab.count(css(".to-haul .tone-due.tag")) == 4 and tab.texts(css(".totals dd"))[0] == "317"
+  expect tab.count(css(".to-haul .tone-due.tag")) == 4 and totals(tab).crabs == "317"
   blue = tab.texts(css(".to-haul li", showing: "Blue"))[0]
   expect blue.contains("29% full") and blue.contains("Can't wait: 8 days by Tue, Mar 9")
   expect tab.count(css(".long-stay")) == 0

@@ -1,5 +1,5 @@
 import test_tabs { css, open_blank_tab, open_tab, wait }
-import ../helpers { mark, open_small, open_with, today }
+import ../helpers { Totals, hauled, mark, open_small, open_with, today, totals }
 import ../rules/book { Book }
 import ../rules/fixtures { at, book_of, box, ledge_book, small_book, string }
 import ../rules/geometry { Outline, Spot }
@@ -23,7 +23,7 @@ test "the totals and the course are those of the strings that are hauled" {
   var book = small_book(today())
   book.change_ground(1, "Reef", 2)
   tab = open_with(book, "/")
-  expect tab.texts(css(".totals dd")) == ["258", "3 h 35 min", "14.0"]
+  expect totals(tab) == Totals { crabs: "258", home_after: "3 h 35 min", miles: "14.0" }
   expect tab.texts(css(".arrives")) == ["1 h 10 min out", "1 h 45 min out", "2 h 55 min out"]
   expect tab.attribute(css(".track"), "points") == "0,100 700,100 500,100 100,100 0,100"
   expect ["White", "Green", "Red", "Blue"].map(
@@ -54,7 +54,7 @@ test "with too little time, the page says so" {
   tab = open_small("/")
   tab.type("Hours on the water", "30")
   expect tab.is_visible("There isn't time to haul a string and get home.")
-  expect tab.texts(css(".totals dd")) == ["0", "0 min", "0.0"]
+  expect totals(tab) == Totals { crabs: "0", home_after: "0 min", miles: "0.0" }
 }
 
 test "the plan can be for today, and moves on overnight" {
@@ -155,12 +155,11 @@ test "a far string doesn't push three near ones past the limit, unless it has so
   book.boat.knots = 6
   tab = open_with(book, "/")
   tab.type("Hours on the water", "180")
-  (hauled, named) = (tab.texts(css(".to-haul strong")).sorted(), tab.texts(css(".missed strong")))
-  home = tab.texts(css(".totals dd"))[1]
+  (named, home) = (tab.texts(css(".missed strong")), totals(tab).home_after)
   if far_age == 6 {
-    expect hauled == ["Near", "Next", "Third"] and named == ["Far"] and home == "2 h 30 min"
+    expect hauled(tab) == ["Near", "Next", "Third"] and named == ["Far"] and home == "2 h 30 min"
   } else {
-    expect hauled == ["Far"] and named == ["Near", "Next", "Third"] and home == "2 h 50 min"
+    expect hauled(tab) == ["Far"] and named == ["Near", "Next", "Third"] and home == "2 h 50 min"
   }
 }
 
@@ -169,7 +168,7 @@ test "the plan names the strings to be hauled that it finds no way to, and keeps
   book.add_land(box(380, 0, 420, 760))
   tab = open_with(book, "/")
   expect tab.texts(css(".to-haul strong")) == ["White", "Green", "Red"]
-  expect tab.texts(css(".totals dd"))[1] == "3 h 48 min"
+  expect totals(tab).home_after == "3 h 48 min"
   expect tab.texts(css(".over-land li")) == ["To White", "To Green"]
   expect tab.texts(css(".over-land p")) == [
     "The course is drawn straight over the land, so the hours may be too few. The sketch may be missing a channel.",
@@ -225,7 +224,7 @@ test "an island whose ends cross is rounded at that end" {
   tab = open_with(book_across(160, land), "/")
   tab.type("Hours on the water", each("120", "360"))
   expect tab.texts(css(".to-haul strong")) == ["Red"] and tab.count(css(".over-land")) == 0
-  expect tab.texts(css(".totals dd"))[1..] == ["1 h 48 min", "9.0"]
+  expect totals(tab).home_after == "1 h 48 min" and totals(tab).miles == "9.0"
 }
 
 test "an island or a cape is rounded alike, whether or not its line ends where it began" {
@@ -234,14 +233,15 @@ test "an island or a cape is rounded alike, whether or not its line ends where i
   (y, land, home, miles) =
     each((160, island, "1 h 44 min", "8.5"), (200, cape, "1 h 50 min", "9.2"))
   tab = open_with(book_across(y, land + land[..each(0, 1)]), "/")
-  expect tab.texts(css(".totals dd"))[1..] == [home, miles] and tab.count(css(".over-land")) == 0
+  expect totals(tab).home_after == home and totals(tab).miles == miles
+  expect tab.count(css(".over-land")) == 0
 }
 
 test "the course keeps off a figure of eight" {
   var book = small_book(today())
   book.add_land(Outline { corners: [at(360, 30), at(440, 400), at(360, 400), at(440, 30)] })
   tab = open_with(book, "/")
-  expect tab.texts(css(".to-haul strong")).sorted() == ["Green", "Red", "White"]
+  expect hauled(tab) == ["Green", "Red", "White"]
   expect tab.count(css(".over-land")) == 0
 
   // These are just off the two northern corners.
@@ -272,12 +272,12 @@ test "a string is hauled if the due ones can be put in another order to make tim
 
   (tab, minutes) = (open_with(book, "/"), each(300, 330, 360, 390))
   tab.type("Hours on the water", "{minutes}")
-  (hauled, home) = (tab.texts(css(".to-haul strong")), tab.texts(css(".totals dd"))[1])
+  (route, home) = (tab.texts(css(".to-haul strong")), totals(tab).home_after)
   if minutes == 300 {
-    expect hauled.sorted() == ["Green", "Red", "White"] and home == "4 h 14 min"
+    expect route.sorted() == ["Green", "Red", "White"] and home == "4 h 14 min"
     expect tab.texts(css(".to-leave .tag")) == ["No time"]
   } else {
-    expect hauled == ["Red", "White", "Green", "Blue"] and home == "5 h 25 min"
+    expect route == ["Red", "White", "Green", "Blue"] and home == "5 h 25 min"
     expect not tab.is_visible("No time") and not tab.is_visible("Your choice")
   }
 }

@@ -1,5 +1,5 @@
 import test_tabs { BrowserTab, css, open_blank_tab, role }
-import ../helpers { draw, open_small, open_with, saved_book, today }
+import ../helpers { Totals, draw, open_small, open_with, saved_book, today, totals }
 import ../rules/fixtures { ledge_book }
 
 with test_tabs
@@ -71,7 +71,7 @@ test "the boat's numbers and the harbor set the plan's times" {
   tab.click("Plan")
   tab.type("Hours on the water", "120")
   expect tab.texts(css(".to-haul .tone-due.tag")) == ["At the limit"]
-  expect tab.texts(css(".totals dd")) == ["38", "1 h 30 min", "12.0"]
+  expect totals(tab) == Totals { crabs: "38", home_after: "1 h 30 min", miles: "12.0" }
 }
 
 test "a speed of nothing isn't taken" {
