@@ -40,6 +40,21 @@ test "the table has each ground's hauls and trend" {
     == "140,0 150,0"
 }
 
+test "a ground is only called the richest if it's over 5% richer than the next" {
+  (crabs, verdict) = each(
+    (96, "Reef and Sand are fishing about as well as each other."),
+    (95, "Reef is your richest ground lately, with the soak allowed for."),
+  )
+  strings = [(10, "Red", 100, 100), (11, "Green", 500, crabs)].map(((id, name, x, caught)) => {
+    first = Setting { day: today() - 2, spot: at(x, 100), pots: 20 }
+    string(id, name, first, [Haul { day: today(), crabs: caught }])
+  })
+
+  tab = open_with(book_of(strings), "/grounds")
+  expect tab.texts(css(".verdict")) == [verdict]
+  expect tab.texts(css("tbody td:nth-child(2)")) == ["Too few hauls", "Too few hauls"]
+}
+
 test "the curve goes through its hauls, which were all half full at two days" {
   tab = open_small("/grounds")
   expect tab.count(css("circle.haul[cx='146.4'][cy='177.2']")) == 4

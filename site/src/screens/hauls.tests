@@ -1,5 +1,5 @@
 import test_tabs { BrowserTab, css, open_tab, wait }
-import ../helpers { open_small, open_with, saved_book, today }
+import ../helpers { draw, open_small, open_with, saved_book, today }
 import ../rules/book { Book }
 import ../rules/fixtures { at, book_of, small_book, string }
 import ../rules/history { Haul, Setting }
@@ -33,6 +33,32 @@ test "the book credits each catch to where it soaked, with the pots that came up
   expect column(tab, 7) == ["3.1", "2.0", "5.0"]
   expect column(tab, 8)
     == ["1 pot lost · Brought ashore", "3 pots added", "2 pots lost · Moved to Sand"]
+}
+
+// The string's latest haul, from its ground to its notes.
+fn latest_row(tab: BrowserTab, string: Str) -> List<Text> {
+  tab.click("Book")
+  row = column(tab, 2).find(string) else panic("{string} has been hauled")
+  List.filled_by(6, i => column(tab, 3 + i)[row])
+}
+
+test "a string that's moved within its own ground is only shifted" {
+  tab = open_small("/log")
+  tab.type("Crabs in Red", "90")
+  tab.type("Then, for Red", "To Reef")
+  tab.click("Save the trip")
+  expect latest_row(tab, "Red") == ["Reef", "3", "20", "90", "4.5", "Shifted"]
+}
+
+test "a string that's dragged to open water leaves its catch with its old ground" {
+  tab = open_small("/log")
+  tab.type("Crabs in Green", "60")
+  draw(tab, [(500, 100), (500, 400)])
+  expect tab.texts(css("[aria-label=Green] option:checked")) == ["To open water"]
+  expect tab.texts(css(".remark")) == ["This catch counts for Sand."]
+  tab.click("Save the trip")
+  expect tab.texts(css("#string-12 small"))[0].starts_with("Open water · 20 pots · 1 day · ")
+  expect latest_row(tab, "Green") == ["Sand", "5", "20", "60", "3.0", "Moved to Open water"]
 }
 
 test "a correction carries through to the next counted haul, and can be undone and redone" {

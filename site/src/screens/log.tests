@@ -52,6 +52,34 @@ test "a slip is pointed out, and nothing is saved until it's mended" {
     and tab.count(css(".string small"), showing: "Sand\u{a0}· 25\u{a0}pots") == 1
 }
 
+test "a string with no pots up can have no catch, and is then out of the water" {
+  tab = open_small("/log")
+  tab.type("Crabs in White", "5")
+  tab.type("Pots up on White", "0")
+  expect tab.texts(css(".remark")) == ["There can't be a catch if no pots came up."]
+  tab.click("Save the trip")
+  expect tab.is_visible("Look at White's line before you save.")
+  tab.type("Crabs in White", "0")
+  expect tab.texts(css(".remark")) == ["10 pots lost. The whole string is gone."]
+  tab.click("Save the trip")
+  expect tab.texts(css(".string strong")).sorted() == ["Blue", "Green", "Red"]
+  expect tab.count(css(".missed")) == 0
+  tab.click("Sketch")
+  expect tab.texts(css(".strings li")).last() == "White Out of the water Change"
+}
+
+test "new pots can bring a string up to 999, and no further" {
+  tab = open_small("/log")
+  tab.type("Crabs in Red", "55")
+  tab.type("New pots on Red", "980")
+  tab.click("Save the trip")
+  expect tab.is_visible("That would leave Red's haul on Mar 1 with over 999 pots.")
+  expect saved_book(tab) == small_book(today())
+  tab.type("New pots on Red", "979")
+  tab.click("Save the trip")
+  expect saved_book(tab).strings[0].history.now()?.pots == 999
+}
+
 test "a half typed trip outlasts a reload and the night, and keeps its day" {
   tab = open_small("/log")
   day = tab.value("Day of the trip")

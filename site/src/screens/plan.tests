@@ -57,6 +57,27 @@ test "with too little time, the page says so" {
   expect totals(tab) == Totals { crabs: "0", home_after: "0 min", miles: "0.0" }
 }
 
+test "a string that's left has word of the limit once that's two days off" {
+  var book = small_book(today())
+  book.boat.longest_soak = each(8, 9)
+  tab = open_with(book, "/")
+  tab.type("Hours on the water", "30")
+  (green, white) = (tab.texts(css("#string-12 .tag")), tab.texts(css("#string-13 .tag")))
+  if book.boat.longest_soak == 8 {
+    expect green == ["No time", "Limit in 2 days"]
+  } else {
+    expect green == ["No time"] and white == ["No time", "Limit in 1 day"]
+  }
+}
+
+test "pointing at a string's row lights its buoy, and no other" {
+  tab = open_small("/")
+  tab.hover(css("#string-12"))
+  expect tab.texts(css(".buoy.lit .name")) == ["Green"] and tab.count(css(".lit")) == 1
+  tab.hover(css("h1"))
+  expect tab.count(css(".lit")) == 0
+}
+
 test "the plan can be for today, and moves on overnight" {
   tab = open_small("/")
   tab.click("Today")

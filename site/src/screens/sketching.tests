@@ -74,6 +74,17 @@ test "the boat's numbers and the harbor set the plan's times" {
   expect totals(tab) == Totals { crabs: "38", home_after: "1 h 30 min", miles: "12.0" }
 }
 
+test "a sketch that's a mile across has a scale bar of half a mile, and short runs" {
+  tab = open_small("/sketch")
+  tab.type("Miles across the sketch", "1")
+  tab.press("enter")
+  expect tab.texts(css(".scale-bar")) == ["Half a mile"]
+  expect tab.attribute(css(".scale-bar path"), "d") == "M0 -7V0H500V-7"
+  tab.click("Plan")
+  expect tab.texts(css(".to-haul strong")) == ["White", "Green", "Red"]
+  expect totals(tab).home_after == "1 h 41 min" and totals(tab).miles == "1.4"
+}
+
 test "a speed of nothing isn't taken" {
   tab = open_small("/sketch")
   tab.type("Speed, in knots", "0")
