@@ -1,4 +1,5 @@
-// The date by the device's own clock. It's a port so that a test can have the device sleep.
+// The date by the device's own clock. It's a port so that a test can have the device sleep. The
+// rest of the page gets the date from calendar.stet.
 import locale
 import time
 import ./rules/history { Day }

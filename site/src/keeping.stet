@@ -6,6 +6,7 @@ import router
 import uploads
 import widgets/dialog
 import widgets/toasts
+import ./calendar
 import ./rules/book { Book }
 import ./store
 import ./words
@@ -37,7 +38,7 @@ action open_copy(file: File) {
 }
 
 fn download(text: Str) {
-  Files.download(File([text], "haul-book-{words.date_of(store.today)}.json"))
+  Files.download(File([text], "haul-book-{words.date_of(calendar.today)}.json"))
 }
 
 pub view Notices() {

@@ -1,45 +1,20 @@
 // The book that's saved in this browser, and what's been learned from it.
-import json { Json }
 import storage
 import extra/undo
 import widgets/toasts
-import ./device { Device }
+import ./calendar
 import ./rules/book { Book, Refusal }
-import ./rules/draft { Draft }
 import ./rules/example
-import ./words
-import ./rules/history { Day }
+import ./rules/geometry { Spot }
+import ./rules/history { Day, Setting }
 import ./rules/learning
 import ./rules/waters { Waters }
-
-// The day that's shown. It can lag behind a device that has just woken, so anything that's written
-// down is dated by `Device.today`.
-pub var today = Device.today()
-
-pub fn catch_up() { @today = Device.today() }
-
-// The page may be left open overnight. Wherever it is, midnight comes on a whole minute.
-task follow_the_date {
-  loop {
-    await sleep(1m - Duration.from_ms(Clock.now().ms() % 1m.ms()))
-    catch_up()
-  }
-}
-
-// Timers stand still while a device sleeps, and a page that's in front may not be told of its
-// waking.
-task notice_a_return {
-  loop {
-    await Window.wait_for([
-      "visibilitychange", "focus", "pageshow", "pointerover", "pointerdown", "keydown",
-    ])
-    catch_up()
-  }
-}
+import ./unfinished
+import ./words
 
 const book_key = "haul-book"
 
-var first_book = example.example_book(Device.today())
+var first_book = example.example_book(calendar.today)
 
 live slot = storage.slot(book_key, @first_book, on.outside_change: forget_own_changes())
 
@@ -116,6 +91,17 @@ pub fn change(make_change: pure fn(edit Book) fails Refusal) -> Text? {
   none
 }
 
+// The same, for a change that needs today's date.
+pub fn change_today(make_change: pure fn(edit Book, Day) fails Refusal) -> Text? {
+  today = calendar.catch_up()
+  change(book => make_change(edit book, today))
+}
+
+// What's offered for a new string: it was set today, with as many pots as the last one.
+pub fn new_setting(spot: Spot) -> Setting {
+  Setting { day: calendar.catch_up(), spot, pots: @book.strings.last()?.history.first.pots else 20 }
+}
+
 // Says that the change that's just been made is `done`, or else that its `subject` isn't saved.
 pub fn report(subject: Str, done: Str, kind: toasts.Kind = :success) {
   if @slot.has_failed { @unsaved = subject } else { toasts.show(done, kind: kind) }
@@ -124,7 +110,7 @@ pub fn report(subject: Str, done: Str, kind: toasts.Kind = :success) {
 // What was typed for the old book's strings would mean nothing in the new one.
 pub fn replace_book(other: Book) {
   _ = change(book => book = copy other)
-  keep_draft(none)
+  unfinished.clear()
 }
 
 pub fn step_back() {
@@ -140,30 +126,8 @@ pub fn step_forward() {
 }
 
 fn restore(other: Book) {
-  if @draft is some(typed) {
-    carried = typed.carried(@book, other)
-    if carried != typed { keep_draft(carried) }
-  }
-
+  unfinished.carry_over(@book, other)
   @slot.change(book => book = copy other)
   note_own_save()
   @unsaved = none
-}
-
-// A trip that's half typed is kept too, so that it outlasts a look at another screen, or a reload.
-data Unfinished is Json { draft: Draft? = none, typed_on: Day? = none }
-
-// A form with nothing in it lapses overnight, or the next trip would be logged under its day.
-fn Unfinished.draft_on(self, day: Day, current: Book) -> Draft? {
-  kept = try @draft
-  if @typed_on != day and kept.is_blank(current) { none } else { kept }
-}
-
-live unfinished = storage.slot("unfinished-trip", Unfinished {})
-
-pub live draft = @unfinished.value.draft_on(@today, @book)
-
-pub fn keep_draft(draft: Draft?) {
-  catch_up()
-  @unfinished.set(Unfinished { draft, typed_on: @today })
 }

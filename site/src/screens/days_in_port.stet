@@ -1,4 +1,5 @@
 // Where the family marks the days that they'll stay in. Each choice is saved as it's made.
+import ../calendar
 import ../rules/history { Day }
 import ../rules/in_port { Weekday, weekday_of }
 import ../store
@@ -9,7 +10,7 @@ const days_to_mark = 14
 pub view DaysInPort() {
   var problem: Text? = none
 
-  live days = List.filled_by(days_to_mark, i => store.today + i)
+  live days = List.filled_by(days_to_mark, i => calendar.today + i)
   live marked = @days.count(day => store.book.in_port.has(day))
 
   fn mark(day: Day, stays_in: Bool) {

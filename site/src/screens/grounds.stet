@@ -2,6 +2,7 @@
 import fields
 import extra/data_table
 import ../app { Layout }
+import ../calendar
 import ../rules/curve
 import ../rules/learning { Rating, fair_soak }
 import ../store
@@ -38,7 +39,7 @@ live standings = store.sketch.grounds
   })
   .sorted_by(standing => -standing.fair)
 
-live lately = store.lessons.lately(store.today)
+live lately = store.lessons.lately(calendar.today)
 
 view GroundsScreen() at "/grounds" in Layout {
   <title>"Grounds · Crab Pot Haul Book"</title>
@@ -156,7 +157,7 @@ view StandingsTable() {
 
 // Each ground's line has its own scale, from nothing up to its best day.
 view Trend(ground: Int) {
-  live days = store.lessons.trend(store.catches, ground, store.today - trend_days)
+  live days = store.lessons.trend(store.catches, ground, calendar.today - trend_days)
 
   if @days.size > 1 {
     (first, last) = (@days[0], @days[@days.size - 1])
@@ -167,7 +168,7 @@ view Trend(ground: Int) {
       aria-label="From {first.fair_per_pot.to_fixed(1)} to {last.fair_per_pot.to_fixed(1)} a pot"
     >
       <line y1="30" y2="30" x2={5 * trend_days}/>
-      <polyline points={trend_points(@days, store.today)}/>
+      <polyline points={trend_points(@days, calendar.today)}/>
     </svg>
   } else {
     <span class="muted">"Too few hauls"</span>

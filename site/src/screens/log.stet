@@ -3,26 +3,21 @@ import locale
 import router
 import time
 import ../app { Layout }
-import ../device { Device }
+import ../calendar
 import ../rules/aftermath
 import ../rules/book { Book, Lying }
 import ../rules/draft { Draft, Entry }
 import ../rules/history { Day }
 import ../store
+import ../unfinished
 import ../words
 import ./log_chart { LogChart }
 import ./log_line { StringLine }
 
 view LogScreen() at "/log" in Layout {
-  live draft = store.draft else Draft { day: store.today }
+  live kept = unfinished.trip(store.book)
 
-  task start_from_today { store.catch_up() }
-
-  // An empty form may have been drawn before the date changed.
-  fn keep_entries(changed: Draft) {
-    store.catch_up()
-    store.keep_draft(Draft { ..changed, day: @draft.day })
-  }
+  task begin { unfinished.begin() }
 
   <title>"Log a trip · Crab Pot Haul Book"</title>
   <header>
@@ -32,15 +27,15 @@ view LogScreen() at "/log" in Layout {
     </hgroup>
   </header>
   <TripForm
-    draft={@draft}
-    on.change={keep_entries(value)}
-    on.redate={store.keep_draft(value)}
+    draft={@kept else Draft { day: calendar.today }}
+    on.change={unfinished.keep_entries(value, store.book)}
+    on.redate={unfinished.keep(value)}
     on.saved={
-      store.keep_draft(none)
+      unfinished.clear()
       router.push("/")
     }
   >
-    <button type="button" disabled={store.draft is none} on.click={store.keep_draft(none)}>
+    <button type="button" disabled={@kept is none} on.click={unfinished.clear()}>
       "Clear the form"
     </button>
   </TripForm>
@@ -150,9 +145,9 @@ view TripForm(draft: Draft, children: view(), on.change: Draft, on.redate: Draft
   }
 
   fn save() {
-    (trip, today, summary) = (copy draft, Device.today(), copy @total)
+    (trip, summary) = (copy draft, copy @total)
     @has_tried = true
-    @problem = store.change(book => trip.write_into(edit book, today))
+    @problem = store.change_today((book, today) => trip.write_into(edit book, today))
     if @problem is none {
       store.report("The trip", "Logged {summary}.")
       on.saved()

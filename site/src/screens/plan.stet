@@ -5,6 +5,7 @@ import storage
 import extra/zoomable { Zoomable }
 import widgets/toasts
 import ../app { Layout }
+import ../calendar
 import ../chart/chart { Buoy, Chart, Shift, Tone }
 import ../rules/advice { Advice, CutOff, Visit }
 import ../rules/book { Choice }
@@ -40,9 +41,9 @@ fn set_chosen(choice: Choice, is_chosen: Bool) {
 }
 
 view PlanScreen(edit today: Bool = false) at "/" in Layout {
-  live next_day = store.book.in_port.next_sailing(store.today)
-  live is_tomorrow = @next_day == store.today + 1
-  live day = if @today { store.today } else { @next_day }
+  live next_day = store.book.in_port.next_sailing(calendar.today)
+  live is_tomorrow = @next_day == calendar.today + 1
+  live day = if @today { calendar.today } else { @next_day }
   live outlook = survey.survey(store.fleet, store.lessons, store.waters, @day)
   live plan = advice.advise(store.fleet, @outlook, @wishes.value.minutes)
 

@@ -5,6 +5,7 @@ import ../app { Layout }
 import ../chart/chart { Buoy }
 import ../chart/pad { Pad, is_tap }
 import ../rules/geometry { Outline, Spot }
+import ../rules/history { Setting }
 import ../store
 import ../words
 import ./boat_form { BoatForm }
@@ -20,7 +21,7 @@ table Tool | label: Str | hint: Str {
 }
 
 // What the open dialog is about.
-type Subject = new_ground(Outline) | ground(Int) | new_string(Spot) | string(Int)
+type Subject = new_ground(Outline) | ground(Int) | new_string(Setting) | string(Int)
 
 view SketchScreen(edit tool: Tool = :ground) at "/sketch" in Layout {
   var stroke = List<Spot>()
@@ -37,7 +38,7 @@ view SketchScreen(edit tool: Tool = :ground) at "/sketch" in Layout {
       :land => if outline_of(finished, 40.0) is some(outline) { add_land(outline) }
       :harbor => _ = store.change(book => book.move_harbor(end))
       :string if store.sketch.is_land(end) => toasts.show("That spot is on land.", kind: :warning)
-      :string => @subject = :new_string(end)
+      :string => @subject = :new_string(store.new_setting(end))
       :erase => _ = store.change(book => book.erase_at(end))
     }
   }
@@ -80,7 +81,10 @@ view SketchScreen(edit tool: Tool = :ground) at "/sketch" in Layout {
         on.close={@subject = none}
       />
       :ground(id) => <ground_dialog.ChangeGround key={id} id={id} on.close={@subject = none}/>
-      :new_string(spot) => <string_dialog.NewString spot={spot} on.close={@subject = none}/>
+      :new_string(offered) => <string_dialog.NewString
+        offered={offered}
+        on.close={@subject = none}
+      />
       :string(id) => <string_dialog.ChangeString id={id} on.close={@subject = none}/>
     }
   }

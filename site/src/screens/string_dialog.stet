@@ -1,32 +1,30 @@
 // Setting a new string, or correcting how one was first set.
 import time
 import widgets/dialog
-import ../device { Device }
 import ../rules/aftermath
 import ../rules/book { PotString }
-import ../rules/geometry { Spot }
 import ../rules/history { Setting }
 import ../store
 import ../words
 
 type SomePots = Int where 1 <= it <= 999, "Give from 1 to 999 pots."
 
-pub view NewString(spot: Spot, on.close) {
+pub view NewString(offered: Setting, on.close) {
   var name = ""
-  var pots: SomePots = store.book.strings.last()?.history.first.pots else 20
-  var date = words.date_of(Device.today())
+  var pots: SomePots = offered.pots
+  var date = words.date_of(offered.day)
   var problem: Text? = none
 
   fn save() {
-    (typed, today) = (copy @name, Device.today())
-    first = Setting { day: @date.day_number(), spot, pots: @pots }
-    @problem = store.change(book => book.add_string(typed, first, today))
+    typed = copy @name
+    first = Setting { ..offered, day: @date.day_number(), pots: @pots }
+    @problem = store.change_today((book, today) => book.add_string(typed, first, today))
     if @problem is none { on.close() }
   }
 
   <dialog.Dialog aria-label="A new string" on.close={on.close()}>
     <form on.submit={save()}>
-      <h2>"A new string on {store.sketch.name_at(spot)}"</h2>
+      <h2>"A new string on {store.sketch.name_at(offered.spot)}"</h2>
       <Fields name={edit @name} pots={edit @pots} date={edit @date}/>
       if @problem is some(message) { <p class="danger" role="alert">{message}</p> }
       <footer>
@@ -69,8 +67,8 @@ view Correction(string: PotString, on.close) {
   }
 
   fn save() {
-    (id, typed, first, today) = (string.id, copy @name, @mended, Device.today())
-    @problem = store.change(book => book.change_string(id, typed, first, today))
+    (id, typed, first) = (string.id, copy @name, @mended)
+    @problem = store.change_today((book, today) => book.change_string(id, typed, first, today))
     if @problem is none { on.close() }
   }
 
