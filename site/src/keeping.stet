@@ -42,12 +42,12 @@ fn download(text: Str) {
 }
 
 pub view Notices() {
-  if store.unsaved is some(subject) {
+  if store.save_state.unsaved_change() is some(subject) {
     <p class="alert danger" role="alert">
       "{subject} isn't saved on this device. Save a copy will keep it."
     </p>
   }
-  if store.is_overtaken {
+  if store.save_state is :overtaken(_) {
     <p class="alert danger" role="alert">
       "Another tab has saved the book since a save failed here, so this tab won't save over it. Reload to go on from the saved book."
     </p>

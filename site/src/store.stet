@@ -1,4 +1,4 @@
-// The book that's saved in this browser, and what's been learned from it.
+// The book that's saved in this browser, with its undo, and what's been learned from it.
 import storage
 import extra/undo
 import widgets/toasts
@@ -8,6 +8,7 @@ import ./rules/example
 import ./rules/geometry { Spot }
 import ./rules/history { Day, Setting }
 import ./rules/learning
+import ./rules/save_state { SaveState }
 import ./rules/waters { Waters }
 import ./unfinished
 import ./words
@@ -16,39 +17,30 @@ const book_key = "haul-book"
 
 var first_book = example.example_book(calendar.today)
 
-live slot = storage.slot(book_key, @first_book, on.outside_change: forget_own_changes())
+live slot = storage.slot(book_key, @first_book)
 
-// Undo forgets its steps when another tab saves, since going back would erase that tab's work.
+pub var save_state = SaveState.saved
+
 var steps = undo.History<Book>.new(max_steps: 50)
 
-// The last change that was reported as not saved, for as long as it's in this tab's book alone.
-pub var unsaved: Text? = none
-
-fn forget_own_changes() {
-  @steps.clear()
-  @unsaved = none
-}
-
-// After a failed save, the slot keeps this tab's book and tells of no other tab's. So the saved
-// text is followed here too. This is how it was when this tab last looked.
+// After a failed save, the slot keeps this tab's book and tells of no other tab's. So other tabs
+// are followed by the saved text. This is how it was when this tab last looked.
 var last_seen = saved_text()
-
-// Another tab has saved since a save failed here. The slot's `change` won't write over that.
-pub var is_overtaken = false
 
 live other_tabs = storage.watch(book_key, on.outside_change: heed_other_tabs())
 
+// Undo forgets its steps when another tab saves, since going back would erase that tab's work.
 fn heed_other_tabs() {
   text = saved_text()
   if text == @last_seen { return }
   @last_seen = text
   @steps.clear()
-  @is_overtaken = @slot.has_failed
+  @save_state = @save_state.after_other_tabs_save()
 }
 
 fn note_own_save() {
-  if @slot.has_failed { return }
-  (@last_seen, @is_overtaken, @unsaved) = (saved_text(), false, none)
+  @save_state = @save_state.after_own_save(@slot.has_failed)
+  if @save_state == :saved { @last_seen = saved_text() }
 }
 
 pub live can_undo = @steps.can_undo()
@@ -86,7 +78,7 @@ pub fn change(make_change: pure fn(edit Book) fails Refusal) -> Text? {
   }
 
   // An overtaken tab's book lacks the other tab's work, so it's never one to go back to.
-  if before != @slot.value and not @is_overtaken { @steps.record(before) }
+  if before != @slot.value and @save_state is not :overtaken(_) { @steps.record(before) }
   note_own_save()
   none
 }
@@ -104,7 +96,8 @@ pub fn new_setting(spot: Spot) -> Setting {
 
 // Says that the change that's just been made is `done`, or else that its `subject` isn't saved.
 pub fn report(subject: Str, done: Str, kind: toasts.Kind = :success) {
-  if @slot.has_failed { @unsaved = subject } else { toasts.show(done, kind: kind) }
+  if @save_state == :saved { return toasts.show(done, kind: kind) }
+  @save_state = @save_state.naming(subject)
 }
 
 // What was typed for the old book's strings would mean nothing in the new one.
@@ -129,5 +122,7 @@ fn restore(other: Book) {
   unfinished.carry_over(@book, other)
   @slot.change(book => book = copy other)
   note_own_save()
-  @unsaved = none
+
+  // The change that was named may be the one that has just been taken back.
+  @save_state = @save_state.naming(none)
 }
