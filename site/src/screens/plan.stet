@@ -1,7 +1,5 @@
 // The first screen: which strings to haul, move and leave.
 import icons { Icon }
-import json { Json }
-import storage
 import extra/zoomable { Zoomable }
 import widgets/toasts
 import ../app { Layout }
@@ -14,22 +12,11 @@ import ../store
 import ../words
 import ./days_in_port { DaysInPort }
 import ./first_steps { FirstSteps }
+import ./hours { Hours, minutes_to_offer, set_minutes }
 import ./week_ahead { WeekAhead }
-
-const step_minutes = 30
-const longest_trip = 16 * 60
-
-type TripMinutes = Int where step_minutes <= it <= longest_trip
-data Wishes is Json { minutes: TripMinutes = 360 }
-
-live wishes = storage.slot("trip", Wishes {})
 
 // The string under the pointer in the lists is lit on the chart.
 var lit: Int? = none
-
-fn set_minutes(minutes: Int) {
-  @wishes.set(Wishes { minutes: TripMinutes.of(minutes) else return })
-}
 
 // The string may go to another list, so the focus follows it there.
 fn set_chosen(choice: Choice, is_chosen: Bool) {
@@ -44,8 +31,8 @@ view PlanScreen(edit today: Bool = false) at "/" in Layout {
   live next_day = store.book.in_port.next_sailing(calendar.today)
   live is_tomorrow = @next_day == calendar.today + 1
   live day = if @today { calendar.today } else { @next_day }
-  live outlook = survey.survey(store.fleet, store.lessons, store.waters, @day)
-  live plan = advice.advise(store.fleet, @outlook, @wishes.value.minutes)
+  live surveyed = survey.survey(store.fleet, store.lessons, store.waters, @day)
+  live plan = advice.advise(store.fleet, @surveyed, hours.trip_minutes)
 
   <title>"Plan · Crab Pot Haul Book"</title>
   <header>
@@ -80,7 +67,7 @@ view PlanScreen(edit today: Bool = false) at "/" in Layout {
     </div>
     <div class="stack">
       <DaysInPort/>
-      if @outlook.strings.is_empty() {
+      if @surveyed.strings.is_empty() {
         <FirstSteps/>
       } else {
         <Hours plan={@plan}/>
@@ -92,8 +79,8 @@ view PlanScreen(edit today: Bool = false) at "/" in Layout {
       }
     </div>
   </div>
-  if not @outlook.strings.is_empty() {
-    <WeekAhead plan={@plan} minutes={@wishes.value.minutes}/>
+  if not @surveyed.strings.is_empty() {
+    <WeekAhead plan={@plan} minutes={hours.trip_minutes}/>
   }
 }
 
@@ -140,43 +127,6 @@ view Legend(plan: Advice) {
     <li class="tone-idle">"Leave"</li>
     <li class="note">"Rings show how full. Greener ground is richer."</li>
   </ul>
-}
-
-view Hours(plan: Advice) {
-  minutes = @wishes.value.minutes
-
-  <div class="card stack hours">
-    <div class="row">
-      <label for="hours">"Hours on the water"</label>
-      <output class="end" for="hours">{words.duration(minutes)}</output>
-    </div>
-    <input
-      id="hours"
-      type="range"
-      min={step_minutes}
-      max={longest_trip}
-      step={step_minutes}
-      aria-valuetext={words.duration(minutes)}
-      value={Int(minutes)}
-      on.input={set_minutes(value)}
-    />
-    <dl class="totals">
-      <div>
-        <dt>"Crabs expected"</dt>
-        <dd>
-          if plan.crabs() is some(crabs) { {crabs.with_commas()} } else { "Not known" }
-        </dd>
-      </div>
-      <div><dt>"Home after"</dt><dd>{words.duration(plan.minutes)}</dd></div>
-      <div><dt>"Miles run"</dt><dd>{plan.miles.to_fixed(1)}</dd></div>
-    </dl>
-  </div>
-}
-
-// The least that the slider can be set to with time for every due string, if it goes that far.
-pub fn minutes_to_offer(plan: Advice) -> Int? {
-  needed = plan.minutes_for_due.ceil_div(step_minutes) * step_minutes
-  if needed <= longest_trip { needed } else { none }
 }
 
 view Missed(plan: Advice) {

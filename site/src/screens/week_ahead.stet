@@ -6,7 +6,7 @@ import ../rules/advice { Advice }
 import ../rules/week { Later, later_days }
 import ../store
 import ../words
-import ./plan { minutes_to_offer }
+import ./hours { minutes_to_offer }
 
 // No work is begun while the hours slider is still moving.
 const settling = 150ms
