@@ -1,11 +1,13 @@
-// How days, times, counts and refusals are written on the page.
+// How days, times, counts, the plan's reasons and refusals are written on the page.
 import locale
 import time
 import ./rules/aftermath { Aftermath, Recount }
-import ./rules/book { Refusal }
+import ./rules/advice { Advice, Reason }
+import ./rules/book { Boat, Refusal }
 import ./rules/history { Day, Impossible }
 import ./rules/in_port { Weekday }
 import ./rules/sketch { Sketch }
+import ./rules/survey { Forecast }
 
 pub fn date_of(day: Day) -> time.Date { time.Date.from_day_number(day) }
 
@@ -58,6 +60,29 @@ pub fn unbroken(text: Str) -> Text {
 pub fn duration(minutes: Int) -> Text {
   if minutes < 60 { return "{minutes} min" }
   if minutes % 60 == 0 { "{minutes / 60} h" } else { "{minutes / 60} h {minutes % 60} min" }
+}
+
+pub fn limit(string: Forecast, boat: Boat) -> Text {
+  over = string.soak - boat.longest_soak
+  if over > 0 { return "{days(over)} past the limit" }
+  if over == 0 { "At the limit" } else { "Limit in {days(-over)}" }
+}
+
+pub fn why_due(string: Forecast, plan: Advice, boat: Boat) -> Text {
+  if not string.is_under_limit(boat) { return limit(string, boat) }
+  soak_by_then = string.soak + plan.next_sailing - plan.day
+  "Can't wait: {days(soak_by_then)} by {brief_date(plan.next_sailing)}"
+}
+
+// What to call some due strings. None is said to be at the limit before it is.
+pub fn due(listed: [Forecast], boat: Boat) -> Str {
+  if listed.any(string => string.is_under_limit(boat)) { "Due" } else { "At the soak limit" }
+}
+
+pub table why_left(reason: Reason) -> Str {
+  :still_filling    => "Still filling"
+  :nothing_expected => "Nothing expected"
+  :no_time          => "No time"
 }
 
 pub fn long_stay(next_sailing: Day) -> Text {

@@ -1,5 +1,5 @@
 // What should be in each string on the day of a trip, and where there's better ground to move to.
-import ./book { Fleet, Lying }
+import ./book { Boat, Fleet, Lying }
 import ./geometry { Spot }
 import ./learning { Lessons, days_to_trust, fair_soak }
 import ./sketch { Ground }
@@ -22,6 +22,8 @@ pub data Forecast {
   fill: F64,
   crabs: Int?,
 }
+
+pub fn Forecast.is_under_limit(self, boat: Boat) -> Bool { @soak < boat.longest_soak }
 
 // A free place on a ground.
 pub data Berth { ground: Int, spot: Spot }
