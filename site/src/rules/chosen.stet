@@ -1,6 +1,6 @@
 // The strings that the family has chosen to haul. They get the time that the due strings leave.
-import ./due { has_no_repeats, reordered }
-import ./route { Job, Outlook, Stop, hauls, inserted }
+import ./insertion
+import ./route { Job, Outlook, Stop, has_no_repeats, hauls }
 
 // The `round` of due strings, with each chosen string that there's still time for in its turn.
 pub fn with_choices(outlook: Outlook, round: [Stop]) -> List<Stop> {
@@ -86,31 +86,21 @@ pub proof fn stays_out_of_time(outlook: Outlook, stops: [Stop], more: [Stop], tu
   claim is_out_of_time(outlook, more, turn)
 }
 
-// The stops with one more after those that are due, in the quickest order that can be found.
+// The stops with one more after those that are due. It goes last, unless somewhere else is quicker.
 fn with_choice(outlook: Outlook, stops: [Stop], job: Job) -> List<Stop> {
-  proved require has_no_repeats(stops) and outlook.has_due_first(stops)
-  proved require not hauls(stops, job) and not outlook.is_due(job)
-  claim has_no_repeats(result) and outlook.has_due_first(result)
-  claim every stop in result { stops.has(stop) or stop == Stop { job } }
-  claim result.has(Stop { job }) and every stop in stops { result.has(stop) }
+  proved require outlook.has_due_first(stops) and not outlook.is_due(job)
+  claim outlook.has_due_first(result)
   claim if can_follow_the_due(outlook, stops, job) {
     outlook.trip_minutes(result) <= outlook.minutes
   }
 
-  var best = inserted(stops, stops.size, Stop { job })
+  var positions: List<Size> = [stops.size]
   for at, stop in stops {
-    invariant outlook.trip_minutes(best)
-      <= outlook.trip_minutes(stops[..stops.size] + [Stop { job }] + stops[stops.size..])
-    invariant every tried in 0..at {
-      outlook.is_due(stops[tried].job)
-        or outlook.trip_minutes(best)
-          <= outlook.trip_minutes(stops[..tried] + [Stop { job }] + stops[tried..])
-    }
+    invariant positions.has(stops.size)
+    invariant every tried in 0..at { outlook.is_due(stops[tried].job) or positions.has(tried) }
 
-    if outlook.is_due(stop.job) { continue }
-    other = inserted(stops, at, Stop { job })
-    if outlook.minutes_for(other) < outlook.minutes_for(best) { best = other }
+    if not outlook.is_due(stop.job) { positions.push(at) }
   }
 
-  reordered(outlook, best)
+  insertion.with_job(outlook, stops, job, positions)
 }

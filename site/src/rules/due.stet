@@ -1,7 +1,7 @@
 // The strings that can't wait for the next sailing day. They get the day's time before any other
 // string is thought of.
-import ./ordering
-import ./route { Job, Outlook, Stop, hauls, inserted }
+import ./insertion
+import ./route { Job, Outlook, Stop, has_no_repeats, hauls }
 
 // As many of the `due` strings as there's time for. Those that have soaked longest choose first,
 // and among equals, the one that adds the least time.
@@ -53,18 +53,6 @@ pub fn first_round(outlook: Outlook, due: [Job]) -> List<Stop> {
   }
 
   round
-}
-
-pub fn has_no_repeats(stops: [Stop]) -> Bool {
-  claim result == every later in 0..stops.size {
-    every earlier in 0..later { stops[earlier].job != stops[later].job }
-  }
-
-  for i, stop in stops {
-    if hauls(stops[..i], stop.job) { return false }
-  }
-
-  true
 }
 
 spec fn can_squeeze_in(outlook: Outlook, round: [Stop], job: Job) -> Bool {
@@ -138,7 +126,7 @@ fn with_one_more(outlook: Outlook, round: [Stop], jobs: [Job]) -> List<Stop>? {
 
   for at, job in jobs {
     if hauls(round, job) { continue }
-    longer = with_job(outlook, round, job)
+    longer = with_due(outlook, round, job)
     if outlook.fits(longer) {
       rivals = jobs[at + 1..].filter(other => other.soak == job.soak and not hauls(round, other))
       return quickest_of(outlook, round, longer, rivals)
@@ -150,53 +138,26 @@ fn with_one_more(outlook: Outlook, round: [Stop], jobs: [Job]) -> List<Stop>? {
 
 // The round with one of the `rivals` added, if that's quicker than `first`.
 fn quickest_of(outlook: Outlook, round: [Stop], first: [Stop], rivals: [Job]) -> List<Stop> {
-  claim result == first or any job in rivals { result == with_job(outlook, round, job) }
+  claim result == first or any job in rivals { result == with_due(outlook, round, job) }
   claim result == first or outlook.trip_minutes(result) < outlook.trip_minutes(first)
   claim every job in rivals {
-    outlook.trip_minutes(result) <= outlook.trip_minutes(with_job(outlook, round, job))
+    outlook.trip_minutes(result) <= outlook.trip_minutes(with_due(outlook, round, job))
   }
 
   var best = first.list()
   for job in rivals {
-    other = with_job(outlook, round, job)
+    other = with_due(outlook, round, job)
     if outlook.minutes_for(other) < outlook.minutes_for(best) { best = other }
   }
 
   best
 }
 
-// The round with one more string, in the quickest order that can be found.
-fn with_job(outlook: Outlook, round: [Stop], job: Job) -> List<Stop> {
-  claim if has_no_repeats(round) and not hauls(round, job) { has_no_repeats(result) }
-  claim every stop in result { round.has(stop) or stop == Stop { job } }
-  claim result.has(Stop { job }) and every stop in round { result.has(stop) }
+// The round with one more due string, which may go anywhere in it.
+fn with_due(outlook: Outlook, round: [Stop], job: Job) -> List<Stop> {
   claim if can_squeeze_in(outlook, round, job) { outlook.trip_minutes(result) <= outlook.minutes }
 
-  var best = inserted(round, 0, Stop { job })
-  for at in 1..=round.size {
-    invariant every tried in 0..at {
-      outlook.trip_minutes(best)
-        <= outlook.trip_minutes(round[..tried] + [Stop { job }] + round[tried..])
-    }
-
-    other = inserted(round, at, Stop { job })
-    if outlook.minutes_for(other) < outlook.minutes_for(best) { best = other }
-  }
-
-  reordered(outlook, best)
-}
-
-// The same stops in a quicker order, if one can be found with the due strings first.
-pub fn reordered(outlook: Outlook, stops: [Stop]) -> List<Stop> {
-  claim result.all(stop => stops.has(stop)) and stops.all(stop => result.has(stop))
-  claim result == stops or (has_no_repeats(result) and outlook.has_due_first(result))
-  claim outlook.trip_minutes(result) <= outlook.trip_minutes(stops)
-
-  proposed = ordering.quickest(outlook, stops)
-  has_same_stops = proposed.all(stop => stops.has(stop)) and stops.all(stop => proposed.has(stop))
-  is_sound = has_same_stops and has_no_repeats(proposed) and outlook.has_due_first(proposed)
-  is_quicker = outlook.minutes_for(proposed) < outlook.minutes_for(stops)
-  if is_sound and is_quicker { proposed } else { stops.list() }
+  insertion.with_job(outlook, round, job, List.filled_by(round.size + 1, at => at))
 }
 
 // How long a trip would have to be to haul them all.
@@ -218,7 +179,7 @@ fn whole_round(outlook: Outlook, due: [Job]) -> List<Stop> {
   for done, job in longest_first {
     invariant every earlier in longest_first[..done] { hauls(round, earlier) }
 
-    if not hauls(round, job) { round = with_job(outlook, round, job) }
+    if not hauls(round, job) { round = with_due(outlook, round, job) }
   }
 
   round

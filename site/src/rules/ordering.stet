@@ -1,5 +1,5 @@
 // The quickest order for a set of stops. Nothing here is trusted: the planner checks what it gets.
-import ./route { Outlook, Stop, harbor }
+import ./route { Outlook, Stop, harbor, place_at, place_before }
 
 // The work doubles with each stop, so a longer route is only untangled.
 pub const most_stops = 10
@@ -54,8 +54,7 @@ fn untangled(outlook: Outlook, stops: [Stop]) -> List<Stop> {
 
 // Whether any of the `rearranged` routes is quicker. Few are, and this tells without making them.
 fn can_shorten(outlook: Outlook, route: [Stop], from: Size, to: Size) -> Bool {
-  start: Size = if from == 0 { harbor } else { route[from - 1].ends_at() }
-  end: Size = route.get(to)?.job.place else harbor
+  (start, end) = (place_before(route, from), place_at(route, to))
   (first, last) = (route[from], route[to - 1])
   (second, next_to_last) = (route[from + 1], route[to - 2])
   var turned = in_and_out(outlook, start, last, first, end)

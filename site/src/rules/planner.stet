@@ -1,7 +1,7 @@
 // Decides a day's route. The search proposes routes, and only one that keeps the rules is taken.
 import ./chosen { is_out_of_time, stays_out_of_time, with_choices }
-import ./due { first_round, has_no_repeats, is_crowded_out, minutes_for_all, stays_crowded_out }
-import ./route { Job, Outlook, Stop, hauls }
+import ./due { first_round, is_crowded_out, minutes_for_all, stays_crowded_out }
+import ./route { Job, Outlook, Stop, has_no_repeats, hauls }
 import ./search { Offer }
 
 // `missed` has the strings that are due and won't fit.

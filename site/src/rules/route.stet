@@ -94,8 +94,28 @@ pub fn hauls(stops: [Stop], job: Job) -> Bool {
   stops.any(stop => stop.job == job)
 }
 
+pub fn has_no_repeats(stops: [Stop]) -> Bool {
+  claim result == every later in 0..stops.size {
+    every earlier in 0..later { stops[earlier].job != stops[later].job }
+  }
+
+  for i, stop in stops {
+    if hauls(stops[..i], stop.job) { return false }
+  }
+
+  true
+}
+
 pub fn inserted(stops: [Stop], at: Size, stop: Stop) -> List<Stop> {
   require at <= stops.size
 
   stops[..at] + [stop] + stops[at..]
 }
+
+// Where the boat comes from to make the stop at a position.
+pub fn place_before(stops: [Stop], at: Size) -> Size {
+  if at == 0 { harbor } else { stops[at - 1].ends_at() }
+}
+
+// Where the stop at a position begins. After the last, the boat goes home.
+pub fn place_at(stops: [Stop], at: Size) -> Size { stops.get(at)?.job.place else harbor }

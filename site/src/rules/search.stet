@@ -1,7 +1,7 @@
 // Looks for the best use of the time that the due and chosen strings leave. It finds good routes,
 // though not always the best one. Nothing here is trusted: the planner checks what it gets.
 import ./ordering
-import ./route { Outlook, Stop, harbor, hauls, inserted }
+import ./route { Outlook, Stop, hauls, inserted, place_at, place_before }
 
 // A stop that may be made, and what it would bring in.
 pub data Offer { stop: Stop, worth: Int }
@@ -131,12 +131,6 @@ fn change_for(outlook: Outlook, route: [Stop], worths: [Int], offer: Offer) -> C
 
   best
 }
-
-fn place_before(route: [Stop], at: Size) -> Size {
-  if at == 0 { harbor } else { route[at - 1].ends_at() }
-}
-
-fn place_at(route: [Stop], at: Size) -> Size { route.get(at)?.job.place else harbor }
 
 fn by_way_of(outlook: Outlook, from: Size, stop: Stop, to: Size) -> Int {
   outlook.leg(from, stop.job.place) + outlook.minutes_at(stop) + outlook.leg(stop.ends_at(), to)
