@@ -1,4 +1,8 @@
-// The strings that the family has chosen to haul. They get the time that the due strings leave.
+// The strings that the family has chosen to haul. They get the time that the due strings leave,
+// each in its turn, before any other haul is thought of.
+//
+// One that doesn't fit here gets a second try in the last pass of search.stet, and only has "No
+// time" if that fails too. What's proved here is less: that one order has no time for it.
 import ./insertion
 import ./route { Job, Outlook, Stop, has_no_repeats, hauls }
 

@@ -1,4 +1,5 @@
-// Decides a day's route. The search proposes routes, and only one that keeps the rules is taken.
+// Decides a day's route. The time goes to the due strings, then to the chosen ones, and then to the
+// search. That only proposes routes, and the best one that keeps the rules is taken.
 import ./chosen { is_out_of_time, stays_out_of_time, with_choices }
 import ./due { first_round, is_crowded_out, minutes_for_all, stays_crowded_out }
 import ./route { Job, Outlook, Stop, has_no_repeats, hauls }

@@ -1,5 +1,12 @@
-// Looks for the best use of the time that the due and chosen strings leave. It finds good routes,
-// though not always the best one. Nothing here is trusted: the planner checks what it gets.
+// Looks for the best use of the time that the due and chosen strings leave. It starts several
+// routes from their round, fills each with hauls and moves, and ranks them. That finds good routes,
+// though not always the best one.
+//
+// The best route then gets a last pass, which tries every order for each string that's still left
+// out, chosen ones first. The rule that "No time" means that no order has time rests on that pass.
+//
+// Nothing here is proved. The planner checks that a route keeps the rules, but not that it's full,
+// so the last pass is only tested.
 import ./ordering
 import ./route { Outlook, Stop, hauls, inserted, place_at, place_before }
 
@@ -11,38 +18,59 @@ const openings = 10
 
 // Routes that haul every string in `round`, from the most worthwhile to the least.
 pub fn proposals(outlook: Outlook, round: [Stop], offers: [Offer]) -> List<List<Stop>> {
+  routes = filled_routes(outlook, starts(outlook, round, offers), offers)
+  var ranked = routes
+    .map(route => tidied(outlook, route, offers))
+    .sorted_by(route => (-route.sum(stop => worth_of(stop, offers)), outlook.minutes_for(route)))
+
+  // Trying every order is slow, so only the best route gets the last pass.
+  ranked[0] = squeezed_full(outlook, ranked[0], offers)
+  ranked
+}
+
+// The round, the round run the other way, and the round with each of the best offers.
+fn starts(outlook: Outlook, round: [Stop], offers: [Offer]) -> List<List<Stop>> {
   other_way = round.reversed().sorted_by(stop => not outlook.is_due(stop.job))
-  var starts: List<List<Stop>> = [round.list(), other_way]
+  var found: List<List<Stop>> = [round.list(), other_way]
   for offer in best_offers(offers).first_items(openings) {
-    if best_change(outlook, round, offers, [offer]) is some(start) { starts.push(start) }
+    if best_change(outlook, round, offers, [offer]) is some(start) { found.push(start) }
   }
 
-  // A quick move can crowd out a better haul, so each start is also tried with the hauls first.
+  found
+}
+
+// A quick move can crowd out a better haul, so each start is also filled with the hauls first.
+fn filled_routes(outlook: Outlook, begun: [List<Stop>], offers: [Offer]) -> List<List<Stop>> {
   plain_hauls = offers.filter(offer => offer.stop.move_to is none)
   var routes = List<List<Stop>>()
-  for start in starts {
-    for begun in [copy start, filled(outlook, start, offers, plain_hauls)] {
-      route = filled(outlook, begun, offers, offers)
+  for start in begun {
+    for partial in [copy start, filled(outlook, start, offers, plain_hauls)] {
+      route = filled(outlook, partial, offers, offers)
       if not routes.has(route) { routes.push(route) }
     }
   }
 
-  // A quicker order may leave time for another stop.
-  tidied = routes.map(route => filled(outlook, ordering.quickest(outlook, route), offers, offers))
-  var ranked = tidied.sorted_by(
-    route => (-route.sum(stop => worth_of(stop, offers)), outlook.minutes_for(route))
-  )
-
-  // So may an order that would be slower without it. Finding those is slow, so only the best tries.
-  while squeezed_in(outlook, ranked[0], offers) is some(longer) {
-    ranked[0] = filled(outlook, longer, offers, offers)
-  }
-
-  ranked
+  routes
 }
 
-// The route with one more haul, if any order has time for one. Choices get the first try. It's none
-// if there would be too many stops to try every order.
+// A quicker order may leave time for another stop.
+fn tidied(outlook: Outlook, route: [Stop], offers: [Offer]) -> List<Stop> {
+  filled(outlook, ordering.quickest(outlook, route), offers, offers)
+}
+
+// The last pass. A haul may fit only in an order that would be slower without it.
+fn squeezed_full(outlook: Outlook, start: [Stop], offers: [Offer]) -> List<Stop> {
+  var route = start.list()
+  while squeezed_in(outlook, route, offers) is some(longer) {
+    route = filled(outlook, longer, offers, offers)
+  }
+
+  route
+}
+
+// The route with one more haul, if any order has time for one. A chosen string that chosen.stet had
+// no time for gets its second try here, ahead of the others. It's none if there would be too many
+// stops to try every order.
 fn squeezed_in(outlook: Outlook, route: [Stop], offers: [Offer]) -> List<Stop>? {
   if route.size >= ordering.most_stops { return none }
   spare = outlook.minutes - outlook.minutes_for(ordering.quickest(outlook, route))
@@ -84,20 +112,20 @@ pub fn worth_of(stop: Stop, offers: [Offer]) -> Int {
   offers.first_where(offer => offer.stop == stop)?.worth else 0
 }
 
-fn filled(outlook: Outlook, start: [Stop], offers: [Offer], choices: [Offer]) -> List<Stop> {
+fn filled(outlook: Outlook, start: [Stop], offers: [Offer], allowed: [Offer]) -> List<Stop> {
   var route = start.list()
-  while best_change(outlook, route, offers, choices) is some(better) { route = better }
+  while best_change(outlook, route, offers, allowed) is some(better) { route = better }
   route
 }
 
 // A stop that goes in at a position, either ahead of the stop that's there or in place of it.
 type Change { stop: Stop, at: Size, replaces: Bool, minutes: Int, gain: Int }
 
-// The route with whichever of the `choices` adds the most for each minute that it takes.
-fn best_change(outlook: Outlook, route: [Stop], offers: [Offer], choices: [Offer]) -> List<Stop>? {
+// The route with whichever of the `allowed` offers adds the most for each minute that it takes.
+fn best_change(outlook: Outlook, route: [Stop], offers: [Offer], allowed: [Offer]) -> List<Stop>? {
   spare = outlook.minutes - outlook.minutes_for(route)
   worths = route.map(stop => worth_of(stop, offers))
-  changes = choices.filter_map(offer => change_for(outlook, route, worths, offer))
+  changes = allowed.filter_map(offer => change_for(outlook, route, worths, offer))
   useful = changes.filter(change => change.gain > 0 and change.minutes <= spare)
   change = try useful.max_by(it => 1000 * it.gain / max(1, it.minutes))
   var changed = route.list()
