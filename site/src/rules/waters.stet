@@ -3,7 +3,11 @@
 // many lines it took to draw, where they began or which way they ran.
 import ./geometry { Outline, Spot, is_same_way, turn }
 
+// How far a mark lies off its headland.
 const offing = 12.0
+
+// Where a headland's sides meet at under about 8°, their two headings add up to more than this.
+const spit_sharpness = 1.995
 
 // No edge on the sheet passes this close to a spot without touching it.
 const hair = 0.0001
@@ -38,7 +42,10 @@ pub fn Waters.new(land: [Outline]) -> Waters {
 
   // The marks' order decides between ways that are equally short.
   corners = Set.of(land.flat_map(outline => outline.corners)).keys().sorted_by(it => (it.y, it.x))
-  waters.marks = corners.flat_map(corner => waters.marks_off(corner))
+  waters.marks = corners
+    .filter_map(corner => waters.headland_at(corner))
+    .flat_map(headland => headland.marks())
+    .filter(mark => waters.has_sea_room(mark))
 
   // A gap is the same from either end, so each is measured once.
   for from, mark in copy waters.marks {
@@ -50,22 +57,39 @@ pub fn Waters.new(land: [Outline]) -> Waters {
   waters
 }
 
-// A corner is a headland if there's water more than half the way round it.
-fn Waters.marks_off(self, corner: Spot) -> List<Spot> {
-  ends = @coast_from(corner)
-  (x1, y1) = heading(outermost(corner, ends, 1) else return [], corner)
-  (x2, y2) = heading(outermost(corner, ends, -1) else return [], corner)
-  size = (x1 + x2).hypot(y1 + y2)
-  (x, y, east, south) = (F64(corner.x), F64(corner.y), (x1 + x2) / size, (y1 + y2) / size)
-  if @is_land_at(x + hair * east, y + hair * south) { return [] }
+// A direction, as a step of length one.
+type Heading { east: F64, south: F64 }
 
-  // Off a spit that's sharper than about 8°, one mark could be rounded out of sight of either side.
-  asides: List<F64> = if size > 1.995 { [-1.0, 1.0] } else { [0.0] }
-  asides
-    .map(
-      aside => Spot.nearest(x + offing * east + aside * south, y + offing * south - aside * east)
-    )
-    .filter(mark => not mark.is_on_border() and not @is_land(mark))
+type Headland { tip: Spot, seaward: Heading, is_spit: Bool }
+
+// A corner is a headland if there's water more than half the way round it.
+fn Waters.headland_at(self, tip: Spot) -> Headland? {
+  ends = @coast_from(tip)
+  one_side = heading(try outermost(tip, ends, 1), tip)
+  other_side = heading(try outermost(tip, ends, -1), tip)
+
+  // Both sides run toward the tip, so together they point past it.
+  (east, south) = (one_side.east + other_side.east, one_side.south + other_side.south)
+  sharpness = east.hypot(south)
+  seaward = Heading { east: east / sharpness, south: south / sharpness }
+  if @is_land_at(F64(tip.x) + hair * seaward.east, F64(tip.y) + hair * seaward.south) {
+    return none
+  }
+
+  Headland { tip, seaward, is_spit: sharpness > spit_sharpness }
+}
+
+// Off a spit, a single mark could be rounded out of sight of either side, so each side has its own.
+fn Headland.marks(self) -> List<Spot> {
+  if @is_spit { [@mark(-1.0), @mark(1.0)] } else { [@mark(0.0)] }
+}
+
+// The spot that's straight out to sea, and then `to_port` to the left as seen from the tip.
+fn Headland.mark(self, to_port: F64) -> Spot {
+  Spot.nearest(
+    F64(@tip.x) + offing * @seaward.east + to_port * @seaward.south,
+    F64(@tip.y) + offing * @seaward.south - to_port * @seaward.east,
+  )
 }
 
 // The end that has all the others within half a turn to one `side` of it, as seen from the corner.
@@ -73,8 +97,9 @@ fn outermost(corner: Spot, ends: [Spot], side: Int) -> Spot? {
   ends.first_where(a => ends.all(b => side * turn(corner, a, b) > 0 or is_same_way(corner, a, b)))
 }
 
-fn heading(from: Spot, to: Spot) -> (F64, F64) {
-  (F64(to.x - from.x) / from.distance_to(to), F64(to.y - from.y) / from.distance_to(to))
+fn heading(from: Spot, to: Spot) -> Heading {
+  length = from.distance_to(to)
+  Heading { east: F64(to.x - from.x) / length, south: F64(to.y - from.y) / length }
 }
 
 fn Waters.coast_from(self, spot: Spot) -> List<Spot> {
@@ -85,27 +110,22 @@ fn Waters.is_land_at(self, x: F64, y: F64) -> Bool { @land.any(shore => shore.ho
 
 fn Waters.is_land(self, spot: Spot) -> Bool { @is_land_at(F64(spot.x), F64(spot.y)) }
 
+// A boat can turn or start here. The border won't do, since land may run off the sheet there.
+fn Waters.has_sea_room(self, spot: Spot) -> Bool { not spot.is_on_border() and not @is_land(spot) }
+
 fn Waters.gap(self, from: Spot, to: Spot) -> F64 {
-  is_blocked = @land.any(shore => shore.blocks(from, to)) or @is_coast_to_coast(from, to)
-  if is_blocked { F64.infinity() } else { from.distance_to(to) }
+  if @is_blocked(from, to) { F64.infinity() } else { from.distance_to(to) }
+}
+
+// Whether land is in the way of a straight run. This alone decides where a course may go.
+fn Waters.is_blocked(self, from: Spot, to: Spot) -> Bool {
+  @land.any(shore => shore.blocks(from, to)) or @is_coast_to_coast(from, to)
 }
 
 // A line between two spots on the coast itself can go over land without crossing an edge.
 fn Waters.is_coast_to_coast(self, from: Spot, to: Spot) -> Bool {
   @is_land_at(F64(from.x + to.x) / 2.0, F64(from.y + to.y) / 2.0)
     and [from, to].all(end => not @coast_from(end).is_empty())
-}
-
-// A line along the sheet's bottom or left border doesn't count as crossing the land that runs off
-// there, but it's no way past.
-fn Waters.is_behind_land(self, from: Spot, to: Spot) -> Bool {
-  is_on_bottom = from.y == geometry.sheet_height and to.y == from.y
-  is_on_left = from.x == 0 and to.x == 0
-  if is_on_bottom {
-    not @gap(Spot { ..from, y: from.y - 1 }, Spot { ..to, y: to.y - 1 }).is_finite()
-  } else {
-    is_on_left and not @gap(Spot { ..from, x: 1 }, Spot { ..to, x: 1 }).is_finite()
-  }
 }
 
 // A harbor is often drawn a little way inland. Its boats start from the nearest water.
@@ -118,7 +138,7 @@ fn Waters.afloat(self, spot: Spot) -> Spot {
         F64(spot.x) + F64(radius) * angle.cos(),
         F64(spot.y) + F64(radius) * angle.sin(),
       )
-      if not near.is_on_border() and not @is_land(near) { return near }
+      if @has_sea_room(near) { return near }
     }
   }
 
@@ -155,7 +175,7 @@ fn Waters.reach(self, spot: Spot) -> Reach {
 
 // The marks to pass on the way, or none if the land leaves no way through.
 fn Waters.turns(self, from: Reach, to: Reach) -> List<Spot>? {
-  if @gap(from.start, to.start).is_finite() { return [] }
+  if not @is_blocked(from.start, to.start) { return [] }
   totals = List.filled_by(@marks.size, mark => from.distances[mark] + to.in_sight[mark])
   var mark = totals.find_min_by(total => total) else return none
   if not totals[mark].is_finite() { return none }
@@ -169,6 +189,7 @@ fn Waters.turns(self, from: Reach, to: Reach) -> List<Spot>? {
 }
 
 // Where no way by water is found, the sketch may be missing a channel, so the course goes straight.
+// `is_over_land` is for the warning about that.
 pub data Course { spots: List<Spot>, length: F64, is_over_land: Bool = false }
 
 fn Waters.course(self, from: Reach, to: Reach) -> Course {
@@ -181,8 +202,18 @@ fn Waters.course(self, from: Reach, to: Reach) -> Course {
     if spots.last() != spot { spots.push(spot) }
   }
 
-  is_over_land = turns is none or (turns == some([]) and @is_behind_land(from.start, to.start))
+  is_over_land = turns is none or (turns == some([]) and @slips_along_border(from.start, to.start))
   Course { spots, length: geometry.length_of(spots), is_over_land }
+}
+
+// This only sets off the warning, and changes no course. A run along the sheet's bottom or left
+// border isn't blocked by land that runs off there, so it's tried again one step inside.
+fn Waters.slips_along_border(self, from: Spot, to: Spot) -> Bool {
+  if from.y == geometry.sheet_height and to.y == from.y {
+    return @is_blocked(Spot { ..from, y: from.y - 1 }, Spot { ..to, y: to.y - 1 })
+  }
+
+  from.x == 0 and to.x == 0 and @is_blocked(Spot { ..from, x: 1 }, Spot { ..to, x: 1 })
 }
 
 pub spec fn are_courses_between(courses: [List<Course>], places: [Spot]) -> Bool {
