@@ -81,28 +81,46 @@ pub fn Sketch.miles(self, length: F64) -> F64 {
   length * F64(@miles_across) / F64(geometry.sheet_width)
 }
 
-// Water that's narrower than this may be missed. Any that's as wide has a spot of the fine grid.
+// The coarse grid has this many steps along a ground's longer side.
+const coarse_steps = 16
+
+// Water that's narrower than this may be missed, and so may any that's this close to a string.
 const least_width = 10.0
-const fine_step = 7
+
+// A circle always holds a spot of a grid whose diagonals are no longer than it's wide.
+const fine_step = (least_width / F64(2).sqrt()).floor().to_int_clamped()
 
 // A spot in the water of a ground, well inside its edge and away from the spots that are `taken`.
+// It's none if no water of the ground's own is found.
 pub fn Sketch.free_spot(self, ground: Ground, taken: [Spot]) -> Spot? {
   claim if result is some(spot) { @ground_at(spot) == ground.id and not @is_land(spot) }
 
-  (low, high) = ground.outline.bounds()
-  step = max(1, max(high.x - low.x, high.y - low.y) / 16)
-  usual = @roomiest(ground, ground.outline.spots_inside(step), taken)
-  if usual is some(spot) and not taken.has(spot) { return spot }
+  // Most grounds have a free spot on the coarse grid, which is quick to search.
+  coarse = @roomiest(ground, coarse_grid(ground.outline), taken)
+  if coarse is some(spot) and not taken.has(spot) { return spot }
 
-  // So few spots can miss most or all of a ground that's narrow, or largely covered.
-  areas = @areas()
-  water = ground.outline.spots_inside(fine_step)
-    .filter(spot => not @is_land(spot) and @measured_ground_at(spot, areas) == ground.id)
+  // One that's narrow, or largely covered, needs the fine grid.
+  water = @own_water(ground)
   clear = water.filter(spot => taken.all(other => spot.distance_to(other) >= least_width))
-  if not clear.is_empty() { return @roomiest(ground, clear, taken) }
-  if usual is none { @roomiest(ground, water, taken) } else { usual }
+  if @roomiest(ground, clear, taken) is some(spot) { return spot }
+
+  // One that's crowded gives the best that there is, even if a string lies there already.
+  if coarse is none { @roomiest(ground, water, taken) } else { coarse }
 }
 
+fn coarse_grid(outline: Outline) -> List<Spot> {
+  (low, high) = outline.bounds()
+  outline.spots_inside(max(1, max(high.x - low.x, high.y - low.y) / coarse_steps))
+}
+
+// The spots of the fine grid that neither land nor a smaller ground takes from this one.
+fn Sketch.own_water(self, ground: Ground) -> List<Spot> {
+  areas = @areas()
+  ground.outline.spots_inside(fine_step)
+    .filter(spot => not @is_land(spot) and @measured_ground_at(spot, areas) == ground.id)
+}
+
+// Of the `spots` that are in the ground's own water, the one with the most room round it.
 fn Sketch.roomiest(self, ground: Ground, spots: [Spot], taken: [Spot]) -> Spot? {
   spots
     .map(spot => (spot, elbow_room(spot, ground.outline, taken)))
