@@ -123,4 +123,4 @@ pub view Buoy(
 }
 
 // The way that a string is carried to a new place.
-pub view Shift(way: [Spot]) { <polyline class="shift" points={points(way)}/> }
+pub view ShiftLine(way: [Spot]) { <polyline class="shift" points={points(way)}/> }

@@ -2,6 +2,9 @@
 import ../rules/geometry { Spot, sheet_height, sheet_width }
 import ./chart { Chart }
 
+// A press that's this near to a buoy or the harbor takes hold of it.
+pub const reach = 36.0
+
 const key_step = 20.0
 const fine_key_step = 2.0
 

@@ -5,7 +5,7 @@ import time
 import ../app { Layout }
 import ../calendar
 import ../rules/aftermath
-import ../rules/book { Book, Lying }
+import ../rules/book { Book }
 import ../rules/draft { Draft, Entry }
 import ../rules/history { Day }
 import ../store
@@ -46,7 +46,7 @@ view CorrectionScreen(date: time.Date) at "/book/{date}" in Layout {
   var changes: Draft? = none
   var problem: Text? = none
 
-  live logged = Draft.of_trip(store.book, date.day_number())
+  live saved_trip = Draft.of_trip(store.book, date.day_number())
   live if_removed = removal_remarks(store.book, date.day_number())
 
   fn remove_trip() {
@@ -68,7 +68,7 @@ view CorrectionScreen(date: time.Date) at "/book/{date}" in Layout {
       <h1>"The trip of {words.long_date(date.day_number())}"</h1>
       <p>"A change to a string's pots or position carries through to its later hauls."</p>
     </hgroup>
-    if not @logged.entries.is_empty() {
+    if not @saved_trip.entries.is_empty() {
       <button class="ghost danger" on.click={remove_trip()}>"Remove this trip"</button>
     }
   </header>
@@ -76,15 +76,15 @@ view CorrectionScreen(date: time.Date) at "/book/{date}" in Layout {
     <p class="muted if-removed">"If this trip is removed: {@if_removed.join(" ")}"</p>
   }
   if @problem is some(message) { <p class="alert danger" role="alert">{message}</p> }
-  if @logged.entries.is_empty() {
+  if @saved_trip.entries.is_empty() {
     <div class="empty">
       <p>"The book has no trip on this day."</p><a href="/book">"Back to the book"</a>
     </div>
   } else {
     <TripForm
-      draft={@changes?.over(@logged) else @logged}
-      on.change={@changes = value.changes_from(@logged)}
-      on.redate={@changes = value.changes_from(@logged)}
+      draft={@changes?.over(@saved_trip) else @saved_trip}
+      on.change={@changes = value.changes_from(@saved_trip)}
+      on.redate={@changes = value.changes_from(@saved_trip)}
       on.saved={router.push("/book")}
     >
       <a class="button" href="/book">"Cancel"</a>
@@ -118,16 +118,6 @@ view TripForm(draft: Draft, children: view(), on.change: Draft, on.redate: Draft
     store.book.in_water().map(it => it.setting.spot) + @lines.filter_map(line => line.spot())
   live already_logged =
     store.catches.filter(it => it.soak.haul.day == draft.day and draft.corrects != draft.day)
-  live set_again = @already_logged.filter_map(it => Lying {
-    id: it.string_id,
-    name: it.string,
-    setting: try it.soak.next_setting(),
-  })
-
-  live first_set = store.book.strings
-    .filter(it => it.history.first.day == draft.day)
-    .map(it => Lying { id: it.id, name: it.name, setting: it.history.first })
-
   live hauls = draft.hauls(store.book)
   live total =
     "{words.crabs(@hauls.sum(haul => Int(haul.crabs)))} from {words.strings(@hauls.size)}"
@@ -190,7 +180,8 @@ view TripForm(draft: Draft, children: view(), on.change: Draft, on.redate: Draft
     </form>
     <LogChart
       lines={@lines}
-      logged={@set_again + @first_set}
+      day={draft.day}
+      already_logged={@already_logged}
       on.place={change_entry(value.0, Entry { ..draft.entry(value.0), afterward: :moved(value.1) })}
     />
   </div>

@@ -18,8 +18,8 @@ pub view StringLine(
   has_tried: Bool,
   on.change: Entry,
 ) {
-  fn put_back(choice: Str) {
-    if afterward_for(choice, taken) is some(afterward) {
+  fn put_back(option: Str) {
+    if afterward_for(option, taken) is some(afterward) {
       on.change(Entry { ..line.entry, afterward })
     }
   }
@@ -72,14 +72,14 @@ pub view StringLine(
       <span>"Then"</span>
       <select
         aria-label="Then, for {line.name}"
-        value={choice_for(entry.afterward)}
+        value={option_for(entry.afterward)}
         on.change={put_back(value)}
       >
         <option value="reset">"Same spot"</option>
         for ground in store.sketch.grounds {
           <option value="{ground.id}">"To {ground.name}"</option>
         }
-        if choice_for(entry.afterward) == "open" { <option value="open">"To open water"</option> }
+        if option_for(entry.afterward) == "open" { <option value="open">"To open water"</option> }
         <option value="ashore">"Brought ashore"</option>
       </select>
     </label>
@@ -101,7 +101,8 @@ fn pots_shown(line: Line) -> Text {
   line.entry.pots else (line.before.map(it => "{it.pots}") else "")
 }
 
-fn choice_for(afterward: Afterward) -> Text {
+// The value of the option under "Then" that stands for it.
+fn option_for(afterward: Afterward) -> Text {
   match afterward {
     :reset => "reset"
     :ashore => "ashore"
@@ -109,10 +110,10 @@ fn choice_for(afterward: Afterward) -> Text {
   }
 }
 
-fn afterward_for(choice: Str, taken: [Spot]) -> Afterward? {
-  if choice == "reset" { return :reset }
-  if choice == "ashore" { return :ashore }
-  ground = try store.sketch.ground(try choice.to_int())
+fn afterward_for(option: Str, taken: [Spot]) -> Afterward? {
+  if option == "reset" { return :reset }
+  if option == "ashore" { return :ashore }
+  ground = try store.sketch.ground(try option.to_int())
   spot = store.sketch.free_spot(ground, taken) else {
     toasts.show("{ground.name} is covered by land or by other grounds.", kind: :warning)
     return none

@@ -1,5 +1,5 @@
 // The plan's course and strings on the chart, and the legend below it.
-import ../chart/chart { Buoy, Chart, Shift, Tone }
+import ../chart/chart { Buoy, Chart, ShiftLine, Tone }
 import ../rules/advice { Advice, Visit }
 import ../rules/survey { Forecast }
 import ../store
@@ -18,7 +18,7 @@ pub view PlanChart(plan: Advice) {
   <Chart label="The trip's course, and each string">
     <polyline class="track" points={chart.points(plan.track)}/>
     for visit in plan.visits key visit.string.id {
-      if visit.shift is some(shift) { <Shift way={shift.way}/> }
+      if visit.shift is some(shift) { <ShiftLine way={shift.way}/> }
     }
     for left in plan.left key left.string.id { <StringBuoy string={left.string} tone={:idle}/> }
     for string in plan.missed { <StringBuoy string={string} tone={:missed} badge="!"/> }

@@ -3,7 +3,7 @@ import icons { Icon }
 import widgets/toasts
 import ../app { Layout }
 import ../chart/chart { Buoy }
-import ../chart/pad { Pad, is_tap }
+import ../chart/pad { Pad, is_tap, reach }
 import ../rules/geometry { Outline, Spot }
 import ../rules/history { Setting }
 import ../store
@@ -31,13 +31,13 @@ view SketchScreen(edit tool: Tool = :ground) at "/sketch" in Layout {
     end = finished[finished.size - 1]
 
     // A swipe that was meant to scroll the page mustn't move or erase anything.
-    drags_harbor = @tool == :harbor and finished[0].distance_to(store.sketch.harbor) < 36.0
+    drags_harbor = @tool == :harbor and finished[0].distance_to(store.sketch.harbor) < reach
     if @tool is :harbor | :string | :erase and not is_tap(finished) and not drags_harbor { return }
     match @tool {
       :ground => if outline_of(finished, 90.0) is some(outline) { @subject = :new_ground(outline) }
       :land => if outline_of(finished, 40.0) is some(outline) { add_land(outline) }
       :harbor => _ = store.change(book => book.move_harbor(end))
-      :string if store.sketch.is_land(end) => toasts.show("That spot is on land.", kind: :warning)
+      :string if store.sketch.is_land(end) => toasts.show(words.refusal(:on_land), kind: :warning)
       :string => @subject = :new_string(store.new_setting(end))
       :erase => _ = store.change(book => book.erase_at(end))
     }

@@ -37,15 +37,15 @@ pub view WeekAhead(plan: Advice, minutes: Size) {
       <p>"With {words.duration(minutes)} a day, if each day's plan is followed."</p>
     </hgroup>
     <ol>
-      <Entry day={plan.day} plan={plan}/>
+      <DayAhead day={plan.day} plan={plan}/>
       for day in plan.day + 1..=plan.day + later_days {
-        <Entry day={day} plan={@later.first_where(it => it.day == day)?.plan}/>
+        <DayAhead day={day} plan={@later.first_where(it => it.day == day)?.plan}/>
       }
     </ol>
   </section>
 }
 
-view Entry(day: Int, plan: read Advice?) {
+view DayAhead(day: Int, plan: read Advice?) {
   is_in_port = store.fleet.in_port.has(day)
   has_warning = plan is some(it) and (it.is_long_stay or not it.missed.is_empty())
 
