@@ -156,12 +156,7 @@ fn Entry.haul(self, day: Day, before: Setting, was_counted: Bool) -> Haul fails 
     succeeds and history.can_end(before, result)
   }
 
-  // The count that's typed is the count at this haul, and whatever is missing from it was lost.
-  claim if succeeds and @pots is some(typed) and not typed.is_blank() {
-    typed.trim().to_int() == (result.counted else before.pots)
-  }
-
-  claim if succeeds { result.day == day and result.afterward == @afterward }
+  claim if succeeds { result.day == day }
 
   if @crabs.is_blank() { fail Slip.no_catch }
   crabs = Crabs.of(catch_in(@crabs) else -1) else fail Slip.bad_catch

@@ -106,7 +106,7 @@ pub proof fn no_choice_is_lost(
   }
 }
 
-// With no days in port, the planner is asked just what it was before days could be marked.
+// With no days in port, a string is due from the day that its soak reaches the limit.
 pub proof fn due_at_the_limit_if_never_in_port(fleet: Fleet, found: Survey, minutes: Size) {
   require fleet.in_port.weekdays.is_empty() and fleet.in_port.dates.is_empty()
   claim if outlook_for(fleet, found, minutes) returns asked {
