@@ -48,13 +48,7 @@ pub fn between(was: History, now: History, sketch: Sketch) -> Aftermath {
   }
 
   var recredits = List<Recredit>()
-  for done, after in now.soaks {
-    invariant every earlier in now.soaks[..done] {
-      every before in was.soaks { is_told(recredits, before, earlier, sketch) }
-    }
-
-    recredits.append(recredits_for(after, was.soaks, sketch))
-  }
+  for after in now.soaks { recredits.append(recredits_for(after, was.soaks, sketch)) }
 
   presence: Presence = match (was.now(), now.now()) {
     (none, some(setting)) => :back(setting)

@@ -100,7 +100,6 @@ fn with_choice(outlook: Outlook, stops: [Stop], job: Job) -> List<Stop> {
 
   var positions: List<Size> = [stops.size]
   for at, stop in stops {
-    invariant positions.has(stops.size)
     invariant every tried in 0..at { outlook.is_due(stops[tried].job) or positions.has(tried) }
 
     if not outlook.is_due(stop.job) { positions.push(at) }

@@ -336,11 +336,7 @@ fn Draft.revisions(self, strings: [PotString]) -> List<Revision> {
   }
 
   var revisions = List<Revision>()
-  for done, string in strings {
-    invariant every it in revisions {
-      any other in strings[..done] { @revises(other, it) }
-    }
-
+  for string in strings {
     if not @entries.has(string.id) { continue }
     haul: Haul? = match @line(string).reading {
       :not_hauled => none

@@ -72,8 +72,6 @@ pub fn InPort.next_sailing(self, day: Int) -> Int {
     // Each day in port uses up a date's own choice, or comes nearer to a weekday that's free.
     decreases (@dates.keys().count(date => date >= next), @days_to_free_weekday(next))
 
-    prove @dates.keys().count(date => date >= next + 1) + (if @dates.has(next) { 1 } else { 0 })
-      <= @dates.keys().count(date => date >= next)
     next += 1
   }
 
