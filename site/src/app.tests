@@ -1,7 +1,9 @@
 import clock { FakeClock }
 import test_tabs { css, open_tab, wait }
 import ./device { Device }
-import ./helpers { SleepingDevice, log_trip, mark, open_small, open_with, saved_book, today }
+import ./helpers {
+  SleepingDevice, log_trip, mark, open_small, open_with, saved_book, today, totals,
+}
 import ./rules/fixtures { large_book }
 import ./words
 
@@ -15,6 +17,32 @@ test "the chart has each ground, shaded by its richness, and each string where i
   expect tab.attribute(css(".buoy[data-name=Green]"), "transform") == "translate(500 100)"
   expect tab.texts(css(".scale-bar")) == ["2 nautical miles"]
   expect tab.attribute(css(".scale-bar path"), "d") == "M0 -7V0H200V-7"
+}
+
+test "README's example runs as shown, on any date" with Clock = FakeClock() {
+  Clock.ms += each(0, 5, 305, 365) * 24h.ms()
+  tab = open_tab("/")
+  expect tab.value("Hours on the water") == "360"
+  expect tab.texts(css(".to-haul .title"))[..2]
+    == ["Big Blue At the limit", "Far Out 1 day past the limit"]
+  tab.click("Log a trip")
+  tab.type("Crabs in Big Blue", "140")
+  tab.type("Crabs in Far Out", "150")
+  expect tab.value("Pots up on Big Blue") == "24"
+  tab.type("Pots up on Big Blue", "23")
+  expect tab.texts(css(".remark")) == ["1 pot lost. It goes back with 23."]
+  tab.click("Save the trip")
+  expect tab.is_visible("Logged 290 crabs from 2 strings.")
+  expect tab.texts(css(".to-haul .title")) == [
+    "Rusty Move to The Deeps: about 36 more a haul",
+    "Lucky",
+    "Maggie Move to Kelp Edge: about 44 more a haul",
+    "Puffin",
+    "Nan",
+  ]
+  expect totals(tab).crabs == "390" and totals(tab).home_after == "5 h 34 min"
+  expect tab.texts(css(".to-leave .title")).last_items(2)
+    == ["Big Blue Still filling Haul anyway", "Far Out Still filling Haul anyway"]
 }
 
 test "an unknown address leads back to the plan" {
